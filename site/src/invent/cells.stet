@@ -23,7 +23,9 @@ pub fn invent_cells(edit rng: Rng) -> List<Cell> {
     cells.push(Cell { field: invent_field(edit rng, rank), background: 0.03 + 0.12 * rng.float() })
   }
 
-  for _ in 0..other_cell_count { cells.push(Cell { field: none, background: 0.5 + rng.float() }) }
+  for _ in 0..other_cell_count {
+    cells.push(Cell { field: none, background: 0.5 + rng.float() })
+  }
 
   rng.shuffle(edit cells)
   cells

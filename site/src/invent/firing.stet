@@ -27,7 +27,10 @@ pub fn invent_firings(edit rng: Rng, cell: Cell, walk: Walk, ripples: [Ripple]) 
 
   var times = background.times
   if cell.field is some(field) {
-    for trip in walk.trips { times.append(while_running(edit rng, field, walk.route, trip)) }
+    for trip in walk.trips {
+      times.append(while_running(edit rng, field, walk.route, trip))
+    }
+
     times.append(while_resting(edit rng, field, walk))
     for ripple in ripples { times.append(during_ripple(edit rng, field, ripple)) }
   }

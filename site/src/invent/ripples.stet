@@ -17,13 +17,15 @@ pub fn invent_ripples(edit rng: Rng, walk: Walk) -> List<Ripple> {
     rest = Span { from: last.span.to, to: next.span.from }
     var time = rest.from + rng.between(1 * second, 9 * second)
     while time < rest.to - 1500 {
-      ripples.push(if rng.chance(0.2) {
-        Ripple { span: Span { from: time, to: time + rng.between(120, 220) }, content: :jumble }
-      } else if time < rest.middle() {
-        replay(edit rng, walk, last, time, is_reversed: true)
-      } else {
-        replay(edit rng, walk, next, time)
-      })
+      ripples.push(
+        if rng.chance(0.2) {
+          Ripple { span: Span { from: time, to: time + rng.between(120, 220) }, content: :jumble }
+        } else if time < rest.middle() {
+          replay(edit rng, walk, last, time, is_reversed: true)
+        } else {
+          replay(edit rng, walk, next, time)
+        }
+      )
 
       time += rng.between(2 * second, 16 * second)
     }

@@ -7,7 +7,8 @@ pub const hour = 60 * minute
 
 pub type Time = Int where 0 <= it <= hour
 
-// A stretch of time, which includes `from` and leaves out `to`. So two spans that meet share nothing.
+// A stretch of time, which includes `from` and leaves out `to`. So two spans that meet share
+// nothing.
 pub data Span { from: Time, to: Time } where from <= to
 
 pub const whole_hour = Span { from: 0, to: hour }
@@ -19,8 +20,13 @@ pub fn Span.middle(self) -> Time { (@from + @to) / 2 }
 pub fn Span.has(self, time: Int) -> Bool { @from <= time < @to }
 
 pub fn Span.overlaps(self, other: Span) -> Bool {
-  claim every time: Time { if @has(time) and other.has(time) { result } }
-  claim if result { @has(max(@from, other.from)) and other.has(max(@from, other.from)) }
+  claim every time: Time {
+    if @has(time) and other.has(time) { result }
+  }
+
+  claim if result {
+    @has(max(@from, other.from)) and other.has(max(@from, other.from))
+  }
 
   max(@from, other.from) < min(@to, other.to)
 }

@@ -25,12 +25,14 @@ pub type Place = Int where 0 <= it < track_length
 pub type Bin = Int where 0 <= it < bin_count
 pub type Spot = Int where 0 <= it < spot_count
 
-pub table Heading | label: Str  | arrow: Str | sign: Int {
-  east            | "Eastward"  | "→"        | 1
-  west            | "Westward"  | "←"        | -1
+pub table Heading | label: Str | arrow: Str | sign: Int {
+  east            | "Eastward" | "→"        | 1
+  west            | "Westward" | "←"        | -1
 }
 
-pub fn Heading.between(from: Int, to: Int) -> Heading { if to >= from { :east } else { :west } }
+pub fn Heading.between(from: Int, to: Int) -> Heading {
+  if to >= from { :east } else { :west }
+}
 
 pub fn Heading.spot(self, bin: Bin) -> Spot {
   claim heading_of(result) == self and bin_of(result) == bin
@@ -38,7 +40,9 @@ pub fn Heading.spot(self, bin: Bin) -> Spot {
   if self == :east { bin } else { bin_count + bin }
 }
 
-pub fn heading_of(spot: Spot) -> Heading { if spot < bin_count { :east } else { :west } }
+pub fn heading_of(spot: Spot) -> Heading {
+  if spot < bin_count { :east } else { :west }
+}
 
 pub fn bin_of(spot: Spot) -> Bin { spot % bin_count }
 
@@ -54,6 +58,4 @@ pub fn middle_of(bin: Bin) -> Place { bin * bin_length + bin_length / 2 }
 pub data Route { places: List<Place> } where places.size > 0
 
 // After the last frame, the rat stays where it was last seen.
-pub fn Route.at(self, time: Time) -> Place {
-  @places[min(time / frame_length, @places.size - 1)]
-}
+pub fn Route.at(self, time: Time) -> Place { @places[min(time / frame_length, @places.size - 1)] }

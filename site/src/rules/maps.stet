@@ -1,0 +1,112 @@
+// Each cell's rate of firing, by place and direction.
+import ./recording { Recording }
+import ./runs { Run }
+import ./span { Span, second }
+import ./tally {
+  Tally, add_firings, add_time, empty_tally, firings_at, misses, no_time_means_missed, time_at,
+}
+import ./track { Spot, spot_count }
+
+// `runs` are the runs that the maps were built from. `time` is how many milliseconds the rat spent
+// at each spot in those, and `firings` has a tally for each cell.
+pub type Maps {
+  pub readonly runs: List<Run>,
+  pub readonly time: Tally,
+  pub readonly firings: List<Tally>,
+}
+
+// The maps hold all that happened in their runs, and nothing else.
+pub spec fn Maps.agree_with(self, recording: Recording) -> Bool { @has_counts_of(recording, @runs) }
+
+spec fn Maps.has_counts_of(self, recording: Recording, runs: [Run]) -> Bool {
+  @firings.size == recording.cells.size
+    and (every spot in 0..spot_count {
+      @time[spot] == runs.sum(run => time_at(recording.route, run, spot))
+    })
+    and (every cell, train in recording.cells {
+      every spot in 0..spot_count {
+        @firings[cell][spot] == runs.sum(run => firings_at(recording.route, train, run, spot))
+      }
+    })
+}
+
+pub fn Maps.new(recording: Recording, runs: [Run]) -> Maps {
+  claim result.runs == runs and result.agree_with(recording)
+
+  var maps = Maps {
+    runs,
+    time: empty_tally(),
+    firings: List.filled(recording.cells.size, empty_tally()),
+  }
+
+  for done, run in runs {
+    invariant maps.runs == runs and maps.has_counts_of(recording, runs[..done])
+
+    maps.count(recording, run, 1)
+  }
+
+  maps
+}
+
+// The maps as they'd be without any run that touches the span. Taking a run out is much quicker
+// than counting all the others again.
+pub fn Maps.without(self, recording: Recording, span: Span) -> Maps {
+  proved require @agree_with(recording)
+  claim result.runs == @runs.filter(run => not run.span.overlaps(span))
+  claim result.agree_with(recording)
+
+  var maps = Maps { ..self, runs: [] }
+  for done, run in @runs {
+    invariant maps.runs == @runs[..done].filter(kept => not kept.span.overlaps(span))
+    invariant maps.has_counts_of(recording, maps.runs + @runs[done..])
+
+    if run.span.overlaps(span) { maps.count(recording, run, -1) } else { maps.runs.push(run) }
+  }
+
+  maps
+}
+
+fn Maps.count(edit self, recording: Recording, run: Run, weight: Int) {
+  proved require @firings.size == recording.cells.size
+  claim @runs == old @runs and @firings.size == recording.cells.size
+  claim every spot in 0..spot_count {
+    @time[spot] == (old @time)[spot] + weight * time_at(recording.route, run, spot)
+  }
+
+  claim every cell, train in recording.cells {
+    every spot in 0..spot_count {
+      @firings[cell][spot]
+        == (old @firings)[cell][spot] + weight * firings_at(recording.route, train, run, spot)
+    }
+  }
+
+  add_time(edit @time, recording.route, run, weight)
+  for cell, train in recording.cells {
+    add_firings(edit @firings[cell], recording.route, train, run, weight)
+  }
+}
+
+pub fn Maps.is_visited(self, spot: Spot) -> Bool { @time[spot] > 0 }
+
+// Firings for each second that the rat spent at the spot. Where it spent none, nothing is known,
+// which isn't the same as a rate of zero.
+pub fn Maps.rate(self, cell: Size, spot: Spot) -> F64? {
+  require cell < @firings.size
+  claim (result is none) == (@time[spot] <= 0)
+  claim if result is some(rate) {
+    rate == F64(@firings[cell][spot]) * 1000.0 / F64(@time[spot])
+  }
+
+  if not @is_visited(spot) { return none }
+  F64(@firings[cell][spot]) * F64(second) / F64(@time[spot])
+}
+
+// A spot is blank just when the rat wasn't there at any moment of the maps' runs.
+pub proof fn blank_means_unvisited(recording: Recording, maps: Maps, cell: Size, spot: Spot) {
+  require maps.agree_with(recording) and cell < recording.cells.size
+
+  claim (maps.rate(cell, spot) is none)
+    == every run in maps.runs { misses(recording.route, run, spot) }
+
+  no_time_means_missed(recording.route, maps.runs, spot)
+}
