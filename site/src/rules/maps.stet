@@ -88,6 +88,17 @@ fn Maps.count(edit self, recording: Recording, run: Run, weight: Int) {
 
 pub fn Maps.is_visited(self, spot: Spot) -> Bool { @time[spot] > 0 }
 
+pub fn Maps.visited_spots(self) -> List<Spot> {
+  claim every spot: Spot { result.has(spot) == @is_visited(spot) }
+
+  var spots = List<Spot>()
+  for spot in 0..spot_count {
+    if @is_visited(spot) { spots.push(spot) }
+  }
+
+  spots
+}
+
 // Firings for each second that the rat spent at the spot. Where it spent none, nothing is known,
 // which isn't the same as a rate of zero.
 pub fn Maps.rate(self, cell: Size, spot: Spot) -> F64? {

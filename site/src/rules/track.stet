@@ -34,6 +34,10 @@ pub fn Heading.between(from: Int, to: Int) -> Heading {
   if to >= from { :east } else { :west }
 }
 
+pub fn Heading.opposite(self) -> Heading {
+  if self == :east { :west } else { :east }
+}
+
 pub fn Heading.spot(self, bin: Bin) -> Spot {
   claim heading_of(result) == self and bin_of(result) == bin
 

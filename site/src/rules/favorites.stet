@@ -1,0 +1,56 @@
+// Finds each cell's favorite place on its map.
+import ./maps { Maps }
+import ./span { second }
+import ./track { Bin, Heading, Spot, bin_count, bin_of, heading_of, spot_count }
+
+// A favorite has to rest on this many firings, and stand this many times above the cell's average.
+const fewest_firings = 4
+const least_contrast = 3.0
+
+// A cell works both ways if it fires at least this share as fast when the rat comes back.
+const least_return_share = 0.35
+
+pub table Direction | label: Str {
+  east              | "Eastward"
+  both              | "Both ways"
+  west              | "Westward"
+}
+
+pub data Favorite { spot: Spot, direction: Direction }
+
+pub fn Favorite.bin(self) -> Bin { bin_of(@spot) }
+
+// A cell that fires everywhere alike, or hardly at all, has none.
+pub fn find_favorite(maps: Maps, cell: Size) -> Favorite? {
+  claim if result is some(favorite) { maps.is_visited(favorite.spot) }
+
+  spot = try maps.visited_spots().max_by(spot => pool(maps, cell, spot).rate())
+  peak = pool(maps, cell, spot)
+  average = Pool { firings: maps.firings[cell].sum(), time: maps.time.sum() }
+  if peak.firings < fewest_firings or peak.rate() < least_contrast * average.rate() { return none }
+
+  way_back = pool(maps, cell, heading_of(spot).opposite().spot(bin_of(spot)))
+  if way_back.rate() >= least_return_share * peak.rate() {
+    return Favorite { spot, direction: :both }
+  }
+
+  Favorite { spot, direction: if heading_of(spot) == :east { :east } else { :west } }
+}
+
+type Pool { firings: Int = 0, time: Int = 0 }
+
+// A bin is pooled with its neighbors, so that one lucky firing doesn't make a favorite.
+fn pool(maps: Maps, cell: Size, center: Spot) -> Pool {
+  var sum = Pool {}
+  for bin in max(bin_of(center) - 1, 0)..min(bin_of(center) + 2, bin_count) {
+    spot = heading_of(center).spot(bin)
+    sum.firings += maps.firings[cell][spot]
+    sum.time += maps.time[spot]
+  }
+
+  sum
+}
+
+fn Pool.rate(self) -> F64 {
+  if @time == 0 { 0.0 } else { F64(@firings) * F64(second) / F64(@time) }
+}
