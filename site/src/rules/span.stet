@@ -30,3 +30,16 @@ pub fn Span.overlaps(self, other: Span) -> Bool {
 
   max(@from, other.from) < min(@to, other.to)
 }
+
+pub fn Span.holds(self, inner: Span) -> Bool { @from <= inner.from and inner.to <= @to }
+
+// Cuts the span into pieces of the given length, of which the last may be shorter.
+pub fn Span.pieces(self, length: Time) -> List<Span> {
+  require length > 0
+  claim every piece in result { @holds(piece) }
+
+  var pieces = List<Span>()
+  for from in @from..@to by length { pieces.push(Span { from, to: min(from + length, @to) }) }
+
+  pieces
+}

@@ -1,0 +1,65 @@
+import ./samples { small_recording, small_runs }
+import ./track { Heading }
+
+fn read_run(recording: Recording, number: Size) -> List<Reading> {
+  runs = small_runs()
+  read_left_out(recording, Maps(recording, runs), 3, runs[number].span, 200)
+}
+
+test "the chances are those that Bayes' rule gives by hand" {
+  // Without the last run, the three cells' rates going east through bins 1 to 3 are (10, 20, 0),
+  // (10, 0, 0) and (10, 0, 15). Coming back they're (10, 10, 0), (10, 0, 0) and (10, 0, 0).
+  // From 3.4 s to 3.6 s, the first cell fires twice and the third five times.
+  likelihood = [(10.0, 20.0, 0.0), (10.0, 0.0, 0.0), (10.0, 0.0, 15.0), (10.0, 10.0, 0.0)].map(
+    ((a, b, c)) => (a + 0.2).powi(2) * (c + 0.2).powi(5) / (a + b + c + 0.6).powi(7)
+  )
+  bins = [likelihood[0] + likelihood[3], 2.0 * likelihood[1], likelihood[2] + likelihood[1]]
+
+  reading = read_run(small_recording(), 2)[2]
+  expect reading.span == Span { from: 3400, to: 3600 }
+  expect reading.firings == 7 and reading.best == Heading.east.spot(3)
+  for i, expected in bins {
+    expect (reading.chances[i + 1] * bins.sum() / expected).is_near(1.0, 1e-9)
+  }
+}
+
+test "a place that only this run visited can't be read" {
+  readings = read_run(small_recording(), 2)
+  expect readings.size == 4
+  expect readings.all(reading => reading.chances[4] == 0.0 and bin_of(reading.best) != 4)
+}
+
+test "a run's readings are the same wherever the rat really was in it" (bin: track.Bin) {
+  recording = small_recording()
+  run = each(0..3)
+  span = small_runs()[run].span
+  var places = recording.route.places
+  places[span.from / 20..span.to / 20].fill(middle_of(bin))
+  moved = Recording { ..recording, route: track.Route { places } }
+  expect read_run(moved, run) == read_run(recording, run)
+}
+
+test "a run can't be read if there's no other" {
+  (recording, run) = (small_recording(), small_runs()[0])
+  expect read_left_out(recording, Maps(recording, [run]), 3, run.span, 200).is_empty()
+}
+
+test "a step with no firings has no reading, and a cell that isn't listened to adds none" {
+  recording = small_recording()
+  maps = Maps(recording, small_runs())
+  rest = Span { from: 1410, to: 1630 }
+  expect Decoder(maps, 3)
+      .read(recording, rest, 50)
+      .map(reading => (reading.span.from, reading.firings))
+    == [(1460, 2), (1560, 1)]
+  expect Decoder(maps, 2).read(recording, rest, 50).map(reading => reading.firings) == [1, 1]
+}
+
+test "a flood of firings still gives chances that add up to 1" {
+  var recording = small_recording()
+  recording.cells[1] = Train(List.filled(5000, 1300))
+  rest = Span { from: 1200, to: 1400 }
+  [reading] =
+    Decoder(Maps(recording, small_runs()), 3).read(recording, rest, 200) else panic("one step")
+  expect reading.chances.sum().is_near(1.0, 1e-9)
+}
