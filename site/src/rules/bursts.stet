@@ -1,0 +1,50 @@
+// Finds the moments in a rest when many cells fire together.
+import ./span { Span, Time }
+import ./train { Train }
+
+// A burst has no silence longer than this many milliseconds, and at least this many cells take
+// part.
+const longest_silence = 25
+const fewest_cells = 8
+
+pub data Stretch { span: Span, is_burst: Bool }
+
+// Cuts a rest into bursts and the quiet stretches round them.
+pub fn divide_rest(cells: [Train], rest: Span) -> List<Stretch> {
+  claim every stretch in result { rest.holds(stretch.span) }
+
+  var stretches = List<Stretch>(), quiet_from = rest.from
+  for flurry in flurries(cells, rest) {
+    if cells.count(cell => cell.count(flurry) > 0) < fewest_cells { continue }
+    stretches.push(Stretch { span: Span { from: quiet_from, to: flurry.from }, is_burst: false })
+    stretches.push(Stretch { span: flurry, is_burst: true })
+    quiet_from = flurry.to
+  }
+
+  stretches.push(Stretch { span: Span { from: quiet_from, to: rest.to }, is_burst: false })
+  stretches
+}
+
+// The spans in which enough firings follow one another with no long silence.
+fn flurries(cells: [Train], rest: Span) -> List<Span> {
+  claim every flurry in result { rest.holds(flurry) }
+
+  times = all_firings(cells, rest)
+  var found = List<Span>(), first = 0
+  for last, time in times {
+    if times.get(last + 1) is some(next) and next - time <= longest_silence { continue }
+    if last + 1 - first >= fewest_cells { found.push(Span { from: times[first], to: time + 1 }) }
+    first = last + 1
+  }
+
+  found
+}
+
+fn all_firings(cells: [Train], rest: Span) -> List<Time> {
+  claim every time in result { rest.has(time) }
+
+  var times = List<Time>()
+  for cell in cells { times.extend(cell.during(rest)) }
+
+  times.sorted()
+}

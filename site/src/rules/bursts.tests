@@ -1,0 +1,39 @@
+const rest = Span { from: 1000, to: 2000 }
+
+// Each cell fires once, `gap` after the one before.
+fn in_turn(cell_count: Size, start: Time, gap: Time) -> List<Train> {
+  List.filled_by(cell_count, cell => Train([start + cell * gap]))
+}
+
+fn bursts_of(cells: [Train]) -> List<Span> {
+  divide_rest(cells, rest).filter(stretch => stretch.is_burst).map(stretch => stretch.span)
+}
+
+test "a burst runs from its first firing to its last, with quiet on each side" {
+  expect divide_rest(in_turn(8, 1200, 25), rest) == [
+    Stretch { span: Span { from: 1000, to: 1200 }, is_burst: false },
+    Stretch { span: Span { from: 1200, to: 1376 }, is_burst: true },
+    Stretch { span: Span { from: 1376, to: 2000 }, is_burst: false },
+  ]
+}
+
+test "too few cells, long silences and one busy cell don't make a burst" {
+  expect bursts_of(in_turn(7, 1200, 5)).is_empty()
+  expect bursts_of(in_turn(20, 1200, 26)).is_empty()
+  expect bursts_of([Train(List.filled_by(50, i => 1200 + 3 * i))]).is_empty()
+}
+
+test "a burst is cut off where the rest ends" {
+  expect bursts_of(in_turn(30, 1900, 10)) == [Span { from: 1900, to: 1991 }]
+}
+
+test "the stretches fill the rest, with no gap or overlap" (cells: List<List<u8>>) {
+  trains = cells.map(times => Train(times.map(time => 950 + Int(time))))
+  var reached = rest.from
+  for stretch in divide_rest(trains, rest) {
+    expect stretch.span.from == reached
+    reached = stretch.span.to
+  }
+
+  expect reached == rest.to
+}

@@ -1,0 +1,65 @@
+// A sweep is a burst in which the place that's read travels steadily along the track.
+import ./decoder { Reading }
+import ./span { Span }
+import ./track { Heading, Place, heading_of }
+
+// A lone firing may be a stray, so only readings with more are used.
+const fewest_firings = 2
+const fewest_readings = 5
+
+// Place has to follow time this closely, as a correlation, for at least this many millimeters.
+const least_correlation = 0.85
+const shortest_sweep = 600
+
+// A sweep is reversed if it travels one way through the cells that mark the other.
+pub data Sweep { span: Span, from: Place, to: Place, speed: F64, is_reversed: Bool }
+
+pub fn find_sweep(burst: Span, readings: [Reading]) -> Sweep? {
+  firm = readings.filter(reading => reading.firings >= fewest_firings)
+  if firm.size < fewest_readings { return none }
+
+  line = try fit_line(firm)
+  from = line.place_at(firm[0].span.middle())
+  to = line.place_at(firm[firm.size - 1].span.middle())
+  if line.correlation.abs() < least_correlation or (to - from).abs() < shortest_sweep {
+    return none
+  }
+
+  // Millimeters a millisecond are meters a second.
+  is_reversed = usual_heading(firm) != Heading.between(from, to)
+  Sweep { span: burst, from, to, speed: line.slope.abs(), is_reversed }
+}
+
+fn usual_heading(readings: [Reading]) -> Heading {
+  votes = readings.sum(reading => reading.firings * heading_of(reading.best).sign)
+  if votes >= 0 { :east } else { :west }
+}
+
+type Line { mean_time: F64, mean_place: F64, slope: F64, correlation: F64 }
+
+// Fits place to time by least squares. There's no line if the place never changes.
+fn fit_line(readings: [Reading]) -> Line? {
+  mean_time = mean(readings, reading => F64(reading.span.middle()))
+  mean_place = mean(readings, reading => F64(reading.place()))
+  time_spread = mean(readings, reading => (F64(reading.span.middle()) - mean_time).powi(2))
+  place_spread = mean(readings, reading => (F64(reading.place()) - mean_place).powi(2))
+  if time_spread == 0.0 or place_spread == 0.0 { return none }
+
+  covariance = mean(readings, reading => {
+    (F64(reading.span.middle()) - mean_time) * (F64(reading.place()) - mean_place)
+  })
+
+  correlation = covariance / (time_spread * place_spread).sqrt()
+  Line { mean_time, mean_place, slope: covariance / time_spread, correlation }
+}
+
+// Each reading counts once for each of its firings.
+fn mean(readings: [Reading], value: fn(Reading) -> F64) -> F64 {
+  total = readings.sum(reading => F64(reading.firings) * value(reading))
+  total / F64(readings.sum(reading => reading.firings))
+}
+
+fn Line.place_at(self, time: Int) -> Place {
+  place = @mean_place + @slope * (F64(time) - @mean_time)
+  place.round().to_int_clamped(0, track.track_length - 1)
+}

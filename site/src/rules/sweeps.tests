@@ -1,0 +1,29 @@
+const burst = Span { from: 0, to: 200 }
+
+// One reading every 20 ms, at each of these bins.
+fn sweep_through(bins: [Int], heading: Heading, firings: Int = 3) -> Sweep? {
+  readings = List.filled_by(bins.size, i => Reading {
+    span: Span { from: 20 * i, to: 20 * i + 20 },
+    firings,
+    best: heading.spot(bins[i]),
+    chances: [],
+  })
+
+  find_sweep(burst, readings)
+}
+
+test "a steady march is a sweep, and it's reversed if its cells mark the other way" {
+  expect sweep_through([2, 6, 10, 14, 18], :east)
+    == Sweep { span: burst, from: 125, to: 925, speed: 10.0, is_reversed: false }
+  expect sweep_through([18, 15, 12, 9, 6], :east)
+    == Sweep { span: burst, from: 925, to: 325, speed: 7.5, is_reversed: true }
+  expect sweep_through([18, 15, 12, 9, 6], :west)?.is_reversed == false
+}
+
+test "a jumble, a shuffle on the spot and too little evidence aren't sweeps" {
+  expect sweep_through([2, 50, 10, 44, 18, 55], :east) is none
+  expect sweep_through([2, 3, 4, 5, 6], :east) is none
+  expect sweep_through([9, 9, 9, 9, 9], :east) is none
+  expect sweep_through([2, 12, 22, 32], :east) is none
+  expect sweep_through([2, 6, 10, 14, 18], :east, firings: 1) is none
+}
