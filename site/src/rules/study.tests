@@ -1,0 +1,76 @@
+import ../invent/ripples { Ripple }
+import ../invent/session { invent_session }
+import ./train { Train }
+
+test median {
+  []           => none
+  [9, 1, 4]    => 4
+  [9, 1, 4, 2] => 3
+}
+
+test "runs are read to within a bin, and worse with few cells" {
+  recording = invent_session(each(1..=3)).recording
+  study = Study(recording, Choices {})
+  usual_error = study.error else panic("some runs are read")
+  expect usual_error <= 50 and study.percent_read() >= 95
+  expect study.reports.all(report => report.error is some(error) and error <= 150)
+
+  few = Study(recording, Choices { cell_count: 5 })
+  expect few.error is some(error) and error > 2 * usual_error
+  expect few.percent_read() < 80
+}
+
+fn is_replay(ripple: Ripple, sweep: Sweep) -> Bool {
+  :replay(from, to, heading) = ripple.content else return false
+  ripple.span.overlaps(sweep.span)
+    and (to > from) == (sweep.to > sweep.from)
+    and sweep.is_reversed == ((to > from) != (heading == :east))
+}
+
+test "nearly every invented replay is found, the right way round, and little else" {
+  session = invent_session(each(1..=3))
+  sweeps = Study(session.recording, Choices {}).sweeps
+  replays = session.ripples.count(ripple => ripple.content != :jumble)
+  found = sweeps.count(sweep => session.ripples.any(ripple => is_replay(ripple, sweep)))
+  expect found * 100 >= replays * 85
+  expect found * 100 >= sweeps.size * 98
+}
+
+test "a cell that fires in only one run tells the decoder nothing about that run" {
+  route = invent_session(1).recording.route
+  time = find_runs(route)[each(0, 70)].span.middle()
+  study = Study(Recording { route, cells: [Train([time, time, time]), Train([])] }, Choices {})
+  [reading] = study.readings else panic("the cell fires at just one moment")
+
+  // Its own maps would point straight at the rat. The others leave every visited bin as likely.
+  expect reading.certainty() < 0.02
+}
+
+test "maps from before the gate opened are blank beyond it, and nothing is read there" {
+  recording = invent_session(1).recording
+  last_run = find_runs(recording.route).count(run => run.span.from < track.gate_opens)
+  study = Study(recording, Choices { last_run })
+  gate = track.bin_at(track.gate_place)
+  expect study.maps.runs.size == last_run
+  expect study.maps.visited_spots().all(spot => track.bin_of(spot) < gate)
+  expect study.readings.all(reading => reading.chances[gate..].sum() == 0.0)
+}
+
+test "with maps from one run, that's the only run that can't be read" {
+  study = Study(invent_session(1).recording, Choices { first_run: 3, last_run: 3 })
+  for i, report in study.reports { expect (report.error is none) == (i == 2) }
+}
+
+test "looking up readings agrees with going through them all" {
+  study = Study(invent_session(1).recording, Choices {})
+  for i in 1..study.readings.size {
+    expect study.readings[i - 1].span.to <= study.readings[i].span.from
+  }
+
+  for time in [0, 7001, study.sweeps[0].span.from, study.reports[9].run.span.to, span.hour] {
+    around = Span { from: max(time - 700, 0), to: time }
+    expect study.reading_at(time) == study.readings.first_where(reading => reading.span.has(time))
+    expect study.readings_in(around)
+      == study.readings.filter(reading => reading.span.overlaps(around))
+  }
+}
