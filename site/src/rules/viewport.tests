@@ -1,0 +1,13 @@
+test "a viewport is kept inside the hour" {
+  expect Viewport(-5.0, 1000.0).span() == Span { from: 0, to: 1000 }
+  expect Viewport(9e9, 1000.0).span() == Span { from: hour - 1000, to: hour }
+  expect Viewport(500.0, 9e9).span() == span.whole_hour
+  expect Viewport.centered(500.0, 1.0).span() == Span { from: 450, to: 550 }
+  expect Viewport(F64.nan(), F64.nan()).span() == Span { from: 0, to: 100 }
+}
+
+test "firings that share a column make one mark" {
+  cell = Train([999, 1000, 1009, 1010, 1500, 1999, 2000])
+  expect Viewport(1000.0, 1000.0).marks(cell, 100).map(mark => (mark.column, mark.firings))
+    == [(0, 2), (1, 1), (50, 1), (99, 1)]
+}
