@@ -18,6 +18,18 @@
   --cursor: #ffd98a;
 }
 
+/* The look's own parts take the same night colors. */
+:root, .dark {
+  --background: var(--night);
+  --card: var(--panel);
+  --popover: #1a2338;
+  --muted: #1a2338;
+  --accent: #222e49;
+  --border: var(--line);
+  --foreground: var(--ink);
+  --muted-foreground: var(--dim);
+}
+
 html, body { background: var(--night); color: var(--ink) }
 
 main {
@@ -39,5 +51,18 @@ canvas { display: block; width: 100%; height: 100% }
 
 .waiting { display: flex; justify-content: center; align-items: center; gap: 10px; height: 60vh; color: var(--dim) }
 
-.bench { padding: 12px 16px; border: 1px solid var(--line); border-radius: 12px; background: var(--panel) }
-.raster { height: 280px; background: var(--well) }
+.bench {
+  --gutter: 44px;
+  --side: 264px;
+
+  display: grid;
+  grid-template-columns: minmax(0, 1fr);
+  gap: 8px;
+  padding: 12px 16px;
+  border: 1px solid var(--line);
+  border-radius: 12px;
+  background: var(--panel);
+}
+
+.toolbar { display: flex; flex-wrap: wrap; align-items: center; justify-content: space-between; gap: 6px 14px }
+.tools { display: flex; align-items: center; gap: 2px }

@@ -1,8 +1,9 @@
-import ./rules/lanes { Order }
+import widgets/tooltips
 import ./rules/study { Choices }
 import ./state/lab
-import ./state/lineup
-import ./views/raster { Raster }
+import ./views/overview { Overview }
+import ./views/timeline { Timeline }
+import ./views/toolbar { Toolbar }
 
 task meet_first_rat { await lab.load(1, Choices {}) }
 
@@ -16,21 +17,15 @@ view Page() {
     </header>
     if lab.is_ready {
       <section class="bench" aria-label="The recording">
-        <div class="toolbar">
-          <div class="segmented" role="group" aria-label="Order of the lanes">
-            for order in Order.all {
-              <button aria-pressed={lineup.order == order} on.click={lineup.sort(order)}>
-                {order.label}
-              </button>
-            }
-          </div>
-        </div>
-        <Raster/>
+        <Toolbar/>
+        <Overview/>
+        <Timeline/>
       </section>
     } else {
       <p class="waiting" role="status">
         <span class="spinner"></span>"The rat is running its hour…"
       </p>
     }
+    <tooltips.Tooltips/>
   </main>
 }

@@ -1,6 +1,7 @@
 // What the page tests share.
-import test_tabs { BrowserTab, TestColor, open_tab, wait }
+import test_tabs { BrowserTab, TestColor, css, open_tab, wait }
 import ./invent/session { Session, invent_session }
+import ./rules/span { Span }
 import ./views/colors { Color }
 
 pub fn open_page() -> BrowserTab {
@@ -19,5 +20,37 @@ pub fn first_session() -> Session { invent_session(1) }
 // A canvas rounds the colors of pixels that aren't opaque.
 pub fn is_color(pixel: TestColor, color: Color) -> Bool {
   pixel.a > 0
-    and (pixel.r - color.red).abs() + (pixel.g - color.green).abs() + (pixel.b - color.blue).abs() <= 9
+    and (pixel.r - color.red).abs() + (pixel.g - color.green).abs() + (pixel.b - color.blue).abs()
+      <= 9
+}
+
+// Reads a time such as 12:03.250.
+pub fn time_in(text: Str) -> Int {
+  (minutes, some(seconds)) = text.cut(':') else panic("a time has a colon")
+  whole_minutes = minutes.to_int() else panic("minutes are a number")
+  60_000 * whole_minutes + (seconds.replace(".", "").to_int() else panic("seconds are a number"))
+}
+
+// The part of the hour that the time axis says it shows.
+pub fn shown(tab: BrowserTab) -> Span {
+  ["Showing", from, "to", to] =
+    tab.name_of(css(".time-axis")).words().list() else panic("the axis is labeled with its ends")
+  Span { from: time_in(from), to: time_in(to) }
+}
+
+// The plots, as they are at one moment.
+pub data Screen { span: Span, width: F64 }
+
+pub fn screen_of(tab: BrowserTab) -> Screen {
+  Screen { span: shown(tab), width: tab.bounding_box(css(".plots")).width }
+}
+
+// How many pixels from the plots' left edge a time should be drawn.
+pub fn Screen.x(self, time: F64) -> F64 { @width * (time - F64(@span.from)) / F64(@span.length()) }
+
+pub fn drag(tab: BrowserTab, target: Str, from_x: F64, to_x: F64, y: F64 = 10.0) {
+  tab.point_at(target, from_x, y)
+  tab.pointer_down()
+  tab.point_at(target, to_x, y)
+  tab.pointer_up()
 }

@@ -28,6 +28,7 @@ pub data Study {
   choices: Choices,
   maps: Maps,
   favorites: List<Favorite?>,
+  rests: List<Span>,
   reports: List<RunReport> = [],
   error: Int? = none,
   readings: List<Reading> = [],
@@ -39,7 +40,7 @@ pub fn Study.new(recording: Recording, choices: Choices) -> Study {
   maps = Maps(recording, chosen_runs(runs, choices))
   favorites = List.filled_by(recording.cells.size, cell => find_favorite(maps, cell))
 
-  var study = Study { choices, maps, favorites }
+  var study = Study { choices, maps, favorites, rests: rests_around(runs) }
   study.read_runs(recording, runs)
   study.read_rests(recording, runs)
   study.readings.sort_by(reading => reading.span.from)

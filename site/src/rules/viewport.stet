@@ -47,6 +47,31 @@ pub fn Viewport.span(self) -> Span {
   Span { from, to: (@from + @length).ceil().to_int_clamped(from, hour) }
 }
 
+// Magnifies the picture, and keeps the time that's at `share` where it is.
+pub fn Viewport.zoomed(self, scale: F64, share: F64) -> Viewport {
+  length = fit(@length / scale, shortest_view, longest_view)
+  Viewport(@from + share * (@length - length), length)
+}
+
+// Moves on by a share of the screen.
+pub fn Viewport.panned(self, share: F64) -> Viewport { Viewport(@from + share * @length, @length) }
+
+// The smallest viewport that shows both.
+pub fn Viewport.joined(self, other: Viewport) -> Viewport {
+  from = min(@from, other.from)
+  Viewport(from, max(@from + @length, other.from + other.length) - from)
+}
+
+// Goes part of the way to `goal`. The scale changes at an even pace, about a point that stays
+// still.
+pub fn Viewport.toward(self, goal: Viewport, share: F64) -> Viewport {
+  if share >= 1.0 { return goal }
+  length = @length * (goal.length / @length).pow(share)
+  growth = goal.length - @length
+  moved = if growth.abs() < 1.0 { share } else { (length - @length) / growth }
+  Viewport(@from + moved * (goal.from - @from), length)
+}
+
 // A column of pixels in a lane, and how many firings fall in it.
 pub data Mark { column: Int, firings: Int }
 

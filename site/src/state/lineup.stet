@@ -22,6 +22,7 @@ task slide_lanes {
   if @depths.size != goals.size { @depths = goals }
   starts = @depths
   await animate(900ms, share => {
-    @depths = List.filled_by(goals.size, cell => starts[cell] + share * (goals[cell] - starts[cell]))
+    @depths =
+      List.filled_by(goals.size, cell => starts[cell] + share * (goals[cell] - starts[cell]))
   })
 }

@@ -1,0 +1,37 @@
+// The strip above the lanes that marks the runs, the rests and the sweeps.
+import ../rules/span { Span }
+import ../state/camera
+import ../state/lab
+
+pub view Band() {
+  live shown = camera.viewport.span()
+
+  <div class="band">
+    for i, rest in lab.study.rests key i {
+      // A rest is only a label, so one that's too narrow for that isn't drawn.
+      if width_of(rest) > 5.0 { <Stretch class="rest" span={rest} label="rest"/> }
+    }
+    for i, report in lab.study.reports key i {
+      run = report.run
+      if run.span.overlaps(@shown) {
+        <Stretch class="run" span={run.span} label="run {i + 1} {run.heading.arrow}"/>
+      }
+    }
+    for i, sweep in lab.study.sweeps key i {
+      if sweep.span.overlaps(@shown) {
+        <Stretch class="sweep" span={sweep.span} label="sweep {i + 1}"/>
+      }
+    }
+  </div>
+}
+
+view Stretch(span: Span, label: Str, ...div) {
+  <div style.left="{max(camera.percent(span.from), 0.0)}%" style.width="{width_of(span)}%" ...>
+    <span>{label}</span>
+  </div>
+}
+
+// How much of the screen the span covers, in percent.
+fn width_of(span: Span) -> F64 {
+  min(camera.percent(span.to), 100.0) - max(camera.percent(span.from), 0.0)
+}

@@ -1,0 +1,59 @@
+// The plots that share the time axis, and the gestures that move them.
+import extra/gestures
+import ../rules/ruler
+import ../rules/words
+import ../state/camera
+import ./band { Band }
+import ./raster { Raster }
+
+pub view Timeline() {
+  <div class="timeline">
+    <div class="lane-names"><span>"40 cells"</span></div>
+    <Plots/>
+    <TimeAxis/>
+  </div>
+}
+
+view Plots() {
+  var pointers = gestures.Pointers.new()
+  var taps = gestures.Taps.new()
+
+  fn lift(event: PointerEvent) {
+    if not @pointers.lift(event) { return }
+    if @taps.is_double(event) { camera.zoom(5.0, share: event.x / event.width) }
+  }
+
+  <div
+    class="plots"
+    on.pointerdown={if event.button == 0 { @pointers.press(event) }}
+    on.pointermove={if @pointers.move(event) is some(motion) { camera.follow(motion, event.width) }}
+    on.pointerup={lift(event)}
+    on.pointercancel={@pointers.cancel(event)}
+    on.wheel={turn_wheel(event)}
+  >
+    <Band/>
+    <Raster/>
+  </div>
+}
+
+// A plain turn of the wheel is left to scroll the page.
+fn turn_wheel(event: PointerEvent) {
+  motion = gestures.wheel(event)
+  if motion.scale == 1.0 and motion.dx.abs() <= motion.dy.abs() { return }
+  event.prevent_default()
+  camera.follow(motion, event.width)
+}
+
+view TimeAxis() {
+  live span = camera.viewport.span()
+
+  <div
+    class="time-axis"
+    role="img"
+    aria-label="Showing {words.clock(@span.from)} to {words.clock(@span.to)}"
+  >
+    for tick in ruler.ticks(camera.viewport) {
+      <span style.left="{camera.percent(tick.time)}%">{tick.label}</span>
+    }
+  </div>
+}
