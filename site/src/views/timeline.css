@@ -1,14 +1,16 @@
 .timeline {
   display: grid;
   grid-template:
-    "names plots" 18px
-    "names plots" var(--lanes-height)
-    ".     axis" 18px
+    "names  plots" 18px
+    "names  plots" var(--lanes-height)
+    "places plots" var(--position-height)
+    ".      axis" 18px
     / var(--gutter) minmax(0, 1fr);
   row-gap: 2px;
   user-select: none;
 
   --lanes-height: 280px;
+  --position-height: 180px;
 }
 
 .plots {

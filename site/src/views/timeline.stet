@@ -4,11 +4,13 @@ import ../rules/ruler
 import ../rules/words
 import ../state/camera
 import ./band { Band }
+import ./position { PlaceAxis, PositionPlot }
 import ./raster { Raster }
 
 pub view Timeline() {
   <div class="timeline">
     <div class="lane-names"><span>"40 cells"</span></div>
+    <PlaceAxis/>
     <Plots/>
     <TimeAxis/>
   </div>
@@ -33,6 +35,7 @@ view Plots() {
   >
     <Band/>
     <Raster/>
+    <PositionPlot/>
   </div>
 }
 

@@ -1,0 +1,97 @@
+// The rat's true place over time, on top of the place that's read from its cells.
+import browser
+import ../rules/decoder { Reading }
+import ../rules/track { Bin, bin_count, bin_of, gate_opens, gate_place, track_length }
+import ../state/camera
+import ../state/lab
+import ./canvas { Canvas, Sheet }
+import ./colors { color_of_bin }
+
+// A view that's longer than this has readings thinner than a pixel, so it shows only their best
+// bins.
+const longest_detailed_view = 200_000.0
+
+const faintest_chance = 0.02
+
+const bin_colors = List.filled_by(bin_count, bin => color_of_bin(bin).css())
+
+pub view PositionPlot() {
+  <Canvas
+    class="position"
+    aria-label="The rat's true place as a white line, over the place that's read from its cells"
+    shows={(lab.edition, camera.viewport)}
+    on.paint={paint_position(value)}
+  />
+}
+
+pub view PlaceAxis() {
+  <div class="place-axis" aria-hidden="true">
+    <span>"3 m"</span>
+    <span>"2 m"</span>
+    <span>"1 m"</span>
+    <span>"0"</span>
+  </div>
+}
+
+fn paint_position(sheet: Sheet) {
+  paint_gate(sheet)
+  for reading in lab.study.readings_in(camera.viewport.span()) { paint_reading(sheet, reading) }
+
+  paint_route(sheet)
+}
+
+fn x_of(sheet: Sheet, time: Int) -> F64 { sheet.width * camera.viewport.share_of(F64(time)) }
+
+fn y_of(sheet: Sheet, place: Int) -> F64 { sheet.height * (1.0 - F64(place) / F64(track_length)) }
+
+// Shades the part of the track that's shut off.
+fn paint_gate(sheet: Sheet) {
+  right = min(x_of(sheet, gate_opens), sheet.width)
+  if right <= 0.0 { return }
+
+  pen = sheet.pen
+  pen.fill_style = "#141b2d"
+  pen.fill_rect(0, 0, right, y_of(sheet, gate_place))
+  if right < 110.0 * sheet.ratio { return }
+
+  pen.fill_style = "#8492ad"
+  pen.font = "{11.0 * sheet.ratio}px sans-serif"
+  pen.fill_text("behind the gate", 8.0 * sheet.ratio, 16.0 * sheet.ratio)
+}
+
+fn paint_reading(sheet: Sheet, reading: Reading) {
+  if camera.viewport.length > longest_detailed_view {
+    paint_bin(sheet, reading, bin_of(reading.best))
+    return
+  }
+
+  for bin, chance in reading.chances {
+    if chance >= faintest_chance { paint_bin(sheet, reading, bin) }
+  }
+}
+
+// The likelier the bin, the brighter it is.
+fn paint_bin(sheet: Sheet, reading: Reading, bin: Bin) {
+  left = x_of(sheet, reading.span.from).round()
+  right = max(x_of(sheet, reading.span.to).round(), left + 1.0)
+  top = y_of(sheet, (bin + 1) * track.bin_length).round()
+  bottom = y_of(sheet, bin * track.bin_length).round()
+  sheet.pen.global_alpha = min(1.0, 3.5 * reading.chances[bin])
+  sheet.pen.fill_style = bin_colors[bin]
+  sheet.pen.fill_rect(left, top, right - left, bottom - top)
+}
+
+fn paint_route(sheet: Sheet) {
+  (pen, viewport, route) = (sheet.pen, camera.viewport, lab.route)
+  is_detailed = viewport.length <= longest_detailed_view
+  pen.global_alpha = if is_detailed { 0.95 } else { 0.45 }
+  pen.stroke_style = "white"
+  pen.line_width = sheet.ratio * if is_detailed { 1.25 } else { 0.75 }
+  pen.line_join = :round
+  pen.begin_path()
+  for x in 0..=sheet.width.to_int_clamped() {
+    pen.line_to(x, y_of(sheet, route.at(viewport.time_at(F64(x) / sheet.width))))
+  }
+
+  pen.stroke()
+}

@@ -1,0 +1,36 @@
+import test_tabs { BrowserTab, TestColor, css }
+import ../browsing { Screen, first_session, is_color, open_page, screen_of }
+import ../rules/study { Choices, Study }
+
+with test_tabs
+
+fn pixel(tab: BrowserTab, screen: Screen, time: Int, place: Int) -> TestColor {
+  height = tab.bounding_box(css(".position")).height
+  tab.color_at(css(".position"), screen.x(F64(time)), height * (1.0 - F64(place) / 3000.0))
+}
+
+test "the white line is the true place, and the color is the place that's read" {
+  recording = first_session().recording
+  study = Study(recording, Choices {})
+  tab = open_page()
+  screen = screen_of(tab)
+
+  rest = study.rests.first_where(rest => screen.span.holds(rest)) else panic("a rest is in view")
+  line = pixel(tab, screen, rest.from + 200, recording.route.at(rest.from + 200))
+  expect min(line.r, min(line.g, line.b)) > 170 and line.a > 100
+
+  // In a sweep the two are far apart, so the line isn't in the way.
+  sweep = study.sweeps.first_where(sweep => screen.span.holds(sweep.span))
+    else panic("a sweep is in view")
+  reading = study.readings_in(sweep.span).max_by(reading => {
+    (reading.certainty() > 0.3, (reading.place() - recording.route.at(reading.span.from)).abs())
+  }) else panic("a sweep has readings")
+
+  left_edge = screen.x(F64(reading.span.from)).round()
+  height = tab.bounding_box(css(".position")).height
+  glow = tab.color_at(css(".position"), left_edge, height * (1.0 - F64(reading.place()) / 3000.0))
+  expect is_color(glow, color_of_bin(bin_of(reading.best)))
+
+  // The rat never gets to the very end of the track.
+  expect pixel(tab, screen, sweep.span.middle(), 40).a == 0
+}
