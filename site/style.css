@@ -56,13 +56,17 @@ canvas { display: block; width: 100%; height: 100% }
   --side: 264px;
 
   display: grid;
-  grid-template-columns: minmax(0, 1fr);
-  gap: 8px;
+  grid-template:
+    "toolbar  count"
+    "overview count"
+    "timeline ."
+    / minmax(0, 1fr) var(--side);
+  gap: 6px 28px;
   padding: 12px 16px;
   border: 1px solid var(--line);
   border-radius: 12px;
   background: var(--panel);
 }
 
-.toolbar { display: flex; flex-wrap: wrap; align-items: center; justify-content: space-between; gap: 6px 14px }
+.toolbar { display: flex; grid-area: toolbar; flex-wrap: wrap; align-items: center; justify-content: space-between; gap: 6px 14px }
 .tools { display: flex; align-items: center; gap: 2px }

@@ -1,6 +1,7 @@
 import widgets/tooltips
 import ./rules/study { Choices }
 import ./state/lab
+import ./views/count { Count }
 import ./views/overview { Overview }
 import ./views/timeline { Timeline }
 import ./views/toolbar { Toolbar }
@@ -20,6 +21,7 @@ view Page() {
         <Toolbar/>
         <Overview/>
         <Timeline/>
+        <Count/>
       </section>
     } else {
       <p class="waiting" role="status">

@@ -54,3 +54,14 @@ pub fn drag(tab: BrowserTab, target: Str, from_x: F64, to_x: F64, y: F64 = 10.0)
   tab.point_at(target, to_x, y)
   tab.pointer_up()
 }
+
+pub fn set_cursors(tab: BrowserTab, from: Str, to: Str) {
+  tab.type("From", from)
+  tab.press("enter")
+  tab.type("To", to)
+  tab.press("enter")
+}
+
+pub fn cursors_of(tab: BrowserTab) -> Span {
+  Span { from: time_in(tab.value("From")), to: time_in(tab.value("To")) }
+}

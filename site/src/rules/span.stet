@@ -43,3 +43,6 @@ pub fn Span.pieces(self, length: Time) -> List<Span> {
 
   pieces
 }
+
+// The span between two times, whichever comes first.
+pub fn Span.between(a: Time, b: Time) -> Span { Span { from: min(a, b), to: max(a, b) } }

@@ -16,3 +16,23 @@ pub fn duration(length: Int) -> Text {
 }
 
 pub fn centimeters(millimeters: Int) -> Text { "{(millimeters + 5) / 10} cm" }
+
+// Reads a time such as 12:03.25, 12:03 or 723.25, with a point or a comma. It's none for a time
+// that isn't in the hour, or that's finer than a millisecond.
+pub fn parse_clock(text: Str) -> Time? {
+  tidy = text.trim().replace(",", ".")
+  (before_colon, after_colon) = tidy.cut(':')
+  seconds_text = after_colon else return parse_seconds(tidy)
+  minutes = try before_colon.parse_digits(10)
+  rest = try parse_seconds(seconds_text)
+  if minutes > 60 or rest >= minute { return none }
+  Time.of(minutes * minute + rest)
+}
+
+fn parse_seconds(text: Str) -> Time? {
+  (whole, fraction) = text.cut('.')
+  seconds = try Time.of(try whole.parse_digits(10))
+  places = fraction else ""
+  if places.size > 3 { return none }
+  Time.of(seconds * second + try places.pad_end(3, fill: '0').parse_digits(10))
+}

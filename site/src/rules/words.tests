@@ -16,3 +16,25 @@ test centimeters {
   25   => "3 cm"
   2999 => "300 cm"
 }
+
+test parse_clock {
+  "12:03.25"              => 723_250
+  " 12:03,005 "           => 723_005
+  "12:03"                 => 723_000
+  "723.25"                => 723_250
+  "60:00"                 => 3_600_000
+  "60:00.001"             => none
+  "1:60"                  => none
+  "1:02.0001"             => none
+  "-1"                    => none
+  "1:"                    => none
+  ""                      => none
+  "9223372036854775807:0" => none
+  "9223372036854775807"   => none
+}
+
+test "a time reads back as it's written" (time: Time) { expect parse_clock(clock(time)) == time }
+
+test "no text makes the reader panic" (text: Text) {
+  expect parse_clock(text) is none or not text.is_blank()
+}

@@ -1,6 +1,8 @@
 .timeline {
   display: grid;
+  grid-area: timeline;
   grid-template:
+    ".      bar" 20px
     "names  plots" 18px
     "names  plots" var(--lanes-height)
     "places plots" var(--position-height)

@@ -4,6 +4,7 @@ import ../rules/ruler
 import ../rules/words
 import ../state/camera
 import ./band { Band }
+import ./cursor_bar { CursorBar, CursorLines }
 import ./position { PlaceAxis, PositionPlot }
 import ./raster { Raster }
 
@@ -11,6 +12,7 @@ pub view Timeline() {
   <div class="timeline">
     <div class="lane-names"><span>"40 cells"</span></div>
     <PlaceAxis/>
+    <CursorBar/>
     <Plots/>
     <TimeAxis/>
   </div>
@@ -36,6 +38,7 @@ view Plots() {
     <Band/>
     <Raster/>
     <PositionPlot/>
+    <CursorLines/>
   </div>
 }
 

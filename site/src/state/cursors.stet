@@ -1,0 +1,31 @@
+// The two cursors. They're kept as whole milliseconds and know nothing of the viewport, so no zoom
+// can change what lies between them.
+import ../rules/span { Span, Time, hour }
+import ../rules/train { count_firings }
+import ./lab
+
+pub table Cursor | label: Str {
+  first          | "First cursor"
+  second         | "Second cursor"
+}
+
+pub var between = Span { from: 5000, to: 11_000 }
+
+pub live firings = count_firings(lab.cells, @between)
+
+pub fn place(span: Span) { @between = span }
+
+pub fn time_of(cursor: Cursor) -> Time { if cursor == :first { @between.from } else { @between.to } }
+
+pub fn time_of_other(cursor: Cursor) -> Time {
+  time_of(if cursor == :first { :second } else { :first })
+}
+
+// A cursor that's sent past the other pushes it along.
+pub fn move(cursor: Cursor, to: Int) {
+  time = to.clamp(0, hour)
+  @between = match cursor {
+    :first => Span { from: time, to: max(time, @between.to) }
+    :second => Span { from: min(time, @between.from), to: time }
+  }
+}

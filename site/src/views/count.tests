@@ -1,0 +1,56 @@
+import test_tabs { BrowserTab, css, role }
+import ../browsing { cursors_of, first_session, open_page, set_cursors, settle }
+import ../rules/span { Span }
+
+with test_tabs
+
+fn count_by_hand(from: Int, to: Int) -> Text {
+  cells = first_session().recording.cells
+  cells.sum(cell => cell.times.count(time => from <= time < to)).with_commas()
+}
+
+fn count_shown(tab: BrowserTab) -> Text { tab.texts(css(".count strong")).join("") }
+
+test "the count is exact, and the same at every zoom" {
+  tab = open_page()
+  set_cursors(tab, "20:00.123", "47:13.007")
+  expected = count_by_hand(1_200_123, 2_833_007)
+  tab.click("Whole hour")
+  settle()
+  expect tab.texts(css(".reach")) == ["{expected} firings"]
+  while tab.is_enabled("Zoom in") {
+    expect count_shown(tab) == expected
+    tab.click("Zoom in")
+    settle()
+  }
+
+  expect count_shown(tab) == expected
+}
+
+test "a firing on the first cursor counts, and one on the second doesn't" {
+  time = first_session().recording.cells[0].times[0]
+  tab = open_page()
+  set_cursors(tab, words.clock(time), words.clock(time))
+  expect count_shown(tab) == "0"
+  tab.press_in("Second cursor", "shift+right")
+  expect tab.texts(css(".count p")) == ["1 firing between the cursors"]
+}
+
+test "cursors round the whole hour count every firing" {
+  tab = open_page()
+  tab.click("Whole hour")
+  tab.click("Put the cursors round the view")
+  total = first_session().recording.cells.sum(cell => Int(cell.times.size))
+  expect count_shown(tab) == total.with_commas()
+}
+
+test "a time that can't be read is explained, and moves nothing" {
+  tab = open_page()
+  set_cursors(tab, "10", "20")
+  tab.type("To", "61:00")
+  tab.press("enter")
+  expect tab.is_visible(role(:alert)) and count_shown(tab) == count_by_hand(10_000, 20_000)
+  tab.press("escape")
+  expect tab.count(css(".count small")) == 0
+  expect cursors_of(tab) == Span { from: 10_000, to: 20_000 }
+}

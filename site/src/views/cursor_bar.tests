@@ -1,0 +1,60 @@
+import test_tabs { BrowserTab, css }
+import ../browsing { Screen, cursors_of, drag, open_page, screen_of, set_cursors }
+
+with test_tabs
+
+const bar = css(".cursor-bar")
+
+// Whether the cursors' times, and their lines, are at these many pixels across.
+fn are_cursors_at(tab: BrowserTab, from_x: F64, to_x: F64) -> Bool {
+  (screen, span) = (screen_of(tab), cursors_of(tab))
+  left = tab.bounding_box(bar).x
+  lines = tab.bounding_boxes(css(".plots .line")).map(box => box.x - left)
+  screen.x(F64(span.from)).is_near(from_x, 1.0)
+    and screen.x(F64(span.to)).is_near(to_x, 1.0)
+    and lines[0].is_near(from_x, 1.5)
+    and lines[1].is_near(to_x, 1.5)
+}
+
+test "dragging along the bar places both cursors, and a click leaves them" {
+  tab = open_page()
+  drag(tab, bar, 700.0, 500.0)
+  expect are_cursors_at(tab, 500.0, 700.0)
+  drag(tab, bar, 100.0, 100.0)
+  expect are_cursors_at(tab, 500.0, 700.0)
+}
+
+test "a handle doesn't jump when it's grabbed, and can pass the other" {
+  tab = open_page()
+  drag(tab, bar, 500.0, 700.0)
+  drag(tab, bar, 706.0, 756.0)
+  expect are_cursors_at(tab, 500.0, 750.0)
+  drag(tab, bar, 495.0, 795.0)
+  expect are_cursors_at(tab, 750.0, 800.0)
+}
+
+test "Escape or an interrupted touch puts the cursors back" {
+  tab = open_page()
+  before = cursors_of(tab)
+  tab.point_at(bar, 600.0, 10.0)
+  tab.pointer_down()
+  tab.point_at(bar, 700.0, 10.0)
+  expect cursors_of(tab) != before
+  tab.press("escape")
+  tab.point_at(bar, 750.0, 10.0)
+  tab.pointer_up()
+  expect cursors_of(tab) == before
+
+  tab.finger_down(bar, 600.0, 10.0)
+  tab.finger_move(bar, 700.0, 10.0)
+  expect cursors_of(tab) != before
+  tab.cancel_touch()
+  expect cursors_of(tab) == before
+}
+
+test "the keys stop a cursor at the end of the hour" {
+  tab = open_page()
+  set_cursors(tab, "59:59.990", "59:59.999")
+  tab.press_in("First cursor", "right")
+  expect cursors_of(tab) == Span { from: hour, to: hour }
+}
