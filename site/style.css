@@ -53,15 +53,16 @@ canvas { display: block; width: 100%; height: 100% }
 
 .bench {
   --gutter: 44px;
+  --alley: 28px;
   --side: 264px;
 
   display: grid;
   grid-template:
     "toolbar  count"
     "overview count"
-    "timeline ."
+    "timeline timeline"
     / minmax(0, 1fr) var(--side);
-  gap: 6px 28px;
+  gap: 6px var(--alley);
   padding: 12px 16px;
   border: 1px solid var(--line);
   border-radius: 12px;
@@ -70,3 +71,6 @@ canvas { display: block; width: 100%; height: 100% }
 
 .toolbar { display: flex; grid-area: toolbar; flex-wrap: wrap; align-items: center; justify-content: space-between; gap: 6px 14px }
 .tools { display: flex; align-items: center; gap: 2px }
+
+/* Where a map is blank, this shows through. */
+.hatched { background: repeating-linear-gradient(135deg, transparent 0 3px, #3d4a66 3px 4px) }

@@ -2,7 +2,7 @@
 import test_tabs { BrowserTab, TestColor, css, open_tab, wait }
 import ./invent/session { Session, invent_session }
 import ./rules/span { Span }
-import ./views/colors { Color }
+import colors { Color }
 
 pub fn open_page() -> BrowserTab {
   tab = open_tab("/")
@@ -20,7 +20,7 @@ pub fn first_session() -> Session { invent_session(1) }
 // A canvas rounds the colors of pixels that aren't opaque.
 pub fn is_color(pixel: TestColor, color: Color) -> Bool {
   pixel.a > 0
-    and (pixel.r - color.red).abs() + (pixel.g - color.green).abs() + (pixel.b - color.blue).abs()
+    and (pixel.r - color.red()).abs() + (pixel.g - color.green()).abs() + (pixel.b - color.blue()).abs()
       <= 9
 }
 
@@ -64,4 +64,10 @@ pub fn set_cursors(tab: BrowserTab, from: Str, to: Str) {
 
 pub fn cursors_of(tab: BrowserTab) -> Span {
   Span { from: time_in(tab.value("From")), to: time_in(tab.value("To")) }
+}
+
+pub fn click_at(tab: BrowserTab, target: Str, x: F64, y: F64) {
+  tab.point_at(target, x, y)
+  tab.pointer_down()
+  tab.pointer_up()
 }

@@ -5,7 +5,7 @@ import ./span { Span, second }
 import ./tally {
   Tally, add_firings, add_time, empty_tally, firings_at, misses, no_time_means_missed, time_at,
 }
-import ./track { Spot, spot_count }
+import ./track { Heading, Spot, bin_count, spot_count }
 
 // `runs` are the runs that the maps were built from. `time` is how many milliseconds the rat spent
 // at each spot in those, and `firings` has a tally for each cell.
@@ -110,6 +110,20 @@ pub fn Maps.rate(self, cell: Size, spot: Spot) -> F64? {
 
   if not @is_visited(spot) { return none }
   F64(@firings[cell][spot]) * F64(second) / F64(@time[spot])
+}
+
+// One cell's rates along the track, from west to east.
+pub fn Maps.rates(self, cell: Size, heading: Heading) -> List<F64?> {
+  require cell < @firings.size
+  claim result.size == bin_count
+  claim every bin in 0..bin_count { identical(result[bin], @rate(cell, heading.spot(bin))) }
+
+  List.filled_by(bin_count, bin => @rate(cell, heading.spot(bin)))
+}
+
+// The cell's highest rate in either direction, or 0 if it has none.
+pub fn Maps.top_rate(self, cell: Size) -> F64 {
+  @visited_spots().filter_map(spot => @rate(cell, spot)).max() else 0.0
 }
 
 // A spot is blank just when the rat wasn't there at any moment of the maps' runs.

@@ -1,8 +1,7 @@
 import ./samples { small_recording, small_runs }
-import ./track { Heading }
 
 fn first_rates(maps: Maps, cell: Size, heading: Heading) -> List<F64?> {
-  List.filled_by(6, bin => maps.rate(cell, heading.spot(bin)))
+  maps.rates(cell, heading)[..6]
 }
 
 test "a steady cell has the same rate where the rat lingers as where it hurries" {
@@ -16,6 +15,7 @@ test "directions are mapped apart, rests are left out, and silence isn't a blank
   maps = Maps(small_recording(), small_runs())
   expect first_rates(maps, 2, :east) == [none, 0.0, 0.0, 20.0, 0.0, none]
   expect first_rates(maps, 2, :west) == [none, 0.0, 0.0, 0.0, none, none]
+  expect maps.top_rate(2) == 20.0
   expect first_rates(maps, 1, :west) == [none, 10.0, 0.0, 0.0, none, none]
 }
 

@@ -1,4 +1,4 @@
-// Which lane each cell is in.
+// Which lane each cell is in, and which cell is chosen.
 import ../rules/lanes { Order, arrange }
 import ./lab
 import ./motion { animate }
@@ -25,4 +25,25 @@ task slide_lanes {
     @depths =
       List.filled_by(goals.size, cell => starts[cell] + share * (goals[cell] - starts[cell]))
   })
+}
+
+// The cell whose map is shown in detail. People number the cells from 1, and the code from 0.
+pub var chosen: Size = 0
+
+// In the spotlight, the other lanes are dimmed, and the cell's firings are drawn along the rat's path.
+pub var is_spotlit = false
+
+pub fn choose(cell: Size) { @chosen = cell }
+
+pub fn set_spotlight(is_on: Bool) { @is_spotlit = is_on }
+
+// Chooses the cell whose lane is this share of the way down.
+pub fn choose_at(share: F64) {
+  @chosen = @lanes[(share * F64(@lanes.size)).floor().to_int_clamped(0, @lanes.size - 1)]
+}
+
+// Moves the choice down by a number of lanes, and wraps round at the ends.
+pub fn choose_next(step: Int) {
+  lane = @lanes.find(@chosen) else return
+  @chosen = @lanes[(lane + step).floor_mod(@lanes.size)]
 }

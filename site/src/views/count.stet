@@ -3,6 +3,7 @@ import icons { Icon }
 import ../rules/words
 import ../state/camera
 import ../state/cursors { Cursor }
+import ./icon_button { IconButton }
 
 pub view Count() {
   <div class="count" role="group" aria-label="Between the cursors">
@@ -17,14 +18,9 @@ pub view Count() {
       <TimeField cursor={:first} label="From"/>
       <span aria-hidden="true">"to"</span>
       <TimeField cursor={:second} label="To"/>
-      <button
-        class="ghost icon small"
-        aria-label="Put the cursors round the view"
-        data-tip="Put the cursors round the view"
-        on.click={cursors.place(camera.goal.span())}
-      >
+      <IconButton label="Put the cursors round the view" on.click={cursors.place(camera.goal.span())}>
         <Icon name={icons.move_horizontal}/>
-      </button>
+      </IconButton>
     </div>
   </div>
 }

@@ -1,11 +1,13 @@
 // The rat's true place over time, on top of the place that's read from its cells.
 import browser
+import math { tau }
 import ../rules/decoder { Reading }
 import ../rules/track { Bin, bin_count, bin_of, gate_opens, gate_place, track_length }
 import ../state/camera
 import ../state/lab
+import ../state/lineup
 import ./canvas { Canvas, Sheet }
-import ./colors { color_of_bin }
+import ./hues { color_of_bin, color_of_cell }
 
 // A view that's longer than this has readings thinner than a pixel, so it shows only their best
 // bins.
@@ -13,13 +15,17 @@ const longest_detailed_view = 200_000.0
 
 const faintest_chance = 0.02
 
-const bin_colors = List.filled_by(bin_count, bin => color_of_bin(bin).css())
+const bin_colors = List.filled_by(bin_count, bin => color_of_bin(bin).text())
 
 pub view PositionPlot() {
   <Canvas
     class="position"
-    aria-label="The rat's true place as a white line, over the place that's read from its cells"
-    shows={(lab.edition, camera.viewport)}
+    aria-label={if lineup.is_spotlit {
+      "The rat's true place as a white line, with a dot where cell {lineup.chosen + 1} fired"
+    } else {
+      "The rat's true place as a white line, over the place that's read from its cells"
+    }}
+    shows={(lab.edition, camera.viewport, lineup.chosen, lineup.is_spotlit)}
     on.paint={paint_position(value)}
   />
 }
@@ -35,9 +41,13 @@ pub view PlaceAxis() {
 
 fn paint_position(sheet: Sheet) {
   paint_gate(sheet)
-  for reading in lab.study.readings_in(camera.viewport.span()) { paint_reading(sheet, reading) }
-
-  paint_route(sheet)
+  if lineup.is_spotlit {
+    paint_route(sheet)
+    paint_firings(sheet, lineup.chosen)
+  } else {
+    for reading in lab.study.readings_in(camera.viewport.span()) { paint_reading(sheet, reading) }
+    paint_route(sheet)
+  }
 }
 
 fn x_of(sheet: Sheet, time: Int) -> F64 { sheet.width * camera.viewport.share_of(F64(time)) }
@@ -94,4 +104,17 @@ fn paint_route(sheet: Sheet) {
   }
 
   pen.stroke()
+}
+
+// Puts a dot on the rat's path wherever the cell fired.
+fn paint_firings(sheet: Sheet, cell: Size) {
+  (pen, viewport, route) = (sheet.pen, camera.viewport, lab.route)
+  radius = sheet.ratio * if viewport.length <= longest_detailed_view { 3.0 } else { 1.5 }
+  pen.global_alpha = 0.75
+  pen.fill_style = color_of_cell(lab.study.favorites[cell]).text()
+  for time in lab.cells[cell].during(viewport.span()) {
+    pen.begin_path()
+    pen.arc(x_of(sheet, time), y_of(sheet, route.at(time)), radius, 0, tau)
+    pen.fill()
+  }
 }

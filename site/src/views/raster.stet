@@ -4,15 +4,24 @@ import ../state/camera
 import ../state/lab
 import ../state/lineup
 import ./canvas { Canvas, Sheet }
-import ./colors { color_of_cell }
+import ./hues { color_of_cell }
 
 pub view Raster() {
   <Canvas
     class="raster"
     aria-label="Each cell's firings, in a lane of its own"
-    shows={(lab.edition, camera.viewport, lineup.depths)}
+    shows={(lab.edition, camera.viewport, lineup.depths, lineup.chosen, lineup.is_spotlit)}
     on.paint={paint_lanes(value)}
   />
+}
+
+// Marks the chosen cell's lane, in a box that's as tall as all the lanes.
+pub view ChosenLane(children: view(), ...div) {
+  live lane_percent = 100.0 / F64(lineup.lanes.size)
+
+  if lineup.depths.get(lineup.chosen) is some(depth) {
+    <div style.top="{depth * @lane_percent}%" style.height="{@lane_percent}%" ...>children()</div>
+  }
 }
 
 fn paint_lanes(sheet: Sheet) {
@@ -25,9 +34,10 @@ fn paint_lanes(sheet: Sheet) {
   tick_height = (lane_height - sheet.ratio).round()
   for cell, depth in lineup.depths {
     top = (depth * lane_height).round()
-    pen.fill_style = color_of_cell(lab.study.favorites[cell]).css()
+    pen.fill_style = color_of_cell(lab.study.favorites[cell]).text()
+    dimming = if lineup.is_spotlit and cell != lineup.chosen { 0.22 } else { 1.0 }
     for mark in viewport.marks(lab.cells[cell], sheet.width.to_int_clamped()) {
-      pen.global_alpha = 1.0 - (1.0 - strength).powi(mark.firings)
+      pen.global_alpha = dimming * (1.0 - (1.0 - strength).powi(mark.firings))
       pen.fill_rect(F64(mark.column) - (tick_width / 2.0).floor(), top, tick_width, tick_height)
     }
   }

@@ -2,12 +2,12 @@
   display: grid;
   grid-area: timeline;
   grid-template:
-    ".      bar" 20px
-    "names  plots" 18px
-    "names  plots" var(--lanes-height)
-    "places plots" var(--position-height)
-    ".      axis" 18px
-    / var(--gutter) minmax(0, 1fr);
+    ".      bar   . maps" 20px
+    ".      plots . maps" 18px
+    "names  plots . maps" var(--lanes-height)
+    "places plots . cell" var(--position-height)
+    ".      axis  . cell" 18px
+    / var(--gutter) minmax(0, 1fr) var(--alley) var(--side);
   row-gap: 2px;
   user-select: none;
 
@@ -27,8 +27,12 @@
 .plots:active { cursor: grabbing }
 .plots :global(canvas) { min-height: 0; background: var(--well) }
 
-.lane-names { display: grid; grid-area: names; place-items: center; color: var(--dim); font-size: 11px }
-.lane-names span { writing-mode: vertical-rl; rotate: 180deg }
+.lanes { position: relative; min-height: 0 }
+.lane-glow { position: absolute; inset-inline: 0; margin-top: -0.5px; background: rgb(255 255 255 / 0.1); pointer-events: none }
+
+.lane-names { position: relative; display: flex; grid-area: names; align-items: center; color: var(--dim); font-size: 11px }
+.lane-names > span { writing-mode: vertical-rl; rotate: 180deg }
+.lane-name { position: absolute; right: 8px; display: flex; align-items: center; color: var(--ink); font-weight: 600 }
 
 .time-axis { position: relative; grid-area: axis; color: var(--dim); font-size: 11px; font-variant-numeric: tabular-nums }
 .time-axis span { position: absolute; translate: -50%; padding-top: 4px; background: linear-gradient(var(--dim) 0 0) top / 1px 4px no-repeat }

@@ -3,18 +3,26 @@ import extra/gestures
 import ../rules/ruler
 import ../rules/words
 import ../state/camera
+import ../state/lineup
 import ./band { Band }
+import ./cell_card { CellCard }
 import ./cursor_bar { CursorBar, CursorLines }
+import ./map_sheets { MapSheets }
 import ./position { PlaceAxis, PositionPlot }
-import ./raster { Raster }
+import ./raster { ChosenLane, Raster }
 
 pub view Timeline() {
   <div class="timeline">
-    <div class="lane-names"><span>"40 cells"</span></div>
+    <div class="lane-names">
+      <span>"{lineup.lanes.size} cells"</span>
+      <ChosenLane class="lane-name">"{lineup.chosen + 1}"</ChosenLane>
+    </div>
     <PlaceAxis/>
     <CursorBar/>
     <Plots/>
     <TimeAxis/>
+    <MapSheets/>
+    <CellCard/>
   </div>
 }
 
@@ -22,8 +30,13 @@ view Plots() {
   var pointers = gestures.Pointers.new()
   var taps = gestures.Taps.new()
 
+  // How far down the lanes the latest press was, if it was on them.
+  var lane_share: F64? = none
+
   fn lift(event: PointerEvent) {
+    pressed = @lane_share.take()
     if not @pointers.lift(event) { return }
+    if pressed is some(share) { lineup.choose_at(share) }
     if @taps.is_double(event) { camera.zoom(5.0, share: event.x / event.width) }
   }
 
@@ -32,11 +45,14 @@ view Plots() {
     on.pointerdown={if event.button == 0 { @pointers.press(event) }}
     on.pointermove={if @pointers.move(event) is some(motion) { camera.follow(motion, event.width) }}
     on.pointerup={lift(event)}
-    on.pointercancel={@pointers.cancel(event)}
+    on.pointercancel={@pointers.cancel(event); @lane_share = none}
     on.wheel={turn_wheel(event)}
   >
     <Band/>
-    <Raster/>
+    <div class="lanes" on.pointerdown={@lane_share = event.y / event.height}>
+      <Raster/>
+      <ChosenLane class="lane-glow">""</ChosenLane>
+    </div>
     <PositionPlot/>
     <CursorLines/>
   </div>

@@ -3,6 +3,7 @@ import ../rules/lanes { Order }
 import ../rules/viewport { longest_view, shortest_view }
 import ../state/camera
 import ../state/lineup
+import ./icon_button { IconButton }
 
 pub view Toolbar() {
   <div class="toolbar">
@@ -35,8 +36,4 @@ view Zoom() {
       "Whole hour"
     </button>
   </div>
-}
-
-view IconButton(label: Str, children: view(), ...button) {
-  <button class="ghost icon" aria-label={label} data-tip={label} ...>children()</button>
 }
