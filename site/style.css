@@ -58,6 +58,7 @@ canvas { display: block; width: 100%; height: 100% }
 
   display: grid;
   grid-template:
+    "scene    readout"
     "toolbar  count"
     "overview count"
     "timeline timeline"
@@ -68,9 +69,6 @@ canvas { display: block; width: 100%; height: 100% }
   border-radius: 12px;
   background: var(--panel);
 }
-
-.toolbar { display: flex; grid-area: toolbar; flex-wrap: wrap; align-items: center; justify-content: space-between; gap: 6px 14px }
-.tools { display: flex; align-items: center; gap: 2px }
 
 /* Where a map is blank, this shows through. */
 .hatched { background: repeating-linear-gradient(135deg, transparent 0 3px, #3d4a66 3px 4px) }

@@ -3,6 +3,8 @@ import ./rules/study { Choices }
 import ./state/lab
 import ./views/count { Count }
 import ./views/overview { Overview }
+import ./views/readout { Readout }
+import ./views/scene { Scene }
 import ./views/timeline { Timeline }
 import ./views/toolbar { Toolbar }
 
@@ -18,6 +20,8 @@ view Page() {
     </header>
     if lab.is_ready {
       <section class="bench" aria-label="The recording">
+        <Scene/>
+        <Readout/>
         <Toolbar/>
         <Overview/>
         <Timeline/>

@@ -1,8 +1,8 @@
 // What the page tests share.
+import colors { Color }
 import test_tabs { BrowserTab, TestColor, css, open_tab, wait }
 import ./invent/session { Session, invent_session }
 import ./rules/span { Span }
-import colors { Color }
 
 pub fn open_page() -> BrowserTab {
   tab = open_tab("/")
@@ -20,7 +20,9 @@ pub fn first_session() -> Session { invent_session(1) }
 // A canvas rounds the colors of pixels that aren't opaque.
 pub fn is_color(pixel: TestColor, color: Color) -> Bool {
   pixel.a > 0
-    and (pixel.r - color.red()).abs() + (pixel.g - color.green()).abs() + (pixel.b - color.blue()).abs()
+    and (pixel.r - color.red()).abs()
+        + (pixel.g - color.green()).abs()
+        + (pixel.b - color.blue()).abs()
       <= 9
 }
 
@@ -70,4 +72,12 @@ pub fn click_at(tab: BrowserTab, target: Str, x: F64, y: F64) {
   tab.point_at(target, x, y)
   tab.pointer_down()
   tab.pointer_up()
+}
+
+// The time at the playhead.
+pub fn now_of(tab: BrowserTab) -> Int { time_in(tab.texts(css(".readout time"))[0]) }
+
+// Clicks on a time that's in view, to the nearest pixel.
+pub fn click_time(tab: BrowserTab, time: Int) {
+  click_at(tab, css(".position"), screen_of(tab).x(F64(time)), 20.0)
 }

@@ -14,6 +14,10 @@ const shortest_sweep = 600
 // A sweep is reversed if it travels one way through the cells that mark the other.
 pub data Sweep { span: Span, from: Place, to: Place, speed: F64, is_reversed: Bool }
 
+pub fn Sweep.kind(self) -> Str {
+  if @is_reversed { "reverse" } else { "forward" }
+}
+
 pub fn find_sweep(burst: Span, readings: [Reading]) -> Sweep? {
   firm = readings.filter(reading => reading.firings >= fewest_firings)
   if firm.size < fewest_readings { return none }

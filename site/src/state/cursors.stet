@@ -15,7 +15,9 @@ pub live firings = count_firings(lab.cells, @between)
 
 pub fn place(span: Span) { @between = span }
 
-pub fn time_of(cursor: Cursor) -> Time { if cursor == :first { @between.from } else { @between.to } }
+pub fn time_of(cursor: Cursor) -> Time {
+  if cursor == :first { @between.from } else { @between.to }
+}
 
 pub fn time_of_other(cursor: Cursor) -> Time {
   time_of(if cursor == :first { :second } else { :first })

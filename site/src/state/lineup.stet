@@ -30,7 +30,8 @@ task slide_lanes {
 // The cell whose map is shown in detail. People number the cells from 1, and the code from 0.
 pub var chosen: Size = 0
 
-// In the spotlight, the other lanes are dimmed, and the cell's firings are drawn along the rat's path.
+// In the spotlight, the other lanes are dimmed, and the cell's firings are drawn along the rat's
+// path.
 pub var is_spotlit = false
 
 pub fn choose(cell: Size) { @chosen = cell }

@@ -1,6 +1,6 @@
 // A bar for each bin of the track. A bin with no value is hatched.
-import ../rules/track { bin_count }
 import colors { Color }
+import ../rules/track { bin_count }
 
 // The drawing is `bin_count` wide and 100 high, and `top` is the value that fills that height.
 pub view Bars(values: [F64?], top: F64, color: Color, label: Str) {

@@ -18,7 +18,10 @@ pub view Count() {
       <TimeField cursor={:first} label="From"/>
       <span aria-hidden="true">"to"</span>
       <TimeField cursor={:second} label="To"/>
-      <IconButton label="Put the cursors round the view" on.click={cursors.place(camera.goal.span())}>
+      <IconButton
+        label="Put the cursors round the view"
+        on.click={cursors.place(camera.goal.span())}
+      >
         <Icon name={icons.move_horizontal}/>
       </IconButton>
     </div>

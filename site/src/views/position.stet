@@ -20,11 +20,13 @@ const bin_colors = List.filled_by(bin_count, bin => color_of_bin(bin).text())
 pub view PositionPlot() {
   <Canvas
     class="position"
-    aria-label={if lineup.is_spotlit {
-      "The rat's true place as a white line, with a dot where cell {lineup.chosen + 1} fired"
-    } else {
-      "The rat's true place as a white line, over the place that's read from its cells"
-    }}
+    aria-label={
+      if lineup.is_spotlit {
+        "The rat's true place as a white line, with a dot where cell {lineup.chosen + 1} fired"
+      } else {
+        "The rat's true place as a white line, over the place that's read from its cells"
+      }
+    }
     shows={(lab.edition, camera.viewport, lineup.chosen, lineup.is_spotlit)}
     on.paint={paint_position(value)}
   />

@@ -11,9 +11,13 @@
   row-gap: 2px;
   user-select: none;
 
-  --lanes-height: 280px;
-  --position-height: 180px;
+  /* The lanes grow a pixel at a time, so that all forty are the same height. */
+  --lanes-height: 240px;
+  --position-height: clamp(160px, 20vh, 240px);
 }
+
+@media (height >= 880px) { .timeline { --lanes-height: 280px } }
+@media (height >= 960px) { .timeline { --lanes-height: 320px } }
 
 .plots {
   position: relative;
@@ -26,6 +30,9 @@
 
 .plots:active { cursor: grabbing }
 .plots :global(canvas) { min-height: 0; background: var(--well) }
+
+.playhead { position: absolute; inset-block: 0; width: 1px; translate: -50%; background: rgb(255 255 255 / 0.85); pointer-events: none }
+.playhead::before { content: ""; position: absolute; left: -4.5px; border: 5px solid transparent; border-top: 7px solid white }
 
 .lanes { position: relative; min-height: 0 }
 .lane-glow { position: absolute; inset-inline: 0; margin-top: -0.5px; background: rgb(255 255 255 / 0.1); pointer-events: none }

@@ -4,6 +4,7 @@ import ../rules/ruler
 import ../rules/words
 import ../state/camera
 import ../state/lineup
+import ../state/player
 import ./band { Band }
 import ./cell_card { CellCard }
 import ./cursor_bar { CursorBar, CursorLines }
@@ -36,6 +37,7 @@ view Plots() {
   fn lift(event: PointerEvent) {
     pressed = @lane_share.take()
     if not @pointers.lift(event) { return }
+    player.seek(camera.viewport.time_at(event.x / event.width))
     if pressed is some(share) { lineup.choose_at(share) }
     if @taps.is_double(event) { camera.zoom(5.0, share: event.x / event.width) }
   }
@@ -45,7 +47,10 @@ view Plots() {
     on.pointerdown={if event.button == 0 { @pointers.press(event) }}
     on.pointermove={if @pointers.move(event) is some(motion) { camera.follow(motion, event.width) }}
     on.pointerup={lift(event)}
-    on.pointercancel={@pointers.cancel(event); @lane_share = none}
+    on.pointercancel={
+      @pointers.cancel(event)
+      @lane_share = none
+    }
     on.wheel={turn_wheel(event)}
   >
     <Band/>
@@ -55,7 +60,14 @@ view Plots() {
     </div>
     <PositionPlot/>
     <CursorLines/>
+    <Playhead/>
   </div>
+}
+
+view Playhead() {
+  if camera.viewport.shows(player.playhead) {
+    <div class="playhead" style.left="{100.0 * camera.viewport.share_of(player.playhead)}%"></div>
+  }
 }
 
 // A plain turn of the wheel is left to scroll the page.

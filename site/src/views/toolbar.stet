@@ -3,10 +3,12 @@ import ../rules/lanes { Order }
 import ../rules/viewport { longest_view, shortest_view }
 import ../state/camera
 import ../state/lineup
+import ../state/player
 import ./icon_button { IconButton }
 
 pub view Toolbar() {
   <div class="toolbar">
+    <Play/>
     <Zoom/>
     <div class="segmented" role="group" aria-label="Order of the lanes">
       for order in Order.all {
@@ -18,17 +20,40 @@ pub view Toolbar() {
   </div>
 }
 
+view Play() {
+  <div class="tools">
+    <button class="primary play" on.click={player.toggle()}>
+      if player.is_playing {
+        <Icon name={icons.pause}/>"Pause"
+      } else {
+        <Icon name={icons.play}/>"Play"
+      }
+    </button>
+    <span class="speed">{describe_speed(player.speed)}</span>
+  </div>
+}
+
+fn describe_speed(speed: F64) -> Text {
+  if speed >= 1.05 { return "{rounded(speed)}× faster" }
+  if speed <= 1.0 / 1.05 { return "{rounded(1.0 / speed)}× slower" }
+  "real time"
+}
+
+fn rounded(factor: F64) -> Text {
+  factor.to_fixed(if factor < 10.0 { 1 } else { 0 })
+}
+
 view Zoom() {
   live is_all_shown = camera.goal.length == longest_view
 
   <div class="tools" role="group" aria-label="Zoom">
-    <IconButton label="Zoom out" disabled={@is_all_shown} on.click={camera.zoom(1.0 / 3.0)}>
+    <IconButton label="Zoom out" disabled={@is_all_shown} on.click={player.zoom(1.0 / 3.0)}>
       <Icon name={icons.zoom_out}/>
     </IconButton>
     <IconButton
       label="Zoom in"
       disabled={camera.goal.length == shortest_view}
-      on.click={camera.zoom(3.0)}
+      on.click={player.zoom(3.0)}
     >
       <Icon name={icons.zoom_in}/>
     </IconButton>

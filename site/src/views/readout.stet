@@ -1,0 +1,48 @@
+// The playhead's moment in words and figures.
+import ../rules/study { Activity }
+import ../rules/track
+import ../rules/words
+import ../state/lab
+import ../state/player
+import ./hues
+
+pub view Readout() {
+  live activity = lab.study.activity_at(player.now)
+
+  <div class="readout" role="group" aria-label="At the playhead">
+    <p><time>{words.clock(player.now)}</time><span>{describe(@activity)}</span></p>
+    <dl>
+      <div><dt>"The rat is at"</dt><dd>{words.centimeters(lab.route.at(player.now))}</dd></div>
+      <div>
+        <dt>"Its cells say"</dt>
+        if player.reading is some(reading) {
+          <dd style.color="{hues.color_of_bin(track.bin_of(reading.best))}">
+            {words.centimeters(reading.place())}
+          </dd>
+        } else {
+          <dd class="muted">"nothing"</dd>
+        }
+      </div>
+    </dl>
+    <small>{source_of(@activity)}</small>
+  </div>
+}
+
+fn describe(activity: Activity) -> Text {
+  match activity {
+    :running(i) => "Run {i + 1}, {lab.study.reports[i].run.heading.label.lower_ascii()}"
+    :sweeping(i) => "Sweep {i + 1}, {lab.study.sweeps[i].kind()}"
+    :resting => "Resting"
+  }
+}
+
+// Says which maps the moment is read with.
+fn source_of(activity: Activity) -> Text {
+  run_count = lab.study.maps.runs.size
+  if activity is :running(i) and lab.study.choices.has_run(i + 1) {
+    if run_count == 1 { return "There's no other run to build maps from." }
+    return "Read with maps from {(run_count - 1).with_noun("other run", "other runs")}."
+  }
+
+  "Read with maps from {run_count.with_noun("run", "runs")}."
+}

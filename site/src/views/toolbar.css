@@ -1,0 +1,6 @@
+.toolbar { display: flex; grid-area: toolbar; flex-wrap: wrap; align-items: center; justify-content: space-between; gap: 6px 14px }
+.tools { display: flex; align-items: center; gap: 2px }
+
+.play { width: 84px }
+.speed { width: 76px; margin-left: 8px; color: var(--dim); font-size: 12px; white-space: nowrap }
+.segmented { background: var(--muted) }
