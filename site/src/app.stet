@@ -1,14 +1,19 @@
 import widgets/tooltips
 import ./rules/study { Choices }
 import ./state/lab
+import ./state/tour
 import ./views/count { Count }
+import ./views/guide { Guide }
 import ./views/overview { Overview }
 import ./views/readout { Readout }
 import ./views/scene { Scene }
 import ./views/timeline { Timeline }
 import ./views/toolbar { Toolbar }
 
-task meet_first_rat { await lab.load(1, Choices {}) }
+task meet_first_rat {
+  await lab.load(1, Choices {})
+  tour.begin()
+}
 
 view Page() {
   <main class="dark">
@@ -19,6 +24,7 @@ view Page() {
       </hgroup>
     </header>
     if lab.is_ready {
+      <Guide/>
       <section class="bench" aria-label="The recording">
         <Scene/>
         <Readout/>

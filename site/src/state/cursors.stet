@@ -9,7 +9,7 @@ pub table Cursor | label: Str {
   second         | "Second cursor"
 }
 
-pub var between = Span { from: 5000, to: 11_000 }
+pub var between = Span { from: 0, to: 0 }
 
 pub live firings = count_firings(lab.cells, @between)
 

@@ -4,3 +4,8 @@
 .play { width: 84px }
 .speed { width: 76px; margin-left: 8px; color: var(--dim); font-size: 12px; white-space: nowrap }
 .segmented { background: var(--muted) }
+
+.stepper { gap: 0 }
+.stepper span { text-transform: capitalize }
+.stepper.run span { color: #8fb8f5 }
+.stepper.sweep span { color: var(--sweep) }

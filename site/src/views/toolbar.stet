@@ -4,11 +4,13 @@ import ../rules/viewport { longest_view, shortest_view }
 import ../state/camera
 import ../state/lineup
 import ../state/player
+import ../state/visits { Sight }
 import ./icon_button { IconButton }
 
 pub view Toolbar() {
   <div class="toolbar">
     <Play/>
+    for sight in Sight.all { <Stepper sight={sight}/> }
     <Zoom/>
     <div class="segmented" role="group" aria-label="Order of the lanes">
       for order in Order.all {
@@ -41,6 +43,26 @@ fn describe_speed(speed: F64) -> Text {
 
 fn rounded(factor: F64) -> Text {
   factor.to_fixed(if factor < 10.0 { 1 } else { 0 })
+}
+
+view Stepper(sight: Sight) {
+  <div class="tools stepper {sight.name}">
+    <IconButton
+      label="Previous {sight.name}"
+      disabled={visits.previous(sight) is none}
+      on.click={visits.visit_previous(sight)}
+    >
+      <Icon name={icons.chevron_left}/>
+    </IconButton>
+    <span aria-hidden="true">{sight.name}</span>
+    <IconButton
+      label="Next {sight.name}"
+      disabled={visits.next(sight) is none}
+      on.click={visits.visit_next(sight)}
+    >
+      <Icon name={icons.chevron_right}/>
+    </IconButton>
+  </div>
 }
 
 view Zoom() {

@@ -1,6 +1,9 @@
 import test_tabs { css, wait }
-import ../browsing { click_at, click_time, now_of, open_page, settle, shown }
+import ../browsing {
+  click_at, click_time, cursors_of, first_session, now_of, open_page, settle, shown,
+}
 import ../rules/span { hour }
+import ../rules/study { Choices, Study }
 
 with test_tabs
 
@@ -50,4 +53,34 @@ test "the zoom buttons close in on the playhead" {
   for _ in 0..5 { tab.click("Zoom in") }
   settle()
   expect shown(tab).length() < 300 and shown(tab).has(now_of(tab))
+}
+
+test "the steppers go to each neighbor in turn, bracket it, and play it to its end" {
+  study = Study(first_session().recording, Choices {})
+  tab = open_page()
+  start = now_of(tab)
+  i = study.sweeps.find_where(sweep => sweep.span.from > start) else panic("a sweep follows")
+  tab.click("Next sweep")
+  tab.click("Next sweep")
+  wait(10s)
+  sweep = study.sweeps[i + 1]
+  expect cursors_of(tab) == sweep.span and now_of(tab) == sweep.span.to - 1
+  expect shown(tab).holds(sweep.span) and shown(tab).length() < 1000
+  expect tab.texts(css(".readout span")) == ["Sweep {i + 2}, {sweep.kind()}"]
+
+  tab.click("Previous sweep")
+  expect cursors_of(tab) == study.sweeps[i].span
+  tab.click("Next run")
+  expect cursors_of(tab)
+    == study.reports.first_where(report => {
+      report.run.span.from > study.sweeps[i].span.from
+    })?.run.span
+}
+
+test "there's no run before the first" {
+  tab = open_page()
+  expect tab.is_enabled("Previous run")
+  click_at(tab, css(".overview"), 1.0, 10.0)
+  click_time(tab, 1000)
+  expect tab.is_disabled("Previous run") and tab.is_disabled("Previous sweep")
 }

@@ -1,0 +1,51 @@
+// Picks the moments and the cell that make the clearest examples.
+import ./span { Span, second }
+import ./study { Study }
+import ./sweeps { Sweep }
+import ./track { Route }
+
+// A run to the far end and the run back.
+pub data Lap { out: Span, back: Span }
+
+pub fn Lap.span(self) -> Span { Span.between(@out.from, @back.to) }
+
+// A brisk lap of the whole track, and if possible one with two sweeps in the rest at its far end.
+pub fn clear_lap(study: Study, route: Route) -> Lap? {
+  laps = full_laps(study, route)
+  laps.first_where(lap => study.sweeps.count(sweep => lap.span().holds(sweep.span)) >= 2)
+    else laps.first()
+}
+
+fn full_laps(study: Study, route: Route) -> List<Lap> {
+  var laps = List<Lap>()
+  for i in 1..study.reports.size {
+    (out, back) = (study.reports[i - 1].run, study.reports[i].run)
+    is_full = min(out.distance(route), back.distance(route)) > 2500
+    is_brisk = back.span.to - out.span.from < 30 * second
+    if out.heading == :east and is_full and is_brisk {
+      laps.push(Lap { out: out.span, back: back.span })
+    }
+  }
+
+  laps
+}
+
+// The first sweep from `time` on that crosses most of the track, or else the longest of all.
+pub fn clear_sweep(study: Study, time: Int) -> Sweep? {
+  study.sweeps.first_where(
+    sweep => sweep.span.from >= time and (sweep.to - sweep.from).abs() > 2000
+  ) else study.sweeps.max_by(sweep => (sweep.to - sweep.from).abs())
+}
+
+const past_the_bridge = 1700
+
+// A cell that likes the middle of the track, and if possible in both directions.
+pub fn middle_cell(study: Study) -> Size? {
+  study.favorites.find_min_by(favorite => {
+    found = favorite else return (2, 0)
+    (
+      if found.direction == :both { 0 } else { 1 },
+      (track.middle_of(found.bin()) - past_the_bridge).abs(),
+    )
+  })
+}
