@@ -4,7 +4,7 @@ import ./train { Train }
 
 // A burst has no silence longer than this many milliseconds, and at least this many cells take
 // part.
-const longest_silence = 25
+const longest_silence = 40
 const fewest_cells = 8
 
 pub data Stretch { span: Span, is_burst: Bool }

@@ -10,16 +10,16 @@ fn bursts_of(cells: [Train]) -> List<Span> {
 }
 
 test "a burst runs from its first firing to its last, with quiet on each side" {
-  expect divide_rest(in_turn(8, 1200, 25), rest) == [
+  expect divide_rest(in_turn(8, 1200, 40), rest) == [
     Stretch { span: Span { from: 1000, to: 1200 }, is_burst: false },
-    Stretch { span: Span { from: 1200, to: 1376 }, is_burst: true },
-    Stretch { span: Span { from: 1376, to: 2000 }, is_burst: false },
+    Stretch { span: Span { from: 1200, to: 1481 }, is_burst: true },
+    Stretch { span: Span { from: 1481, to: 2000 }, is_burst: false },
   ]
 }
 
 test "too few cells, long silences and one busy cell don't make a burst" {
   expect bursts_of(in_turn(7, 1200, 5)).is_empty()
-  expect bursts_of(in_turn(20, 1200, 26)).is_empty()
+  expect bursts_of(in_turn(20, 1200, 41)).is_empty()
   expect bursts_of([Train(List.filled_by(50, i => 1200 + 3 * i))]).is_empty()
 }
 

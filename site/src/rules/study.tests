@@ -27,11 +27,13 @@ fn is_replay(ripple: Ripple, sweep: Sweep) -> Bool {
     and sweep.is_reversed == ((to > from) != (heading == :east))
 }
 
-test "nearly every invented replay is found, the right way round, and little else" {
+test "nearly every invented replay is found, whole and the right way round, and little else" {
   session = invent_session(each(1..=3))
   sweeps = Study(session.recording, Choices {}).sweeps
   replays = session.ripples.count(ripple => ripple.content != :jumble)
-  found = sweeps.count(sweep => session.ripples.any(ripple => is_replay(ripple, sweep)))
+  found = session.ripples.count(ripple => sweeps.count(sweep => is_replay(ripple, sweep)) == 1)
+  split = session.ripples.count(ripple => sweeps.count(sweep => is_replay(ripple, sweep)) > 1)
+  expect split <= 1
   expect found * 100 >= replays * 85
   expect found * 100 >= sweeps.size * 98
 }

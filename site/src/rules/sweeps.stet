@@ -3,9 +3,10 @@ import ./decoder { Reading }
 import ./span { Span }
 import ./track { Heading, Place, heading_of }
 
-// A lone firing may be a stray, so only readings with more are used.
+// A lone firing may be a stray, so only readings with more are used. It takes several of those,
+// since a few can line up by chance.
 const fewest_firings = 2
-const fewest_readings = 5
+const fewest_readings = 6
 
 // Place has to follow time this closely, as a correlation, for at least this many millimeters.
 const least_correlation = 0.85
@@ -31,7 +32,7 @@ pub fn find_sweep(burst: Span, readings: [Reading]) -> Sweep? {
 
   // Millimeters a millisecond are meters a second.
   is_reversed = usual_heading(firm) != Heading.between(from, to)
-  Sweep { span: burst, from, to, speed: line.slope.abs(), is_reversed }
+  Sweep { span: burst, from, to, speed: line.slope.abs().round_to(1), is_reversed }
 }
 
 fn usual_heading(readings: [Reading]) -> Heading {

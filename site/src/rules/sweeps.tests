@@ -13,17 +13,17 @@ fn sweep_through(bins: [Int], heading: Heading, firings: Int = 3) -> Sweep? {
 }
 
 test "a steady march is a sweep, and it's reversed if its cells mark the other way" {
-  expect sweep_through([2, 6, 10, 14, 18], :east)
-    == Sweep { span: burst, from: 125, to: 925, speed: 10.0, is_reversed: false }
-  expect sweep_through([18, 15, 12, 9, 6], :east)
-    == Sweep { span: burst, from: 925, to: 325, speed: 7.5, is_reversed: true }
-  expect sweep_through([18, 15, 12, 9, 6], :west)?.is_reversed == false
+  expect sweep_through([2, 6, 10, 14, 18, 22], :east)
+    == Sweep { span: burst, from: 125, to: 1125, speed: 10.0, is_reversed: false }
+  expect sweep_through([18, 15, 12, 9, 6, 3], :east)
+    == Sweep { span: burst, from: 925, to: 175, speed: 7.5, is_reversed: true }
+  expect sweep_through([18, 15, 12, 9, 6, 3], :west)?.is_reversed == false
 }
 
 test "a jumble, a shuffle on the spot and too little evidence aren't sweeps" {
   expect sweep_through([2, 50, 10, 44, 18, 55], :east) is none
-  expect sweep_through([2, 3, 4, 5, 6], :east) is none
-  expect sweep_through([9, 9, 9, 9, 9], :east) is none
-  expect sweep_through([2, 12, 22, 32], :east) is none
-  expect sweep_through([2, 6, 10, 14, 18], :east, firings: 1) is none
+  expect sweep_through([2, 3, 4, 5, 6, 7], :east) is none
+  expect sweep_through([9, 9, 9, 9, 9, 9], :east) is none
+  expect sweep_through([2, 12, 22, 32, 42], :east) is none
+  expect sweep_through([2, 6, 10, 14, 18, 22], :east, firings: 1) is none
 }
