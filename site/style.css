@@ -72,3 +72,20 @@ canvas { display: block; width: 100%; height: 100% }
 
 /* Where a map is blank, this shows through. */
 .hatched { background: repeating-linear-gradient(135deg, transparent 0 3px, #3d4a66 3px 4px) }
+
+.workshop { display: grid; grid-template-columns: minmax(0, 3fr) minmax(0, 2fr); gap: 12px }
+
+.panel {
+  display: grid;
+  grid-template-columns: minmax(0, 1fr);
+  align-content: start;
+  gap: 12px;
+  padding: 16px 20px;
+  border: 1px solid var(--line);
+  border-radius: 12px;
+  background: var(--panel);
+}
+
+.panel > header { display: flex; flex-wrap: wrap; align-items: center; justify-content: space-between; gap: 8px; min-height: 32px }
+.panel h2 { margin: 0; font-size: 21px; font-weight: 500; letter-spacing: 0 }
+.panel > p { margin: 0; color: var(--dim) }

@@ -6,6 +6,7 @@ import ./views/count { Count }
 import ./views/guide { Guide }
 import ./views/overview { Overview }
 import ./views/readout { Readout }
+import ./views/recipe { Recipe }
 import ./views/scene { Scene }
 import ./views/timeline { Timeline }
 import ./views/toolbar { Toolbar }
@@ -33,6 +34,9 @@ view Page() {
         <Timeline/>
         <Count/>
       </section>
+      <div class="workshop">
+        <Recipe/>
+      </div>
     } else {
       <p class="waiting" role="status">
         <span class="spinner"></span>"The rat is running its hour…"

@@ -81,3 +81,8 @@ pub fn now_of(tab: BrowserTab) -> Int { time_in(tab.texts(css(".readout time"))[
 pub fn click_time(tab: BrowserTab, time: Int) {
   click_at(tab, css(".position"), screen_of(tab).x(F64(time)), 20.0)
 }
+
+// The chosen cell, counting from 0.
+pub fn chosen_cell(tab: BrowserTab) -> Int {
+  (tab.texts(css(".cell h2"))[0].replace("Cell ", "").to_int() else panic("it has a number")) - 1
+}

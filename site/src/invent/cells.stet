@@ -13,8 +13,8 @@ const last_center = 2800.0
 // firings a second.
 pub data Field { center: F64, width: F64, peak: F64, headings: List<Heading> }
 
-// A cell fires `background` times a second wherever the rat is.
-pub data Cell { field: Field?, background: F64 }
+// A cell fires `background` times a second wherever the rat is, and `eagerness` more while it runs.
+pub data Cell { field: Field?, background: F64, eagerness: F64 = 0.0 }
 
 // An electrode picks up cells in no particular order, so they're shuffled.
 pub fn invent_cells(edit rng: Rng) -> List<Cell> {
@@ -24,7 +24,11 @@ pub fn invent_cells(edit rng: Rng) -> List<Cell> {
   }
 
   for _ in 0..other_cell_count {
-    cells.push(Cell { field: none, background: 0.5 + rng.float() })
+    cells.push(Cell {
+      field: none,
+      background: 0.4 + 0.6 * rng.float(),
+      eagerness: 4.0 + 3.0 * rng.float(),
+    })
   }
 
   rng.shuffle(edit cells)

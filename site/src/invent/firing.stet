@@ -24,6 +24,7 @@ pub const recovery_time = 2
 pub fn invent_firings(edit rng: Rng, cell: Cell, walk: Walk, ripples: [Ripple]) -> Train {
   var background = Spiker(edit rng)
   background.fire(edit rng, span.whole_hour, cell.background)
+  for trip in walk.trips { background.fire(edit rng, trip.span, cell.eagerness) }
 
   var times = background.times
   if cell.field is some(field) {

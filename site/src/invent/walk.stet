@@ -86,7 +86,7 @@ fn Rat.choose_goal(self, edit rng: Rng) -> F64 {
 // This is the share of its top speed that the rat dares, which is least in the middle of the
 // bridge.
 fn boldness_at(place: F64) -> F64 {
-  middle = F64(track.bridge_start + track.bridge_end) / 2.0
+  middle = F64(track.bridge_middle)
   half_length = F64(track.bridge_end - track.bridge_start) / 2.0
   1.0 - 0.68 * (-((place - middle) / half_length).powi(4)).exp()
 }

@@ -17,7 +17,7 @@ test "runs are read to within a bin, and worse with few cells" {
 
   few = Study(recording, Choices { cell_count: 5 })
   expect few.error is some(error) and error > 2 * usual_error
-  expect few.percent_read() < 80
+  expect few.percent_read() < study.percent_read()
 }
 
 fn is_replay(ripple: Ripple, sweep: Sweep) -> Bool {

@@ -12,6 +12,9 @@ const fewest_readings = 6
 const least_correlation = 0.85
 const shortest_sweep = 600
 
+// No more than a third of its steps may leap further than this, in millimeters.
+const longest_step = 400
+
 // A sweep is reversed if it travels one way through the cells that mark the other.
 pub data Sweep { span: Span, from: Place, to: Place, speed: F64, is_reversed: Bool }
 
@@ -21,7 +24,7 @@ pub fn Sweep.kind(self) -> Str {
 
 pub fn find_sweep(burst: Span, readings: [Reading]) -> Sweep? {
   firm = readings.filter(reading => reading.firings >= fewest_firings)
-  if firm.size < fewest_readings { return none }
+  if firm.size < fewest_readings or is_jumpy(firm) { return none }
 
   line = try fit_line(firm)
   from = line.place_at(firm[0].span.middle())
@@ -33,6 +36,11 @@ pub fn find_sweep(burst: Span, readings: [Reading]) -> Sweep? {
   // Millimeters a millisecond are meters a second.
   is_reversed = usual_heading(firm) != Heading.between(from, to)
   Sweep { span: burst, from, to, speed: line.slope.abs().round_to(1), is_reversed }
+}
+
+fn is_jumpy(readings: [Reading]) -> Bool {
+  steps = List.filled_by(readings.size - 1, i => readings[i + 1].place() - readings[i].place())
+  3 * steps.count(step => step.abs() > longest_step) > steps.size
 }
 
 fn usual_heading(readings: [Reading]) -> Heading {

@@ -20,10 +20,11 @@ test "a steady march is a sweep, and it's reversed if its cells mark the other w
   expect sweep_through([18, 15, 12, 9, 6, 3], :west)?.is_reversed == false
 }
 
-test "a jumble, a shuffle on the spot and too little evidence aren't sweeps" {
+test "a jumble, a shuffle on the spot, leaps and too little evidence aren't sweeps" {
   expect sweep_through([2, 50, 10, 44, 18, 55], :east) is none
   expect sweep_through([2, 3, 4, 5, 6, 7], :east) is none
   expect sweep_through([9, 9, 9, 9, 9, 9], :east) is none
-  expect sweep_through([2, 12, 22, 32, 42], :east) is none
+  expect sweep_through([2, 8, 14, 20, 26], :east) is none
+  expect sweep_through([2, 3, 25, 26, 50, 51], :east) is none
   expect sweep_through([2, 6, 10, 14, 18, 22], :east, firings: 1) is none
 }

@@ -6,6 +6,7 @@ pub const track_length = 3000
 // The rat slows down to cross a narrow bridge, so it spends longer there than elsewhere.
 pub const bridge_start = 1100
 pub const bridge_end = 1400
+pub const bridge_middle = (bridge_start + bridge_end) / 2
 
 // A gate shuts off the east end for the first part of the hour.
 pub const gate_place = 2100

@@ -1,5 +1,5 @@
 import test_tabs { css }
-import ../browsing { first_session, is_color, open_page, screen_of }
+import ../browsing { chosen_cell, first_session, is_color, open_page, screen_of }
 import ../rules/study { Choices, Study }
 
 with test_tabs
@@ -7,32 +7,30 @@ with test_tabs
 test "the card gives the cell's favorite place, and a bar for each bin that was visited" {
   study = Study(first_session().recording, Choices {})
   tab = open_page()
-  tab.click("As recorded")
-  while tab.texts(css(".cell h2")) != ["Cell 2"] { tab.click("Cell below") }
+  cell = chosen_cell(tab)
 
-  favorite = study.favorites[1] else panic("cell 2 is a place cell")
+  favorite = study.favorites[cell] else panic("the tour starts at a place cell")
   direction = favorite.direction.label.lower_ascii()
   expect tab.has_text(css(".cell p"), "Favorite place: {favorite.bin() * 5 + 3} cm, {direction}")
   for heading in Heading.all {
     chart = "svg[aria-label^='{heading.label} rates']"
-    rates = study.maps.rates(1, heading)
+    rates = study.maps.rates(cell, heading)
     expect tab.count(css("{chart} .visited")) == rates.count(rate => rate is not none)
     height = tab.attribute(css("{chart} .bar[x='{favorite.bin()}']"), "height")?.to_float()
-    expect height == rates[favorite.bin()].map(rate => 100.0 * rate / study.maps.top_rate(1))
+    expect height == rates[favorite.bin()].map(rate => 100.0 * rate / study.maps.top_rate(cell))
   }
 }
 
 test "the spotlight puts the cell's firings on the rat's path" {
   recording = first_session().recording
   tab = open_page()
-  tab.click("As recorded")
-  while tab.texts(css(".cell h2")) != ["Cell 2"] { tab.click("Cell below") }
+  cell = chosen_cell(tab)
   tab.click("Spotlight")
 
   screen = screen_of(tab)
-  time = recording.cells[1].during(screen.span)[0]
+  time = recording.cells[cell].during(screen.span)[0]
   y = tab.bounding_box(css(".position")).height * (1.0 - F64(recording.route.at(time)) / 3000.0)
   dots = [-2.0, 1.6].map(off => tab.color_at(css(".position"), screen.x(F64(time)), y + off))
-  color = color_of_cell(Study(recording, Choices {}).favorites[1])
+  color = color_of_cell(Study(recording, Choices {}).favorites[cell])
   expect dots.any(dot => is_color(dot, color))
 }

@@ -44,7 +44,7 @@ view Track(is_gate_shut: Bool) {
     />
   }
 
-  <text x={x_of(track.bridge_start + track.bridge_end) / 2.0} y="61">"narrow bridge"</text>
+  <text x={x_of(track.bridge_middle)} y="61">"narrow bridge"</text>
   <text x="14" y="44">"west"</text>
   <text x="886" y="44">"east"</text>
   <g transform="translate({x_of(track.gate_place)} {floor})">
