@@ -19,7 +19,7 @@
 }
 
 /* The look's own parts take the same night colors. */
-:root, .dark {
+.dark {
   --background: var(--night);
   --card: var(--panel);
   --popover: #1a2338;
@@ -43,11 +43,6 @@ main {
 }
 
 canvas { display: block; width: 100%; height: 100% }
-
-.masthead { display: flex; flex-wrap: wrap; align-items: center; gap: 6px 16px }
-.masthead hgroup { display: flex; flex: 1; flex-wrap: wrap; align-items: baseline; gap: 0 16px }
-.masthead h1 { font-size: 28px; font-weight: 500; letter-spacing: 0 }
-.masthead p { margin: 0; color: var(--dim) }
 
 .waiting { display: flex; justify-content: center; align-items: center; gap: 10px; height: 60vh; color: var(--dim) }
 

@@ -1,32 +1,24 @@
 import widgets/tooltips
-import ./rules/study { Choices }
 import ./state/lab
-import ./state/tour
 import ./views/count { Count }
 import ./views/guide { Guide }
+import ./views/masthead { Masthead }
 import ./views/overview { Overview }
 import ./views/readout { Readout }
 import ./views/recipe { Recipe }
 import ./views/scene { Scene }
 import ./views/timeline { Timeline }
 import ./views/toolbar { Toolbar }
+import ./views/trial { Trial }
 
-task meet_first_rat {
-  await lab.load(1, Choices {})
-  tour.begin()
-}
+task meet_first_rat { lab.meet_next_rat() }
 
 view Page() {
   <main class="dark">
-    <header class="masthead">
-      <hgroup>
-        <h1>"Cells That Mark Places"</h1>
-        <p>"One invented hour in a rat's brain: forty cells, and a track three meters long."</p>
-      </hgroup>
-    </header>
+    <Masthead/>
     if lab.is_ready {
       <Guide/>
-      <section class="bench" aria-label="The recording">
+      <section id="bench" class="bench" aria-label="The recording">
         <Scene/>
         <Readout/>
         <Toolbar/>
@@ -36,6 +28,7 @@ view Page() {
       </section>
       <div class="workshop">
         <Recipe/>
+        <Trial key={lab.rat}/>
       </div>
     } else {
       <p class="waiting" role="status">

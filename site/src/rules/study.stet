@@ -15,8 +15,10 @@ pub const quiet_step = 500
 pub const burst_step = 20
 
 // The maps are built from the runs numbered `first_run` to `last_run`, counting from 1, and the
-// decoder listens to the first `cell_count` cells.
-pub data Choices { first_run: Int = 1, last_run: Int = 9999, cell_count: Size = 9999 }
+// decoder listens to the first `cell_count` cells. Unless they're given, it uses all that there are.
+pub data Choices { first_run: Int = 1, last_run: Int = all, cell_count: Size = all }
+
+const all = 1_000_000
 
 pub fn Choices.has_run(self, number: Int) -> Bool { @first_run <= number <= @last_run }
 
@@ -35,8 +37,14 @@ pub data Study {
   sweeps: List<Sweep> = [],
 }
 
-pub fn Study.new(recording: Recording, choices: Choices) -> Study {
+pub fn Study.new(recording: Recording, asked: Choices) -> Study {
   runs = find_runs(recording.route)
+  choices = Choices {
+    ..asked,
+    last_run: min(asked.last_run, runs.size),
+    cell_count: min(asked.cell_count, recording.cells.size),
+  }
+
   maps = Maps(recording, chosen_runs(runs, choices))
   favorites = List.filled_by(recording.cells.size, cell => find_favorite(maps, cell))
 

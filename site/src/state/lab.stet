@@ -29,7 +29,28 @@ pub live study = @experiment.study
 // This changes whenever the experiment does, and is much quicker to compare.
 pub live edition = (@experiment.rat, @experiment.study.choices)
 
+const names = ["Askeladd", "Solveig", "Peer", "Tussi", "Brunost", "Kari", "Fridtjof", "Vaffel"]
+
+pub live rat = @experiment.rat
+pub live rat_name = names[(@rat - 1).floor_mod(names.size)]
+pub live is_working = load.running
+
+// The rat that was last asked for, which may not be ready yet.
+var wanted_rat = 0
+
+pub fn meet_next_rat() {
+  @wanted_rat += 1
+  load(@wanted_rat, Choices {}, 0ms)
+}
+
+// This waits a moment, since a slider sends many changes.
+pub fn choose(choices: Choices) { load(@wanted_rat, choices, 150ms) }
+
 // The work takes about half a second, so it goes to a worker if the browser can start one.
-pub fn load(rat: Int, choices: Choices) {
+action load(rat: Int, choices: Choices, delay: Duration) {
+  restart if running
+
+  if @edition == (rat, choices) { return }
+  await sleep(delay)
   @experiment = await worker.run(() => Experiment(rat, choices)) else Experiment(rat, choices)
 }

@@ -35,8 +35,10 @@ live lap = clear_lap(lab.study, lab.route) else {
 
 live lap_view = Viewport.centered(F64(@lap.span().middle()), 1.2 * F64(@lap.span().length()))
 
-// Starts over, as for a new rat.
-pub fn begin() {
+task begin_with_each_rat {
+  run while lab.is_ready
+  restart on lab.rat
+
   camera.jump(@lap_view)
   lineup.choose(middle_cell(lab.study) else 0)
   go_to(:lap)

@@ -13,6 +13,7 @@ pub fn visit(span: Span) {
   camera.glide(Viewport.around(span))
   cursors.place(span)
   player.play_through(span)
+  Window.scroll_into_view("bench")
 }
 
 // "Next" and "previous" are counted from the playhead, unless the person has panned away from it.

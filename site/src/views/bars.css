@@ -1,3 +1,3 @@
 .bars { position: relative; min-height: 0 }
 svg { position: absolute; inset: 0; width: 100%; height: 100%; shape-rendering: crispEdges }
-.visited { fill: var(--well) }
+.known { fill: var(--well) }

@@ -1,16 +1,15 @@
-// A bar for each bin of the track. A bin with no value is hatched.
+// A bar chart. Where there's no value, it's hatched.
 import colors { Color }
-import ../rules/track { bin_count }
 
-// The drawing is `bin_count` wide and 100 high, and `top` is the value that fills that height.
+// Each bar is 1 wide, the drawing is 100 high, and `top` is the value that fills that height.
 pub view Bars(values: [F64?], top: F64, color: Color, label: Str) {
   <div class="bars hatched">
-    <svg viewBox="0 0 {bin_count} 100" preserveAspectRatio="none" role="img" aria-label={label}>
-      for bin, known in values key bin {
+    <svg viewBox="0 0 {values.size} 100" preserveAspectRatio="none" role="img" aria-label={label}>
+      for i, known in values key i {
         value = known else continue
         height = if top > 0.0 { 100.0 * value / top } else { 0.0 }
-        <rect class="visited" x={bin} width="1" height="100"/>
-        <rect class="bar" x={bin} y={100.0 - height} width="1" height={height} fill="{color}"/>
+        <rect class="known" x={i} width="1" height="100"/>
+        <rect class="bar" x={i} y={100.0 - height} width="1" height={height} fill="{color}"/>
       }
     </svg>
   </div>

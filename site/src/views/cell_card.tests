@@ -15,7 +15,7 @@ test "the card gives the cell's favorite place, and a bar for each bin that was 
   for heading in Heading.all {
     chart = "svg[aria-label^='{heading.label} rates']"
     rates = study.maps.rates(cell, heading)
-    expect tab.count(css("{chart} .visited")) == rates.count(rate => rate is not none)
+    expect tab.count(css("{chart} .known")) == rates.count(rate => rate is not none)
     height = tab.attribute(css("{chart} .bar[x='{favorite.bin()}']"), "height")?.to_float()
     expect height == rates[favorite.bin()].map(rate => 100.0 * rate / study.maps.top_rate(cell))
   }

@@ -38,11 +38,16 @@ fn describe(activity: Activity) -> Text {
 
 // Says which maps the moment is read with.
 fn source_of(activity: Activity) -> Text {
-  run_count = lab.study.maps.runs.size
-  if activity is :running(i) and lab.study.choices.has_run(i + 1) {
-    if run_count == 1 { return "There's no other run to build maps from." }
-    return "Read with maps from {(run_count - 1).with_noun("other run", "other runs")}."
+  (run_count, choices) = (lab.study.maps.runs.size, lab.study.choices)
+  is_left_out = activity is :running(i) and choices.has_run(i + 1)
+  if is_left_out and run_count == 1 { return "There's no other run to build maps from." }
+
+  runs = if is_left_out {
+    (run_count - 1).with_noun("other run", "other runs")
+  } else {
+    run_count.with_noun("run", "runs")
   }
 
-  "Read with maps from {run_count.with_noun("run", "runs")}."
+  if choices.cell_count == lab.cells.size { return "Read with maps from {runs}." }
+  "Read with {choices.cell_count.with_noun("cell's", "cells'")} maps from {runs}."
 }

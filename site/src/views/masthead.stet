@@ -1,0 +1,18 @@
+import icons { Icon }
+import ../state/lab
+
+pub view Masthead() {
+  <header class="masthead">
+    <hgroup>
+      <h1>"Cells That Mark Places"</h1>
+      if lab.is_ready { <p>"An invented hour in the brain of {lab.rat_name}, a rat in a Norwegian lab."</p> }
+    </hgroup>
+    if lab.is_ready {
+      <div class="buttons">
+        <button class="ghost" aria-busy={lab.is_working} on.click={lab.meet_next_rat()}>
+          <Icon name={icons.rat}/>"Another rat"
+        </button>
+      </div>
+    }
+  </header>
+}

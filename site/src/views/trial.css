@@ -1,0 +1,12 @@
+.score { display: grid; grid-template-columns: repeat(3, 1fr); gap: 12px; margin: 0 }
+.score div { display: flex; flex-direction: column-reverse; justify-content: flex-end }
+dd { margin: 0; font-size: 24px; font-weight: 600; font-variant-numeric: tabular-nums; line-height: 1.2 }
+dt, figcaption { color: var(--dim); font-size: 12px; font-weight: 400 }
+
+figure { display: grid; gap: 4px; margin: 0 }
+figcaption { display: flex; justify-content: space-between; margin: 0 }
+.misses { display: grid; height: 52px; cursor: pointer }
+
+.choices { display: grid; grid-template-columns: 170px minmax(0, 1fr); align-items: center; gap: 6px 10px; font-size: 13px; font-variant-numeric: tabular-nums }
+.choices input { width: 100%; margin: 0 }
+.presets { display: flex; flex-wrap: wrap; gap: 6px }

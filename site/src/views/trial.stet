@@ -1,0 +1,106 @@
+// How well the decoder does, and controls that give it less to go on.
+import colors { rgb }
+import widgets/range_slider { Range }
+import ../rules/study { Choices }
+import ../rules/track { gate_opens }
+import ../rules/words
+import ../state/lab
+import ../state/visits
+import ./bars { Bars }
+
+pub view Trial() {
+  var runs = Range { low: lab.study.choices.first_run, high: lab.study.choices.last_run }
+  var cell_count: Size = lab.study.choices.cell_count
+
+  live run_count = lab.study.reports.size
+  live early_run_count = lab.study.reports.count(report => report.run.span.from < gate_opens)
+
+  task apply {
+    restart on @runs, @cell_count
+
+    lab.choose(Choices { first_run: @runs.low, last_run: @runs.high, cell_count: @cell_count })
+  }
+
+  fn use_first(last_run: Int) {
+    @runs = Range { low: 1, high: last_run }
+    @cell_count = lab.cells.size
+  }
+
+  <section class="panel trial" aria-labelledby="trial-title">
+    <header>
+      <h2 id="trial-title">"How well can the place be read?"</h2>
+      if lab.is_working {
+        <span class="spinner" role="status" aria-label="Working"></span>
+      }
+    </header>
+    <Score/>
+    <div class="choices">
+      <span>
+        if @runs.low == @runs.high {
+          "Maps from run {@runs.low}"
+        } else {
+          "Maps from runs {@runs.low} to {@runs.high}"
+        }
+      </span>
+      <range_slider.Slider
+        aria-label="Runs that the maps are built from"
+        low_label="First run"
+        high_label="Last run"
+        min={1}
+        max={@run_count}
+        value={edit @runs}
+      />
+      <span>"Listening to {@cell_count.with_noun("cell", "cells")}"</span>
+      <input
+        type="range"
+        aria-label="Cells to listen to"
+        min="1"
+        max={lab.cells.size}
+        value={edit @cell_count}
+      />
+    </div>
+    <div class="presets">
+      <button class="small" on.click={use_first(@early_run_count)}>"Before the gate opened"</button>
+      <button class="small" on.click={use_first(1)}>"Just the first run"</button>
+      <button class="small" on.click={use_first(@run_count)}>"Everything"</button>
+    </div>
+  </section>
+}
+
+view Score() {
+  live study = lab.study
+  live worst = @study.reports.filter_map(report => report.error).max() else 0
+
+  // The chart's scale never gets so fine that small errors look large.
+  live top = max(@worst, 200)
+
+  fn visit_run(event: PointerEvent) {
+    last = @study.reports.size - 1
+    i = (F64(last + 1) * event.x / event.width).floor().to_int_clamped(0, last)
+    visits.visit(@study.reports[i].run.span)
+  }
+
+  <dl class="score">
+    <div>
+      <dt>"median miss in runs"</dt>
+      <dd>
+        if @study.error is some(error) { {words.centimeters(error)} } else { "none" }
+      </dd>
+    </div>
+    <div><dt>"of running time read"</dt><dd>"{@study.percent_read()}%"</dd></div>
+    <div><dt>"sweeps found in rests"</dt><dd>{@study.sweeps.size}</dd></div>
+  </dl>
+  <figure>
+    <figcaption>
+      <span>"Median miss in each run"</span><span>"0 to {words.centimeters(@top)}"</span>
+    </figcaption>
+    <div class="misses" role="presentation" on.click={visit_run(event)}>
+      <Bars
+        values={@study.reports.map(report => report.error.map(error => F64(error)))}
+        top={F64(@top)}
+        color={rgb(111, 158, 232)}
+        label="The median miss in each run"
+      />
+    </div>
+  </figure>
+}
