@@ -24,6 +24,7 @@
   --card: var(--panel);
   --popover: #1a2338;
   --muted: #1a2338;
+  --secondary: #1f2a44;
   --accent: #222e49;
   --border: var(--line);
   --foreground: var(--ink);
@@ -82,5 +83,5 @@ canvas { display: block; width: 100%; height: 100% }
 }
 
 .panel > header { display: flex; flex-wrap: wrap; align-items: center; justify-content: space-between; gap: 8px; min-height: 32px }
-.panel h2 { margin: 0; font-size: 21px; font-weight: 500; letter-spacing: 0 }
+.panel h2 { margin: 0; font-family: var(--font-heading); font-size: 21px; font-weight: 500; letter-spacing: 0 }
 .panel > p { margin: 0; color: var(--dim) }

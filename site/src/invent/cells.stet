@@ -6,8 +6,8 @@ pub const place_cell_count = 36
 pub const other_cell_count = 4
 
 // The place cells' centers are spread between these places, in millimeters.
-const first_center = 200.0
-const last_center = 2800.0
+const first_center = 120.0
+const last_center = 2880.0
 
 // The stretch of track where a cell fires. `width` is a standard deviation, and `peak` is in
 // firings a second.

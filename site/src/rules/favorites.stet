@@ -7,6 +7,9 @@ import ./track { Bin, Heading, Spot, bin_count, bin_of, heading_of, spot_count }
 const fewest_firings = 4
 const least_contrast = 3.0
 
+// Fewer firings a second than this are no more than any cell's idle chatter.
+pub const least_rate = 3.0
+
 // A cell works both ways if it fires at least this share as fast when the rat comes back.
 const least_return_share = 0.35
 
@@ -27,7 +30,10 @@ pub fn find_favorite(maps: Maps, cell: Size) -> Favorite? {
   spot = try maps.visited_spots().max_by(spot => pool(maps, cell, spot).rate())
   peak = pool(maps, cell, spot)
   average = Pool { firings: maps.firings[cell].sum(), time: maps.time.sum() }
-  if peak.firings < fewest_firings or peak.rate() < least_contrast * average.rate() { return none }
+  if peak.firings < fewest_firings
+      or peak.rate() < max(least_rate, least_contrast * average.rate()) {
+    return none
+  }
 
   way_back = pool(maps, cell, heading_of(spot).opposite().spot(bin_of(spot)))
   if way_back.rate() >= least_return_share * peak.rate() {

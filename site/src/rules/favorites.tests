@@ -26,3 +26,14 @@ test "the favorites that are found are those that were invented" {
     }
   }
 }
+
+test "a cell whose place hasn't been reached gets no favorite from its stray firings" {
+  session = invent_session(each(1..=3))
+  early = find_runs(session.recording.route).filter(run => run.span.from < track.gate_opens)
+  maps = Maps(session.recording, early)
+  for number, cell in session.cells {
+    if cell.field is some(field) and field.center > 2400.0 {
+      expect find_favorite(maps, number) is none
+    }
+  }
+}

@@ -49,3 +49,11 @@ pub fn middle_cell(study: Study) -> Size? {
     )
   })
 }
+
+// Of the cells with no favorite place, the one that fires most.
+pub fn busiest_placeless_cell(study: Study) -> Size? {
+  List<Size>
+    .filled_by(study.favorites.size, cell => cell)
+    .filter(cell => study.favorites[cell] is none)
+    .max_by(cell => study.maps.firings[cell].sum())
+}

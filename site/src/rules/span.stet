@@ -33,13 +33,18 @@ pub fn Span.overlaps(self, other: Span) -> Bool {
 
 pub fn Span.holds(self, inner: Span) -> Bool { @from <= inner.from and inner.to <= @to }
 
-// Cuts the span into pieces of the given length, of which the last may be shorter.
+// Cuts the span into pieces of the given length. The last takes what's left over too, so that it's
+// never a sliver.
 pub fn Span.pieces(self, length: Time) -> List<Span> {
   require length > 0
   claim every piece in result { @holds(piece) }
 
-  var pieces = List<Span>()
-  for from in @from..@to by length { pieces.push(Span { from, to: min(from + length, @to) }) }
+  var pieces = List<Span>(), from = @from
+  while from < @to {
+    to = if @to - from < 2 * length { @to } else { from + length }
+    pieces.push(Span { from, to })
+    from = to
+  }
 
   pieces
 }

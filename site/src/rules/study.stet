@@ -15,14 +15,15 @@ pub const quiet_step = 500
 pub const burst_step = 20
 
 // The maps are built from the runs numbered `first_run` to `last_run`, counting from 1, and the
-// decoder listens to the first `cell_count` cells. Unless they're given, it uses all that there are.
+// decoder listens to the first `cell_count` cells. Unless they're given, it uses all that there
+// are.
 pub data Choices { first_run: Int = 1, last_run: Int = all, cell_count: Size = all }
 
 const all = 1_000_000
 
 pub fn Choices.has_run(self, number: Int) -> Bool { @first_run <= number <= @last_run }
 
-// An error is the median distance between the place that's read and the true one, in millimeters.
+// An error is the average distance between the place that's read and the true one, in millimeters.
 // It's none if nothing could be read. `time_read` is how much of the run could be, in milliseconds.
 pub data RunReport { run: Run, error: Int?, time_read: Int }
 
@@ -68,12 +69,12 @@ fn Study.read_runs(edit self, recording: Recording, runs: [Run]) {
     readings = read_left_out(recording, @maps, @choices.cell_count, run.span, run_step)
     errors = readings.map(reading => error_of(reading, recording.route))
     time_read = readings.sum(reading => Int(reading.span.length()))
-    @reports.push(RunReport { run, error: median(errors), time_read })
+    @reports.push(RunReport { run, error: average(errors), time_read })
     all_errors.append(errors)
     @readings.append(readings)
   }
 
-  @error = median(all_errors)
+  @error = average(all_errors)
 }
 
 // No rest is part of any map, so one decoder does for them all.
@@ -99,10 +100,8 @@ fn error_of(reading: Reading, route: Route) -> Int {
   (reading.place() - route.at(reading.span.middle())).abs()
 }
 
-fn median(numbers: [Int]) -> Int? {
-  if numbers.is_empty() { return none }
-  sorted = numbers.sorted()
-  (sorted[(sorted.size - 1) / 2] + sorted[sorted.size / 2]) / 2
+fn average(numbers: [Int]) -> Int? {
+  if numbers.is_empty() { none } else { numbers.sum() / numbers.size }
 }
 
 pub fn Study.running_time(self) -> Int { @reports.sum(report => Int(report.run.span.length())) }

@@ -2,10 +2,17 @@ import ../invent/ripples { Ripple }
 import ../invent/session { invent_session }
 import ./train { Train }
 
-test median {
-  []           => none
-  [9, 1, 4]    => 4
-  [9, 1, 4, 2] => 3
+test "a run's error is the average distance from the rat at the middle of each step" {
+  recording = invent_session(1).recording
+  study = Study(recording, Choices {})
+  report = study.reports[each(0, 100)]
+  readings = study.readings.filter(reading => report.run.span.holds(reading.span))
+  total = readings.sum(reading => {
+    true_place = recording.route.places[(reading.span.from + reading.span.to) / 2 / 20]
+    (reading.best % 60 * 50 + 25 - true_place).abs()
+  })
+
+  expect report.error == total / readings.size
 }
 
 test "runs are read to within a bin, and worse with few cells" {
@@ -54,6 +61,7 @@ test "maps from before the gate opened are blank beyond it, and nothing is read 
   study = Study(recording, Choices { last_run })
   gate = track.bin_at(track.gate_place)
   expect study.maps.runs.size == last_run
+  expect study.error is some(error) and error > 150
   expect study.maps.visited_spots().all(spot => track.bin_of(spot) < gate)
   expect study.readings.all(reading => reading.chances[gate..].sum() == 0.0)
 }

@@ -23,8 +23,9 @@ pub fn Sweep.kind(self) -> Str {
 }
 
 pub fn find_sweep(burst: Span, readings: [Reading]) -> Sweep? {
-  firm = readings.filter(reading => reading.firings >= fewest_firings)
-  if firm.size < fewest_readings or is_jumpy(firm) { return none }
+  heard = readings.filter(reading => reading.firings >= fewest_firings)
+  firm = without_strays(heard)
+  if firm.size < fewest_readings or is_jumpy(heard) { return none }
 
   line = try fit_line(firm)
   from = line.place_at(firm[0].span.middle())
@@ -38,9 +39,23 @@ pub fn find_sweep(burst: Span, readings: [Reading]) -> Sweep? {
   Sweep { span: burst, from, to, speed: line.slope.abs().round_to(1), is_reversed }
 }
 
+fn is_leap(from: Reading, to: Reading) -> Bool { (to.place() - from.place()).abs() > longest_step }
+
 fn is_jumpy(readings: [Reading]) -> Bool {
-  steps = List.filled_by(readings.size - 1, i => readings[i + 1].place() - readings[i].place())
-  3 * steps.count(step => step.abs() > longest_step) > steps.size
+  steps = List.filled_by(readings.size - 1, i => is_leap(readings[i], readings[i + 1]))
+  3 * steps.count(is_long => is_long) > steps.size
+}
+
+// A stray is far from the readings on both sides of it. Just one would spoil the fit of a line.
+fn without_strays(readings: [Reading]) -> List<Reading> {
+  var kept = List<Reading>()
+  for i, reading in readings {
+    has_neighbor =
+      [i - 1, i + 1].any(j => readings.get(j) is some(other) and not is_leap(reading, other))
+    if has_neighbor { kept.push(reading) }
+  }
+
+  kept
 }
 
 fn usual_heading(readings: [Reading]) -> Heading {

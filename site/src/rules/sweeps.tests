@@ -28,3 +28,7 @@ test "a jumble, a shuffle on the spot, leaps and too little evidence aren't swee
   expect sweep_through([2, 3, 25, 26, 50, 51], :east) is none
   expect sweep_through([2, 6, 10, 14, 18, 22], :east, firings: 1) is none
 }
+
+test "a stray reading at the end doesn't hide a sweep, or stretch it" {
+  expect sweep_through([2, 6, 10, 14, 18, 22, 2], :east)?.to == 1125
+}

@@ -22,7 +22,7 @@ pub table caption(stop: Stop) -> Str {
   :lap      => "Each lane is one nerve cell, and each tick is one firing. As the rat runs out and back, the cells fire in turn, each at its own favorite place. Press Play to watch."
   :unsorted => "This is how the electrodes deliver the same lap, with the cells in no order at all. Sort the lanes by place, and the sequences come back."
   :one_cell => "Each dot is a firing of one cell, drawn where the rat was. Lap after lap they fall at the same place. Click another lane to try another cell."
-  :reading  => "The white line is the rat. The colors are where its cells alone say it is, using maps from every run but this one. On the track, that's the outlined rat."
+  :reading  => "The white line is the rat. The colors are where its cells alone say it is, using maps that leave this run out. On the track, that's the outlined rat."
   :sweep    => "The rat sits still, yet in a fraction of a second its cells race through the track, over ten times as fast as it runs. This is slow motion."
   :hour     => "Every firing of the hour. The top lanes are nearly silent until the gate opens at 15:00 and lets the rat reach their places. Double-click to zoom in."
 }

@@ -1,5 +1,6 @@
 // Every cell's map, beside its lane. There's one sheet for each direction.
 import browser
+import ../rules/favorites { least_rate }
 import ../rules/track { Heading, bin_count }
 import ../state/lab
 import ../state/lineup
@@ -12,7 +13,7 @@ const silence = "#070b15"
 
 pub view MapSheets() {
   <div class="maps">
-    <h2>"Where each cell fires"<small><i class="hatched"></i>"never visited"</small></h2>
+    <h2>"Where each cell fires"<small><i class="hatched"></i>"unvisited"</small></h2>
     for heading in Heading.all { <h3>"{heading.label} {heading.arrow}"</h3> }
     for heading in Heading.all {
       <div
@@ -31,14 +32,14 @@ pub view MapSheets() {
   </div>
 }
 
-// Each cell's brightest color stands for its own highest rate.
+// Each cell's brightest color stands for its own highest rate, unless it hardly fires at all.
 fn paint_maps(sheet: Sheet, heading: Heading) {
   (pen, study) = (sheet.pen, lab.study)
   lane_height = sheet.height / F64(lineup.depths.size)
   bin_width = sheet.width / F64(bin_count)
   for cell, depth in lineup.depths {
     color = color_of_cell(study.favorites[cell]).text()
-    top_rate = study.maps.top_rate(cell)
+    top_rate = max(study.maps.top_rate(cell), least_rate)
     top = (depth * lane_height).round()
     height = ((depth + 1.0) * lane_height).round() - top
     for bin, known in study.maps.rates(cell, heading) {
@@ -48,8 +49,6 @@ fn paint_maps(sheet: Sheet, heading: Heading) {
       pen.global_alpha = 1.0
       pen.fill_style = silence
       pen.fill_rect(left, top, width, height)
-      if rate == 0.0 { continue }
-
       pen.global_alpha = rate / top_rate
       pen.fill_style = color
       pen.fill_rect(left, top, width, height - sheet.ratio.round())

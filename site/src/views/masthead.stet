@@ -5,7 +5,9 @@ pub view Masthead() {
   <header class="masthead">
     <hgroup>
       <h1>"Cells That Mark Places"</h1>
-      if lab.is_ready { <p>"An invented hour in the brain of {lab.rat_name}, a rat in a Norwegian lab."</p> }
+      if lab.is_ready {
+        <p>"An invented hour in the brain of {lab.rat_name}, a rat in a Norwegian lab."</p>
+      }
     </hgroup>
     if lab.is_ready {
       <div class="buttons">

@@ -1,5 +1,6 @@
 // How the chosen cell's map is worked out: firings, divided by time, make a rate.
 import colors { Color }
+import ../rules/highlights { busiest_placeless_cell }
 import ../rules/track { Bin, Heading, bin_count, bin_length }
 import ../state/lab
 import ../state/lineup
@@ -43,7 +44,7 @@ pub view Recipe() {
     <p>
       "The rat creeps over the bridge, so any cell has more time to fire there. Counting firings would "
       "make a false favorite of it. Dividing by the time spent takes that away. "
-      if lab.study.favorites.find_where(favorite => favorite is none) is some(cell) {
+      if busiest_placeless_cell(lab.study) is some(cell) {
         <button class="link" on.click={lineup.choose(cell)}>
           "See it in a cell with no favorite"
         </button>
@@ -86,7 +87,8 @@ fn along_track(tally: [Int], unit: F64) -> List<F64?> {
 fn worked_sum() -> Text {
   (maps, spot) = (lab.study.maps, @heading.spot(@bin))
   place = "From {@bin * bin_length / 10} to {(@bin + 1) * bin_length / 10} cm"
-  rate = maps.rate(lineup.chosen, spot) else return "{place}: never visited, so it stays blank"
+  rate = maps.rate(lineup.chosen, spot)
+    else return "{place}: not visited in these runs, so it stays blank"
   firings = maps.firings[lineup.chosen][spot].with_noun("firing", "firings")
   seconds = (F64(maps.time[spot]) / 1000.0).to_fixed(2)
   "{place}: {firings} ÷ {seconds} s = {rate.to_fixed(1)} a second"

@@ -37,7 +37,8 @@ test "the sum that's shown is the one that the recording gives, in each directio
   }
 
   tab.type("Place on the track", "0")
-  expect tab.texts(css(".recipe output")) == ["From 0 to 5 cm: never visited, so it stays blank"]
+  expect tab.texts(css(".recipe output"))
+    == ["From 0 to 5 cm: not visited in these runs, so it stays blank"]
 }
 
 test "a cell with no favorite fires most on the bridge, and its rate is no higher there" {

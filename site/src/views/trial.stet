@@ -82,7 +82,7 @@ view Score() {
 
   <dl class="score">
     <div>
-      <dt>"median miss in runs"</dt>
+      <dt>"average miss in runs"</dt>
       <dd>
         if @study.error is some(error) { {words.centimeters(error)} } else { "none" }
       </dd>
@@ -92,14 +92,14 @@ view Score() {
   </dl>
   <figure>
     <figcaption>
-      <span>"Median miss in each run"</span><span>"0 to {words.centimeters(@top)}"</span>
+      <span>"Average miss in each run"</span><span>"0 to {words.centimeters(@top)}"</span>
     </figcaption>
     <div class="misses" role="presentation" on.click={visit_run(event)}>
       <Bars
         values={@study.reports.map(report => report.error.map(error => F64(error)))}
         top={F64(@top)}
         color={rgb(111, 158, 232)}
-        label="The median miss in each run"
+        label="The average miss in each run"
       />
     </div>
   </figure>
