@@ -100,9 +100,12 @@ fn Decoder.odds_given(self, counts: [Size]) -> List<F64> {
 
   // Scores are measured from the top one, since their own powers can be too small for a float.
   top = scores.max() else return []
-  weights = scores.map(score => (score - top).exp())
-  total = weights.sum()
-  weights.map(weight => weight / total)
+  for edit score in scores { score = (score - top).exp() }
+
+  total = scores.sum()
+  for edit score in scores { score /= total }
+
+  scores
 }
 
 // Reads a run with the maps of all the other runs.

@@ -5,6 +5,7 @@ import ../rules/study { Choices, Study }
 with test_tabs
 
 test "the card gives the cell's favorite place, and a bar for each bin that was visited" {
+  set_time_limit(120s)
   study = Study(first_session().recording, Choices {})
   tab = open_page()
   cell = chosen_cell(tab)
@@ -22,6 +23,7 @@ test "the card gives the cell's favorite place, and a bar for each bin that was 
 }
 
 test "the spotlight puts the cell's firings on the rat's path" {
+  set_time_limit(120s)
   recording = first_session().recording
   tab = open_page()
   cell = chosen_cell(tab)

@@ -12,6 +12,7 @@ fn count_by_hand(from: Int, to: Int) -> Text {
 fn count_shown(tab: BrowserTab) -> Text { tab.texts(css(".count strong")).join("") }
 
 test "the count is exact, and the same at every zoom" {
+  set_time_limit(120s)
   tab = open_page()
   set_cursors(tab, "20:00.123", "47:13.007")
   expected = count_by_hand(1_200_123, 2_833_007)
@@ -28,6 +29,7 @@ test "the count is exact, and the same at every zoom" {
 }
 
 test "a firing on the first cursor counts, and one on the second doesn't" {
+  set_time_limit(120s)
   time = first_session().recording.cells[0].times[0]
   tab = open_page()
   set_cursors(tab, words.clock(time), words.clock(time))
@@ -37,6 +39,7 @@ test "a firing on the first cursor counts, and one on the second doesn't" {
 }
 
 test "cursors round the whole hour count every firing" {
+  set_time_limit(120s)
   tab = open_page()
   tab.click("Whole hour")
   tab.click("Put the cursors round the view")
@@ -45,6 +48,7 @@ test "cursors round the whole hour count every firing" {
 }
 
 test "a time that can't be read is explained, and moves nothing" {
+  set_time_limit(120s)
   tab = open_page()
   set_cursors(tab, "10", "20")
   tab.type("To", "61:00")

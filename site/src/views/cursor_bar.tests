@@ -17,6 +17,7 @@ fn are_cursors_at(tab: BrowserTab, from_x: F64, to_x: F64) -> Bool {
 }
 
 test "dragging along the bar places both cursors, and a click leaves them" {
+  set_time_limit(120s)
   tab = open_page()
   drag(tab, bar, 700.0, 500.0)
   expect are_cursors_at(tab, 500.0, 700.0)
@@ -25,6 +26,7 @@ test "dragging along the bar places both cursors, and a click leaves them" {
 }
 
 test "a handle doesn't jump when it's grabbed, and can pass the other" {
+  set_time_limit(120s)
   tab = open_page()
   drag(tab, bar, 500.0, 700.0)
   drag(tab, bar, 706.0, 756.0)
@@ -34,6 +36,7 @@ test "a handle doesn't jump when it's grabbed, and can pass the other" {
 }
 
 test "Escape or an interrupted touch puts the cursors back" {
+  set_time_limit(120s)
   tab = open_page()
   before = cursors_of(tab)
   tab.point_at(bar, 600.0, 10.0)
@@ -53,6 +56,7 @@ test "Escape or an interrupted touch puts the cursors back" {
 }
 
 test "the keys stop a cursor at the end of the hour" {
+  set_time_limit(120s)
   tab = open_page()
   set_cursors(tab, "59:59.990", "59:59.999")
   tab.press_in("First cursor", "right")

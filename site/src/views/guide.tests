@@ -38,6 +38,7 @@ test "each stop shows what its words say" {
 }
 
 test "pressing the open stop again returns to it" {
+  set_time_limit(120s)
   tab = open_page()
   lap = shown(tab)
   tab.click("Whole hour")

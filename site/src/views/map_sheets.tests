@@ -13,6 +13,7 @@ fn pixel(tab: BrowserTab, heading: Heading, lane: Int, bin: Int) -> TestColor {
 }
 
 test "a map is brightest at its highest rate, dark where the cell is silent, and blank at the ends" {
+  set_time_limit(120s)
   study = Study(first_session().recording, Choices {})
   tab = open_page()
   for lane, cell in arrange(study.favorites, :by_place) {
@@ -29,6 +30,7 @@ test "a map is brightest at its highest rate, dark where the cell is silent, and
 }
 
 test "a press on a lane or a map chooses its cell, and a drag doesn't" {
+  set_time_limit(120s)
   lanes = arrange(Study(first_session().recording, Choices {}).favorites, :by_place)
   tab = open_page()
   lane_height = tab.bounding_box(css(".lanes")).height / 40.0

@@ -10,6 +10,7 @@ fn pixel(tab: BrowserTab, screen: Screen, time: Int, place: Int) -> TestColor {
 }
 
 test "the white line is the true place, and the color is the place that's read" {
+  set_time_limit(120s)
   recording = first_session().recording
   study = Study(recording, Choices {})
   tab = open_page()

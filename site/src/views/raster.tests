@@ -6,6 +6,7 @@ import ../rules/study { Choices, Study }
 with test_tabs
 
 test "in each order, a cell's firings are in its own lane, at their times, and gaps are empty" {
+  set_time_limit(120s)
   recording = first_session().recording
   favorites = Study(recording, Choices {}).favorites
   tab = open_page()

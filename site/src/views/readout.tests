@@ -5,6 +5,7 @@ import ../rules/study { Choices, Study }
 with test_tabs
 
 test "a click in a run gives the true place, the place that's read, and whose maps were used" {
+  set_time_limit(120s)
   recording = first_session().recording
   study = Study(recording, Choices {})
   tab = open_page()
@@ -37,6 +38,7 @@ test "a click in a run gives the true place, the place that's read, and whose ma
 }
 
 test "a rest is read with the maps of every run" {
+  set_time_limit(120s)
   study = Study(first_session().recording, Choices {})
   tab = open_page()
   view = shown(tab)

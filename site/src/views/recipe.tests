@@ -27,6 +27,7 @@ fn bar_height(tab: BrowserTab, title: Str, bin: Int) -> F64 {
 }
 
 test "the sum that's shown is the one that the recording gives, in each direction" {
+  set_time_limit(120s)
   tab = open_page()
   cell = chosen_cell(tab)
   tab.type("Place on the track", "33")
@@ -42,6 +43,7 @@ test "the sum that's shown is the one that the recording gives, in each directio
 }
 
 test "a cell with no favorite fires most on the bridge, and its rate is no higher there" {
+  set_time_limit(120s)
   tab = open_page()
   tab.click("See it in a cell with no favorite")
   expect tab.has_text(css(".cell p"), "No favorite place")

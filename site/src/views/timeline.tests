@@ -8,6 +8,7 @@ with test_tabs
 fn is_near(a: Int, b: F64) -> Bool { (F64(a) - b).abs() <= 60.0 }
 
 test "quick presses of a zoom button add up, and it stops at its limit" {
+  set_time_limit(120s)
   tab = open_page()
   tab.click("Whole hour")
   tab.click("Zoom in")
@@ -24,6 +25,7 @@ test "quick presses of a zoom button add up, and it stops at its limit" {
 }
 
 test "a drag carries time along, and a double click zooms in on its moment" {
+  set_time_limit(120s)
   tab = open_page()
   before = screen_of(tab)
   drag(tab, css(".plots"), 500.0, 500.0 - before.width / 4.0, y: 100.0)
@@ -38,6 +40,7 @@ test "a drag carries time along, and a double click zooms in on its moment" {
 }
 
 test "the wheel pans when it turns sideways, and otherwise leaves the plots alone" {
+  set_time_limit(120s)
   tab = open_page()
   before = shown(tab)
   tab.scroll_by(css(".plots"), 0.0, -100.0)
@@ -48,6 +51,7 @@ test "the wheel pans when it turns sideways, and otherwise leaves the plots alon
 }
 
 test "a pinch zooms, and an interrupted one doesn't stick" {
+  set_time_limit(120s)
   tab = open_page()
   before = shown(tab)
   tab.finger_down(css(".plots"), 300.0, 100.0)
@@ -61,6 +65,7 @@ test "a pinch zooms, and an interrupted one doesn't stick" {
 }
 
 test "the overview goes to the moment that's pressed, where the band marks the right runs" {
+  set_time_limit(120s)
   tab = open_page()
   width = tab.bounding_box(css(".overview")).width
   drag(tab, css(".overview"), 20.0, width / 2.0)

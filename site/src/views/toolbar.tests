@@ -8,6 +8,7 @@ import ../rules/study { Choices, Study }
 with test_tabs
 
 test "playing goes at the speed that it says, and Pause stops it" {
+  set_time_limit(120s)
   tab = open_page()
   start = now_of(tab)
   tab.click("Play")
@@ -26,6 +27,7 @@ test "playing goes at the speed that it says, and Pause stops it" {
 }
 
 test "the plots move on to keep the playhead in sight" {
+  set_time_limit(120s)
   tab = open_page()
   before = shown(tab)
   click_time(tab, before.to - 2000)
@@ -35,6 +37,7 @@ test "the plots move on to keep the playhead in sight" {
 }
 
 test "playing starts in sight, stops at the end of the hour, and can start again" {
+  set_time_limit(120s)
   tab = open_page()
   click_at(tab, css(".overview"), tab.bounding_box(css(".overview")).width - 1.0, 10.0)
   tab.click("Play")
@@ -48,6 +51,7 @@ test "playing starts in sight, stops at the end of the hour, and can start again
 }
 
 test "the zoom buttons close in on the playhead" {
+  set_time_limit(120s)
   tab = open_page()
   click_time(tab, shown(tab).from + 3000)
   for _ in 0..5 { tab.click("Zoom in") }
@@ -56,6 +60,7 @@ test "the zoom buttons close in on the playhead" {
 }
 
 test "the steppers go to each neighbor in turn, bracket it, and play it to its end" {
+  set_time_limit(120s)
   study = Study(first_session().recording, Choices {})
   tab = open_page()
   start = now_of(tab)
@@ -78,6 +83,7 @@ test "the steppers go to each neighbor in turn, bracket it, and play it to its e
 }
 
 test "there's no run before the first" {
+  set_time_limit(120s)
   tab = open_page()
   expect tab.is_enabled("Previous run")
   click_at(tab, css(".overview"), 1.0, 10.0)

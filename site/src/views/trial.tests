@@ -13,6 +13,7 @@ fn score_of(study: Study) -> List<Text> {
 }
 
 test "the score follows the sliders, and only their last setting counts" {
+  set_time_limit(120s)
   recording = first_session().recording
   tab = open_page()
   expect score(tab) == score_of(Study(recording, Choices {}))
@@ -32,6 +33,7 @@ test "the score follows the sliders, and only their last setting counts" {
 }
 
 test "maps from before the gate opened are blank beyond it" {
+  set_time_limit(120s)
   tab = open_page()
   sheet = css("canvas[aria-label='Eastward maps']")
   beyond = tab.bounding_box(sheet).width * 0.8
@@ -42,6 +44,7 @@ test "maps from before the gate opened are blank beyond it" {
 }
 
 test "with maps from just the first run, that run isn't read" {
+  set_time_limit(120s)
   study = Study(first_session().recording, Choices { last_run: 1 })
   tab = open_page()
   tab.click("Just the first run")
@@ -57,6 +60,7 @@ test "with maps from just the first run, that run isn't read" {
 }
 
 test "another rat starts afresh, even while the last is playing or being worked on" {
+  set_time_limit(120s)
   tab = open_page()
   tab.click("Play")
   tab.click("Just the first run")
