@@ -3,6 +3,7 @@ import ./state/lab
 import ./views/count { Count }
 import ./views/guide { Guide }
 import ./views/masthead { Masthead }
+import ./views/notebook { Notebook }
 import ./views/overview { Overview }
 import ./views/readout { Readout }
 import ./views/recipe { Recipe }
@@ -30,6 +31,7 @@ view Page() {
         <Recipe/>
         <Trial key={lab.rat}/>
       </div>
+      <Notebook/>
     } else {
       <p class="waiting" role="status">
         <span class="spinner"></span>"The rat is running its hour…"

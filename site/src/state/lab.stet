@@ -1,29 +1,29 @@
 // The rat that's being studied, and what has been worked out about it.
 import worker
-import ../invent/session { Session, invent_session }
-import ../rules/recording
+import ../invent/session { invent_session }
+import ../rules/recording { Recording }
 import ../rules/study { Choices, Study }
 import ../rules/track
 
-pub data Experiment { rat: Int, session: Session, study: Study }
+pub data Experiment { rat: Int, recording: Recording, study: Study }
 
 fn Experiment.new(rat: Int, choices: Choices) -> Experiment {
-  session = invent_session(rat)
-  Experiment { rat, study: Study(session.recording, choices), session }
+  invented = invent_session(rat).recording
+  Experiment { rat, study: Study(invented, choices), recording: invented }
 }
 
 // Until the first rat is ready, this is a rat with no cells that never moves.
 var experiment = empty_experiment()
 
 fn empty_experiment() -> Experiment {
-  nothing = recording.Recording { route: track.Route { places: [0] }, cells: [] }
-  session = Session { recording: nothing, cells: [], ripples: [] }
-  Experiment { rat: 0, session, study: Study(nothing, Choices {}) }
+  nothing = Recording { route: track.Route { places: [0] }, cells: [] }
+  Experiment { rat: 0, study: Study(nothing, Choices {}), recording: nothing }
 }
 
 pub live is_ready = @experiment.rat > 0
-pub live route = @experiment.session.recording.route
-pub live cells = @experiment.session.recording.cells
+pub live recording = @experiment.recording
+pub live route = @recording.route
+pub live cells = @recording.cells
 pub live study = @experiment.study
 
 // This changes whenever the experiment does, and is much quicker to compare.

@@ -13,8 +13,11 @@ pub fn visit(span: Span) {
   camera.glide(Viewport.around(span))
   cursors.place(span)
   player.play_through(span)
-  Window.scroll_into_view("bench")
+  reveal_plots()
 }
+
+// Scrolls back up, for a choice that's made further down the page.
+pub fn reveal_plots() { Window.scroll_into_view("bench") }
 
 // "Next" and "previous" are counted from the playhead, unless the person has panned away from it.
 live here = if camera.goal.shows(player.playhead) { player.now } else { camera.goal.time_at(0.5) }

@@ -1,0 +1,84 @@
+// The rows of the three tables. They are numbered from 1, and are in milliseconds and millimeters.
+import fields
+import ./recording { Recording }
+import ./span { Span, Time }
+import ./study { Study }
+import ./track { middle_of }
+import ./train { count_firings }
+
+pub data CellRow {
+  number: Int,
+  favorite: Int?,
+  direction: Text,
+  top_rate: F64,
+  in_hour: Int,
+  between_cursors: Int,
+}
+
+pub CellRow is fields.Fields
+
+pub fn cell_rows(recording: Recording, study: Study, cursors: Span) -> List<CellRow> {
+  // The column adds up to the count that's shown beside the plots.
+  claim result.sum(row => row.between_cursors) == count_firings(recording.cells, cursors)
+
+  var rows = List<CellRow>()
+  for cell, train in recording.cells {
+    favorite = study.favorites[cell]
+    rows.push(CellRow {
+      number: cell + 1,
+      favorite: favorite.map(found => Int(middle_of(found.bin()))),
+      direction: favorite?.direction.label else "None",
+      top_rate: study.maps.top_rate(cell),
+      in_hour: train.times.size,
+      between_cursors: train.count(cursors),
+    })
+  }
+
+  rows
+}
+
+pub data RunRow {
+  number: Int,
+  start: Time,
+  length: Int,
+  direction: Text,
+  distance: Int,
+  firings: Int,
+  miss: Int?,
+}
+
+pub RunRow is fields.Fields
+
+pub fn run_rows(recording: Recording, study: Study) -> List<RunRow> {
+  List.filled_by(study.reports.size, i => {
+    run = study.reports[i].run
+    RunRow {
+      number: i + 1,
+      start: run.span.from,
+      length: run.span.length(),
+      direction: run.heading.label,
+      distance: run.distance(recording.route),
+      firings: count_firings(recording.cells, run.span),
+      miss: study.reports[i].error,
+    }
+  })
+}
+
+pub data SweepRow { number: Int, start: Time, length: Int, kind: Text, from: Int, to: Int, speed: F64 }
+
+pub SweepRow is fields.Fields
+
+pub fn sweep_rows(study: Study) -> List<SweepRow> {
+  List.filled_by(study.sweeps.size, i => {
+    sweep = study.sweeps[i]
+    SweepRow {
+      number: i + 1,
+      start: sweep.span.from,
+      length: sweep.span.length(),
+      kind: sweep.kind(),
+      from: sweep.from,
+      to: sweep.to,
+      speed: sweep.speed,
+    }
+  })
+}

@@ -1,0 +1,149 @@
+// Tables of the cells, the runs and the sweeps. A press on a row shows it in the plots.
+import extra/data_table { column }
+import widgets/tabs
+import ../rules/listings { cell_rows, run_rows, sweep_rows }
+import ../rules/span { Span }
+import ../rules/words { centimeters, clock, duration }
+import ../state/cursors
+import ../state/lab
+import ../state/lineup
+import ../state/visits
+import ./hues { color_of_cell }
+
+table Listing | label: Str {
+  cells       | "Cells"
+  runs        | "Runs"
+  sweeps      | "Sweeps"
+}
+
+pub view Notebook() {
+  var listing = Listing.cells
+
+  <section class="panel notebook" aria-labelledby="notebook-title">
+    <header>
+      <h2 id="notebook-title">"The lab notebook"</h2>
+      <tabs.Tabs
+        id="listings"
+        aria-label="Tables"
+        items={Listing.all}
+        selected={@listing}
+        on.select={@listing = value}
+      >
+        view label(item) { {item.label} }
+      </tabs.Tabs>
+    </header>
+    <tabs.Panel id="listings">
+      match @listing {
+        :cells => <Cells/>
+        :runs => <Runs/>
+        :sweeps => <Sweeps/>
+      }
+    </tabs.Panel>
+  </section>
+}
+
+const cell_columns = [
+  column("number", "Cell"),
+  column("direction", "Direction"),
+  column("favorite", "Favorite place", numeric: true),
+  column("top_rate", "Top rate", numeric: true),
+  column("in_hour", "Firings in the hour", numeric: true),
+  column("between_cursors", "Between the cursors", numeric: true),
+]
+
+view Cells() {
+  live rows = cell_rows(lab.recording, lab.study, cursors.between)
+  live table = data_table.table(@rows, row => "{row.number}", cell_columns, is_paged: false)
+
+  fn show(cell: Size) {
+    lineup.choose(cell)
+    lineup.set_spotlight(true)
+    visits.reveal_plots()
+  }
+
+  <data_table.Table table={@table} label="Cells" cards={false} class="rows">
+    view cell(row, field) {
+      match field {
+        "number" => <button class="plain row-link" on.click={show(row.number - 1)}>
+          <i style.background-color="{color_of_cell(lab.study.favorites[row.number - 1])}"></i>
+          "Cell {row.number}"
+        </button>
+        "direction" => "{row.direction}"
+        "favorite" => "{row.favorite.map(centimeters) else "none"}"
+        "top_rate" => "{row.top_rate.to_fixed(1)}/s"
+        "in_hour" => "{row.in_hour.with_commas()}"
+        else => "{row.between_cursors.with_commas()}"
+      }
+    }
+  </data_table.Table>
+}
+
+const run_columns = [
+  column("number", "Run"),
+  column("direction", "Direction"),
+  column("start", "Starts", numeric: true),
+  column("length", "Lasts", numeric: true),
+  column("distance", "Distance", numeric: true),
+  column("firings", "Firings", numeric: true),
+  column("miss", "Average miss", numeric: true),
+]
+
+view Runs() {
+  live rows = run_rows(lab.recording, lab.study)
+  live table = data_table.table(@rows, row => "{row.number}", run_columns, is_paged: false)
+
+  <data_table.Table table={@table} label="Runs" cards={false} class="rows">
+    view cell(row, field) {
+      match field {
+        "number" => <Visit label="Run {row.number}" start={row.start} length={row.length}/>
+        "direction" => "{row.direction}"
+        "start" => "{clock(row.start)}"
+        "length" => "{duration(row.length)}"
+        "distance" => "{centimeters(row.distance)}"
+        "firings" => "{row.firings.with_commas()}"
+        else => "{row.miss.map(centimeters) else "not read"}"
+      }
+    }
+  </data_table.Table>
+}
+
+const sweep_columns = [
+  column("number", "Sweep"),
+  column("kind", "Kind"),
+  column("start", "Starts", numeric: true),
+  column("length", "Lasts", numeric: true),
+  column("from", "Sets out at", numeric: true),
+  column("to", "Ends at", numeric: true),
+  column("speed", "Speed", numeric: true),
+]
+
+view Sweeps() {
+  live rows = sweep_rows(lab.study)
+  live table = data_table.table(@rows, row => "{row.number}", sweep_columns, is_paged: false)
+
+  <data_table.Table
+    table={@table}
+    label="Sweeps"
+    cards={false}
+    class="rows"
+    empty="No sweep can be made out with these runs and cells."
+  >
+    view cell(row, field) {
+      match field {
+        "number" => <Visit label="Sweep {row.number}" start={row.start} length={row.length}/>
+        "kind" => "{row.kind}"
+        "start" => "{clock(row.start)}"
+        "length" => "{duration(row.length)}"
+        "from" => "{centimeters(row.from)}"
+        "to" => "{centimeters(row.to)}"
+        else => "{row.speed.to_fixed(1)} m/s"
+      }
+    }
+  </data_table.Table>
+}
+
+view Visit(label: Str, start: Int, length: Int) {
+  <button class="plain row-link" on.click={visits.visit(Span { from: start, to: start + length })}>
+    {label}
+  </button>
+}

@@ -1,0 +1,65 @@
+import test_tabs { BrowserTab, css, role }
+import ../browsing { chosen_cell, cursors_of, first_session, open_page, settle }
+import ../rules/study { Choices, Study }
+
+with test_tabs
+
+fn first_row(tab: BrowserTab) -> Text { tab.texts(css(".notebook tbody tr:has(.row-link)"))[0] }
+
+test "a cell's row has its own figures, and a press puts it in the spotlight" {
+  set_time_limit(120s)
+  recording = first_session().recording
+  study = Study(recording, Choices {})
+  tab = open_page()
+  (times, between) = (recording.cells[0].times, cursors_of(tab))
+  favorite = study.favorites[0] else panic("cell 1 is a place cell")
+  expect first_row(tab)
+    == [
+      "Cell 1 {favorite.direction.label} {favorite.bin() * 5 + 3} cm",
+      "{study.maps.top_rate(0).to_fixed(1)}/s",
+      "{times.size.with_commas()} {times.count(time => between.has(time))}",
+    ].join(" ")
+
+  tab.click("Cell 3")
+  expect chosen_cell(tab) == 2 and tab.attribute("Spotlight", "aria-pressed") == "true"
+}
+
+test "the rows of runs and sweeps have their figures, and a press goes there" {
+  set_time_limit(120s)
+  recording = first_session().recording
+  study = Study(recording, Choices {})
+  tab = open_page()
+  tab.click(role(:tab, "Runs"))
+  span = study.reports[0].run.span
+  firings = recording.cells.sum(cell => cell.times.count(time => span.has(time)))
+  expect first_row(tab)
+    == [
+      "Run 1 Eastward {clock(span.from)} {duration(span.to - span.from)}",
+      centimeters(recording.route.at(span.to) - recording.route.at(span.from)),
+      "{firings} {centimeters(study.reports[0].error else 0)}",
+    ].join(" ")
+  tab.click("Run 2")
+  expect cursors_of(tab) == study.reports[1].run.span
+
+  tab.click(role(:tab, "Sweeps"))
+  sweep = study.sweeps[0]
+  expect first_row(tab)
+    == [
+      "Sweep 1 {sweep.kind()} {clock(sweep.span.from)} {sweep.span.length()} ms",
+      "{centimeters(sweep.from)} {centimeters(sweep.to)} {sweep.speed.to_fixed(1)} m/s",
+    ].join(" ")
+  tab.click("Sweep 2")
+  expect cursors_of(tab) == study.sweeps[1].span
+}
+
+test "with one cell there are no sweeps, and the page says so" {
+  set_time_limit(120s)
+  tab = open_page()
+  tab.click(role(:tab, "Sweeps"))
+  tab.type("Cells to listen to", "1")
+  settle()
+  expect tab.has_text(css(".notebook"), "No sweep can be made out")
+  expect tab.is_disabled("Next sweep")
+  tab.click(role(:tab, "A sweep"))
+  expect tab.has_text(css(".caption"), "No sweep can be made out")
+}
