@@ -2,6 +2,7 @@
 import ../rules/span { Span, Time, hour }
 import ./camera
 import ./lab
+import ./sound
 
 // Playing is at life's own speed, unless it would then cross the screen in less or more than this.
 const quickest_crossing = 8000.0
@@ -74,5 +75,7 @@ fn advance(milliseconds: F64) {
     camera.jump(viewport.panned(milliseconds / viewport.length))
   }
 
+  before = @now
   @playhead = min(@playhead + milliseconds, F64(@stop_at))
+  sound.play(Span.between(before, @now))
 }

@@ -1,5 +1,6 @@
 import icons { Icon }
 import ../state/lab
+import ../state/sound
 
 pub view Masthead() {
   <header class="masthead">
@@ -11,6 +12,9 @@ pub view Masthead() {
     </hgroup>
     if lab.is_ready {
       <div class="buttons">
+        <button class="ghost" aria-pressed={sound.is_on} data-tip="Hear each firing as it plays" on.click={sound.toggle()}>
+          <Icon name={if sound.is_on { icons.volume_2 } else { icons.volume_x }}/>"Sound"
+        </button>
         <button class="ghost" aria-busy={lab.is_working} on.click={lab.meet_next_rat()}>
           <Icon name={icons.rat}/>"Another rat"
         </button>
