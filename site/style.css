@@ -85,3 +85,19 @@ canvas { display: block; width: 100%; height: 100% }
 .panel > header { display: flex; flex-wrap: wrap; align-items: center; justify-content: space-between; gap: 8px; min-height: 32px }
 .panel h2 { margin: 0; font-family: var(--font-heading); font-size: 21px; font-weight: 500; letter-spacing: 0 }
 .panel > p { margin: 0; color: var(--dim) }
+
+@media (width < 1100px) { .workshop { grid-template-columns: minmax(0, 1fr) } }
+
+/* On a narrow screen, what stood beside the plots goes above and below them. */
+@media (width < 820px) {
+  main { padding: 10px 8px 32px }
+  .panel { padding: 14px 12px }
+
+  .bench {
+    --gutter: 30px;
+
+    grid-template: "scene" "readout" "toolbar" "count" "overview" "timeline" / minmax(0, 1fr);
+    gap: 8px;
+    padding: 12px 16px 12px 10px;
+  }
+}

@@ -1,7 +1,9 @@
 import widgets/tooltips
+import ./state/commands
 import ./state/lab
 import ./views/count { Count }
 import ./views/guide { Guide }
+import ./views/help { Help }
 import ./views/masthead { Masthead }
 import ./views/notebook { Notebook }
 import ./views/overview { Overview }
@@ -15,7 +17,7 @@ import ./views/trial { Trial }
 task meet_first_rat { lab.meet_next_rat() }
 
 view Page() {
-  <main class="dark">
+  <main class="dark" on.keydown={if lab.is_ready { commands.press(event) }}>
     <Masthead/>
     if lab.is_ready {
       <Guide/>
@@ -37,6 +39,7 @@ view Page() {
         <span class="spinner"></span>"The rat is running its hour…"
       </p>
     }
+    if commands.is_help_open { <Help on.close={commands.show_help(false)}/> }
     <tooltips.Tooltips/>
   </main>
 }

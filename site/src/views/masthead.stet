@@ -1,4 +1,5 @@
 import icons { Icon }
+import ../state/commands
 import ../state/lab
 import ../state/sound
 
@@ -18,6 +19,7 @@ pub view Masthead() {
         <button class="ghost" aria-busy={lab.is_working} on.click={lab.meet_next_rat()}>
           <Icon name={icons.rat}/>"Another rat"
         </button>
+        <button class="ghost" on.click={commands.show_help(true)}><Icon name={icons.circle_question_mark}/>"How it works"</button>
       </div>
     }
   </header>

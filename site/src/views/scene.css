@@ -18,3 +18,14 @@ text { fill: var(--dim); font-size: 10px; text-anchor: middle }
 .lamp { fill: currentColor; fill-opacity: 0.2 }
 .lamp.lit { fill-opacity: 1; filter: drop-shadow(0 0 4px currentColor) }
 .lamp.chosen { stroke: var(--ink) }
+
+@media (width < 820px) {
+  .scene { width: 100%; margin: 8px 0 0 }
+}
+
+/* On a phone the whole track is small, so the rat and the lamps are drawn larger. */
+@media (width < 520px) {
+  text { display: none }
+  .rat > *, .ghost-rat > * { scale: 1.9 }
+  .lamp { r: 6px }
+}

@@ -43,3 +43,22 @@
 
 .time-axis { position: relative; grid-area: axis; color: var(--dim); font-size: 11px; font-variant-numeric: tabular-nums }
 .time-axis span { position: absolute; translate: -50%; padding-top: 4px; background: linear-gradient(var(--dim) 0 0) top / 1px 4px no-repeat }
+
+@media (width < 820px) {
+  .timeline {
+    grid-template:
+      ".      bar" 26px
+      ".      plots" 18px
+      "names  plots" var(--lanes-height)
+      "places plots" 140px
+      ".      axis" 18px
+      ".      ." 10px
+      "maps   maps" auto
+      "cell   cell" 180px
+      / var(--gutter) minmax(0, 1fr);
+  }
+
+  .lane-names > span { display: none }
+}
+
+@media (width < 520px) { .time-axis span:nth-child(even) { display: none } }
