@@ -64,7 +64,15 @@ pub fn run_rows(recording: Recording, study: Study) -> List<RunRow> {
   })
 }
 
-pub data SweepRow { number: Int, start: Time, length: Int, kind: Text, from: Int, to: Int, speed: F64 }
+pub data SweepRow {
+  number: Int,
+  start: Time,
+  length: Int,
+  kind: Text,
+  from: Int,
+  to: Int,
+  speed: F64,
+}
 
 pub SweepRow is fields.Fields
 

@@ -25,6 +25,7 @@ test "each stop shows what its words say" {
   go_to(tab, "One cell")
   expect is_pressed(tab, "Spotlight") and is_pressed(tab, "By place")
   expect tab.count(css(".band .run")) > 5
+  expect tab.has_text(css(".legend"), "a firing of cell")
 
   go_to(tab, "Reading back")
   expect not is_pressed(tab, "Spotlight") and tab.is_visible("Pause")

@@ -11,7 +11,9 @@ pub view Help(on.close) {
   <dialog.Dialog class="help" aria-labelledby="help-title" on.close={on.close()}>
     <header>
       <h2 id="help-title">"How it works"</h2>
-      <button class="ghost icon" aria-label="Close" on.click={on.close()}><Icon name={icons.x}/></button>
+      <button class="ghost icon" aria-label="Close" on.click={on.close()}>
+        <Icon name={icons.x}/>
+      </button>
     </header>
     <div class="parts">
       <Method/>
@@ -19,7 +21,7 @@ pub view Help(on.close) {
         <h3>"The pointer"</h3>
         <p>
           "Drag the plots to move, and click to place the playhead. To zoom, double-click, pinch, or "
-          "hold Ctrl and scroll. Drag along the gold bar to set the cursors."
+          "hold Ctrl and scroll. Drag along the bar with gold handles to set the cursors."
         </p>
         <h3>"The keys"</h3>
         <shortcuts.Sheet commands={commands.all}/>
@@ -47,7 +49,8 @@ view Method() {
       "The decoder asks where the maps make it likeliest that just these cells would fire. It asks every "
       "{run_step} ms in a run, {quiet_step} ms in a rest and {burst_step} ms in a burst of firing. Brighter "
       "means likelier, and with only a stray firing to go on it can be far out. A run is never read "
-      "with maps that it helped to build, which would be grading its own homework."
+      "with maps that it helped to build, which would be grading its own homework. On the track, the "
+      "outlined rat is the answer, and the lit lamps are the cells that fired."
     </p>
     <h3>"Sweeps"</h3>
     <p>

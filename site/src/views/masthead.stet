@@ -13,13 +13,20 @@ pub view Masthead() {
     </hgroup>
     if lab.is_ready {
       <div class="buttons">
-        <button class="ghost" aria-pressed={sound.is_on} data-tip="Hear each firing as it plays" on.click={sound.toggle()}>
+        <button
+          class="ghost"
+          aria-pressed={sound.is_on}
+          data-tip="Hear each firing as it plays"
+          on.click={sound.toggle()}
+        >
           <Icon name={if sound.is_on { icons.volume_2 } else { icons.volume_x }}/>"Sound"
         </button>
         <button class="ghost" aria-busy={lab.is_working} on.click={lab.meet_next_rat()}>
           <Icon name={icons.rat}/>"Another rat"
         </button>
-        <button class="ghost" on.click={commands.show_help(true)}><Icon name={icons.circle_question_mark}/>"How it works"</button>
+        <button class="ghost" on.click={commands.show_help(true)}>
+          <Icon name={icons.circle_question_mark}/>"How it works"
+        </button>
       </div>
     }
   </header>

@@ -7,6 +7,7 @@
     "names  plots . maps" var(--lanes-height)
     "places plots . cell" var(--position-height)
     ".      axis  . cell" 18px
+    ".      key   . cell" auto
     / var(--gutter) minmax(0, 1fr) var(--alley) var(--side);
   row-gap: 2px;
   user-select: none;
@@ -52,6 +53,7 @@
       "names  plots" var(--lanes-height)
       "places plots" 140px
       ".      axis" 18px
+      ".      key" auto
       ".      ." 10px
       "maps   maps" auto
       "cell   cell" 180px

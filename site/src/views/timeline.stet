@@ -8,6 +8,7 @@ import ../state/player
 import ./band { Band }
 import ./cell_card { CellCard }
 import ./cursor_bar { CursorBar, CursorLines }
+import ./legend { Legend }
 import ./map_sheets { MapSheets }
 import ./position { PlaceAxis, PositionPlot }
 import ./raster { ChosenLane, Raster }
@@ -22,6 +23,7 @@ pub view Timeline() {
     <CursorBar/>
     <Plots/>
     <TimeAxis/>
+    <Legend/>
     <MapSheets/>
     <CellCard/>
   </div>
