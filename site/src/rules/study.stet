@@ -21,6 +21,18 @@ pub data Choices { first_run: Int = 1, last_run: Int = all, cell_count: Size = a
 
 const all = 1_000_000
 
+// Choices that were made for one rat may ask for more runs than the next one has.
+fn Choices.fitted(self, run_count: Size, cell_count: Size) -> Choices {
+  claim 0 <= result.first_run <= result.last_run <= run_count
+
+  last_run = @last_run.clamp(0, run_count)
+  Choices {
+    first_run: @first_run.clamp(0, last_run),
+    last_run,
+    cell_count: min(@cell_count, cell_count),
+  }
+}
+
 pub fn Choices.has_run(self, number: Int) -> Bool { @first_run <= number <= @last_run }
 
 // An error is the average distance between the place that's read and the true one, in millimeters.
@@ -40,13 +52,8 @@ pub data Study {
 
 pub fn Study.new(recording: Recording, asked: Choices) -> Study {
   runs = find_runs(recording.route)
-  choices = Choices {
-    ..asked,
-    last_run: min(asked.last_run, runs.size),
-    cell_count: min(asked.cell_count, recording.cells.size),
-  }
-
-  maps = Maps(recording, chosen_runs(runs, choices))
+  choices = asked.fitted(runs.size, recording.cells.size)
+  maps = Maps(recording, runs[max(choices.first_run - 1, 0)..choices.last_run])
   favorites = List.filled_by(recording.cells.size, cell => find_favorite(maps, cell))
 
   var study = Study { choices, maps, favorites, rests: rests_around(runs) }
@@ -54,11 +61,6 @@ pub fn Study.new(recording: Recording, asked: Choices) -> Study {
   study.read_rests(recording, runs)
   study.readings.sort_by(reading => reading.span.from)
   study
-}
-
-fn chosen_runs(runs: [Run], choices: Choices) -> [Run] {
-  end = choices.last_run.clamp(0, runs.size)
-  runs[(choices.first_run - 1).clamp(0, end)..end]
 }
 
 fn Study.read_runs(edit self, recording: Recording, runs: [Run]) {

@@ -84,3 +84,9 @@ test "looking up readings agrees with going through them all" {
       == study.readings.filter(reading => reading.span.overlaps(around))
   }
 }
+
+test "choices that ask for runs past the end get the last run" {
+  study = Study(invent_session(2).recording, Choices { first_run: 200, last_run: 206 })
+  expect study.choices == Choices { first_run: 184, last_run: 184, cell_count: 40 }
+  expect study.maps.runs == [study.reports[183].run]
+}

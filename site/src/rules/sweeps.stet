@@ -63,7 +63,14 @@ fn usual_heading(readings: [Reading]) -> Heading {
   if votes >= 0 { :east } else { :west }
 }
 
-type Line { mean_time: F64, mean_place: F64, slope: F64, correlation: F64 }
+type Line {
+  mean_time: F64,
+  mean_place: F64,
+  slope: F64,
+  correlation: F64,
+  westmost: Place,
+  eastmost: Place,
+}
 
 // Fits place to time by least squares. There's no line if the place never changes.
 fn fit_line(readings: [Reading]) -> Line? {
@@ -78,7 +85,9 @@ fn fit_line(readings: [Reading]) -> Line? {
   })
 
   correlation = covariance / (time_spread * place_spread).sqrt()
-  Line { mean_time, mean_place, slope: covariance / time_spread, correlation }
+  places = readings.map(reading => reading.place())
+  (westmost, eastmost) = (try places.min(), try places.max())
+  Line { mean_time, mean_place, slope: covariance / time_spread, correlation, westmost, eastmost }
 }
 
 // Each reading counts once for each of its firings.
@@ -87,7 +96,8 @@ fn mean(readings: [Reading], value: fn(Reading) -> F64) -> F64 {
   total / F64(readings.sum(reading => reading.firings))
 }
 
+// The line may overshoot, so this keeps to the stretch of track that was read.
 fn Line.place_at(self, time: Int) -> Place {
   place = @mean_place + @slope * (F64(time) - @mean_time)
-  place.round().to_int_clamped(0, track.track_length - 1)
+  place.round().to_int_clamped(@westmost, @eastmost)
 }

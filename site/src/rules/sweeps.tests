@@ -32,3 +32,7 @@ test "a jumble, a shuffle on the spot, leaps and too little evidence aren't swee
 test "a stray reading at the end doesn't hide a sweep, or stretch it" {
   expect sweep_through([2, 6, 10, 14, 18, 22, 2], :east)?.to == 1125
 }
+
+test "a sweep doesn't end further on than any place that was read" {
+  expect sweep_through([2, 9, 16, 20, 22, 22], :east)?.to == 1125
+}

@@ -13,10 +13,14 @@ pub fn visit(span: Span) {
   camera.glide(Viewport.around(span))
   cursors.place(span)
   player.play_through(span)
+}
+
+// The same, from further down the page.
+pub fn visit_from_below(span: Span) {
+  visit(span)
   reveal_plots()
 }
 
-// Scrolls back up, for a choice that's made further down the page.
 pub fn reveal_plots() { Window.scroll_into_view("bench") }
 
 // "Next" and "previous" are counted from the playhead, unless the person has panned away from it.

@@ -143,7 +143,10 @@ view Sweeps() {
 }
 
 view Visit(label: Str, start: Int, length: Int) {
-  <button class="plain row-link" on.click={visits.visit(Span { from: start, to: start + length })}>
+  <button
+    class="plain row-link"
+    on.click={visits.visit_from_below(Span { from: start, to: start + length })}
+  >
     {label}
   </button>
 }

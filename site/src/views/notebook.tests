@@ -39,6 +39,7 @@ test "the rows of runs and sweeps have their figures, and a press goes there" {
       "{firings} {centimeters(study.reports[0].error else 0)}",
     ].join(" ")
   tab.click("Run 2")
+  expect tab.bounding_box(css(".plots")).y > 0.0
   expect cursors_of(tab) == study.reports[1].run.span
 
   tab.click(role(:tab, "Sweeps"))

@@ -77,7 +77,7 @@ view Score() {
   fn visit_run(event: PointerEvent) {
     last = @study.reports.size - 1
     i = (F64(last + 1) * event.x / event.width).floor().to_int_clamped(0, last)
-    visits.visit(@study.reports[i].run.span)
+    visits.visit_from_below(@study.reports[i].run.span)
   }
 
   <dl class="score">
