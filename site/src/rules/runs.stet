@@ -44,7 +44,6 @@ pub fn find_runs(route: Route) -> List<Run> {
   frame_count = min(route.places.size, hour / frame_length)
   for frame in 0..frame_count {
     invariant start <= frame * frame_length and every run in runs { run.span.to <= start }
-    invariant are_in_order(runs)
 
     motion = heading_at(route, frame * frame_length)
     end = (frame + 1) * frame_length

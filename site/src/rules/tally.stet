@@ -65,6 +65,5 @@ proof fn no_time_in_one_run(route: Route, run: Run, spot: Int) {
   claim (time_at(route, run, spot) == 0) == misses(route, run, spot)
 
   times = range_list(run.span.from, run.span.to)
-  count_range(times, time => is_at(route, run, time, spot))
   prove every time in run.span.from..run.span.to { times[time - run.span.from] == time }
 }
