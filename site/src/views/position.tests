@@ -20,18 +20,20 @@ test "the white line is the true place, and the color is the place that's read" 
   line = pixel(tab, screen, rest.from + 200, recording.route.at(rest.from + 200))
   expect min(line.r, min(line.g, line.b)) > 170 and line.a > 100
 
-  // In a sweep the two are far apart, so the line isn't in the way.
-  sweep = study.sweeps.first_where(sweep => screen.span.holds(sweep.span))
-    else panic("a sweep is in view")
-  reading = study.readings_in(sweep.span).max_by(reading => {
-    (reading.certainty() > 0.3, (reading.place() - recording.route.at(reading.span.from)).abs())
-  }) else panic("a sweep has readings")
+  // Where the two are far apart, as in a sweep, the line isn't in the way.
+  apart = study.readings.filter(reading => {
+    screen.span.holds(reading.span)
+      and reading.certainty() > 0.2
+      and (reading.place() - recording.route.at(reading.span.from)).abs() > 400
+  })
 
-  left_edge = screen.x(F64(reading.span.from)).round()
   height = tab.bounding_box(css(".position")).height
-  glow = tab.color_at(css(".position"), left_edge, height * (1.0 - F64(reading.place()) / 3000.0))
-  expect is_color(glow, color_of_bin(bin_of(reading.best)))
+  for reading in [apart[0], apart[apart.size - 1]] {
+    left_edge = screen.x(F64(reading.span.from)).round()
+    glow = tab.color_at(css(".position"), left_edge, height * (1.0 - F64(reading.place()) / 3000.0))
+    expect is_color(glow, color_of_bin(bin_of(reading.best)))
+  }
 
   // The rat never gets to the very end of the track.
-  expect pixel(tab, screen, sweep.span.middle(), 40).a == 0
+  expect pixel(tab, screen, rest.middle(), 40).a == 0
 }

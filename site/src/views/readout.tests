@@ -29,6 +29,10 @@ test "a click in a run gives the true place, the place that's read, and whose ma
       == "translate({900.0 * F64(place) / 3000.0} 50) scale(-1 1)"
   }
 
+  tallest = tab.bounding_boxes(css(".glow rect")).max_by(box => box.height) else panic("it glows")
+  scene = tab.bounding_box(css(".scene"))
+  expect (tallest.x - scene.x).is_near(scene.width * F64(track.bin_of(reading.best)) / 60.0, 1.0)
+
   var lit = 0
   for cell, train in recording.cells {
     if study.favorites[cell] is not none and train.count(reading.span) > 0 { lit += 1 }

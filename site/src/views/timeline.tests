@@ -72,8 +72,18 @@ test "the overview goes to the moment that's pressed, where the band marks the r
   screen = screen_of(tab)
   expect (screen.span.middle() - 1_800_000).abs() < 4000
 
+  // The overview has a point for each second, and the east end is at its top.
+  route = first_session().recording.route
+  points = tab.attribute(css(".overview polyline"), "points") else ""
+  expect points.words().list()[1800] == "1800,{3000 - route.places[90_000]}"
+  frame = tab.bounding_box(css(".overview .frame"))
+  expect (frame.x + frame.width / 2.0).is_near(
+    tab.bounding_box(css(".overview")).x + width / 2.0,
+    1.0,
+  )
+
   left = tab.bounding_box(css(".plots")).x
-  runs = find_runs(first_session().recording.route)
+  runs = find_runs(route)
   expect tab.count(css(".band .run")) == runs.count(run => run.span.overlaps(screen.span))
   number = runs.find_where(run => screen.span.holds(run.span)) else panic("a run is in view")
   run = runs[number]

@@ -25,6 +25,9 @@ test "the score follows the sliders, and only their last setting counts" {
   settle()
   study = Study(recording, Choices { first_run: 100, cell_count: 6 })
   expect score(tab) == score_of(study)
+  errors = study.reports.map(report => F64(report.error else 0))
+  expect tab.attribute(css(".misses .bar[x='7']"), "height")?.to_float()
+    == 100.0 * errors[7] / (errors.max() else 0.0)
   expect tab.is_visible("Read with 6 cells' maps from {study.reports.size - 99} runs.")
 
   tab.click("Everything")
