@@ -82,6 +82,22 @@ pub fn click_time(tab: BrowserTab, time: Int) {
   click_at(tab, css(".position"), screen_of(tab).x(F64(time)), 20.0)
 }
 
+// Puts the playhead on any millisecond of the hour, by zooming all the way in on it.
+pub fn seek(tab: BrowserTab, time: Int) {
+  tab.click("Whole hour")
+  settle()
+  while tab.is_enabled("Zoom in") {
+    click_time(tab, time)
+    tab.click("Zoom in")
+    settle()
+  }
+
+  // The axis gives its ends only in whole milliseconds, so the first try may be one out.
+  click_time(tab, time)
+  settle()
+  click_time(tab, time + (time - now_of(tab)))
+}
+
 // The chosen cell, counting from 0.
 pub fn chosen_cell(tab: BrowserTab) -> Int {
   (tab.texts(css(".cell h2"))[0].replace("Cell ", "").to_int() else panic("it has a number")) - 1

@@ -1,6 +1,7 @@
 import ../invent/ripples { Ripple }
 import ../invent/session { invent_session }
 import ./train { Train }
+import ./words
 
 test "a run's error is the average distance from the rat at the middle of each step" {
   recording = invent_session(1).recording
@@ -89,4 +90,36 @@ test "choices that ask for runs past the end get the last run" {
   study = Study(invent_session(2).recording, Choices { first_run: 200, last_run: 206 })
   expect study.choices == Choices { first_run: 184, last_run: 184, cell_count: 40 }
   expect study.maps.runs == [study.reports[183].run]
+}
+
+test "one cell alone never gives a reading" {
+  study = Study(invent_session(each(1..=6)).recording, Choices { cell_count: 1 })
+  expect study.readings.size == 0 and study.sweeps.is_empty()
+  expect study.error is none and study.percent_read() == 0
+  expect study.reports.all(report => report.error is none and report.time_read == 0)
+}
+
+// How many readings a rat's hour has, the average miss, and the percentage of running that's read.
+fn figures(rat: Int, choices: Choices) -> (Int, Text?, Int) {
+  study = Study(invent_session(rat).recording, choices)
+  (study.readings.size, study.error.map(words.centimeters), study.percent_read())
+}
+
+test figures {
+  1, Choices { cell_count: 2 }              => (6113, "74 cm", 73)
+  3, Choices { last_run: 1, cell_count: 2 } => (980, "27 cm", 7)
+  3, Choices { cell_count: 2 }              => (2234, "32 cm", 19)
+  1, Choices { last_run: 1 }                => (13_032, "29 cm", 99)
+  1, Choices {}                             => (13_351, "3 cm", 100)
+}
+
+test "with all the cells and many runs, ties cost no readings and no sweeps" {
+  recording = invent_session(1).recording
+  early = Choices {
+    last_run: find_runs(recording.route).count(run => run.span.from < track.gate_opens),
+  }
+
+  expect figures(1, early) == (13_351, "34 cm", 100)
+  expect Study(recording, early).sweeps.size == 97
+  expect Study(recording, Choices {}).sweeps.size == 191
 }

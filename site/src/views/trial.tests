@@ -1,5 +1,7 @@
-import test_tabs { BrowserTab, css, wait }
-import ../browsing { click_at, cursors_of, first_session, open_page, settle }
+import test_tabs { BrowserTab, css, role, wait }
+import ../browsing {
+  click_at, cursors_of, first_session, now_of, open_page, screen_of, seek, settle, time_in,
+}
 import ../invent/session { invent_session }
 import ../rules/study { Study }
 
@@ -73,4 +75,50 @@ test "another rat starts afresh, even while the last is playing or being worked 
   expect tab.has_text(css(".masthead"), "Solveig") and tab.is_visible("Play")
   expect score(tab) == score_of(study)
   expect tab.is_visible("Maps from runs 1 to {study.reports.size}")
+}
+
+fn meet_peer() -> BrowserTab {
+  tab = open_page()
+  for _ in 0..2 { tab.click("Another rat") }
+  settle()
+  expect tab.has_text(css(".masthead"), "Peer")
+  tab
+}
+
+// How many of the plot's bins are colored at the playhead. The rat's line is white.
+fn colored_bins(tab: BrowserTab) -> Int {
+  (plot, x) = (css(".position"), screen_of(tab).x(F64(now_of(tab))))
+  height = tab.bounding_box(plot).height
+  List
+    .filled_by(track.bin_count, bin => tab.color_at(plot, x, height * (F64(bin) + 0.5) / 60.0))
+    .count(pixel => pixel.a > 0 and min(pixel.r, min(pixel.g, pixel.b)) < 200)
+}
+
+test "one cell says nothing, even as it fires at its favorite place" {
+  set_time_limit(120s)
+  tab = meet_peer()
+  seek(tab, time_in("29:22.913"))
+  expect tab.texts(css(".readout time")) == ["29:22.913"]
+  expect tab.count(css(".ghost-rat")) == 1 and colored_bins(tab) > 0
+
+  tab.type("Cells to listen to", "1")
+  settle()
+  expect tab.texts(css(".readout dd")) == ["181 cm", "nothing"]
+  expect tab.count(css(".ghost-rat, .glow, .lamp.lit")) == 0 and colored_bins(tab) == 0
+  expect score(tab) == ["none", "0%", "0"] and tab.count(css(".misses .bar")) == 0
+  tab.click(role(:tab, "Runs"))
+  rows = tab.texts(css(".notebook tbody tr:has(.row-link)"))
+  expect not rows.is_empty() and rows.all(row => row.ends_with("not read"))
+}
+
+test "two cells say nothing where many bins tie" {
+  set_time_limit(120s)
+  tab = meet_peer()
+  tab.click("Just the first run")
+  tab.type("Cells to listen to", "2")
+  settle()
+  seek(tab, time_in("3:25.660"))
+  expect tab.texts(css(".readout time")) == ["3:25.660"]
+  expect tab.texts(css(".readout dd"))[1] == "nothing" and tab.count(css(".ghost-rat")) == 0
+  expect score(tab)[..2] == ["27 cm", "7%"]
 }
