@@ -13,7 +13,15 @@ import ./train { Train }
 const stray_rate = 0.2
 
 // What the firings in a short span say. `chances` has one for each bin, and they add up to 1.
-pub data Reading { span: Span, firings: Int, best: Spot, chances: List<F64> }
+pub type Reading {
+  pub readonly span: Span,
+  pub readonly firings: Int,
+  pub readonly best: Spot,
+  pub readonly chances: List<F64>,
+}
+  claim @chances.size == bin_count
+  // The place that the cells say is likelier than every other.
+  claim every bin, chance in @chances { bin == bin_of(@best) or chance < @chances[bin_of(@best)] }
 
 pub fn Reading.place(self) -> Place { middle_of(bin_of(@best)) }
 

@@ -1,5 +1,12 @@
-import ./samples { small_recording, small_runs }
+import ./bayes { bin_by_hand }
+import ./samples { route_through, run_of, small_recording, small_runs }
 import ./track { Heading }
+
+// Only this module can make a Reading, so other tests get theirs here.
+pub fn sure_reading(span: Span, firings: Int, best: Spot) -> Reading {
+  chances = List.filled_by(bin_count, bin => if bin == bin_of(best) { 1.0 } else { 0.0 })
+  Reading { span, firings, best, chances }
+}
 
 fn read_run(recording: Recording, number: Size) -> List<Reading> {
   runs = small_runs()
@@ -62,4 +69,35 @@ test "a flood of firings still gives chances that add up to 1" {
   [reading] =
     Decoder(Maps(recording, small_runs()), 3).read(recording, rest, 200) else panic("one step")
   expect reading.chances.sum().is_near(1.0, 1e-9)
+}
+
+// There are so few bins and firings that ties are common.
+type Few = Int where 0 <= it <= 2
+data Firings { first: Few, second: Few, third: Few }
+data Visit { bin: Few, heading: Heading, firings: Firings }
+type Visits = List<Visit> where it.size <= 6
+
+test "a step is read just when the cells favor one bin, and that's the bin that's named" (
+  visits: Visits,
+  heard: Firings,
+) {
+  // Each visit is a run of 100 ms, and the step comes after them all.
+  route = route_through(visits.map(visit => (Int(visit.bin), 100)) + [(0, 100)])
+  runs = List.filled_by(visits.size, i => run_of(100 * i, 100 * i + 100, visits[i].heading))
+  step = Span { from: 100 * visits.size, to: 100 * visits.size + 100 }
+
+  var times = List.filled(3, List<Time>())
+  for i, firings in visits.map(visit => visit.firings) + [heard] {
+    for cell, count in [firings.first, firings.second, firings.third] {
+      times[cell].grow_by(count, 100 * i)
+    }
+  }
+
+  recording = Recording { route, cells: times.map(cell => Train(cell)) }
+  maps = Maps(recording, runs)
+  for cell_count in 1..=3 {
+    reading = Decoder(maps, cell_count).read(recording, step, 100).first()
+    expect reading.map(found => Int(bin_of(found.best)))
+      == bin_by_hand(maps, recording.cells[..cell_count], step)
+  }
 }

@@ -1,5 +1,6 @@
 import ../invent/ripples { Ripple }
 import ../invent/session { invent_session }
+import ./bayes { bin_by_hand }
 import ./train { Train }
 import ./words
 
@@ -122,4 +123,28 @@ test "with all the cells and many runs, ties cost no readings and no sweeps" {
   expect figures(1, early) == (13_351, "34 cm", 100)
   expect Study(recording, early).sweeps.size == 97
   expect Study(recording, Choices {}).sweeps.size == 191
+}
+
+test "every step of the runs, the rests and the bursts is read as it is by hand" {
+  set_time_limit(120s)
+  recording = invent_session(3).recording
+  (last_run, cell_count) = each((1, 2), (1, 40), (2, 3), (4, 2))
+  runs = find_runs(recording.route)
+
+  // Each stretch of the hour, and the length of its steps.
+  var stretches = runs.map(run => (run.span, 200))
+  for rest in rests_around(runs) {
+    for stretch in divide_rest(recording.cells, rest) {
+      stretches.push((stretch.span, if stretch.is_burst { 20 } else { 500 }))
+    }
+  }
+
+  study = Study(recording, Choices { last_run, cell_count })
+  for (stretch, length) in stretches {
+    maps = Maps(recording, runs[..last_run].filter(run => run.span != stretch))
+    for step in stretch.pieces(length) {
+      expect study.reading_at(step.from).map(reading => Int(track.bin_of(reading.best)))
+        == bin_by_hand(maps, recording.cells[..cell_count], step)
+    }
+  }
 }

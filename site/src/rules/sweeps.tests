@@ -1,12 +1,11 @@
+import ./decoder { sure_reading }
+
 const burst = Span { from: 0, to: 200 }
 
 // One reading every 20 ms, at each of these bins.
 fn sweep_through(bins: [Int], heading: Heading, firings: Int = 3) -> Sweep? {
-  readings = List.filled_by(bins.size, i => Reading {
-    span: Span { from: 20 * i, to: 20 * i + 20 },
-    firings,
-    best: heading.spot(bins[i]),
-    chances: [],
+  readings = List.filled_by(bins.size, i => {
+    sure_reading(Span { from: 20 * i, to: 20 * i + 20 }, firings, heading.spot(bins[i]))
   })
 
   find_sweep(burst, readings)
