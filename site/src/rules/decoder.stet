@@ -12,6 +12,9 @@ import ./train { Train }
 // This is added to every rate, in firings a second, so that one stray firing can't rule a spot out.
 const stray_rate = 0.2
 
+// Chances that differ by no more than this share tie, so that rounding never chooses a place.
+const tie_share = 1e-9
+
 // What the firings in a short span say. `chances` has one for each bin, and they add up to 1.
 pub type Reading {
   pub readonly span: Span,
@@ -60,7 +63,7 @@ fn weigh(maps: Maps, cell_count: Size) -> List<List<F64>> {
   evidence
 }
 
-// Reads the span in steps, and leaves out those where there's nothing to go on.
+// Reads the span in steps, and leaves out those where no cell fired or no one place is likeliest.
 //
 // This is the only way to decode anything, and every caller has to prove that the maps come from
 // this recording and hold no moment of the span. So no run can be read with its own maps.
@@ -85,7 +88,10 @@ fn Decoder.read_piece(self, cells: [Train], span: Span) -> Reading? {
   firings = counts.sum()
   if firings == 0 { return none }
 
+  // If all the spots tie, a bin could only win by having been visited in both directions.
   odds = @odds_given(counts)
+  if not is_likelier(try odds.max(), try odds.min()) { return none }
+
   var chances = List.filled(bin_count, 0.0)
   for i, spot in @spots { chances[bin_of(spot)] += odds[i] }
 
@@ -95,7 +101,19 @@ fn Decoder.read_piece(self, cells: [Train], span: Span) -> Reading? {
     if bin_of(spot) == bin_of(@spots[best]) and odds[i] > odds[best] { best = i }
   }
 
+  // If another bin ties with it, the cells haven't chosen.
+  best_bin = bin_of(@spots[best])
+  for bin, chance in chances {
+    if bin != best_bin and not is_likelier(chances[best_bin], chance) { return none }
+  }
+
   Reading { span, firings, best: @spots[best], chances }
+}
+
+fn is_likelier(chance: F64, other: F64) -> Bool {
+  claim if result { other < chance }
+
+  other < chance and not chance.is_near(other, tie_share * chance)
 }
 
 // The chance of each of the spots, given how many times each cell fired.

@@ -1,4 +1,5 @@
 import ./bayes { bin_by_hand }
+import ./runs { Run }
 import ./samples { route_through, run_of, small_recording, small_runs }
 import ./track { Heading }
 
@@ -43,32 +44,51 @@ test "a run's readings are the same wherever the rat really was in it" (bin: tra
   var places = recording.route.places
   places[span.from / 20..span.to / 20].fill(middle_of(bin))
   moved = Recording { ..recording, route: track.Route { places } }
+  expect not read_run(recording, run).is_empty()
   expect read_run(moved, run) == read_run(recording, run)
 }
 
 test "a run can't be read if there's no other" {
   (recording, run) = (small_recording(), small_runs()[0])
-  expect read_left_out(recording, Maps(recording, [run]), 3, run.span, 200).is_empty()
+  maps = Maps(recording, [run])
+  expect read_left_out(recording, maps, 3, run.span, 200).is_empty()
+
+  // If the run's time stayed in without its firings, every spot would tie, and hide the leak.
+  expect maps.without(recording, run.span).visited_spots().is_empty()
 }
 
 test "a step with no firings has no reading, and a cell that isn't listened to adds none" {
-  recording = small_recording()
+  var recording = small_recording()
   maps = Maps(recording, small_runs())
   rest = Span { from: 1410, to: 1630 }
   expect Decoder(maps, 3)
       .read(recording, rest, 50)
       .map(reading => (reading.span.from, reading.firings))
     == [(1460, 2), (1560, 1)]
-  expect Decoder(maps, 2).read(recording, rest, 50).map(reading => reading.firings) == [1, 1]
+
+  // Without the third cell, bins 2 and 3 tie, unless the second cell fires too.
+  expect Decoder(maps, 2).read(recording, rest, 50).is_empty()
+  recording.cells[1] = Train(recording.cells[1].times + [1500, 1600])
+  expect Decoder(maps, 2).read(recording, rest, 50).map(reading => reading.firings) == [2, 2]
 }
 
 test "a flood of firings still gives chances that add up to 1" {
   var recording = small_recording()
-  recording.cells[1] = Train(List.filled(5000, 1300))
+  recording.cells[1] = Train(recording.cells[1].times + List.filled(5000, 1300))
   rest = Span { from: 1200, to: 1400 }
   [reading] =
     Decoder(Maps(recording, small_runs()), 3).read(recording, rest, 200) else panic("one step")
   expect reading.chances.sum().is_near(1.0, 1e-9)
+}
+
+// A tie is one part in a billion of the chances themselves, however small they are.
+test is_likelier {
+  0.5, 0.5                => false
+  0.4, 0.5                => false
+  0.5, 0.499_999_999_55   => false
+  0.5, 0.499_999_999_45   => true
+  0.01, 0.009_999_999_991 => false
+  0.01, 0.009_999_999_989 => true
 }
 
 // There are so few bins and firings that ties are common.
@@ -100,4 +120,12 @@ test "a step is read just when the cells favor one bin, and that's the bin that'
     expect reading.map(found => Int(bin_of(found.best)))
       == bin_by_hand(maps, recording.cells[..cell_count], step)
   }
+}
+
+test "one cell doesn't name the only bin that was visited both ways, or the only one at all" {
+  recording = small_recording()
+  runs =
+    each<List<Run>>([run_of(0, 1200, :east), run_of(2000, 2200, :west)], [run_of(0, 200, :east)])
+  rest = Span { from: 1400, to: 1600 }
+  expect Decoder(Maps(recording, runs), 1).read(recording, rest, 200).is_empty()
 }

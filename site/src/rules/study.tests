@@ -51,10 +51,25 @@ test "a cell that fires in only one run tells the decoder nothing about that run
   route = invent_session(1).recording.route
   time = find_runs(route)[each(0, 70)].span.middle()
   study = Study(Recording { route, cells: [Train([time, time, time]), Train([])] }, Choices {})
-  [reading] = study.readings else panic("the cell fires at just one moment")
 
-  // Its own maps would point straight at the rat. The others leave every visited bin as likely.
-  expect reading.certainty() < 0.02
+  // Its own maps would point straight at the rat. The others leave every visited spot as likely.
+  expect study.readings.is_empty()
+}
+
+test "a cell that fires in two runs points, in each, only to where it fired in the other" {
+  route = invent_session(1).recording.route
+  runs = find_runs(route)
+  times = [runs[0].span.middle(), runs[70].span.middle()]
+  bins = times.map(time => track.bin_at(route.at(time)))
+  cell = Train(times.flat_map(time => [time, time, time]))
+  study = Study(Recording { route, cells: [cell, Train([])] }, Choices {})
+  expect study.readings.size == 2 and bins[0] != bins[1]
+  for i, reading in study.readings {
+    expect reading.span.has(times[i]) and track.bin_of(reading.best) == bins[1 - i]
+
+    // The rat's real bin is no likelier than the next, where the cell never fired.
+    expect reading.chances[bins[i]] == reading.chances[bins[i] + 1]
+  }
 }
 
 test "maps from before the gate opened are blank beyond it, and nothing is read there" {
@@ -69,8 +84,12 @@ test "maps from before the gate opened are blank beyond it, and nothing is read 
 }
 
 test "with maps from one run, that's the only run that can't be read" {
-  study = Study(invent_session(1).recording, Choices { first_run: 3, last_run: 3 })
+  recording = invent_session(1).recording
+  study = Study(recording, Choices { first_run: 3, last_run: 3 })
   for i, report in study.reports { expect (report.error is none) == (i == 2) }
+
+  // It's for want of maps, and not because their spots tie.
+  expect study.maps.without(recording, study.reports[2].run.span).visited_spots().is_empty()
 }
 
 test "looking up readings agrees with going through them all" {
@@ -128,7 +147,7 @@ test "with all the cells and many runs, ties cost no readings and no sweeps" {
 test "every step of the runs, the rests and the bursts is read as it is by hand" {
   set_time_limit(120s)
   recording = invent_session(3).recording
-  (last_run, cell_count) = each((1, 2), (1, 40), (2, 3), (4, 2))
+  (last_run, cell_count) = each((1, 2), (1, 40), (2, 3), (2, 40), (4, 2))
   runs = find_runs(recording.route)
 
   // Each stretch of the hour, and the length of its steps.
