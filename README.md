@@ -37,6 +37,16 @@ also proved that taking a run out leaves exactly the counts of the others. The d
 is only tested, against Bayes' rule worked by hand and against the invented rat.
 (`rules/decoder.stet`)
 
+**A place that the cells say is likelier than every other.** A step has no reading if every visited
+place and direction is as likely as every other, or if two or more 5 cm bins tie for likeliest.
+Chances within one part in a billion of each other tie. Such a step counts everywhere as one in which
+no cell fired. The decoder compares cells with one another, so one cell alone never gives a reading.
+The decoder checks each step for a tie, and it's proved that no reading can be made, there or
+elsewhere, unless its bin has a higher chance than every other. The rest is only tested, mostly against
+a slow decoder: how wide a tie is, that one cell says nothing, and that every other step is read, so
+long as a cell that's listened to fired and the maps have a visited place.
+(`rules/decoder.stet`)
+
 **The count between the cursors is exact at every zoom.** It's proved to be the number of firings
 from the first cursor up to, but not including, the second. The function that counts is never given
 the zoom. That the page passes it the cursors and shows its answer is tested, at each step of the
@@ -59,7 +69,9 @@ back figures, shapes and pixels. No test listens to the sound or turns the wheel
   there so that the first rule has something to show.
 - The decoder goes by which cells fired, and not by how fast they all did, so the same maps serve for
   runs and for sweeps. It reads 200 ms at a time in a run, 500 ms in a rest and 20 ms in a burst, and
-  says nothing where no cell fired. The camera only decides where runs begin and end.
+  says nothing where no cell fired or places tie. The camera only decides where runs begin and end.
+- A bin's two directions may tie and still give a reading. A sweep's ends aren't readings, but the
+  ends of a line that's fitted through them.
 - Listening to fewer cells affects only the decoder. Bursts are still found from all forty.
 - Going to a run or a sweep moves the cursors to its ends, and so do most stops of the tour. Zooming
   and panning never move them.

@@ -52,6 +52,12 @@ view Method() {
       "with maps that it helped to build, which would be grading its own homework. On the track, the "
       "outlined rat is the answer, and the lit lamps are the cells that fired."
     </p>
+    <p>
+      "The cells say nothing if none fired, if every visited place and direction is as likely as every "
+      "other, or if two or more {centimeters(bin_length)} bins tie for likeliest. Chances within one part in a "
+      "billion of each other tie. The decoder compares cells with one another, so one cell alone never "
+      "gives a reading."
+    </p>
     <h3>"Sweeps"</h3>
     <p>
       "A sweep is a burst in which the place that's read travels steadily along the track. A forward "

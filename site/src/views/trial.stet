@@ -59,6 +59,9 @@ pub view Trial() {
         value={edit @cell_count}
       />
     </div>
+    if @cell_count == 1 {
+      <p role="status">"The decoder compares cells with one another, so it needs at least two."</p>
+    }
     <div class="presets">
       <button class="small" on.click={use_first(@early_run_count)}>"Before the gate opened"</button>
       <button class="small" on.click={use_first(1)}>"Just the first run"</button>

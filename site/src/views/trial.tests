@@ -7,6 +7,8 @@ import ../rules/study { Study }
 
 with test_tabs
 
+const too_few_cells = "The decoder compares cells with one another, so it needs at least two."
+
 fn score(tab: BrowserTab) -> List<Text> { tab.texts(css(".score dd")) }
 
 fn score_of(study: Study) -> List<Text> {
@@ -106,6 +108,7 @@ test "one cell says nothing, even as it fires at its favorite place" {
   expect tab.texts(css(".readout dd")) == ["181 cm", "nothing"]
   expect tab.count(css(".ghost-rat, .glow, .lamp.lit")) == 0 and colored_bins(tab) == 0
   expect score(tab) == ["none", "0%", "0"] and tab.count(css(".misses .bar")) == 0
+  expect tab.is_visible(too_few_cells)
   tab.click(role(:tab, "Runs"))
   rows = tab.texts(css(".notebook tbody tr:has(.row-link)"))
   expect not rows.is_empty() and rows.all(row => row.ends_with("not read"))
@@ -121,4 +124,21 @@ test "two cells say nothing where many bins tie" {
   expect tab.texts(css(".readout time")) == ["3:25.660"]
   expect tab.texts(css(".readout dd"))[1] == "nothing" and tab.count(css(".ghost-rat")) == 0
   expect score(tab)[..2] == ["27 cm", "7%"]
+}
+
+test "the page says that it needs two cells, but only while it has one" {
+  set_time_limit(120s)
+  tab = open_page()
+  expect not tab.is_visible(too_few_cells)
+  tab.type("Cells to listen to", "1")
+  settle()
+  expect tab.has_text(css(".trial"), too_few_cells) and score(tab) == ["none", "0%", "0"]
+
+  tab.type("Cells to listen to", "2")
+  settle()
+  expect not tab.is_visible(too_few_cells) and score(tab)[..2] == ["74 cm", "73%"]
+
+  tab.click("How it works")
+  expect tab.has_text(role(:dialog), "if two or more 5 cm bins tie for likeliest")
+  expect tab.has_text(role(:dialog), "one cell alone never gives a reading")
 }
