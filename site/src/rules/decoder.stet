@@ -90,7 +90,8 @@ fn Decoder.read_piece(self, cells: [Train], span: Span) -> Reading? {
 
   // If all the spots tie, a bin could only win by having been visited in both directions.
   odds = @odds_given(counts)
-  if not is_likelier(try odds.max(), try odds.min()) { return none }
+  top = try odds.max_by(chance => chance)
+  if not odds.any(other => is_likelier(top, other)) { return none }
 
   var chances = List.filled(bin_count, 0.0)
   for i, spot in @spots { chances[bin_of(spot)] += odds[i] }
