@@ -25,7 +25,7 @@ pub fn Favorite.bin(self) -> Bin { bin_of(@spot) }
 
 // A cell that fires everywhere alike, or hardly at all, has none.
 pub fn find_favorite(maps: Maps, cell: Size) -> Favorite? {
-  claim if result is some(favorite) { maps.is_visited(favorite.spot) }
+  claim if result is some(favorite) { maps.time[favorite.spot] > 0 }
 
   spot = try maps.visited_spots().max_by(spot => pool(maps, cell, spot).rate())
   peak = pool(maps, cell, spot)

@@ -89,7 +89,7 @@ fn Maps.count(edit self, recording: Recording, run: Run, weight: Int) {
 pub fn Maps.is_visited(self, spot: Spot) -> Bool { @time[spot] > 0 }
 
 pub fn Maps.visited_spots(self) -> List<Spot> {
-  claim every spot: Spot { result.has(spot) == @is_visited(spot) }
+  claim every spot: Spot { result.has(spot) == (@time[spot] > 0) }
 
   var spots = List<Spot>()
   for spot in 0..spot_count {

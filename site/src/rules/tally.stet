@@ -9,7 +9,11 @@ pub type Tally = List<Int> where it.size == spot_count
 pub fn empty_tally() -> Tally { List.filled(spot_count, 0) }
 
 // Where the rat was, at a moment of a run.
-pub fn spot_at(route: Route, run: Run, time: Time) -> Spot {
+fn spot_at(route: Route, run: Run, time: Time) -> Spot {
+  claim if run.span.has(time) {
+    every spot in 0..spot_count { is_at(route, run, time, spot) == (spot == result) }
+  }
+
   run.heading.spot(bin_at(route.at(time)))
 }
 
@@ -20,11 +24,16 @@ pub spec fn time_at(route: Route, run: Run, spot: Int) -> Int {
 
 // How many times a cell fired in a run while the rat was at the spot.
 pub spec fn firings_at(route: Route, cell: Train, run: Run, spot: Int) -> Int {
-  cell.times.filter(time => run.span.has(time)).count(time => is_at(route, run, time, spot))
+  cell.times.count(time => is_at(route, run, time, spot))
 }
 
+// The camera's latest frame has the rat in the spot's 5 cm, and the run goes the spot's way. This
+// calls none of the code that it judges, so that one slip can't change both.
 pub spec fn is_at(route: Route, run: Run, time: Int, spot: Int) -> Bool {
-  run.span.from <= time < run.span.to and spot_at(route, run, time) == spot
+  if not (run.span.from <= time < run.span.to) { return false }
+  place = route.places[min(time / 20, route.places.size - 1)]
+  bin = if run.heading == :east { spot } else { spot - 60 }
+  50 * bin <= place < 50 * (bin + 1)
 }
 
 // A weight of 1 adds the run to the tally, and -1 takes it out again.
@@ -46,7 +55,7 @@ pub fn add_firings(edit tally: Tally, route: Route, cell: Train, run: Run, weigh
 
 // The rat wasn't at the spot at any moment of the run.
 pub spec fn misses(route: Route, run: Run, spot: Int) -> Bool {
-  every time in run.span.from..run.span.to { spot_at(route, run, time) != spot }
+  every time in run.span.from..run.span.to { not is_at(route, run, time, spot) }
 }
 
 pub proof fn no_time_means_missed(route: Route, runs: [Run], spot: Int) {

@@ -46,10 +46,16 @@ pub fn Heading.spot(self, bin: Bin) -> Spot {
 }
 
 pub fn heading_of(spot: Spot) -> Heading {
+  claim (result == :east) == (spot < bin_count)
+
   if spot < bin_count { :east } else { :west }
 }
 
-pub fn bin_of(spot: Spot) -> Bin { spot % bin_count }
+pub fn bin_of(spot: Spot) -> Bin {
+  claim spot == result or spot == bin_count + result
+
+  spot % bin_count
+}
 
 pub fn bin_at(place: Place) -> Bin {
   claim result * bin_length <= place < (result + 1) * bin_length
@@ -57,10 +63,22 @@ pub fn bin_at(place: Place) -> Bin {
   place / bin_length
 }
 
-pub fn middle_of(bin: Bin) -> Place { bin * bin_length + bin_length / 2 }
+pub fn middle_of(bin: Bin) -> Place {
+  claim result - bin * bin_length == (bin + 1) * bin_length - result
+
+  bin * bin_length + bin_length / 2
+}
 
 // The rat's place in each of the camera's frames.
 pub data Route { places: List<Place> } where places.size > 0
 
 // After the last frame, the rat stays where it was last seen.
-pub fn Route.at(self, time: Time) -> Place { @places[min(time / frame_length, @places.size - 1)] }
+pub fn Route.at(self, time: Time) -> Place {
+  claim every frame, place in @places {
+    if frame * frame_length <= time < (frame + 1) * frame_length { result == place }
+  }
+
+  claim if time >= @places.size * frame_length { result == @places.last() }
+
+  @places[min(time / frame_length, @places.size - 1)]
+}

@@ -14,7 +14,7 @@ pub fn Train.new(times: [Time]) -> Train {
 
 // The times that lie in the span.
 pub fn Train.during(self, span: Span) -> [Time] {
-  claim result == @times.filter(time => span.has(time))
+  claim result == @times.filter(time => span.from <= time < span.to)
 
   @times[@count_before(span.from)..@count_before(span.to)]
 }
