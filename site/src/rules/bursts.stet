@@ -11,10 +11,18 @@ pub data Stretch { span: Span, is_burst: Bool }
 
 // Cuts a rest into bursts and the quiet stretches round them.
 pub fn divide_rest(cells: [Train], rest: Span) -> List<Stretch> {
-  claim every stretch in result { rest.holds(stretch.span) }
+  claim rest.is_filled_by(result.map(stretch => stretch.span))
+  claim every stretch in result {
+    if stretch.is_burst { cells.count(cell => cell.count(stretch.span) > 0) >= 8 }
+  }
 
   var stretches = List<Stretch>(), quiet_from = rest.from
   for flurry in flurries(cells, rest) {
+    invariant rest.from <= quiet_from
+    invariant Span { from: rest.from, to: quiet_from }.is_filled_by(
+      stretches.map(done => done.span)
+    )
+
     if cells.count(cell => cell.count(flurry) > 0) < fewest_cells { continue }
     stretches.push(Stretch { span: Span { from: quiet_from, to: flurry.from }, is_burst: false })
     stretches.push(Stretch { span: flurry, is_burst: true })

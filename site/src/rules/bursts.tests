@@ -1,3 +1,5 @@
+import random
+
 const rest = Span { from: 1000, to: 2000 }
 
 // Each cell fires once, `gap` after the one before.
@@ -36,4 +38,26 @@ test "the stretches fill the rest, with no gap or overlap" (cells: List<List<u8>
   }
 
   expect reached == rest.to
+}
+
+// Goes through the rest a millisecond at a time, and closes a group after 40 ms of silence.
+fn bursts_by_hand(cells: [Train]) -> List<Span> {
+  var groups = List<Span>()
+  for time in rest.from..rest.to {
+    if not cells.any(cell => cell.times.has(time)) { continue }
+    if edit groups.last() is some(group) and time - (group.to - 1) <= 40 {
+      group.to = time + 1
+    } else {
+      groups.push(Span { from: time, to: time + 1 })
+    }
+  }
+
+  groups.filter(group => cells.count(cell => cell.times.any(time => group.has(time))) >= 8)
+}
+
+test "the bursts are those that are found by hand" (seed: u16) {
+  // At this rate, silences of about 40 ms and groups of about eight cells are both common.
+  var rng = random.new(seed)
+  cells = List.filled_by(12, _ => Train(List.filled_by(4, _ => 950 + rng.below(1100))))
+  expect bursts_of(cells) == bursts_by_hand(cells)
 }
