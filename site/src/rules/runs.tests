@@ -36,6 +36,11 @@ test "a short dash and a slow creep are both rest" {
   expect rests_around([]) == [span.whole_hour]
 }
 
+test "5 cm a second is just fast enough, in either direction" {
+  expect headings_in(route_of([(1, 400), (-1, 400)])) == [:east, :west]
+  expect headings_in(route_of([(1, 9), (0, 1)].repeat(90))).is_empty()
+}
+
 test "turning round without a pause ends one run and starts another" {
   expect headings_in(route_of([(10, 100), (-10, 100)])) == [:east, :west]
 }

@@ -51,7 +51,11 @@ pub proof fn each_moment_is_in_one_part(whole: Span, parts: [Span], time: Int) {
 
   if parts.size > 1 {
     last = parts[parts.size - 1]
-    each_moment_is_in_one_part(Span { from: whole.from, to: last.from }, parts[..parts.size - 1], time)
+    each_moment_is_in_one_part(
+      Span { from: whole.from, to: last.from },
+      parts[..parts.size - 1],
+      time,
+    )
   }
 }
 
