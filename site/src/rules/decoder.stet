@@ -6,7 +6,7 @@
 import ./maps { Maps }
 import ./recording { Recording }
 import ./span { Span, Time }
-import ./track { Place, Spot, bin_count, bin_of, middle_of }
+import ./track { Bin, Place, Route, Spot, bin_count, bin_of, middle_of }
 import ./train { Train }
 
 // This is added to every rate, in firings a second, so that one stray firing can't rule a spot out.
@@ -30,6 +30,14 @@ pub fn Reading.place(self) -> Place { middle_of(bin_of(@best)) }
 
 pub fn Reading.certainty(self) -> F64 { @chances[bin_of(@best)] }
 
+// Each reading takes some time, and ends before the next begins.
+pub spec fn are_in_order(readings: [Reading]) -> Bool {
+  every later, reading in readings {
+    reading.span.from < reading.span.to
+      and every earlier in 0..later { readings[earlier].span.to <= reading.span.from }
+  }
+}
+
 // The rat is looked for only in `spots`. For each cell that's listened to, `evidence` says how much
 // one of its firings counts toward each of those.
 pub type Decoder {
@@ -40,6 +48,8 @@ pub type Decoder {
 }
   claim @spots == @maps.visited_spots()
   claim identical(@evidence, weigh(@maps, @cell_count))
+  claim @evidence.size == min(@cell_count, @maps.firings.size)
+  claim every weights in @evidence { weights.size == @spots.size }
 
 // A decoder that listens to the first `cell_count` cells.
 pub fn Decoder.new(take maps: Maps, cell_count: Size) -> Decoder {
@@ -50,6 +60,9 @@ pub fn Decoder.new(take maps: Maps, cell_count: Size) -> Decoder {
 
 // The evidence is the logarithm of the cell's share of all the firing at the spot.
 fn weigh(maps: Maps, cell_count: Size) -> List<List<F64>> {
+  claim result.size == min(cell_count, maps.firings.size)
+  claim every weights in result { weights.size == maps.visited_spots().size }
+
   var evidence = List.filled(min(cell_count, maps.firings.size), List<F64>())
   for spot in maps.visited_spots() {
     rates = List.filled_by(evidence.size, cell => {
@@ -64,51 +77,117 @@ fn weigh(maps: Maps, cell_count: Size) -> List<List<F64>> {
 }
 
 // Reads the span in steps, and leaves out those where no cell fired or no one place is likeliest.
+// Only proofs can look at `route`, so the readings come from the maps and the firings alone.
 //
 // This is the only way to decode anything, and every caller has to prove that the maps come from
 // this recording and hold no moment of the span. So no run can be read with its own maps.
-pub fn Decoder.read(self, recording: Recording, span: Span, step: Time) -> List<Reading> {
-  proved require @maps.agree_with(recording)
+pub fn Decoder.read(
+  self,
+  cells: [Train],
+  span: Span,
+  step: Time,
+  route: ProofOnly<Route>,
+) -> List<Reading> {
+  proved require step > 0
+  proved require @maps.agree_with(Recording { route, cells })
   proved require every run in @maps.runs { not run.span.overlaps(span) }
-  claim every reading in result { span.holds(reading.span) and @maps.is_visited(reading.best) }
+  claim identical(result, span.pieces(step).filter_map(piece => @read_piece(cells, piece)))
+  claim every reading in result { span.holds(reading.span) and @maps.time[reading.best] > 0 }
+  claim are_in_order(result)
 
   var readings = List<Reading>()
   for piece in span.pieces(step) {
-    if @read_piece(recording.cells, piece) is some(reading) { readings.push(reading) }
+    if @read_piece(cells, piece) is some(reading) { readings.push(reading) }
   }
 
   readings
 }
 
-// This is given the firings, and never the route.
+// A step is read just when the firings favor a visited bin, and that's the bin that's named.
 fn Decoder.read_piece(self, cells: [Train], span: Span) -> Reading? {
-  claim if result is some(reading) { reading.span == span and @spots.has(reading.best) }
+  spec heard = @listen(cells, span)
+  claim every spot in @spots {
+    if @favors(heard, bin_of(spot)) {
+      result is some(reading) and bin_of(reading.best) == bin_of(spot)
+    }
+  }
 
-  counts = List.filled_by(@evidence.size, cell => cells[cell].count(span))
+  claim if result is some(reading) {
+    reading.span == span
+      and reading.firings == heard.sum()
+      and @spots.has(reading.best)
+      and @favors(heard, bin_of(reading.best))
+  }
+
+  counts = @listen(cells, span)
   firings = counts.sum()
   if firings == 0 { return none }
 
   // If all the spots tie, a bin could only win by having been visited in both directions.
   odds = @odds_given(counts)
-  top = try odds.max_by(chance => chance)
-  if not odds.any(other => is_likelier(top, other)) { return none }
+  if all_tie(odds) { return none }
 
-  var chances = List.filled(bin_count, 0.0)
-  for i, spot in @spots { chances[bin_of(spot)] += odds[i] }
-
-  // The likeliest bin wins, and then its likelier direction.
-  var best = try @spots.find_max_by(spot => chances[bin_of(spot)])
-  for i, spot in @spots {
-    if bin_of(spot) == bin_of(@spots[best]) and odds[i] > odds[best] { best = i }
-  }
-
-  // If another bin ties with it, the cells haven't chosen.
-  best_bin = bin_of(@spots[best])
+  // If another bin ties with the likeliest, the cells haven't chosen.
+  chances = @chances_by_bin(odds)
+  best = try @likeliest_spot(odds, chances)
+  best_bin = bin_of(best)
   for bin, chance in chances {
     if bin != best_bin and not is_likelier(chances[best_bin], chance) { return none }
   }
 
-  Reading { span, firings, best: @spots[best], chances }
+  Reading { span, firings, best, chances }
+}
+
+// The likeliest bin wins, and then its likelier direction.
+fn Decoder.likeliest_spot(self, odds: [F64], chances: [F64]) -> Spot? {
+  proved require odds.size == @spots.size and chances.size == bin_count
+  claim if result is some(best) { @spots.has(best) } else { @spots.is_empty() }
+  claim every spot in @spots {
+    if every bin, chance in chances { bin == bin_of(spot) or chance < chances[bin_of(spot)] } {
+      result is some(best) and bin_of(best) == bin_of(spot)
+    }
+  }
+
+  first = try @spots.find_max_by(spot => chances[bin_of(spot)])
+  var best = first
+  for i, spot in @spots {
+    if bin_of(spot) == bin_of(@spots[first]) and odds[i] > odds[best] { best = i }
+  }
+
+  @spots[best]
+}
+
+// A cell fired, the spots don't all tie, and the bin is likelier than every other.
+spec fn Decoder.favors(self, counts: [Size], bin: Bin) -> Bool {
+  odds = @odds_given(counts)
+  chances = @chances_by_bin(odds)
+  counts.sum() > 0
+    and not all_tie(odds)
+    and every other, chance in chances { other == bin or is_likelier(chances[bin], chance) }
+}
+
+// How many times each cell that's listened to fired in the span.
+fn Decoder.listen(self, cells: [Train], span: Span) -> List<Size> {
+  claim result.size == min(@cell_count, @maps.firings.size)
+  claim every cell, count in result {
+    count == cells[cell].times.count(time => span.from <= time < span.to)
+  }
+
+  List.filled_by(@evidence.size, cell => cells[cell].count(span))
+}
+
+fn all_tie(odds: [F64]) -> Bool {
+  top = odds.max_by(chance => chance) else return true
+  not odds.any(other => is_likelier(top, other))
+}
+
+fn Decoder.chances_by_bin(self, odds: [F64]) -> List<F64> {
+  claim result.size == bin_count
+
+  var chances = List.filled(bin_count, 0.0)
+  for i, spot in @spots { chances[bin_of(spot)] += odds[i] }
+
+  chances
 }
 
 fn is_likelier(chance: F64, other: F64) -> Bool {
@@ -119,6 +198,8 @@ fn is_likelier(chance: F64, other: F64) -> Bool {
 
 // The chance of each of the spots, given how many times each cell fired.
 fn Decoder.odds_given(self, counts: [Size]) -> List<F64> {
+  claim result.size == @spots.size
+
   var scores = List.filled(@spots.size, 0.0)
   for cell, count in counts {
     if count == 0 { continue }
@@ -143,7 +224,8 @@ pub fn read_left_out(
   span: Span,
   step: Time,
 ) -> List<Reading> {
-  proved require maps.agree_with(recording)
+  proved require step > 0 and maps.agree_with(recording)
 
-  Decoder(maps.without(recording, span), cell_count).read(recording, span, step)
+  Decoder(maps.without(recording, span), cell_count)
+    .read(recording.cells, span, step, proof_only(recording.route))
 }

@@ -9,6 +9,10 @@ pub fn sure_reading(span: Span, firings: Int, best: Spot) -> Reading {
   Reading { span, firings, best, chances }
 }
 
+fn Decoder.read_from(self, recording: Recording, span: Span, step: Time) -> List<Reading> {
+  @read(recording.cells, span, step, proof_only(recording.route))
+}
+
 fn read_run(recording: Recording, number: Size) -> List<Reading> {
   runs = small_runs()
   read_left_out(recording, Maps(recording, runs), 3, runs[number].span, 200)
@@ -62,14 +66,14 @@ test "a step with no firings has no reading, and a cell that isn't listened to a
   maps = Maps(recording, small_runs())
   rest = Span { from: 1410, to: 1630 }
   expect Decoder(maps, 3)
-      .read(recording, rest, 50)
+      .read_from(recording, rest, 50)
       .map(reading => (reading.span.from, reading.firings))
     == [(1460, 2), (1560, 1)]
 
   // Without the third cell, bins 2 and 3 tie, unless the second cell fires too.
-  expect Decoder(maps, 2).read(recording, rest, 50).is_empty()
+  expect Decoder(maps, 2).read_from(recording, rest, 50).is_empty()
   recording.cells[1] = Train(recording.cells[1].times + [1500, 1600])
-  expect Decoder(maps, 2).read(recording, rest, 50).map(reading => reading.firings) == [2, 2]
+  expect Decoder(maps, 2).read_from(recording, rest, 50).map(reading => reading.firings) == [2, 2]
 }
 
 test "a flood of firings still gives chances that add up to 1" {
@@ -77,7 +81,7 @@ test "a flood of firings still gives chances that add up to 1" {
   recording.cells[1] = Train(recording.cells[1].times + List.filled(5000, 1300))
   rest = Span { from: 1200, to: 1400 }
   [reading] =
-    Decoder(Maps(recording, small_runs()), 3).read(recording, rest, 200) else panic("one step")
+    Decoder(Maps(recording, small_runs()), 3).read_from(recording, rest, 200) else panic("one step")
   expect reading.chances.sum().is_near(1.0, 1e-9)
 }
 
@@ -116,7 +120,7 @@ test "a step is read just when the cells favor one bin, and that's the bin that'
   recording = Recording { route, cells: times.map(cell => Train(cell)) }
   maps = Maps(recording, runs)
   for cell_count in 1..=3 {
-    reading = Decoder(maps, cell_count).read(recording, step, 100).first()
+    reading = Decoder(maps, cell_count).read_from(recording, step, 100).first()
     expect reading.map(found => Int(bin_of(found.best)))
       == bin_by_hand(maps, recording.cells[..cell_count], step)
   }
@@ -127,5 +131,5 @@ test "one cell doesn't name the only bin that was visited both ways, or the only
   runs =
     each<List<Run>>([run_of(0, 1200, :east), run_of(2000, 2200, :west)], [run_of(0, 200, :east)])
   rest = Span { from: 1400, to: 1600 }
-  expect Decoder(Maps(recording, runs), 1).read(recording, rest, 200).is_empty()
+  expect Decoder(Maps(recording, runs), 1).read_from(recording, rest, 200).is_empty()
 }

@@ -88,7 +88,7 @@ fn Study.read_rests(edit self, recording: Recording, runs: [Run]) {
   for rest in rests_around(runs) {
     for stretch in divide_rest(recording.cells, rest) {
       step = if stretch.is_burst { burst_step } else { quiet_step }
-      readings = decoder.read(recording, stretch.span, step)
+      readings = decoder.read(recording.cells, stretch.span, step, proof_only(recording.route))
       if stretch.is_burst and find_sweep(stretch.span, readings) is some(sweep) {
         @sweeps.push(sweep)
       }
