@@ -1,11 +1,15 @@
 // Each cell's rate of firing, by place and direction.
 import ./recording { Recording }
 import ./runs { Run }
-import ./span { Span, second }
+import ./span { Span, Time, second }
 import ./tally {
-  Tally, add_firings, add_time, empty_tally, firings_at, misses, no_time_means_missed, time_at,
+  Tally, add_firings, add_time, empty_tally, firings_at, is_at, misses, no_time_means_missed,
+  time_at,
 }
-import ./track { Heading, Spot, bin_count, spot_count }
+import ./track { Heading, Route, Spot, bin_count, spot_count }
+import ./train { Train }
+
+part proofs/maps
 
 // `runs` are the runs that the maps were built from. `time` is how many milliseconds the rat spent
 // at each spot in those, and `firings` has a tally for each cell.
@@ -134,4 +138,36 @@ pub proof fn blank_means_unvisited(recording: Recording, maps: Maps, cell: Size,
     == every run in maps.runs { misses(recording.route, run, spot) }
 
   no_time_means_missed(recording.route, maps.runs, spot)
+}
+
+// Taking runs out gives just the maps that counting the others afresh would.
+pub proof fn taking_out_equals_counting_afresh(recording: Recording, maps: Maps, span: Span) {
+  require maps.agree_with(recording)
+
+  claim identical(
+    maps.without(recording, span),
+    Maps(recording, maps.runs.filter(run => not run.span.overlaps(span))),
+  )
+}
+
+// The two recordings differ only in where the rat was, and which cells fired, during the span.
+pub spec fn agree_outside(real: Recording, other: Recording, span: Span) -> Bool {
+  real.cells.size == other.cells.size
+    and (every time: Time {
+      span.has(time) or real.route.at(time) == other.route.at(time)
+    })
+    and every cell, train in real.cells {
+      train.times.filter(time => not span.has(time))
+        == other.cells[cell].times.filter(time => not span.has(time))
+    }
+}
+
+// Nothing that happened in a span shows in the maps that it's read with. Had the rat been elsewhere
+// then, or had other cells fired, those maps would be the same.
+pub proof fn a_span_leaves_no_trace(real: Recording, other: Recording, runs: [Run], span: Span) {
+  require agree_outside(real, other, span)
+
+  claim identical(Maps(real, runs).without(real, span), Maps(other, runs).without(other, span))
+
+  sums_agree(real, other, runs.filter(run => not run.span.overlaps(span)), span)
 }
