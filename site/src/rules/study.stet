@@ -1,11 +1,11 @@
 // The whole analysis of a recording.
-import ./bursts { divide_rest }
+import ./bursts { Stretch, divide_rest }
 import ./decoder { Decoder, Reading, read_left_out }
 import ./favorites { Favorite, find_favorite }
 import ./maps { Maps }
 import ./recording { Recording }
-import ./runs { Run, are_in_order, find_runs, rests_around }
-import ./span { Span, Time }
+import ./runs { Run, find_runs, rests_around }
+import ./span { Span, Time, hour }
 import ./sweeps { Sweep, find_sweep }
 import ./track { Route }
 
@@ -39,63 +39,189 @@ pub fn Choices.has_run(self, number: Int) -> Bool { @first_run <= number <= @las
 // It's none if nothing could be read. `time_read` is how much of the run could be, in milliseconds.
 pub data RunReport { run: Run, error: Int?, time_read: Int }
 
-pub data Study {
-  choices: Choices,
+// Only `Study.new` makes one, and no other module can change it.
+pub type Study {
+  pub readonly choices: Choices,
+  pub readonly maps: Maps,
+  pub readonly favorites: List<Favorite?>,
+  pub readonly rests: List<Span>,
+  pub readonly reports: List<RunReport>,
+  pub readonly error: Int?,
+  pub readonly readings: List<Reading>,
+  pub readonly sweeps: List<Sweep>,
+}
+  claim decoder.are_in_order(@readings)
+
+// The study is of this recording, and keeps the rules.
+pub spec fn Study.is_of(self, recording: Recording) -> Bool {
+  runs = find_runs(recording.route)
+  cell_count = @choices.cell_count
+  @reports.size == runs.size
+    and (every i, run in runs { @reports[i].run == run })
+    and @rests == rests_around(runs)
+    and @has_chosen_maps(recording, runs)
+    and (every run in runs {
+      is_read_left_out(@readings, recording, @maps, cell_count, run.span)
+    })
+    and every rest in @rests {
+      is_read_in_stretches(@readings, recording, Decoder(@maps, cell_count), rest)
+    }
+}
+
+// The maps hold the chosen runs and no others, and the favorites are those of the maps.
+spec fn Study.has_chosen_maps(self, recording: Recording, runs: [Run]) -> Bool {
+  0 <= @choices.first_run <= @choices.last_run <= runs.size
+    and @maps.runs == runs[max(@choices.first_run - 1, 0)..@choices.last_run]
+    and @maps.agree_with(recording)
+    and @favorites.size == recording.cells.size
+    and every cell, favorite in @favorites { favorite == find_favorite(@maps, cell) }
+}
+
+// All the readings that touch the run come from maps that leave it out.
+spec fn is_read_left_out(
+  readings: [Reading],
+  recording: Recording,
   maps: Maps,
-  favorites: List<Favorite?>,
-  rests: List<Span>,
-  reports: List<RunReport> = [],
-  error: Int? = none,
-  readings: List<Reading> = [],
-  sweeps: List<Sweep> = [],
+  cell_count: Size,
+  run: Span,
+) -> Bool {
+  maps.agree_with(recording)
+    and identical(
+      touching(readings, run),
+      read_left_out(recording, maps, cell_count, run, run_step),
+    )
+}
+
+spec fn is_read_in_stretches(
+  readings: [Reading],
+  recording: Recording,
+  reader: Decoder,
+  rest: Span,
+) -> Bool {
+  every stretch in divide_rest(recording.cells, rest) {
+    is_read(readings, recording, reader, stretch)
+  }
+}
+
+spec fn is_read(
+  readings: [Reading],
+  recording: Recording,
+  reader: Decoder,
+  stretch: Stretch,
+) -> Bool {
+  reader.maps.agree_with(recording)
+    and (every run in reader.maps.runs { not run.span.overlaps(stretch.span) })
+    and identical(
+      touching(readings, stretch.span),
+      reader.read(recording.cells, stretch.span, step_in(stretch), recording.route),
+    )
+}
+
+spec fn touching(readings: [Reading], span: Span) -> [Reading] {
+  readings.filter(reading => reading.span.from < span.to and span.from < reading.span.to)
 }
 
 pub fn Study.new(recording: Recording, asked: Choices) -> Study {
+  claim result.is_of(recording)
+  claim result.choices == asked.fitted(result.reports.size, recording.cells.size)
+
   runs = find_runs(recording.route)
+  rests = rests_around(runs)
   choices = asked.fitted(runs.size, recording.cells.size)
   maps = Maps(recording, runs[max(choices.first_run - 1, 0)..choices.last_run])
   favorites = List.filled_by(recording.cells.size, cell => find_favorite(maps, cell))
 
-  var study = Study { choices, maps, favorites, rests: rests_around(runs) }
-  study.read_runs(recording, runs)
-  study.read_rests(recording, runs)
-  study.readings.sort_by(reading => reading.span.from)
-  study
-}
-
-fn Study.read_runs(edit self, recording: Recording, runs: [Run]) {
-  proved require @maps.agree_with(recording)
-
-  var all_errors = List<Int>()
-  for run in runs {
-    readings = read_left_out(recording, @maps, @choices.cell_count, run.span, run_step)
-    errors = readings.map(reading => error_of(reading, recording.route))
-    time_read = readings.sum(reading => Int(reading.span.length()))
-    @reports.push(RunReport { run, error: average(errors), time_read })
-    all_errors.append(errors)
-    @readings.append(readings)
-  }
-
-  @error = average(all_errors)
-}
-
-// No rest is part of any map, so one decoder does for them all.
-fn Study.read_rests(edit self, recording: Recording, runs: [Run]) {
-  proved require @maps.agree_with(recording)
-  proved require are_in_order(runs) and every run in @maps.runs { runs.has(run) }
-
-  decoder = Decoder(@maps, @choices.cell_count)
-  for rest in rests_around(runs) {
-    for stretch in divide_rest(recording.cells, rest) {
-      step = if stretch.is_burst { burst_step } else { quiet_step }
-      readings = decoder.read(recording.cells, stretch.span, step, proof_only(recording.route))
-      if stretch.is_burst and find_sweep(stretch.span, readings) is some(sweep) {
-        @sweeps.push(sweep)
-      }
-
-      @readings.append(readings)
+  // No rest is part of any map, so one decoder does for them all.
+  reader = Decoder(maps, choices.cell_count)
+  var found = Findings {}
+  for i, rest in rests {
+    invariant end_by(found.readings, if i < rests.size { rests[i].from } else { hour })
+    invariant found.reports.size == min(i, runs.size)
+    invariant every done, report in found.reports { report.run == runs[done] }
+    invariant every done in 0..min(i, runs.size) {
+      is_read_left_out(found.readings, recording, maps, choices.cell_count, runs[done].span)
     }
+
+    invariant every done in 0..i {
+      is_read_in_stretches(found.readings, recording, reader, rests[done])
+    }
+
+    found.read_rest(recording, reader, rest)
+    if runs.get(i) is some(run) { found.read_run(recording, maps, choices.cell_count, run) }
   }
+
+  Findings { readings, reports, errors, sweeps } = take found
+  Study { choices, maps, favorites, rests, reports, error: average(errors), readings, sweeps }
+}
+
+// What has been read so far, going through the hour from its start.
+type Findings {
+  readings: List<Reading> = [],
+  reports: List<RunReport> = [],
+  errors: List<Int> = [],
+  sweeps: List<Sweep> = [],
+}
+
+fn Findings.read_run(edit self, recording: Recording, maps: Maps, cell_count: Size, run: Run) {
+  proved require maps.agree_with(recording) and end_by(@readings, run.span.from)
+  claim end_by(@readings, run.span.to) and agree_before(@readings, old @readings, run.span.from)
+  claim is_read_left_out(@readings, recording, maps, cell_count, run.span)
+  claim @reports.size == (old @reports).size + 1 and @reports[@reports.size - 1].run == run
+  claim every i, report in old @reports { @reports[i] == report }
+
+  readings = read_left_out(recording, maps, cell_count, run.span, run_step)
+  errors = readings.map(reading => error_of(reading, recording.route))
+  time_read = readings.sum(reading => Int(reading.span.length()))
+  @reports.push(RunReport { run, error: average(errors), time_read })
+  @errors.append(errors)
+  add_readings(edit @readings, readings, proof_only(run.span))
+}
+
+fn Findings.read_rest(edit self, recording: Recording, reader: Decoder, rest: Span) {
+  proved require reader.maps.agree_with(recording)
+  proved require every run in reader.maps.runs { not run.span.overlaps(rest) }
+  proved require end_by(@readings, rest.from)
+  claim end_by(@readings, rest.to) and agree_before(@readings, old @readings, rest.from)
+  claim is_read_in_stretches(@readings, recording, reader, rest)
+  claim @reports == old @reports
+
+  stretches = divide_rest(recording.cells, rest)
+  for i, stretch in stretches {
+    invariant end_by(@readings, if i < stretches.size { stretches[i].span.from } else { rest.to })
+    invariant agree_before(@readings, old @readings, rest.from) and @reports == old @reports
+    invariant every done in 0..i { is_read(@readings, recording, reader, stretches[done]) }
+
+    readings =
+      reader.read(recording.cells, stretch.span, step_in(stretch), proof_only(recording.route))
+    if stretch.is_burst and find_sweep(stretch.span, readings) is some(sweep) {
+      @sweeps.push(sweep)
+    }
+
+    add_readings(edit @readings, readings, proof_only(stretch.span))
+  }
+}
+
+fn add_readings(edit readings: List<Reading>, take more: List<Reading>, span: ProofOnly<Span>) {
+  proved require end_by(readings, span.from) and decoder.are_in_order(more)
+  proved require every reading in more { span.holds(reading.span) }
+  claim end_by(readings, span.to) and agree_before(readings, old readings, span.from)
+  claim identical(touching(readings, span), old more)
+
+  readings.append(more)
+}
+
+spec fn end_by(readings: [Reading], time: Time) -> Bool {
+  decoder.are_in_order(readings) and every reading in readings { reading.span.to <= time }
+}
+
+spec fn agree_before(readings: [Reading], others: [Reading], time: Time) -> Bool {
+  every span: Span {
+    if span.to <= time { identical(touching(readings, span), touching(others, span)) }
+  }
+}
+
+fn step_in(stretch: Stretch) -> Time {
+  if stretch.is_burst { burst_step } else { quiet_step }
 }
 
 fn error_of(reading: Reading, route: Route) -> Int {
