@@ -226,6 +226,7 @@ pub fn read_left_out(
 ) -> List<Reading> {
   proved require step > 0 and maps.agree_with(recording)
   claim are_in_order(result) and every reading in result { span.holds(reading.span) }
+  claim every reading in result { maps.time[reading.best] > 0 }
 
   Decoder(maps.without(recording, span), cell_count)
     .read(recording.cells, span, step, proof_only(recording.route))

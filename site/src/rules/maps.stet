@@ -58,6 +58,7 @@ pub fn Maps.without(self, recording: Recording, span: Span) -> Maps {
   proved require @agree_with(recording)
   claim result.runs == @runs.filter(run => not run.span.overlaps(span))
   claim result.agree_with(recording)
+  claim every spot in 0..spot_count { result.time[spot] <= @time[spot] }
 
   var maps = Maps { ..self, runs: [] }
   for done, run in @runs {

@@ -24,6 +24,14 @@ const all = 1_000_000
 // Choices that were made for one rat may ask for more runs than the next one has.
 fn Choices.fitted(self, run_count: Size, cell_count: Size) -> Choices {
   claim 0 <= result.first_run <= result.last_run <= run_count
+  claim result.cell_count == min(@cell_count, cell_count)
+
+  // If any run that was asked for is there, the runs are just those.
+  claim if @first_run <= min(@last_run, run_count) {
+    every number in 1..=run_count {
+      result.has_run(number) == (@first_run <= number <= @last_run)
+    }
+  }
 
   last_run = @last_run.clamp(0, run_count)
   Choices {
@@ -51,6 +59,16 @@ pub type Study {
   pub readonly sweeps: List<Sweep>,
 }
   claim decoder.are_in_order(@readings)
+  // The cells never name a place that the rat didn't visit in the chosen runs.
+  claim are_visited(@readings, @maps)
+  // No sweep is found while the rat runs.
+  claim every sweep in @sweeps {
+    every report in @reports { not sweep.span.overlaps(report.run.span) }
+  }
+
+spec fn are_visited(readings: [Reading], maps: Maps) -> Bool {
+  every reading in readings { maps.time[reading.best] > 0 }
+}
 
 // The study is of this recording, and keeps the rules.
 pub spec fn Study.is_of(self, recording: Recording) -> Bool {
@@ -72,6 +90,7 @@ pub spec fn Study.is_of(self, recording: Recording) -> Bool {
 spec fn Study.has_chosen_maps(self, recording: Recording, runs: [Run]) -> Bool {
   0 <= @choices.first_run <= @choices.last_run <= runs.size
     and @maps.runs == runs[max(@choices.first_run - 1, 0)..@choices.last_run]
+    and (every i, run in runs { @maps.runs.has(run) == @choices.has_run(i + 1) })
     and @maps.agree_with(recording)
     and @favorites.size == recording.cells.size
     and every cell, favorite in @favorites { favorite == find_favorite(@maps, cell) }
@@ -136,6 +155,11 @@ pub fn Study.new(recording: Recording, asked: Choices) -> Study {
   var found = Findings {}
   for i, rest in rests {
     invariant end_by(found.readings, if i < rests.size { rests[i].from } else { hour })
+    invariant are_visited(found.readings, maps)
+    invariant every sweep in found.sweeps {
+      every run in runs { not sweep.span.overlaps(run.span) }
+    }
+
     invariant found.reports.size == min(i, runs.size)
     invariant every done, report in found.reports { report.run == runs[done] }
     invariant every done in 0..min(i, runs.size) {
@@ -166,8 +190,10 @@ fn Findings.read_run(edit self, recording: Recording, maps: Maps, cell_count: Si
   proved require maps.agree_with(recording) and end_by(@readings, run.span.from)
   claim end_by(@readings, run.span.to) and agree_before(@readings, old @readings, run.span.from)
   claim is_read_left_out(@readings, recording, maps, cell_count, run.span)
+  claim if are_visited(old @readings, maps) { are_visited(@readings, maps) }
   claim @reports.size == (old @reports).size + 1 and @reports[@reports.size - 1].run == run
   claim every i, report in old @reports { @reports[i] == report }
+  claim identical(@sweeps, old @sweeps)
 
   readings = read_left_out(recording, maps, cell_count, run.span, run_step)
   errors = readings.map(reading => error_of(reading, recording.route))
@@ -183,11 +209,16 @@ fn Findings.read_rest(edit self, recording: Recording, reader: Decoder, rest: Sp
   proved require end_by(@readings, rest.from)
   claim end_by(@readings, rest.to) and agree_before(@readings, old @readings, rest.from)
   claim is_read_in_stretches(@readings, recording, reader, rest)
+  claim if are_visited(old @readings, reader.maps) { are_visited(@readings, reader.maps) }
   claim @reports == old @reports
+  claim every sweep in @sweeps {
+    rest.holds(sweep.span) or any known in old @sweeps { known.span == sweep.span }
+  }
 
   stretches = divide_rest(recording.cells, rest)
   for i, stretch in stretches {
     invariant end_by(@readings, if i < stretches.size { stretches[i].span.from } else { rest.to })
+    invariant if are_visited(old @readings, reader.maps) { are_visited(@readings, reader.maps) }
     invariant agree_before(@readings, old @readings, rest.from) and @reports == old @reports
     invariant every done in 0..i { is_read(@readings, recording, reader, stretches[done]) }
 
@@ -241,12 +272,19 @@ pub fn Study.percent_read(self) -> Int {
 
 // The readings that touch the span.
 pub fn Study.readings_in(self, span: Span) -> [Reading] {
+  claim identical(result, touching(@readings, span))
+
   first = @readings.partition_point(reading => reading.span.to <= span.from)
   end = @readings.partition_point(reading => reading.span.from < span.to)
   @readings[first..end]
 }
 
 pub fn Study.reading_at(self, time: Time) -> Reading? {
+  claim identical(
+    result,
+    @readings.first_where(reading => reading.span.from <= time < reading.span.to),
+  )
+
   next = @readings.partition_point(reading => reading.span.to <= time)
   reading = try @readings.get(next)
   if reading.span.has(time) { reading } else { none }
@@ -256,6 +294,14 @@ pub fn Study.reading_at(self, time: Time) -> Reading? {
 pub type Activity = running(Size) | sweeping(Size) | resting
 
 pub fn Study.activity_at(self, time: Time) -> Activity {
+  claim match result {
+    :running(i) => i < @reports.size and @reports[i].run.span.has(time)
+    :sweeping(i) => i < @sweeps.size and @sweeps[i].span.has(time)
+    :resting => every sweep in @sweeps { not sweep.span.has(time) }
+  }
+
+  claim (result is :running(_)) == any report in @reports { report.run.span.has(time) }
+
   if @reports.find_where(report => report.run.span.has(time)) is some(i) { return :running(i) }
   if @sweeps.find_where(sweep => sweep.span.has(time)) is some(i) { return :sweeping(i) }
   :resting

@@ -112,6 +112,19 @@ test "choices that ask for runs past the end get the last run" {
   expect study.maps.runs == [study.reports[183].run]
 }
 
+// The first and last of ten runs that the maps are built from. Run 0 means that there's none.
+fn fitted_runs(first_run: Int, last_run: Int) -> (Int, Int) {
+  fitted = Choices { first_run, last_run }.fitted(10, 40)
+  (fitted.first_run, fitted.last_run)
+}
+
+test fitted_runs {
+  3, 7   => (3, 7)
+  3, 99  => (3, 10)
+  7, 3   => (3, 3)
+  -5, -1 => (0, 0)
+}
+
 test "one cell alone never gives a reading" {
   study = Study(invent_session(each(1..=6)).recording, Choices { cell_count: 1 })
   expect study.readings.size == 0 and study.sweeps.is_empty()

@@ -23,6 +23,8 @@ pub fn Sweep.kind(self) -> Str {
 }
 
 pub fn find_sweep(burst: Span, readings: [Reading]) -> Sweep? {
+  claim if result is some(sweep) { sweep.span == burst }
+
   heard = readings.filter(reading => reading.firings >= fewest_firings)
   firm = without_strays(heard)
   if firm.size < fewest_readings or is_jumpy(heard) { return none }
