@@ -87,8 +87,12 @@ fn during_ripple(edit rng: Rng, field: Field, ripple: Ripple) -> List<Time> {
 }
 
 fn without_repeats(times: [Time]) -> List<Time> {
+  claim result.size <= train.most_firings
+
   var kept = List<Time>()
   for time in times {
+    invariant if kept.last() is some(last) { (kept.size - 1) * recovery_time <= last }
+
     if kept.last() is some(last) and time - last < recovery_time { continue }
     kept.push(time)
   }

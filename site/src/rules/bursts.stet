@@ -36,6 +36,7 @@ pub fn divide_rest(cells: [Train], rest: Span) -> List<Stretch> {
 // The spans in which enough firings follow one another with no long silence.
 fn flurries(cells: [Train], rest: Span) -> List<Span> {
   claim every flurry in result { rest.holds(flurry) }
+  claim every i in 1..result.size { result[i - 1].to <= result[i].from }
 
   times = all_firings(cells, rest)
   var found = List<Span>(), first = 0

@@ -7,7 +7,7 @@ import ./maps { Maps }
 import ./recording { Recording }
 import ./span { Span, Time }
 import ./track { Bin, Place, Route, Spot, bin_count, bin_of, middle_of }
-import ./train { Train }
+import ./train { Train, most_cells, most_firings }
 
 // This is added to every rate, in firings a second, so that one stray firing can't rule a spot out.
 const stray_rate = 0.2
@@ -15,10 +15,14 @@ const stray_rate = 0.2
 // Chances that differ by no more than this share tie, so that rounding never chooses a place.
 const tie_share = 1e-9
 
+// How many times one cell fired, and how many times they all did.
+type Count = Int where 0 <= it <= most_firings
+type Total = Int where 0 <= it <= most_cells * most_firings
+
 // What the firings in a short span say. `chances` has one for each bin, and they add up to 1.
 pub type Reading {
   pub readonly span: Span,
-  pub readonly firings: Int,
+  pub readonly firings: Total,
   pub readonly best: Spot,
   pub readonly chances: List<F64>,
 }
@@ -36,6 +40,15 @@ pub spec fn are_in_order(readings: [Reading]) -> Bool {
     reading.span.from < reading.span.to
       and every earlier in 0..later { readings[earlier].span.to <= reading.span.from }
   }
+}
+
+// Readings that are in order take no more time than there is, so there can't be too many either.
+pub proof fn readings_fit(readings: [Reading], end: Time) {
+  require are_in_order(readings) and every reading in readings { reading.span.to <= end }
+
+  claim readings.size <= readings.sum(reading => Int(reading.span.length())) <= end
+
+  if readings.last() is some(last) { readings_fit(readings[..readings.size - 1], last.span.from) }
 }
 
 // The rat is looked for only in `spots`. For each cell that's listened to, `evidence` says how much
@@ -105,6 +118,7 @@ pub fn Decoder.read(
 
 // A step is read just when the firings favor a visited bin, and that's the bin that's named.
 fn Decoder.read_piece(self, cells: [Train], span: Span) -> Reading? {
+  proved require cells.size == @maps.firings.size
   spec heard = @listen(cells, span)
   claim every spot in @spots {
     if @favors(heard, bin_of(spot)) {
@@ -158,7 +172,9 @@ fn Decoder.likeliest_spot(self, odds: [F64], chances: [F64]) -> Spot? {
 }
 
 // A cell fired, the spots don't all tie, and the bin is likelier than every other.
-spec fn Decoder.favors(self, counts: [Size], bin: Bin) -> Bool {
+spec fn Decoder.favors(self, counts: [Count], bin: Bin) -> Bool {
+  require counts.size == @evidence.size
+
   odds = @odds_given(counts)
   chances = @chances_by_bin(odds)
   counts.sum() > 0
@@ -167,7 +183,8 @@ spec fn Decoder.favors(self, counts: [Size], bin: Bin) -> Bool {
 }
 
 // How many times each cell that's listened to fired in the span.
-fn Decoder.listen(self, cells: [Train], span: Span) -> List<Size> {
+fn Decoder.listen(self, cells: [Train], span: Span) -> List<Count> {
+  proved require cells.size == @maps.firings.size
   claim result.size == min(@cell_count, @maps.firings.size)
   claim every cell, count in result {
     count == cells[cell].times.count(time => span.from <= time < span.to)
@@ -182,6 +199,7 @@ fn all_tie(odds: [F64]) -> Bool {
 }
 
 fn Decoder.chances_by_bin(self, odds: [F64]) -> List<F64> {
+  proved require odds.size == @spots.size
   claim result.size == bin_count
 
   var chances = List.filled(bin_count, 0.0)
@@ -197,7 +215,8 @@ fn is_likelier(chance: F64, other: F64) -> Bool {
 }
 
 // The chance of each of the spots, given how many times each cell fired.
-fn Decoder.odds_given(self, counts: [Size]) -> List<F64> {
+fn Decoder.odds_given(self, counts: [Count]) -> List<F64> {
+  proved require counts.size == @evidence.size
   claim result.size == @spots.size
 
   var scores = List.filled(@spots.size, 0.0)

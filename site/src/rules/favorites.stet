@@ -25,11 +25,12 @@ pub fn Favorite.bin(self) -> Bin { bin_of(@spot) }
 
 // A cell that fires everywhere alike, or hardly at all, has none.
 pub fn find_favorite(maps: Maps, cell: Size) -> Favorite? {
+  require cell < maps.firings.size
   claim if result is some(favorite) { maps.time[favorite.spot] > 0 }
 
   spot = try maps.visited_spots().max_by(spot => pool(maps, cell, spot).rate())
   peak = pool(maps, cell, spot)
-  average = Pool { firings: maps.firings[cell].sum(), time: maps.time.sum() }
+  average = Pool { firings: maps.firing_count(cell), time: maps.time.sum() }
   if peak.firings < fewest_firings
       or peak.rate() < max(least_rate, least_contrast * average.rate()) {
     return none
@@ -47,6 +48,8 @@ type Pool { firings: Int = 0, time: Int = 0 }
 
 // A bin is pooled with its neighbors, so that one lucky firing doesn't make a favorite.
 fn pool(maps: Maps, cell: Size, center: Spot) -> Pool {
+  require cell < maps.firings.size
+
   var sum = Pool {}
   for bin in max(bin_of(center) - 1, 0)..min(bin_of(center) + 2, bin_count) {
     spot = heading_of(center).spot(bin)

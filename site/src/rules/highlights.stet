@@ -1,4 +1,6 @@
 // Picks the moments and the cell that make the clearest examples.
+must not panic
+
 import ./span { Span, second }
 import ./study { Study }
 import ./sweeps { Sweep }
@@ -55,5 +57,5 @@ pub fn busiest_placeless_cell(study: Study) -> Size? {
   List<Size>
     .filled_by(study.favorites.size, cell => cell)
     .filter(cell => study.favorites[cell] is none)
-    .max_by(cell => study.maps.firings[cell].sum())
+    .max_by(cell => study.maps.firing_count(cell))
 }

@@ -1,4 +1,6 @@
 // Each cell's firings are drawn in a lane. This puts the lanes in order, from the top down.
+must not panic
+
 import ./favorites { Favorite }
 
 pub table Order | label: Str {

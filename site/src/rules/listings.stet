@@ -1,4 +1,6 @@
 // The rows of the three tables. They are numbered from 1, and are in milliseconds and millimeters.
+must not panic
+
 import fields
 import ./recording { Recording }
 import ./span { Span, Time }
@@ -18,6 +20,8 @@ pub data CellRow {
 pub CellRow is fields.Fields
 
 pub fn cell_rows(recording: Recording, study: Study, cursors: Span) -> List<CellRow> {
+  require study.favorites.size == recording.cells.size
+
   // The column adds up to the count that's shown beside the plots.
   claim result.sum(row => row.between_cursors) == count_firings(recording.cells, cursors)
 

@@ -3,11 +3,11 @@ import ./recording { Recording }
 import ./runs { Run }
 import ./span { Span, Time, second }
 import ./tally {
-  Tally, add_firings, add_time, empty_tally, firings_at, is_at, misses, no_time_means_missed,
-  time_at,
+  Tally, Weight, is_in_range, most_runs, add_firings, add_time, empty_tally, firings_at, is_at,
+  misses, no_time_means_missed, time_at,
 }
 import ./track { Heading, Route, Spot, bin_count, spot_count }
-import ./train { Train }
+import ./train { Train, most_cells }
 
 part proofs/maps
 
@@ -18,6 +18,11 @@ pub type Maps {
   pub readonly time: Tally,
   pub readonly firings: List<Tally>,
 }
+  claim @runs.size <= most_runs and @firings.size <= most_cells
+  claim every count in @time { is_in_range(count) }
+  claim every tally in @firings {
+    every count in tally { is_in_range(count) }
+  }
 
 // The maps hold all that happened in their runs, and nothing else.
 pub spec fn Maps.agree_with(self, recording: Recording) -> Bool { @has_counts_of(recording, @runs) }
@@ -35,6 +40,8 @@ spec fn Maps.has_counts_of(self, recording: Recording, runs: [Run]) -> Bool {
 }
 
 pub fn Maps.new(recording: Recording, runs: [Run]) -> Maps {
+  proved require runs.size <= most_runs
+  claim never panics
   claim result.runs == runs and result.agree_with(recording)
 
   var maps = Maps {
@@ -46,6 +53,7 @@ pub fn Maps.new(recording: Recording, runs: [Run]) -> Maps {
   for done, run in runs {
     invariant maps.runs == runs and maps.has_counts_of(recording, runs[..done])
 
+    proof sums_are_in_range(recording, runs[..done + 1])
     maps.count(recording, run, 1)
   }
 
@@ -56,6 +64,7 @@ pub fn Maps.new(recording: Recording, runs: [Run]) -> Maps {
 // than counting all the others again.
 pub fn Maps.without(self, recording: Recording, span: Span) -> Maps {
   proved require @agree_with(recording)
+  claim never panics
   claim result.runs == @runs.filter(run => not run.span.overlaps(span))
   claim result.agree_with(recording)
   claim every spot in 0..spot_count { result.time[spot] <= @time[spot] }
@@ -65,14 +74,22 @@ pub fn Maps.without(self, recording: Recording, span: Span) -> Maps {
     invariant maps.runs == @runs[..done].filter(kept => not kept.span.overlaps(span))
     invariant maps.has_counts_of(recording, maps.runs + @runs[done..])
 
+    proof sums_are_in_range(recording, maps.runs + @runs[done + 1..])
     if run.span.overlaps(span) { maps.count(recording, run, -1) } else { maps.runs.push(run) }
   }
 
   maps
 }
 
-fn Maps.count(edit self, recording: Recording, run: Run, weight: Int) {
+fn Maps.count(edit self, recording: Recording, run: Run, weight: Weight) {
   proved require @firings.size == recording.cells.size
+  proved require every spot in 0..spot_count {
+    is_in_range(@time[spot] + weight * time_at(recording.route, run, spot))
+      and every cell, train in recording.cells {
+        is_in_range(@firings[cell][spot] + weight * firings_at(recording.route, train, run, spot))
+      }
+  }
+
   claim @runs == old @runs and @firings.size == recording.cells.size
   claim every spot in 0..spot_count {
     @time[spot] == (old @time)[spot] + weight * time_at(recording.route, run, spot)
@@ -89,6 +106,13 @@ fn Maps.count(edit self, recording: Recording, run: Run, weight: Int) {
   for cell, train in recording.cells {
     add_firings(edit @firings[cell], recording.route, train, run, weight)
   }
+}
+
+// How many times the cell fired in the maps' runs.
+pub fn Maps.firing_count(self, cell: Size) -> Int {
+  require cell < @firings.size
+
+  @firings[cell].sum()
 }
 
 pub fn Maps.is_visited(self, spot: Spot) -> Bool { @time[spot] > 0 }
@@ -128,6 +152,8 @@ pub fn Maps.rates(self, cell: Size, heading: Heading) -> List<F64?> {
 
 // The cell's highest rate in either direction, or 0 if it has none.
 pub fn Maps.top_rate(self, cell: Size) -> F64 {
+  require cell < @firings.size
+
   @visited_spots().filter_map(spot => @rate(cell, spot)).max() else 0.0
 }
 
@@ -166,7 +192,7 @@ pub spec fn agree_outside(real: Recording, other: Recording, span: Span) -> Bool
 // Nothing that happened in a span shows in the maps that it's read with. Had the rat been elsewhere
 // then, or had other cells fired, those maps would be the same.
 pub proof fn a_span_leaves_no_trace(real: Recording, other: Recording, runs: [Run], span: Span) {
-  require agree_outside(real, other, span)
+  require agree_outside(real, other, span) and runs.size <= most_runs
 
   claim identical(Maps(real, runs).without(real, span), Maps(other, runs).without(other, span))
 

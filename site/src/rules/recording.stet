@@ -1,5 +1,7 @@
 import ./track { Route }
-import ./train { Train }
+import ./train { Train, most_cells }
+
+pub type Cells = List<Train> where it.size <= most_cells
 
 // All that the analysis is given: where the camera saw the rat, and when each cell fired.
-pub data Recording { route: Route, cells: List<Train> }
+pub data Recording { route: Route, cells: Cells }

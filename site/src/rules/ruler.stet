@@ -1,4 +1,6 @@
 // The labels along the time axis.
+must not panic
+
 import ./span { Time }
 import ./viewport { Viewport }
 import ./words

@@ -1,6 +1,6 @@
 // Tells runs from rests, by the camera's record alone.
 import ./span { Span, Time, hour, second }
-import ./track { Heading, Route, frame_length }
+import ./track { Distance, Heading, Route, frame_length }
 
 // A run keeps up this many millimeters a second, in one direction, for at least `shortest_run`
 // millimeters. Everything else is rest.
@@ -32,7 +32,7 @@ fn heading_in(route: Route, frame: Frame) -> Heading? {
 }
 
 // How far the rat got, in millimeters.
-pub fn Run.distance(self, route: Route) -> Int {
+pub fn Run.distance(self, route: Route) -> Distance {
   (route.at(@span.to) - route.at(@span.from)) * @heading.sign
 }
 
@@ -69,7 +69,7 @@ spec fn progress(route: Route, from: Int, to: Int, heading: Heading) -> Int {
 }
 
 pub fn find_runs(route: Route) -> List<Run> {
-  claim are_in_order(result)
+  claim are_in_order(result) and result.size <= hour / frame_length
   claim every run in result { is_run(route, run) }
   claim every run: Run {
     if is_run(route, run) { result.has(run) }

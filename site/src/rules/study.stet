@@ -1,13 +1,15 @@
 // The whole analysis of a recording.
+must not panic
+
 import ./bursts { Stretch, divide_rest }
-import ./decoder { Decoder, Reading, read_left_out }
+import ./decoder { Decoder, Reading, read_left_out, readings_fit }
 import ./favorites { Favorite, find_favorite }
 import ./maps { Maps }
 import ./recording { Recording }
 import ./runs { Run, find_runs, rests_around }
 import ./span { Span, Time, hour }
 import ./sweeps { Sweep, find_sweep }
-import ./track { Route }
+import ./track { Distance, Route }
 
 // How many milliseconds go into one reading. The livelier the cells, the shorter that can be.
 pub const run_step = 200
@@ -45,7 +47,7 @@ pub fn Choices.has_run(self, number: Int) -> Bool { @first_run <= number <= @las
 
 // An error is the average distance between the place that's read and the true one, in millimeters.
 // It's none if nothing could be read. `time_read` is how much of the run could be, in milliseconds.
-pub data RunReport { run: Run, error: Int?, time_read: Int }
+pub data RunReport { run: Run, error: Distance?, time_read: Time }
 
 // Only `Study.new` makes one, and no other module can change it.
 pub type Study {
@@ -54,10 +56,11 @@ pub type Study {
   pub readonly favorites: List<Favorite?>,
   pub readonly rests: List<Span>,
   pub readonly reports: List<RunReport>,
-  pub readonly error: Int?,
+  pub readonly error: Distance?,
   pub readonly readings: List<Reading>,
   pub readonly sweeps: List<Sweep>,
 }
+  claim @reports.size <= hour and @favorites.size == @maps.firings.size
   claim decoder.are_in_order(@readings)
   // The cells never name a place that the rat didn't visit in the chosen runs.
   claim are_visited(@readings, @maps)
@@ -174,6 +177,7 @@ pub fn Study.new(recording: Recording, asked: Choices) -> Study {
     if runs.get(i) is some(run) { found.read_run(recording, maps, choices.cell_count, run) }
   }
 
+  proof readings_fit(found.readings, hour)
   Findings { readings, reports, errors, sweeps } = take found
   Study { choices, maps, favorites, rests, reports, error: average(errors), readings, sweeps }
 }
@@ -182,9 +186,10 @@ pub fn Study.new(recording: Recording, asked: Choices) -> Study {
 type Findings {
   readings: List<Reading> = [],
   reports: List<RunReport> = [],
-  errors: List<Int> = [],
+  errors: List<Distance> = [],
   sweeps: List<Sweep> = [],
 }
+  claim @errors.size <= @readings.size
 
 fn Findings.read_run(edit self, recording: Recording, maps: Maps, cell_count: Size, run: Run) {
   proved require maps.agree_with(recording) and end_by(@readings, run.span.from)
@@ -196,6 +201,7 @@ fn Findings.read_run(edit self, recording: Recording, maps: Maps, cell_count: Si
   claim identical(@sweeps, old @sweeps)
 
   readings = read_left_out(recording, maps, cell_count, run.span, run_step)
+  proof readings_fit(readings, hour)
   errors = readings.map(reading => error_of(reading, recording.route))
   time_read = readings.sum(reading => Int(reading.span.length()))
   @reports.push(RunReport { run, error: average(errors), time_read })
@@ -224,6 +230,7 @@ fn Findings.read_rest(edit self, recording: Recording, reader: Decoder, rest: Sp
 
     readings =
       reader.read(recording.cells, stretch.span, step_in(stretch), proof_only(recording.route))
+    proof readings_fit(readings, hour)
     if stretch.is_burst and find_sweep(stretch.span, readings) is some(sweep) {
       @sweeps.push(sweep)
     }
@@ -255,11 +262,13 @@ fn step_in(stretch: Stretch) -> Time {
   if stretch.is_burst { burst_step } else { quiet_step }
 }
 
-fn error_of(reading: Reading, route: Route) -> Int {
+fn error_of(reading: Reading, route: Route) -> Distance {
   (reading.place() - route.at(reading.span.middle())).abs()
 }
 
-fn average(numbers: [Int]) -> Int? {
+fn average(numbers: [Distance]) -> Distance? {
+  proved require numbers.size <= hour
+
   if numbers.is_empty() { none } else { numbers.sum() / numbers.size }
 }
 

@@ -1,6 +1,6 @@
 // A sweep is a burst in which the place that's read travels steadily along the track.
 import ./decoder { Reading }
-import ./span { Span }
+import ./span { Span, hour }
 import ./track { Heading, Place, heading_of }
 
 // A lone firing may be a stray, so only readings with more are used. It takes several of those,
@@ -23,6 +23,7 @@ pub fn Sweep.kind(self) -> Str {
 }
 
 pub fn find_sweep(burst: Span, readings: [Reading]) -> Sweep? {
+  proved require readings.size <= hour
   claim if result is some(sweep) { sweep.span == burst }
 
   heard = readings.filter(reading => reading.firings >= fewest_firings)
@@ -44,12 +45,16 @@ pub fn find_sweep(burst: Span, readings: [Reading]) -> Sweep? {
 fn is_leap(from: Reading, to: Reading) -> Bool { (to.place() - from.place()).abs() > longest_step }
 
 fn is_jumpy(readings: [Reading]) -> Bool {
+  require not readings.is_empty()
+
   steps = List.filled_by(readings.size - 1, i => is_leap(readings[i], readings[i + 1]))
   3 * steps.count(is_long => is_long) > steps.size
 }
 
 // A stray is far from the readings on both sides of it. Just one would spoil the fit of a line.
 fn without_strays(readings: [Reading]) -> List<Reading> {
+  claim result.size <= readings.size
+
   var kept = List<Reading>()
   for i, reading in readings {
     has_neighbor =
@@ -61,6 +66,8 @@ fn without_strays(readings: [Reading]) -> List<Reading> {
 }
 
 fn usual_heading(readings: [Reading]) -> Heading {
+  proved require readings.size <= hour
+
   votes = readings.sum(reading => reading.firings * heading_of(reading.best).sign)
   if votes >= 0 { :east } else { :west }
 }
@@ -72,10 +79,12 @@ type Line {
   correlation: F64,
   westmost: Place,
   eastmost: Place,
-}
+} where westmost <= eastmost
 
 // Fits place to time by least squares. There's no line if the place never changes.
 fn fit_line(readings: [Reading]) -> Line? {
+  proved require readings.size <= hour
+
   mean_time = mean(readings, reading => F64(reading.span.middle()))
   mean_place = mean(readings, reading => F64(reading.place()))
   time_spread = mean(readings, reading => (F64(reading.span.middle()) - mean_time).powi(2))
@@ -94,6 +103,8 @@ fn fit_line(readings: [Reading]) -> Line? {
 
 // Each reading counts once for each of its firings.
 fn mean(readings: [Reading], value: fn(Reading) -> F64) -> F64 {
+  proved require readings.size <= hour
+
   total = readings.sum(reading => F64(reading.firings) * value(reading))
   total / F64(readings.sum(reading => reading.firings))
 }

@@ -1,10 +1,16 @@
 // Counts things by the spot where the rat was when they happened.
 import ./runs { Run }
-import ./span { Time }
+import ./span { Time, hour }
 import ./track { Route, Spot, bin_at, spot_count }
 import ./train { Train }
 
 pub type Tally = List<Int> where it.size == spot_count
+
+// An hour has no more runs than milliseconds, and no run adds more than an hour's worth.
+pub const most_runs = hour
+const largest_count = most_runs * hour
+
+pub spec fn is_in_range(count: Int) -> Bool { 0 <= count <= largest_count }
 
 pub fn empty_tally() -> Tally { List.filled(spot_count, 0) }
 
@@ -37,7 +43,10 @@ pub spec fn is_at(route: Route, run: Run, time: Int, spot: Int) -> Bool {
 }
 
 // A weight of 1 adds the run to the tally, and -1 takes it out again.
-pub fn add_time(edit tally: Tally, route: Route, run: Run, weight: Int) {
+pub type Weight = Int where it == 1 or it == -1
+
+pub fn add_time(edit tally: Tally, route: Route, run: Run, weight: Weight) {
+  proved require every count in tally { is_in_range(count) }
   claim every spot in 0..spot_count {
     tally[spot] == (old tally)[spot] + weight * time_at(route, run, spot)
   }
@@ -45,7 +54,8 @@ pub fn add_time(edit tally: Tally, route: Route, run: Run, weight: Int) {
   for time in run.span.from..run.span.to { tally[spot_at(route, run, time)] += weight }
 }
 
-pub fn add_firings(edit tally: Tally, route: Route, cell: Train, run: Run, weight: Int) {
+pub fn add_firings(edit tally: Tally, route: Route, cell: Train, run: Run, weight: Weight) {
+  proved require every count in tally { is_in_range(count) }
   claim every spot in 0..spot_count {
     tally[spot] == (old tally)[spot] + weight * firings_at(route, cell, run, spot)
   }

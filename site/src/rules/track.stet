@@ -23,6 +23,7 @@ pub const bin_count = track_length / bin_length
 pub const spot_count = 2 * bin_count
 
 pub type Place = Int where 0 <= it < track_length
+pub type Distance = Int where -track_length < it < track_length
 pub type Bin = Int where 0 <= it < bin_count
 pub type Spot = Int where 0 <= it < spot_count
 

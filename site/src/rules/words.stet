@@ -1,5 +1,6 @@
 // How times and distances are written.
 import ./span { Time, minute, second }
+import ./track { Distance }
 
 // Minutes and seconds, as in 12:03.250, with up to three decimal places.
 pub fn clock(time: Time, places: Int = 3) -> Text {
@@ -15,7 +16,7 @@ pub fn duration(length: Int) -> Text {
   "{(F64(length) / F64(minute)).to_fixed(0)} min"
 }
 
-pub fn centimeters(millimeters: Int) -> Text { "{(millimeters + 5) / 10} cm" }
+pub fn centimeters(millimeters: Distance) -> Text { "{(millimeters + 5) / 10} cm" }
 
 // Reads a time such as 12:03.25, 12:03 or 723.25, with a point or a comma. It's none for a time
 // that isn't in the hour, or that's finer than a millisecond.

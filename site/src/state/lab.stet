@@ -1,7 +1,7 @@
 // The rat that's being studied, and what has been worked out about it.
 import worker
 import ../invent/session { invent_session }
-import ../rules/recording { Recording }
+import ../rules/recording { Cells, Recording }
 import ../rules/study { Choices, Study }
 import ../rules/track
 
@@ -23,7 +23,7 @@ fn empty_experiment() -> Experiment {
 pub live is_ready = @experiment.rat > 0
 pub live recording = @experiment.recording
 pub live route = @recording.route
-pub live cells = @recording.cells
+pub live cells: Cells = @recording.cells
 pub live study = @experiment.study
 
 // This changes whenever the experiment does, and is much quicker to compare.

@@ -1,5 +1,19 @@
 part of maps
 
+proof fn sums_are_in_range(recording: Recording, runs: [Run]) {
+  require runs.size <= most_runs
+
+  claim every spot in 0..spot_count {
+    is_in_range(runs.sum(run => time_at(recording.route, run, spot)))
+  }
+
+  claim every train in recording.cells {
+    every spot in 0..spot_count {
+      is_in_range(runs.sum(run => firings_at(recording.route, train, run, spot)))
+    }
+  }
+}
+
 proof fn sums_agree(real: Recording, other: Recording, kept: [Run], span: Span) {
   require agree_outside(real, other, span) and every run in kept { not run.span.overlaps(span) }
 
