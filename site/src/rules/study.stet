@@ -148,8 +148,20 @@ pub fn Study.new(recording: Recording, asked: Choices) -> Study {
   claim result.choices == asked.fitted(result.reports.size, recording.cells.size)
 
   runs = find_runs(recording.route)
+  analyze(recording, runs, asked.fitted(runs.size, recording.cells.size))
+}
+
+// A study's own choices say all that was asked for, so they give the same study again.
+pub proof fn choices_repeat_a_study(recording: Recording, asked: Choices) {
+  claim identical(Study(recording, Study(recording, asked).choices), Study(recording, asked))
+}
+
+fn analyze(recording: Recording, runs: [Run], choices: Choices) -> Study {
+  proved require runs == find_runs(recording.route)
+  proved require 0 <= choices.first_run <= choices.last_run <= runs.size
+  claim result.is_of(recording) and result.choices == choices
+
   rests = rests_around(runs)
-  choices = asked.fitted(runs.size, recording.cells.size)
   maps = Maps(recording, runs[max(choices.first_run - 1, 0)..choices.last_run])
   favorites = List.filled_by(recording.cells.size, cell => find_favorite(maps, cell))
 

@@ -1,37 +1,24 @@
 // The rat that's being studied, and what has been worked out about it.
 import worker
-import ../invent/session { invent_session }
-import ../rules/recording { Cells, Recording }
-import ../rules/study { Choices, Study }
-import ../rules/track
+import ../rules/recording { Cells }
+import ../rules/study { Choices }
+import ./experiment { Experiment }
 
-pub data Experiment { rat: Int, recording: Recording, study: Study }
+// Once the work is over, the rat on show is the one that was last asked for.
+tested claim @is_working or @rat == @wanted_rat
 
-fn Experiment.new(rat: Int, choices: Choices) -> Experiment {
-  invented = invent_session(rat).recording
-  Experiment { rat, study: Study(invented, choices), recording: invented }
-}
+var current = Experiment(0, Choices {})
 
-// Until the first rat is ready, this is a rat with no cells that never moves.
-var experiment = empty_experiment()
-
-fn empty_experiment() -> Experiment {
-  nothing = Recording { route: track.Route { places: [0] }, cells: [] }
-  Experiment { rat: 0, study: Study(nothing, Choices {}), recording: nothing }
-}
-
-pub live is_ready = @experiment.rat > 0
-pub live recording = @experiment.recording
+pub live is_ready = @current.rat > 0
+pub live recording = @current.recording
 pub live route = @recording.route
 pub live cells: Cells = @recording.cells
-pub live study = @experiment.study
-
-// This changes whenever the experiment does, and is much quicker to compare.
-pub live edition = (@experiment.rat, @experiment.study.choices)
+pub live study = @current.study
+pub live edition = @current.edition()
 
 const names = ["Askeladd", "Solveig", "Peer", "Tussi", "Brunost", "Kari", "Fridtjof", "Vaffel"]
 
-pub live rat = @experiment.rat
+pub live rat = @current.rat
 pub live rat_name = names[(@rat - 1).floor_mod(names.size)]
 pub live is_working = load.running
 
@@ -52,5 +39,5 @@ action load(rat: Int, choices: Choices, delay: Duration) {
 
   if @edition == (rat, choices) { return }
   await sleep(delay)
-  @experiment = await worker.run(() => Experiment(rat, choices)) else Experiment(rat, choices)
+  @current = await worker.run(() => Experiment(rat, choices)) else Experiment(rat, choices)
 }

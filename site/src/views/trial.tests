@@ -79,6 +79,29 @@ test "another rat starts afresh, even while the last is playing or being worked 
   expect tab.is_visible("Maps from runs 1 to {study.reports.size}")
 }
 
+test "after requests that overlap, the last rat is shown with its own study and firings" {
+  set_time_limit(120s)
+  tab = open_page()
+  for gap in [0ms, 149ms, 151ms] {
+    tab.type("Cells to listen to", "9")
+    wait(gap)
+    tab.click("Another rat")
+    wait(gap)
+    tab.type("Cells to listen to", "6")
+  }
+
+  settle()
+  recording = invent_session(4).recording
+  last_run = tab.value("Last run").to_int() else panic("it has a number")
+  expect tab.has_text(css(".masthead"), "Tussi") and tab.value("Cells to listen to") == "6"
+  expect score(tab) == score_of(Study(recording, Choices { last_run, cell_count: 6 }))
+
+  tab.click("Whole hour")
+  tab.click("Put the cursors round the view")
+  total = recording.cells.sum(cell => Int(cell.times.size))
+  expect tab.texts(css(".count strong")) == [total.with_commas()]
+}
+
 fn meet_peer() -> BrowserTab {
   tab = open_page()
   for _ in 0..2 { tab.click("Another rat") }

@@ -1,0 +1,39 @@
+// A rat, its hour and the study of that hour. They're one value, so the page can never show the
+// study of one recording beside another, however its loads overlap.
+import ../invent/session { invent_session }
+import ../rules/recording { Recording }
+import ../rules/study { Choices, Study, choices_repeat_a_study }
+import ../rules/track { Route }
+
+pub type Experiment {
+  pub readonly rat: Int,
+  pub readonly recording: Recording,
+  pub readonly study: Study,
+}
+  claim identical(@recording, recording_of(@rat))
+  claim @study.is_of(@recording)
+  claim identical(@study, Study(@recording, @study.choices))
+
+pub fn Experiment.new(rat: Int, choices: Choices) -> Experiment {
+  claim result.rat == rat and identical(result.study, Study(result.recording, choices))
+
+  recording = recording_of(rat)
+  proof choices_repeat_a_study(recording, choices)
+  Experiment { rat, study: Study(recording, choices), recording }
+}
+
+// Rat 0 stands in until the first is ready. It has no cells, and never moves.
+fn recording_of(rat: Int) -> Recording {
+  if rat == 0 { return Recording { route: Route { places: [0] }, cells: [] } }
+  invent_session(rat).recording
+}
+
+// This changes whenever the experiment does, and is much quicker to compare.
+pub fn Experiment.edition(self) -> (Int, Choices) { (@rat, @study.choices) }
+
+// The plots are painted again only for a new edition, so this says that they're never out of date.
+pub proof fn an_edition_is_one_experiment(a: Experiment, b: Experiment) {
+  require a.edition() == b.edition()
+
+  claim identical(a, b)
+}
