@@ -1,7 +1,11 @@
 import widgets/tooltips
 import ./state/commands
+import ./state/cursors
 import ./state/lab
+import ./state/tour
+import ./state/visits
 import ./views/count { Count }
+import ./views/cursor_bar { CursorBar }
 import ./views/guide { Guide }
 import ./views/help { Help }
 import ./views/masthead { Masthead }
@@ -13,6 +17,15 @@ import ./views/scene { Scene }
 import ./views/timeline { Timeline }
 import ./views/toolbar { Toolbar }
 import ./views/trial { Trial }
+
+// Nothing moves the cursors but their own controls, a visit to a run or a sweep, and the tour.
+claim never uses cursors.place except [
+  CursorBar,
+  Count,
+  visits.bracket_view,
+  visits.visit,
+  tour.go_to,
+]
 
 task meet_first_rat { lab.meet_next_rat() }
 

@@ -37,7 +37,14 @@ var listener = shortcuts.Listener()
 pub fn show_help(is_open: Bool) { @is_help_open = is_open }
 
 pub fn press(event: KeyEvent) {
-  shortcut = @listener.press(event, all + [shifted_plus]) else return
+  if @listener.press(event, all + [shifted_plus]) is some(shortcut) { obey(shortcut) }
+}
+
+fn obey(shortcut: Shortcut) {
+  claim if shortcut is :zoom_in | :zoom_out | :whole_hour | :earlier | :later | :play {
+    cursors.place never called
+  }
+
   match shortcut {
     :play => player.toggle()
     :zoom_in => player.zoom(3.0)
@@ -51,7 +58,7 @@ pub fn press(event: KeyEvent) {
     :previous_sweep => visits.visit_previous(:sweep)
     :cell_above => lineup.choose_next(-1)
     :cell_below => lineup.choose_next(1)
-    :bracket_view => cursors.place(camera.goal.span())
+    :bracket_view => visits.bracket_view()
     :sound => sound.toggle()
     :help => @is_help_open = true
   }

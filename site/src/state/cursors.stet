@@ -11,8 +11,16 @@ pub table Cursor | label: Str {
 
 pub var between = Span { from: 0, to: 0 }
 
-pub live firings = count_firings(lab.cells, @between)
+pub live firings = count_between()
 
+fn count_between() -> Int {
+  claim result
+    == lab.cells.sum(cell => cell.times.count(time => @between.from <= time < @between.to))
+
+  count_firings(lab.cells, @between)
+}
+
+// This is the only code that changes `between`, so a claim about who calls it covers every move.
 pub fn place(span: Span) { @between = span }
 
 pub fn time_of(cursor: Cursor) -> Time {
@@ -26,8 +34,8 @@ pub fn time_of_other(cursor: Cursor) -> Time {
 // A cursor that's sent past the other pushes it along.
 pub fn move(cursor: Cursor, to: Int) {
   time = to.clamp(0, hour)
-  @between = match cursor {
+  place(match cursor {
     :first => Span { from: time, to: max(time, @between.to) }
     :second => Span { from: min(time, @between.from), to: time }
-  }
+  })
 }

@@ -21,6 +21,9 @@ pub fn visit_from_below(span: Span) {
   reveal_plots()
 }
 
+// Puts the cursors round the view.
+pub fn bracket_view() { cursors.place(camera.goal.span()) }
+
 pub fn reveal_plots() { Window.scroll_into_view("bench") }
 
 // "Next" and "previous" are counted from the playhead, unless the person has panned away from it.

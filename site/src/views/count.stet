@@ -1,8 +1,8 @@
 // How many firings lie between the cursors, and fields that put the cursors at exact times.
 import icons { Icon }
 import ../rules/words
-import ../state/camera
 import ../state/cursors { Cursor }
+import ../state/visits
 import ./icon_button { IconButton }
 
 pub view Count() {
@@ -18,10 +18,7 @@ pub view Count() {
       <TimeField cursor={:first} label="From"/>
       <span aria-hidden="true">"to"</span>
       <TimeField cursor={:second} label="To"/>
-      <IconButton
-        label="Put the cursors round the view"
-        on.click={cursors.place(camera.goal.span())}
-      >
+      <IconButton label="Put the cursors round the view" on.click={visits.bracket_view()}>
         <Icon name={icons.move_horizontal}/>
       </IconButton>
     </div>

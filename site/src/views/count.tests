@@ -1,5 +1,7 @@
 import test_tabs { BrowserTab, css, role }
-import ../browsing { cursors_of, first_session, open_page, set_cursors, settle }
+import ../browsing {
+  click_at, cursors_of, drag, first_session, open_page, set_cursors, settle, shown,
+}
 import ../rules/span { Span }
 
 with test_tabs
@@ -27,6 +29,41 @@ test "the count is exact, and the same at every zoom" {
 
   expect count_shown(tab) == expected
 }
+
+test "no drag, pinch, double click, wheel or key that moves the view changes the count" {
+  set_time_limit(120s)
+  tab = open_page()
+  set_cursors(tab, "16:25.001", "16:50.999")
+  expected = (count_by_hand(985_001, 1_010_999), Span { from: 985_001, to: 1_010_999 })
+  plots = css(".plots")
+  for move in Move.all {
+    before = shown(tab)
+    always(
+      () => (count_shown(tab), cursors_of(tab)) == expected,
+      () => {
+        match move {
+          :drag => drag(tab, plots, 500.0, 377.0, y: 100.0)
+          :pinch => {
+            tab.finger_down(plots, 300.0, 100.0)
+            tab.finger_down(plots, 400.0, 100.0, finger: 2)
+            tab.finger_move(plots, 537.0, 100.0, finger: 2)
+            tab.cancel_touch()
+          }
+          :double_click => tab.double_click(plots)
+          :wheel => tab.scroll_by(plots, 3000.0, 0.0)
+          :overview => click_at(tab, css(".overview"), 700.0, 10.0)
+          :keys => for key in ["-", ".", "0"] { tab.press_in("Zoom in", key) }
+        }
+
+        settle()
+      },
+    )
+
+    expect shown(tab) != before
+  }
+}
+
+type Move = drag | pinch | double_click | wheel | overview | keys
 
 test "a firing on the first cursor counts, and one on the second doesn't" {
   set_time_limit(120s)

@@ -3,9 +3,12 @@ import ../rules/span { hour, second }
 import ../rules/track { Route, track_length }
 import ../rules/viewport { Viewport, longest_view }
 import ../state/camera
+import ../state/cursors
 import ../state/lab
 
 pub view Overview() {
+  claim never uses cursors.place
+
   var is_held = false
   live points = trace_of(lab.route)
 

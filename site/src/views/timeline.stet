@@ -3,11 +3,13 @@ import extra/gestures
 import ../rules/ruler
 import ../rules/words
 import ../state/camera
+import ../state/cursors
 import ../state/lineup
 import ../state/player
 import ./band { Band }
 import ./cell_card { CellCard }
 import ./cursor_bar { CursorBar, CursorLines }
+import ./guide { Guide }
 import ./legend { Legend }
 import ./map_sheets { MapSheets }
 import ./position { PlaceAxis, PositionPlot }
@@ -30,6 +32,9 @@ pub view Timeline() {
 }
 
 view Plots() {
+  // The plots never draw the Guide, but the checker can't tell its callbacks from the canvases'.
+  claim never uses cursors.place except [Guide]
+
   var pointers = gestures.Pointers.new()
   var taps = gestures.Taps.new()
 

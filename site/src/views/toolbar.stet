@@ -2,6 +2,7 @@ import icons { Icon }
 import ../rules/lanes { Order }
 import ../rules/viewport { longest_view, shortest_view }
 import ../state/camera
+import ../state/cursors
 import ../state/lineup
 import ../state/player
 import ../state/visits { Sight }
@@ -66,6 +67,8 @@ view Stepper(sight: Sight) {
 }
 
 view Zoom() {
+  claim never uses cursors.place
+
   live is_all_shown = camera.goal.length == longest_view
 
   <div class="tools" role="group" aria-label="Zoom">
