@@ -18,6 +18,8 @@ pub data Cell { field: Field?, background: F64, eagerness: F64 = 0.0 }
 
 // An electrode picks up cells in no particular order, so they're shuffled.
 pub fn invent_cells(edit rng: Rng) -> List<Cell> {
+  claim result.size == place_cell_count + other_cell_count
+
   var cells = List<Cell>()
   for rank in 0..place_cell_count {
     cells.push(Cell { field: invent_field(edit rng, rank), background: 0.03 + 0.12 * rng.float() })

@@ -1,6 +1,6 @@
 // Invents ripples, which are the brief bursts of firing in a resting brain.
 import random { Rng }
-import ../rules/span { Span, Time, second }
+import ../rules/span { Span, Time, hour, second }
 import ../rules/track { Heading }
 import ./walk { Trip, Walk }
 
@@ -8,7 +8,7 @@ import ./walk { Trip, Walk }
 // to another. In a jumble they fire in no order.
 pub type Content = replay(from: F64, to: F64, heading: Heading) | jumble
 
-pub data Ripple { span: Span, content: Content }
+pub data Ripple { span: Span, content: Content } where span.to <= hour - second
 
 pub fn invent_ripples(edit rng: Rng, walk: Walk) -> List<Ripple> {
   var ripples = List<Ripple>()
@@ -37,6 +37,8 @@ pub fn invent_ripples(edit rng: Rng, walk: Walk) -> List<Ripple> {
 // Early in a rest the last trip is played backward, and late in it the next is played forward.
 // Either way, the replay sets out from where the rat sits.
 fn replay(edit rng: Rng, walk: Walk, trip: Trip, time: Time, is_reversed: Bool = false) -> Ripple {
+  require time < hour - 1500
+
   (start, end) = (F64(walk.route.at(trip.span.from)), F64(walk.route.at(trip.span.to)))
   (from, to) = if is_reversed { (end, start) } else { (start, end) }
   millimeters_a_millisecond = 6.0 + 3.0 * rng.float()

@@ -1,3 +1,5 @@
+must not panic
+
 import random
 import ../rules/recording { Recording }
 import ./cells { Cell, invent_cells }
@@ -10,6 +12,8 @@ pub data Session { recording: Recording, cells: List<Cell>, ripples: List<Ripple
 
 // The same seed always gives the same hour.
 pub fn invent_session(seed: Int) -> Session {
+  claim result.recording.cells.size == 40
+
   var rng = random.new(seed)
   walk = invent_walk(edit rng)
   cells = invent_cells(edit rng)

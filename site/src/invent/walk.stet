@@ -16,11 +16,20 @@ const ramp_length = 250.0
 const last_start = hour - 30 * second
 
 pub data Trip { span: Span, heading: Heading }
+  where span.from % frame_length == 0 and span.to % frame_length == 0
+
+spec fn are_in_order(trips: [Trip]) -> Bool {
+  every i in 1..trips.size { trips[i - 1].span.to <= trips[i].span.from }
+}
 
 // `trips` is what the rat really did. Only the invented cells and the tests get to know it.
-pub data Walk { route: Route, trips: List<Trip> }
+pub type Walk { pub readonly route: Route, pub readonly trips: List<Trip> }
+  claim are_in_order(@trips)
 
 type Rat { place: F64 = west_well, places: List<Place> = [], trips: List<Trip> = [] }
+  claim @places.size * frame_length <= hour
+  claim are_in_order(@trips)
+    and every trip in @trips { trip.span.to <= @places.size * frame_length }
 
 pub fn invent_walk(edit rng: Rng) -> Walk {
   var rat = Rat {}
@@ -38,11 +47,13 @@ pub fn invent_walk(edit rng: Rng) -> Walk {
 fn Rat.now(self) -> Time { @places.size * frame_length }
 
 fn Rat.be_seen_at(edit self, place: F64) {
+  proved require @now() < hour
+
   @places.push(place.to_int_clamped(0, track.track_length - 1))
 }
 
 // A resting rat sways a little as it eats and grooms.
-fn Rat.rest(edit self, edit rng: Rng, length: Int) {
+fn Rat.rest(edit self, edit rng: Rng, length: Time) {
   sway = 6.0 + 12.0 * rng.float()
   frame_count = min(length, hour - @now()) / frame_length
   for frame in 0..frame_count {
@@ -56,7 +67,7 @@ fn Rat.make_trip(edit self, edit rng: Rng) {
   heading = if goal > @place { Heading.east } else { Heading.west }
   (start_time, start_place) = (@now(), @place)
   top_speed = 420.0 + 280.0 * rng.float()
-  while (goal - @place) * F64(heading.sign) > 0.0 {
+  while (goal - @place) * F64(heading.sign) > 0.0 and @now() < hour {
     nearest_end = min((@place - start_place).abs(), (goal - @place).abs())
     ramp = min(1.0, 0.2 + (nearest_end / ramp_length).sqrt())
     speed = top_speed * ramp * boldness_at(@place)
