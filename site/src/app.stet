@@ -1,3 +1,5 @@
+must only panic explicitly
+
 import widgets/tooltips
 import ./state/commands
 import ./state/cursors

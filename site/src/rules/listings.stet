@@ -3,14 +3,16 @@ must not panic
 
 import fields
 import ./recording { Recording }
-import ./span { Span, Time }
+import ./span { Span, Time, hour }
 import ./study { Study }
-import ./track { middle_of }
-import ./train { count_firings }
+import ./track { Distance, Place, middle_of }
+import ./train { count_firings, most_cells }
+
+pub type CellNumber = Int where 1 <= it <= most_cells
 
 pub data CellRow {
-  number: Int,
-  favorite: Int?,
+  number: CellNumber,
+  favorite: Place?,
   direction: Text,
   top_rate: F64,
   in_hour: Int,
@@ -30,7 +32,7 @@ pub fn cell_rows(recording: Recording, study: Study, cursors: Span) -> List<Cell
     favorite = study.favorites[cell]
     rows.push(CellRow {
       number: cell + 1,
-      favorite: favorite.map(found => Int(middle_of(found.bin()))),
+      favorite: favorite.map(found => middle_of(found.bin())),
       direction: favorite?.direction.label else "None",
       top_rate: study.maps.top_rate(cell),
       in_hour: train.times.size,
@@ -44,14 +46,16 @@ pub fn cell_rows(recording: Recording, study: Study, cursors: Span) -> List<Cell
 pub data RunRow {
   number: Int,
   start: Time,
-  length: Int,
+  length: Time,
   direction: Text,
-  distance: Int,
+  distance: Distance,
   firings: Int,
-  miss: Int?,
-}
+  miss: Distance?,
+} where start + length <= hour
 
 pub RunRow is fields.Fields
+
+pub fn RunRow.span(self) -> Span { Span { from: @start, to: @start + @length } }
 
 pub fn run_rows(recording: Recording, study: Study) -> List<RunRow> {
   List.filled_by(study.reports.size, i => {
@@ -71,14 +75,16 @@ pub fn run_rows(recording: Recording, study: Study) -> List<RunRow> {
 pub data SweepRow {
   number: Int,
   start: Time,
-  length: Int,
+  length: Time,
   kind: Text,
-  from: Int,
-  to: Int,
+  from: Place,
+  to: Place,
   speed: F64,
-}
+} where start + length <= hour
 
 pub SweepRow is fields.Fields
+
+pub fn SweepRow.span(self) -> Span { Span { from: @start, to: @start + @length } }
 
 pub fn sweep_rows(study: Study) -> List<SweepRow> {
   List.filled_by(study.sweeps.size, i => {

@@ -4,17 +4,24 @@ import ../invent/session { invent_session }
 import ../rules/recording { Recording }
 import ../rules/study { Choices, Study, choices_repeat_a_study }
 import ../rules/track { Route }
+import ../rules/train { Train, most_cells }
+
+// The page always has all forty cells, so any CellIndex is one of them.
+pub type FullRecording = Recording where it.cells.size == most_cells
+
+pub type FullStudy = Study
+  where it.favorites.size == most_cells and it.maps.firings.size == most_cells
 
 pub type Experiment {
-  pub readonly rat: Int,
-  pub readonly recording: Recording,
-  pub readonly study: Study,
+  pub readonly rat: Size,
+  pub readonly recording: FullRecording,
+  pub readonly study: FullStudy,
 }
   claim identical(@recording, recording_of(@rat))
   claim @study.is_of(@recording)
   claim identical(@study, Study(@recording, @study.choices))
 
-pub fn Experiment.new(rat: Int, choices: Choices) -> Experiment {
+pub fn Experiment.new(rat: Size, choices: Choices) -> Experiment {
   claim result.rat == rat and identical(result.study, Study(result.recording, choices))
 
   recording = recording_of(rat)
@@ -22,10 +29,10 @@ pub fn Experiment.new(rat: Int, choices: Choices) -> Experiment {
   Experiment { rat, study: Study(recording, choices), recording }
 }
 
-// Rat 0 stands in until the first is ready. It has no cells, and never moves.
-fn recording_of(rat: Int) -> Recording {
-  if rat == 0 { return Recording { route: Route { places: [0] }, cells: [] } }
-  invent_session(rat).recording
+// Rat 0 stands in until the first is ready. It never moves, and its cells never fire.
+fn recording_of(rat: Size) -> FullRecording {
+  if rat > 0 { return invent_session(rat).recording }
+  Recording { route: Route { places: [0] }, cells: List.filled(most_cells, Train([])) }
 }
 
 // This changes whenever the experiment does, and is much quicker to compare.

@@ -1,29 +1,31 @@
 // The rat that's being studied, and what has been worked out about it.
 import worker
-import ../rules/recording { Cells }
 import ../rules/study { Choices }
-import ./experiment { Experiment }
+import ../rules/train { Train, most_cells }
+import ./experiment { Experiment, FullRecording, FullStudy }
 
 // Once the work is over, the rat on show is the one that was last asked for.
 tested claim @is_working or @rat == @wanted_rat
 
+type AllCells = List<Train> where it.size == most_cells
+
 var current = Experiment(0, Choices {})
 
 pub live is_ready = @current.rat > 0
-pub live recording = @current.recording
+pub live recording: FullRecording = @current.recording
 pub live route = @recording.route
-pub live cells: Cells = @recording.cells
-pub live study = @current.study
+pub live cells: AllCells = @recording.cells
+pub live study: FullStudy = @current.study
 pub live edition = @current.edition()
 
 const names = ["Askeladd", "Solveig", "Peer", "Tussi", "Brunost", "Kari", "Fridtjof", "Vaffel"]
 
-pub live rat = @current.rat
+pub live rat: Size = @current.rat
 pub live rat_name = names[(@rat - 1).floor_mod(names.size)]
 pub live is_working = load.running
 
 // The rat that was last asked for, which may not be ready yet.
-var wanted_rat = 0
+var wanted_rat: Size = 0
 
 pub fn meet_next_rat() {
   @wanted_rat += 1
@@ -34,7 +36,7 @@ pub fn meet_next_rat() {
 pub fn choose(choices: Choices) { load(@wanted_rat, choices, 150ms) }
 
 // The work takes about half a second, so it goes to a worker if the browser can start one.
-action load(rat: Int, choices: Choices, delay: Duration) {
+action load(rat: Size, choices: Choices, delay: Duration) {
   restart if running
 
   if @edition == (rat, choices) { return }

@@ -1,40 +1,48 @@
 // Which lane each cell is in, and which cell is chosen.
 import ../rules/lanes { Order, arrange }
+import ../rules/recording { CellIndex }
+import ../rules/train { most_cells }
 import ./lab
 import ./motion { animate }
+
+type Lanes = List<Size> where it.size == most_cells and it.all(cell => cell < most_cells)
+type Depths = List<F64> where it.size <= most_cells
+type AllDepths = Depths where it.size == most_cells
 
 pub var order = Order.by_place
 
 // The cell in each lane, from the top down.
-pub live lanes = arrange(lab.study.favorites, @order)
+pub live lanes: Lanes = arrange(lab.study.favorites, @order)
 
 // Where each cell's lane is drawn, in lanes from the top. It's between two while they slide.
-pub var depths = List<F64>()
+// There are none until the first rat is ready.
+pub var depths: Depths = []
 
 pub fn sort(order: Order) { @order = order }
 
 task slide_lanes {
+  run while lab.is_ready
   restart on @lanes
 
   var goals = List.filled(@lanes.size, 0.0)
   for lane, cell in @lanes { goals[cell] = F64(lane) }
 
-  if @depths.size != goals.size { @depths = goals }
-  starts = @depths
+  starts: AllDepths = if @depths.size == goals.size { @depths } else { goals }
+  @depths = starts
   await animate(900ms, share => {
     @depths =
       List.filled_by(goals.size, cell => starts[cell] + share * (goals[cell] - starts[cell]))
   })
 }
 
-// The cell whose map is shown in detail. People number the cells from 1, and the code from 0.
-pub var chosen: Size = 0
+// The cell whose map is shown in detail.
+pub var chosen: CellIndex = 0
 
 // In the spotlight, the other lanes are dimmed, and the cell's firings are drawn along the rat's
 // path.
 pub var is_spotlit = false
 
-pub fn choose(cell: Size) { @chosen = cell }
+pub fn choose(cell: CellIndex) { @chosen = cell }
 
 pub fn set_spotlight(is_on: Bool) { @is_spotlit = is_on }
 
@@ -44,7 +52,7 @@ pub fn choose_at(share: F64) {
 }
 
 // Moves the choice down by a number of lanes, and wraps round at the ends.
-pub fn choose_next(step: Int) {
+pub fn choose_next(step: i8) {
   lane = @lanes.find(@chosen) else return
   @chosen = @lanes[(lane + step).floor_mod(@lanes.size)]
 }

@@ -2,6 +2,7 @@
 import extra/data_table { column }
 import widgets/tabs
 import ../rules/listings { cell_rows, run_rows, sweep_rows }
+import ../rules/recording { CellIndex }
 import ../rules/span { Span }
 import ../rules/words { centimeters, clock, duration }
 import ../state/cursors
@@ -55,7 +56,7 @@ view Cells() {
   live rows = cell_rows(lab.recording, lab.study, cursors.between)
   live table = data_table.table(@rows, row => "{row.number}", cell_columns, is_paged: false)
 
-  fn show(cell: Size) {
+  fn show(cell: CellIndex) {
     lineup.choose(cell)
     lineup.set_spotlight(true)
     visits.reveal_plots()
@@ -95,7 +96,7 @@ view Runs() {
   <data_table.Table table={@table} label="Runs" cards={false} class="rows">
     view cell(row, field) {
       match field {
-        "number" => <Visit label="Run {row.number}" start={row.start} length={row.length}/>
+        "number" => <Visit label="Run {row.number}" span={row.span()}/>
         "direction" => "{row.direction}"
         "start" => "{clock(row.start)}"
         "length" => "{duration(row.length)}"
@@ -130,7 +131,7 @@ view Sweeps() {
   >
     view cell(row, field) {
       match field {
-        "number" => <Visit label="Sweep {row.number}" start={row.start} length={row.length}/>
+        "number" => <Visit label="Sweep {row.number}" span={row.span()}/>
         "kind" => "{row.kind}"
         "start" => "{clock(row.start)}"
         "length" => "{duration(row.length)}"
@@ -142,11 +143,6 @@ view Sweeps() {
   </data_table.Table>
 }
 
-view Visit(label: Str, start: Int, length: Int) {
-  <button
-    class="plain row-link"
-    on.click={visits.visit_from_below(Span { from: start, to: start + length })}
-  >
-    {label}
-  </button>
+view Visit(label: Str, span: Span) {
+  <button class="plain row-link" on.click={visits.visit_from_below(span)}>{label}</button>
 }

@@ -2,6 +2,7 @@
 import browser
 import math { tau }
 import ../rules/decoder { Reading }
+import ../rules/recording { CellIndex }
 import ../rules/track { Bin, bin_count, bin_of, gate_opens, gate_place, track_length }
 import ../state/camera
 import ../state/lab
@@ -109,7 +110,7 @@ fn paint_route(sheet: Sheet) {
 }
 
 // Puts a dot on the rat's path wherever the cell fired.
-fn paint_firings(sheet: Sheet, cell: Size) {
+fn paint_firings(sheet: Sheet, cell: CellIndex) {
   (pen, viewport, route) = (sheet.pen, camera.viewport, lab.route)
   radius = sheet.ratio * if viewport.length <= longest_detailed_view { 3.0 } else { 1.5 }
   pen.global_alpha = 0.75

@@ -1,5 +1,6 @@
 // The playhead's moment in words and figures.
-import ../rules/study { Activity }
+import ../rules/span { Time }
+import ../rules/study { Activity, Study }
 import ../rules/track
 import ../rules/words
 import ../state/lab
@@ -10,7 +11,7 @@ pub view Readout() {
   live activity = lab.study.activity_at(player.now)
 
   <div class="readout" role="group" aria-label="At the playhead">
-    <p><time>{words.clock(player.now)}</time><span>{describe(@activity)}</span></p>
+    <p><time>{words.clock(player.now)}</time><span>{describe(lab.study, player.now)}</span></p>
     <dl>
       <div><dt>"The rat is at"</dt><dd>{words.centimeters(lab.route.at(player.now))}</dd></div>
       <div>
@@ -28,10 +29,10 @@ pub view Readout() {
   </div>
 }
 
-fn describe(activity: Activity) -> Text {
-  match activity {
-    :running(i) => "Run {i + 1}, {lab.study.reports[i].run.heading.label.lower_ascii()}"
-    :sweeping(i) => "Sweep {i + 1}, {lab.study.sweeps[i].kind()}"
+fn describe(study: Study, time: Time) -> Text {
+  match study.activity_at(time) {
+    :running(i) => "Run {i + 1}, {study.reports[i].run.heading.label.lower_ascii()}"
+    :sweeping(i) => "Sweep {i + 1}, {study.sweeps[i].kind()}"
     :resting => "Resting"
   }
 }

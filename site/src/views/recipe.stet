@@ -1,6 +1,7 @@
 // How the chosen cell's map is worked out: firings, divided by time, make a rate.
 import colors { Color }
 import ../rules/highlights { busiest_placeless_cell }
+import ../rules/tally { Tally }
 import ../rules/track { Bin, Heading, bin_count, bin_length }
 import ../state/lab
 import ../state/lineup
@@ -77,7 +78,7 @@ pub view Recipe() {
 }
 
 // A tally's numbers for one direction, in the given unit. Unvisited bins have none.
-fn along_track(tally: [Int], unit: F64) -> List<F64?> {
+fn along_track(tally: Tally, unit: F64) -> List<F64?> {
   List.filled_by(bin_count, bin => {
     spot = @heading.spot(bin)
     if lab.study.maps.is_visited(spot) { F64(tally[spot]) / unit } else { none }
@@ -94,7 +95,9 @@ fn worked_sum() -> Text {
   "{place}: {firings} ÷ {seconds} s = {rate.to_fixed(1)} a second"
 }
 
-view Chart(title: Str, values: List<F64?>, color: Color, places: Int) {
+type Decimals = Int where 0 <= it <= 1
+
+view Chart(title: Str, values: List<F64?>, color: Color, places: Decimals) {
   live top = values.filter_map(value => value).max() else 0.0
 
   fn pick(event: PointerEvent) {

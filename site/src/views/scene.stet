@@ -1,6 +1,7 @@
 // The track at the playhead's moment. The drawing is 900 wide, and the floor is at 50.
 import ../rules/decoder { Reading }
 import ../rules/favorites { Direction }
+import ../rules/recording { CellIndex }
 import ../rules/track { Heading, bin_count, bin_length, bin_of, heading_of, middle_of }
 import ../state/lab
 import ../state/lineup
@@ -103,7 +104,7 @@ view Lamps() {
   }
 }
 
-fn has_fired(cell: Size) -> Bool {
+fn has_fired(cell: CellIndex) -> Bool {
   reading = player.reading else return false
   cell < lab.study.choices.cell_count and lab.cells[cell].count(reading.span) > 0
 }

@@ -22,7 +22,7 @@ pub view Trial() {
   }
 
   fn use_first(last_run: Int) {
-    @runs = Range { low: 1, high: last_run }
+    @runs = Range { low: min(1, last_run), high: last_run }
     @cell_count = lab.cells.size
   }
 
@@ -79,6 +79,7 @@ view Score() {
 
   fn visit_run(event: PointerEvent) {
     last = @study.reports.size - 1
+    if last < 0 { return }
     i = (F64(last + 1) * event.x / event.width).floor().to_int_clamped(0, last)
     visits.visit_from_below(@study.reports[i].run.span)
   }

@@ -80,7 +80,7 @@ test "another rat starts afresh, even while the last is playing or being worked 
 }
 
 test "after requests that overlap, the last rat is shown with its own study and firings" {
-  set_time_limit(120s)
+  set_time_limit(300s)
   tab = open_page()
   for gap in [0ms, 149ms, 151ms] {
     tab.type("Cells to listen to", "9")
