@@ -194,6 +194,8 @@ fn Decoder.listen(self, cells: [Train], span: Span) -> List<Count> {
 }
 
 fn all_tie(odds: [F64]) -> Bool {
+  claim if every chance in odds { chance == odds[0] } { result }
+
   top = odds.max_by(chance => chance) else return true
   not odds.any(other => is_likelier(top, other))
 }

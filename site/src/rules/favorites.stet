@@ -21,7 +21,11 @@ pub table Direction | label: Str {
 
 pub data Favorite { spot: Spot, direction: Direction }
 
-pub fn Favorite.bin(self) -> Bin { bin_of(@spot) }
+pub fn Favorite.bin(self) -> Bin {
+  claim @spot == result or @spot == bin_count + result
+
+  bin_of(@spot)
+}
 
 // A cell that fires everywhere alike, or hardly at all, has none.
 pub fn find_favorite(maps: Maps, cell: Size) -> Favorite? {

@@ -17,7 +17,11 @@ pub fn Span.length(self) -> Time { @to - @from }
 
 pub fn Span.middle(self) -> Time { (@from + @to) / 2 }
 
-pub fn Span.has(self, time: Int) -> Bool { @from <= time < @to }
+pub fn Span.has(self, time: Int) -> Bool {
+  claim result == (time >= @from and time <= @to - 1)
+
+  @from <= time < @to
+}
 
 pub fn Span.overlaps(self, other: Span) -> Bool {
   claim every time: Time {
@@ -31,7 +35,11 @@ pub fn Span.overlaps(self, other: Span) -> Bool {
   max(@from, other.from) < min(@to, other.to)
 }
 
-pub fn Span.holds(self, inner: Span) -> Bool { @from <= inner.from and inner.to <= @to }
+pub fn Span.holds(self, inner: Span) -> Bool {
+  claim if inner.from < inner.to { result == (@has(inner.from) and @has(inner.to - 1)) }
+
+  @from <= inner.from and inner.to <= @to
+}
 
 // The parts follow one another from the span's start to its end, with no gap and no overlap.
 pub spec fn Span.is_filled_by(self, parts: [Span]) -> Bool {

@@ -144,6 +144,7 @@ spec fn touching(readings: [Reading], span: Span) -> [Reading] {
 }
 
 pub fn Study.new(recording: Recording, asked: Choices) -> Study {
+  claim terminates
   claim result.is_of(recording)
   claim result.choices == asked.fitted(result.reports.size, recording.cells.size)
 
@@ -271,6 +272,8 @@ spec fn agree_before(readings: [Reading], others: [Reading], time: Time) -> Bool
 }
 
 fn step_in(stretch: Stretch) -> Time {
+  claim result == if stretch.is_burst { 20 } else { 500 }
+
   if stretch.is_burst { burst_step } else { quiet_step }
 }
 

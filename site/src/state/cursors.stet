@@ -33,6 +33,8 @@ pub fn time_of_other(cursor: Cursor) -> Time {
 
 // A cursor that's sent past the other pushes it along.
 pub fn move(cursor: Cursor, to: Int) {
+  claim if 0 <= to <= hour { time_of(cursor) == to }
+
   time = to.clamp(0, hour)
   place(match cursor {
     :first => Span { from: time, to: max(time, @between.to) }
