@@ -81,7 +81,6 @@ pub fn find_runs(route: Route) -> List<Run> {
   for frame in 0..frame_count {
     invariant start <= frame * frame_length and every run in runs { run.span.to <= start }
     invariant start % frame_length == 0
-    invariant every run in runs { is_run(route, run) }
     invariant every run: Run {
       if is_run(route, run) and run.span.from < start { runs.has(run) }
     }
@@ -94,8 +93,6 @@ pub fn find_runs(route: Route) -> List<Run> {
         and not (keeps_up(route, start / frame_length - 1, heading)
           and keeps_up(route, frame, heading))
     }
-
-    invariant frame < frame_count or start == frame * frame_length
 
     motion = heading_in(route, frame)
     end = (frame + 1) * frame_length

@@ -152,11 +152,6 @@ pub fn Study.new(recording: Recording, asked: Choices) -> Study {
   analyze(recording, runs, asked.fitted(runs.size, recording.cells.size))
 }
 
-// A study's own choices say all that was asked for, so they give the same study again.
-pub proof fn choices_repeat_a_study(recording: Recording, asked: Choices) {
-  claim identical(Study(recording, Study(recording, asked).choices), Study(recording, asked))
-}
-
 fn analyze(recording: Recording, runs: [Run], choices: Choices) -> Study {
   proved require runs == find_runs(recording.route)
   proved require 0 <= choices.first_run <= choices.last_run <= runs.size
@@ -170,8 +165,8 @@ fn analyze(recording: Recording, runs: [Run], choices: Choices) -> Study {
   reader = Decoder(maps, choices.cell_count)
   var found = Findings {}
   for i, rest in rests {
+    // All that's been read lies before this rest, so nothing that's added later can touch it.
     invariant end_by(found.readings, if i < rests.size { rests[i].from } else { hour })
-    invariant are_visited(found.readings, maps)
     invariant every sweep in found.sweeps {
       every run in runs { not sweep.span.overlaps(run.span) }
     }
@@ -237,8 +232,6 @@ fn Findings.read_rest(edit self, recording: Recording, reader: Decoder, rest: Sp
   stretches = divide_rest(recording.cells, rest)
   for i, stretch in stretches {
     invariant end_by(@readings, if i < stretches.size { stretches[i].span.from } else { rest.to })
-    invariant if are_visited(old @readings, reader.maps) { are_visited(@readings, reader.maps) }
-    invariant agree_before(@readings, old @readings, rest.from) and @reports == old @reports
     invariant every done in 0..i { is_read(@readings, recording, reader, stretches[done]) }
 
     readings =

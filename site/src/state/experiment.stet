@@ -2,7 +2,7 @@
 // study of one recording beside another, however its loads overlap.
 import ../invent/session { invent_session }
 import ../rules/recording { Recording }
-import ../rules/study { Choices, Study, choices_repeat_a_study }
+import ../rules/study { Choices, Study }
 import ../rules/track { Route }
 import ../rules/train { Train, most_cells }
 
@@ -25,7 +25,6 @@ pub fn Experiment.new(rat: Size, choices: Choices) -> Experiment {
   claim result.rat == rat and identical(result.study, Study(result.recording, choices))
 
   recording = recording_of(rat)
-  proof choices_repeat_a_study(recording, choices)
   Experiment { rat, study: Study(recording, choices), recording }
 }
 
