@@ -66,7 +66,7 @@ pub type Decoder {
 
 // A decoder that listens to the first `cell_count` cells.
 pub fn Decoder.new(take maps: Maps, cell_count: Size) -> Decoder {
-  claim identical(result.maps, maps)
+  claim identical(result.maps, maps) and result.cell_count == cell_count
 
   Decoder { spots: maps.visited_spots(), evidence: weigh(maps, cell_count), maps, cell_count }
 }
@@ -246,6 +246,11 @@ pub fn read_left_out(
   step: Time,
 ) -> List<Reading> {
   proved require step > 0 and maps.agree_with(recording)
+  spec others = Maps(recording, maps.runs.filter(run => not run.span.overlaps(span)))
+  claim identical(
+    result,
+    Decoder(others, cell_count).read(recording.cells, span, step, recording.route),
+  )
   claim are_in_order(result) and every reading in result { span.holds(reading.span) }
   claim every reading in result { maps.time[reading.best] > 0 }
 

@@ -49,7 +49,7 @@ pub fn Choices.has_run(self, number: Int) -> Bool { @first_run <= number <= @las
 // It's none if nothing could be read. `time_read` is how much of the run could be, in milliseconds.
 pub data RunReport { run: Run, error: Distance?, time_read: Time }
 
-// Only `Study.new` makes one, and no other module can change it.
+// Other modules get one only from `Study.new`, and can't change it.
 pub type Study {
   pub readonly choices: Choices,
   pub readonly maps: Maps,
