@@ -9,14 +9,15 @@ quick sweeps along the track that the cells make while the rat sits still.
 It's written in Stet, and runs in the browser with no server. Stet's pages are experimental, and this
 one has been tried only in Chromium.
 
-    stet run --watch    # serves it at http://127.0.0.1:8080
-    stet prove          # proves the claims
-    stet test           # runs the tests, which takes a few minutes and needs Chromium
-    stet release        # writes the site to site/dist
+    stet run --watch       # serves it at http://127.0.0.1:8080
+    stet prove             # proves the claims
+    stet test --scripts    # runs the tests, which takes a few minutes and needs Chromium and Python
+    stet release           # writes the site to site/dist
 
 ## Using it
 
-- Follow the six stops along the top, or press Play. Sound gives each firing a note.
+- Follow the six stops along the top, or press Play. Sound gives a note to the firings of each cell
+  that has a favorite place, or in the spotlight to the chosen cell's alone.
 - Drag the plots to move, and double-click, pinch or Ctrl-scroll to zoom, from the whole hour down to
   a tenth of a second. Click to place the playhead, and on a lane to choose its cell.
 - Drag the gold handles, or type two times, to count the firings between them.
@@ -26,45 +27,67 @@ one has been tried only in Chromium.
 ## The rules, and how they're checked
 
 **Rates allow for the time spent at each place, and unvisited places stay blank.** It's proved that
-the maps hold exactly the milliseconds and the firings of their runs, by 5 cm bin and direction, that
-a rate is the one divided by the other, and that there's no rate just where the rat never was in
-those runs. Nor is such a place ever the decoder's answer. Looking up the rat's place at a given time
-is only tested. (`rules/tally.stet`, `rules/maps.stet`)
+the maps hold exactly the milliseconds and the firings of the chosen runs, by 5 cm bin and direction,
+with the rat's place taken from the camera's latest frame. It's also proved that a rate is the one
+divided by the other, that there's no rate just where the rat never was in those runs, and that such
+a place is never the decoder's answer. (`rules/tally.stet`, `rules/maps.stet`, `rules/study.stet`)
 
-**A run is never decoded with maps built from that same run.** There's one function that decodes,
-and each of its callers is proved to give it maps with no run that touches the time being read. It's
-also proved that taking a run out leaves exactly the counts of the others. The decoder's arithmetic
-is only tested, against Bayes' rule worked by hand and against the invented rat.
-(`rules/decoder.stet`)
+**A run is never decoded with maps built from that same run.** It's proved that the readings in each
+run are just the decoder's with the maps of the other chosen runs, and that those maps would be the
+same wherever the rat had been in that run, and whichever cells had fired. There's one function that
+decodes, and each of its callers is proved to give it maps with no run that touches the time being
+read. The compiler doesn't let it look at the route, so it has only the maps, the firings and the
+times to read. The decoder's arithmetic is only tested, against Bayes' rule worked by hand and
+against the invented rat. (`rules/study.stet`, `rules/maps.stet`, `rules/decoder.stet`)
 
 **A place that the cells say is likelier than every other.** A step has no reading if every visited
 place and direction is as likely as every other, or if two or more 5 cm bins tie for likeliest.
 Chances within one part in a billion of each other tie. Such a step counts everywhere as one in which
 no cell fired. The decoder compares cells with one another, so one cell alone never gives a reading.
 The decoder checks each step for a tie, and it's proved that no reading can be made, there or
-elsewhere, unless its bin has a higher chance than every other. The rest is only tested, mostly against
-a slow decoder: how wide a tie is, that one cell says nothing, and that every other step is read, so
-long as a cell that's listened to fired and the maps have a visited place.
-(`rules/decoder.stet`)
+elsewhere, unless its bin has a higher chance than every other. It's also proved that every step in
+which a cell that's listened to fired is read, unless those checks find a tie or no place was visited.
+The chances themselves, how wide a tie is, and that one cell says nothing are only tested, mostly
+against a slow decoder. (`rules/decoder.stet`)
 
-**The count between the cursors is exact at every zoom.** It's proved to be the number of firings
-from the first cursor up to, but not including, the second. The function that counts is never given
-the zoom. That the page passes it the cursors and shows its answer is tested, at each step of the
-zoom buttons. (`rules/train.stet`)
+**The count between the cursors is exact at every zoom.** The page's count is proved to be the number
+of firings on show from the first cursor up to, but not including, the second. The compiler checks
+that only the cursors' own controls, a visit to a run or a sweep, and the tour move the cursors, and
+that the plots' gestures, the overview and the zoom buttons never do. The same is proved of the keys
+that zoom and pan. That the count is written on the screen is tested, at each step of the zoom
+buttons, at each frame of the other gestures, and at each turn of the wheel with Ctrl held.
+(`state/cursors.stet`, `app.stet`, `rules/train.stet`)
 
-It's proved too that the runs and rests fill the hour and never overlap, that every order of the lanes
-has each cell once, that "By place" goes from east to west, and that the view stays inside the hour.
-The proofs cover calls that return, and don't say that nothing panics.
+These are proved too:
+
+- The runs are all the stretches that fit the definition below, and no others. Runs and rests fill
+  the hour, bursts and quiet stretches fill each rest, and steps fill each of those, with no overlap.
+- Readings are in order and never overlap, and looking one up by its time finds the right one. No
+  sweep is found in a run.
+- The study on show is that of the recording on show, which is that of the rat's number. The key by
+  which the plots know to paint again changes whenever any of those does. (`state/experiment.stet`)
+- Every order of the lanes has each cell once, "By place" goes from east to west, and the view stays
+  inside the hour.
+- Inventing an hour never panics, and nor does analyzing one, which also always ends. That's for up
+  to forty cells with up to 3,600,000 firings each, which the invented ones are proved to keep to.
+  In the rest of the page's own code, no index, sum or range can fail, but for two counters that go
+  up by one: of the rats, and of a canvas's resizes.
+
+The proofs stop at Stet's widgets and the browser, which could still panic, and they suppose that
+memory doesn't run out. Those about the page's state rest on Stet's experimental model of a page.
 
 These are only tested, against what was invented: that the runs are the rat's real trips, that the
 favorite places and directions are right, and that at least 85% of the replays are found as sweeps,
-with at most 2% of the sweeps being false. All that's drawn is only tested, by page tests that read
-back figures, shapes and pixels. No test listens to the sound or turns the wheel with Ctrl held.
+with at most 2% of the sweeps being false. Finding the bursts and the average miss are only tested,
+against slow versions. So is that the page ends up with the rat and the choices that were last asked
+for. All that's drawn is only tested, by page tests that read back figures, shapes and pixels.
+`test/sound.py` records the sound, and checks its pitch, its loudness and that it can be turned off.
 
 ## What the brief left open
 
-- A run keeps up 5 cm a second in one direction for at least 30 cm. Only runs go into the maps, so a
-  place that the rat only rested at is blank. The maps aren't smoothed, so a student can check any bar.
+- A run keeps up 5 cm a second in one direction for at least 30 cm, and lasts for as long as it does.
+  Speed is measured over the 200 ms round each frame. Only runs go into the maps, so a place that the
+  rat only rested at is blank. The maps aren't smoothed, so a student can check any bar.
 - A gate shuts the last 90 cm for the first 15 minutes, and a narrow bridge slows the rat. They're
   there so that the first rule has something to show.
 - The decoder goes by which cells fired, and not by how fast they all did, so the same maps serve for
@@ -82,7 +105,8 @@ back figures, shapes and pixels. No test listens to the sound or turns the wheel
 
 All of it is in `site/src`. `invent/` makes up the hour. `rules/` analyzes it, is given only the
 route and the firing times, and has no vars or views. `state/` has what the person has chosen, and
-`views/` draws it. Tests sit beside what they test.
+`views/` draws it. Tests sit beside what they test. The scripts in `test/` drive Chromium themselves,
+since a page test can't hear, and its wheel doesn't carry the Ctrl key.
 
 The page uses Stet's look, icons, tabs, dialog, tooltips, shortcuts, range slider, data table and
 gestures. It leaves out extra/zoomable, which scales a finished picture both ways, since these plots
