@@ -51,7 +51,7 @@ The chances themselves, how wide a tie is, and that one cell says nothing are on
 against a slow decoder. (`rules/decoder.stet`)
 
 **The count between the cursors is exact at every zoom.** The page's count is proved to be the number
-of firings on show from the first cursor up to, but not including, the second. The compiler checks
+of the rat's firings from the first cursor up to, but not including, the second. The compiler checks
 that only the cursors' own controls, a visit to a run or a sweep, and the tour move the cursors, and
 that the plots' gestures, the overview and the zoom buttons never do. The same is proved of the keys
 that zoom and pan. That the count is written on the screen is tested, at each step of the zoom
