@@ -79,6 +79,20 @@ test "another rat starts afresh, even while the last is playing or being worked 
   expect tab.is_visible("Maps from runs 1 to {study.reports.size}")
 }
 
+test "a slider that's moved while another rat is on its way doesn't cost that rat any runs" {
+  set_time_limit(120s)
+  tab = open_page()
+  tab.click("Another rat")
+  settle()
+  expect tab.is_visible("Maps from runs 1 to 184")
+
+  tab.click("Another rat")
+  expect tab.has_text(css(".masthead"), "Solveig")
+  if tab.is_enabled("Cells to listen to") { tab.type("Cells to listen to", "30") }
+  settle()
+  expect tab.has_text(css(".masthead"), "Peer") and tab.value("Last run") == "191"
+}
+
 test "after requests that overlap, the last rat is shown with its own study and firings" {
   set_time_limit(300s)
   tab = open_page()
