@@ -28,12 +28,19 @@ pub live is_working = load.running
 var wanted_rat: Size = 0
 
 pub fn meet_next_rat() {
+  claim before load(_, choices, _) { choices == Choices {} }
+
   @wanted_rat += 1
   load(@wanted_rat, Choices {}, 0ms)
 }
 
 // This waits a moment, since a slider sends many changes.
-pub fn choose(choices: Choices) { load(@wanted_rat, choices, 150ms) }
+pub fn choose(choices: Choices) {
+  // Runs are numbered afresh for each rat, so choices are only ever for the one on show.
+  claim before load(rat, _, _) { rat == old @current.rat }
+
+  load(@wanted_rat, choices, 150ms)
+}
 
 // The work takes about half a second, so it goes to a worker if the browser can start one.
 action load(rat: Size, choices: Choices, delay: Duration) {
