@@ -27,6 +27,8 @@ pub live is_working = load.running
 // The rat that was last asked for, which may not be ready yet.
 var wanted_rat: Size = 0
 
+pub live is_awaiting_rat = @rat != @wanted_rat
+
 pub fn meet_next_rat() {
   claim before load(_, choices, _) { choices == Choices {} }
 
@@ -39,7 +41,7 @@ pub fn choose(choices: Choices) {
   // Runs are numbered afresh for each rat, so choices are only ever for the one on show.
   claim before load(rat, _, _) { rat == old @current.rat }
 
-  load(@wanted_rat, choices, 150ms)
+  if not @is_awaiting_rat { load(@wanted_rat, choices, 150ms) }
 }
 
 // The work takes about half a second, so it goes to a worker if the browser can start one.

@@ -7,6 +7,9 @@ figure { display: grid; gap: 4px; margin: 0 }
 figcaption { display: flex; justify-content: space-between; margin: 0 }
 .misses { display: grid; height: 52px; cursor: pointer }
 
+fieldset { display: grid; gap: 12px; min-width: 0; margin: 0; padding: 0; border: 0 }
+fieldset > p { margin: 0; color: var(--dim) }
+
 .choices { display: grid; grid-template-columns: 170px minmax(0, 1fr); align-items: center; gap: 6px 10px; font-size: 13px; font-variant-numeric: tabular-nums }
 .choices input { width: 100%; margin: 0 }
 .presets { display: flex; flex-wrap: wrap; gap: 6px }

@@ -34,39 +34,46 @@ pub view Trial() {
       }
     </header>
     <Score/>
-    <div class="choices">
-      <span>
-        if @runs.low == @runs.high {
-          "Maps from run {@runs.low}"
-        } else {
-          "Maps from runs {@runs.low} to {@runs.high}"
-        }
-      </span>
-      <range_slider.Slider
-        aria-label="Runs that the maps are built from"
-        low_label="First run"
-        high_label="Last run"
-        min={1}
-        max={@run_count}
-        value={edit @runs}
-      />
-      <span>"Listening to {@cell_count.with_noun("cell", "cells")}"</span>
-      <input
-        type="range"
-        aria-label="Cells to listen to"
-        min="1"
-        max={lab.cells.size}
-        value={edit @cell_count}
-      />
-    </div>
-    if @cell_count == 1 {
-      <p role="status">"The decoder compares cells with one another, so it needs at least two."</p>
-    }
-    <div class="presets">
-      <button class="small" on.click={use_first(@early_run_count)}>"Before the gate opened"</button>
-      <button class="small" on.click={use_first(1)}>"Just the first run"</button>
-      <button class="small" on.click={use_first(@run_count)}>"Everything"</button>
-    </div>
+    // These are about the rat on show, so they wait while another is on its way.
+    <fieldset disabled={lab.is_awaiting_rat} aria-label="What the decoder is given">
+      <div class="choices">
+        <span>
+          if @runs.low == @runs.high {
+            "Maps from run {@runs.low}"
+          } else {
+            "Maps from runs {@runs.low} to {@runs.high}"
+          }
+        </span>
+        <range_slider.Slider
+          aria-label="Runs that the maps are built from"
+          low_label="First run"
+          high_label="Last run"
+          min={1}
+          max={@run_count}
+          value={edit @runs}
+        />
+        <span>"Listening to {@cell_count.with_noun("cell", "cells")}"</span>
+        <input
+          type="range"
+          aria-label="Cells to listen to"
+          min="1"
+          max={lab.cells.size}
+          value={edit @cell_count}
+        />
+      </div>
+      if @cell_count == 1 {
+        <p role="status">
+          "The decoder compares cells with one another, so it needs at least two."
+        </p>
+      }
+      <div class="presets">
+        <button class="small" on.click={use_first(@early_run_count)}>
+          "Before the gate opened"
+        </button>
+        <button class="small" on.click={use_first(1)}>"Just the first run"</button>
+        <button class="small" on.click={use_first(@run_count)}>"Everything"</button>
+      </div>
+    </fieldset>
   </section>
 }
 

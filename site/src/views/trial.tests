@@ -1,4 +1,4 @@
-import test_tabs { BrowserTab, css, role, wait }
+import test_tabs { BrowserTab, becomes_true, css, role, wait }
 import ../browsing {
   click_at, cursors_of, first_session, now_of, open_page, screen_of, seek, settle, time_in,
 }
@@ -79,7 +79,12 @@ test "another rat starts afresh, even while the last is playing or being worked 
   expect tab.is_visible("Maps from runs 1 to {study.reports.size}")
 }
 
-test "a slider that's moved while another rat is on its way doesn't cost that rat any runs" {
+const choosers = [
+  "First run", "Last run", "Cells to listen to",
+  "Before the gate opened", "Just the first run", "Everything",
+]
+
+test "the choices wait while another rat is on its way, and it starts with all its runs" {
   set_time_limit(120s)
   tab = open_page()
   tab.click("Another rat")
@@ -88,8 +93,9 @@ test "a slider that's moved while another rat is on its way doesn't cost that ra
 
   tab.click("Another rat")
   expect tab.has_text(css(".masthead"), "Solveig")
-  if tab.is_enabled("Cells to listen to") { tab.type("Cells to listen to", "30") }
+  expect choosers.all(control => tab.is_disabled(control))
   settle()
+  expect choosers.all(control => tab.is_enabled(control))
   expect tab.has_text(css(".masthead"), "Peer") and tab.value("Last run") == "191"
 }
 
@@ -100,15 +106,16 @@ test "after requests that overlap, the last rat is shown with its own study and 
     tab.type("Cells to listen to", "9")
     wait(gap)
     tab.click("Another rat")
+    expect becomes_true(2s, () => tab.is_enabled("Cells to listen to"))
     wait(gap)
     tab.type("Cells to listen to", "6")
   }
 
   settle()
   recording = invent_session(4).recording
-  last_run = tab.value("Last run").to_int() else panic("it has a number")
   expect tab.has_text(css(".masthead"), "Tussi") and tab.value("Cells to listen to") == "6"
-  expect score(tab) == score_of(Study(recording, Choices { last_run, cell_count: 6 }))
+  expect tab.value("Last run") == "197"
+  expect score(tab) == score_of(Study(recording, Choices { cell_count: 6 }))
 
   tab.click("Whole hour")
   tab.click("Put the cursors round the view")
