@@ -62,3 +62,13 @@ test "the keys stop a cursor at the end of the hour" {
   tab.press_in("First cursor", "right")
   expect cursors_of(tab) == Span { from: hour, to: hour }
 }
+
+test "a time that's just been typed is kept when the other handle is dragged" {
+  set_time_limit(120s)
+  tab = open_page()
+  drag(tab, bar, 500.0, 700.0)
+  tab.type("From", "16:26")
+  drag(tab, bar, 706.0, 756.0)
+  expect tab.value("From") == "16:26.000"
+  expect are_cursors_at(tab, screen_of(tab).x(986_000.0), 750.0)
+}
