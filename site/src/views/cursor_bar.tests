@@ -72,3 +72,44 @@ test "a time that's just been typed is kept when the other handle is dragged" {
   expect tab.value("From") == "16:26.000"
   expect are_cursors_at(tab, screen_of(tab).x(986_000.0), 750.0)
 }
+
+type Gesture = drag_handle | drag_bar | click_handle | click_bar | call_off | nudge | click_plots
+
+// `handle_x` is where the cursor's handle is. The clicks slip by a pixel, as real ones do.
+fn make(tab: BrowserTab, gesture: Gesture, cursor: Cursor, handle_x: F64) {
+  match gesture {
+    :drag_handle => drag(tab, bar, handle_x, handle_x + 30.0)
+    :drag_bar => drag(tab, bar, 400.0, 450.0)
+    :click_handle => drag(tab, bar, handle_x, handle_x + 1.0)
+    :click_bar => drag(tab, bar, 400.0, 401.0)
+    :call_off => {
+      tab.point_at(bar, 400.0, 10.0)
+      tab.pointer_down()
+      tab.point_at(bar, 450.0, 10.0)
+      tab.press("escape")
+      tab.pointer_up()
+    }
+    :nudge => tab.press_in(cursor.label, "right")
+    :click_plots => drag(tab, css(".position"), 400.0, 401.0)
+  }
+}
+
+test "going on to any gesture sets a typed time just as Enter does" {
+  set_time_limit(120s)
+  (field, typed, other, grip) =
+    each(("From", "16:26", Cursor.second, 1_005_200.0), ("To", "16:50", Cursor.first, 989_800.0))
+
+  tab = open_page()
+  handle_x = screen_of(tab).x(grip)
+  for gesture in Gesture.all {
+    outcomes = [true, false].map(presses_enter => {
+      set_cursors(tab, "16:30", "16:45")
+      tab.type(field, typed)
+      if presses_enter { tab.press("enter") }
+      make(tab, gesture, other, handle_x)
+      (gesture, cursors_of(tab))
+    })
+
+    expect outcomes[1] == outcomes[0]
+  }
+}
