@@ -27,10 +27,6 @@ pub fn time_of(cursor: Cursor) -> Time {
   if cursor == :first { @between.from } else { @between.to }
 }
 
-pub fn time_of_other(cursor: Cursor) -> Time {
-  time_of(if cursor == :first { :second } else { :first })
-}
-
 // A cursor that's sent past the other pushes it along.
 pub fn move(cursor: Cursor, to: Int) {
   claim if 0 <= to <= hour { time_of(cursor) == to }

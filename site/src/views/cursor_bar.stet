@@ -4,9 +4,12 @@ import ../rules/words
 import ../state/camera
 import ../state/cursors { Cursor }
 
-// A drag keeps one cursor at `anchor`, and moves the other. `offset` is how many pixels from its
-// line a handle was grabbed.
-data Drag { pointer: Int, anchor: Time, start_x: F64, offset: F64, before: Span }
+// A press is on a cursor's handle, so many pixels from its line, or else on the bar at some time.
+type Grip = handle(cursor: Cursor, offset: F64) | bar(Time)
+
+// `before` is where the cursors were when the pointer began to move. It can't be noted at the
+// press, since a field that the press takes the focus from has yet to set its time.
+data Drag { pointer: Int, start_x: F64, grip: Grip, before: Span? = none }
 
 // A press that moves fewer pixels than this is a click, which leaves the cursors alone.
 const slack = 2.0
@@ -19,26 +22,34 @@ pub view CursorBar() {
     handle = @grabbed.take()
     if event.button != 0 or @drag is not none { return }
 
-    (anchor, offset) = if handle is some(cursor) {
-      (cursors.time_of_other(cursor), event.x - event.width * pinned_percent(cursor) / 100.0)
+    grip = if handle is some(cursor) {
+      Grip.handle(cursor, event.x - event.width * pinned_percent(cursor) / 100.0)
     } else {
-      (camera.viewport.time_at(event.x / event.width), 0.0)
+      Grip.bar(camera.viewport.time_at(event.x / event.width))
     }
 
-    @drag = Drag { pointer: event.id, anchor, start_x: event.x, offset, before: cursors.between }
+    @drag = Drag { pointer: event.id, start_x: event.x, grip }
   }
 
+  // One cursor stays at the anchor, and the other follows the pointer.
   fn follow(event: PointerEvent) {
     held = @drag else return
     if held.pointer != event.id { return }
-    if cursors.between == held.before and (event.x - held.start_x).abs() < slack { return }
+    if held.before is none and (event.x - held.start_x).abs() < slack { return }
 
-    share = ((event.x - held.offset) / event.width).clamp(0.0, 1.0)
-    cursors.place(Span.between(held.anchor, camera.viewport.time_at(share)))
+    before = held.before else cursors.between
+    (anchor, x) = match held.grip {
+      :handle(:first, offset) => (before.to, event.x - offset)
+      :handle(:second, offset) => (before.from, event.x - offset)
+      :bar(time) => (time, event.x)
+    }
+
+    @drag = Drag { ..held, before }
+    cursors.place(Span.between(anchor, camera.viewport.time_at((x / event.width).clamp(0.0, 1.0))))
   }
 
   fn call_off() {
-    if @drag.take() is some(held) { cursors.place(held.before) }
+    if @drag.take()?.before is some(before) { cursors.place(before) }
   }
 
   <div
