@@ -66,6 +66,17 @@ test "with maps from just the first run, that run isn't read" {
   expect tab.texts(css(".readout dd"))[1] == "nothing" and tab.count(css(".ghost-rat")) == 0
 }
 
+test "with maps of just one direction, no cell is called one-way and no sweep reverse" {
+  set_time_limit(120s)
+  tab = open_page()
+  expect tab.has_text(css(".cell p"), "Favorite place: 163 cm, both ways")
+  tab.click("Just the first run")
+  settle()
+  expect tab.has_text(css(".cell p"), "Favorite place: 163 cm, direction unknown")
+  tab.click("Next sweep")
+  expect tab.has_text(css(".readout span"), ", forward or reverse")
+}
+
 test "another rat starts afresh, even while the last is playing or being worked on" {
   set_time_limit(120s)
   tab = open_page()
