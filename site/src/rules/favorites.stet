@@ -32,6 +32,15 @@ pub fn find_favorite(maps: Maps, cell: Size) -> Favorite? {
   require cell < maps.firings.size
   claim if result is some(favorite) { maps.time[favorite.spot] > 0 }
 
+  // A direction is given just when the rat has passed within a bin of the favorite both ways.
+  claim if result is some(favorite) {
+    (favorite.direction is :east | :both | :west) == every heading: Heading {
+      any bin in 0..bin_count {
+        (bin - favorite.bin()).abs() <= 1 and maps.time[heading.spot(bin)] > 0
+      }
+    }
+  }
+
   spot = try maps.visited_spots().max_by(spot => pool(maps, cell, spot).rate())
   peak = pool(maps, cell, spot)
   average = Pool { firings: maps.firing_count(cell), time: maps.time.sum() }

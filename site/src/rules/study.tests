@@ -47,6 +47,19 @@ test "nearly every invented replay is found, whole and the right way round, and 
   expect found * 100 >= sweeps.size * 98
 }
 
+test "however few the runs, a sweep that's called forward or reverse nearly always is" {
+  set_time_limit(120s)
+  session = invent_session(each(1, 2))
+  (first_run, last_run) = each((1, 1), (2, 2), (101, 101), (1, 2), (1, 3))
+  sweeps = Study(session.recording, Choices { first_run, last_run }).sweeps
+  called = sweeps.filter(sweep => sweep.kind() is "forward" | "reverse")
+  right = called.count(sweep => session.ripples.any(ripple => is_replay(ripple, sweep)))
+  expect sweeps.size > 50 and right * 100 >= called.size * 95
+
+  // Two runs have been both ways, which is enough to tell.
+  if first_run < last_run { expect called.size * 100 >= sweeps.size * 95 }
+}
+
 test "a cell that fires in only one run tells the decoder nothing about that run" {
   route = invent_session(1).recording.route
   time = find_runs(route)[each(0, 70)].span.middle()
