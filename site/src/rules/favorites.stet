@@ -17,6 +17,7 @@ pub table Direction | label: Str {
   east              | "Eastward"
   both              | "Both ways"
   west              | "Westward"
+  unknown           | "Direction unknown"
 }
 
 pub data Favorite { spot: Spot, direction: Direction }
@@ -50,6 +51,7 @@ pub fn find_favorite(maps: Maps, cell: Size) -> Favorite? {
   }
 
   way_back = pool(maps, cell, heading_of(spot).opposite().spot(bin_of(spot)))
+  if way_back.time == 0 { return Favorite { spot, direction: :unknown } }
   if way_back.rate() >= least_return_share * peak.rate() {
     return Favorite { spot, direction: :both }
   }
@@ -62,6 +64,10 @@ type Pool { firings: Int = 0, time: Int = 0 }
 // A bin is pooled with its neighbors, so that one lucky firing doesn't make a favorite.
 fn pool(maps: Maps, cell: Size, center: Spot) -> Pool {
   require cell < maps.firings.size
+  claim result.time >= 0
+  claim (result.time > 0) == any bin in 0..bin_count {
+    (bin - bin_of(center)).abs() <= 1 and maps.time[heading_of(center).spot(bin)] > 0
+  }
 
   var sum = Pool {}
   for bin in max(bin_of(center) - 1, 0)..min(bin_of(center) + 2, bin_count) {
@@ -74,5 +80,7 @@ fn pool(maps: Maps, cell: Size, center: Spot) -> Pool {
 }
 
 fn Pool.rate(self) -> F64 {
-  if @time == 0 { 0.0 } else { F64(@firings) * F64(second) / F64(@time) }
+  require @time > 0
+
+  F64(@firings) * F64(second) / F64(@time)
 }

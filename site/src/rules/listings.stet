@@ -93,7 +93,7 @@ pub fn sweep_rows(study: Study) -> List<SweepRow> {
       number: i + 1,
       start: sweep.span.from,
       length: sweep.span.length(),
-      kind: sweep.kind(),
+      kind: sweep.kind.label,
       from: sweep.from,
       to: sweep.to,
       speed: sweep.speed,

@@ -237,7 +237,7 @@ fn Findings.read_rest(edit self, recording: Recording, reader: Decoder, rest: Sp
     readings =
       reader.read(recording.cells, stretch.span, step_in(stretch), proof_only(recording.route))
     proof readings_fit(readings, hour)
-    if stretch.is_burst and find_sweep(stretch.span, readings) is some(sweep) {
+    if stretch.is_burst and find_sweep(stretch.span, readings, reader.maps) is some(sweep) {
       @sweeps.push(sweep)
     }
 

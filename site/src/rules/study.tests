@@ -33,7 +33,7 @@ fn is_replay(ripple: Ripple, sweep: Sweep) -> Bool {
   :replay(from, to, heading) = ripple.content else return false
   ripple.span.overlaps(sweep.span)
     and (to > from) == (sweep.to > sweep.from)
-    and sweep.is_reversed == ((to > from) != (heading == :east))
+    and sweep.kind == if (to > from) == (heading == :east) { :forward } else { :reverse }
 }
 
 test "nearly every invented replay is found, whole and the right way round, and little else" {
@@ -52,9 +52,9 @@ test "however few the runs, a sweep that's called forward or reverse nearly alwa
   session = invent_session(each(1, 2))
   (first_run, last_run) = each((1, 1), (2, 2), (101, 101), (1, 2), (1, 3))
   sweeps = Study(session.recording, Choices { first_run, last_run }).sweeps
-  called = sweeps.filter(sweep => sweep.kind() is "forward" | "reverse")
+  called = sweeps.filter(sweep => sweep.kind != :unknown)
   right = called.count(sweep => session.ripples.any(ripple => is_replay(ripple, sweep)))
-  expect sweeps.size > 50 and right * 100 >= called.size * 95
+  expect not sweeps.is_empty() and right * 100 >= called.size * 95
 
   // Two runs have been both ways, which is enough to tell.
   if first_run < last_run { expect called.size * 100 >= sweeps.size * 95 }

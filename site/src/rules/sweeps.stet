@@ -1,7 +1,8 @@
 // A sweep is a burst in which the place that's read travels steadily along the track.
 import ./decoder { Reading }
+import ./maps { Maps }
 import ./span { Span, hour }
-import ./track { Heading, Place, heading_of }
+import ./track { Heading, Place, bin_of, heading_of }
 
 // A lone firing may be a stray, so only readings with more are used. It takes several of those,
 // since a few can line up by chance.
@@ -16,13 +17,15 @@ const shortest_sweep = 600
 const longest_step = 400
 
 // A sweep is reversed if it travels one way through the cells that mark the other.
-pub data Sweep { span: Span, from: Place, to: Place, speed: F64, is_reversed: Bool }
-
-pub fn Sweep.kind(self) -> Str {
-  if @is_reversed { "reverse" } else { "forward" }
+pub table Kind | label: Str {
+  forward      | "forward"
+  reverse      | "reverse"
+  unknown      | "forward or reverse"
 }
 
-pub fn find_sweep(burst: Span, readings: [Reading]) -> Sweep? {
+pub data Sweep { span: Span, from: Place, to: Place, speed: F64, kind: Kind }
+
+pub fn find_sweep(burst: Span, readings: [Reading], maps: Maps) -> Sweep? {
   proved require readings.size <= hour
   claim if result is some(sweep) { sweep.span == burst }
 
@@ -37,9 +40,13 @@ pub fn find_sweep(burst: Span, readings: [Reading]) -> Sweep? {
     return none
   }
 
+  kind = match usual_heading(firm, maps) {
+    none => Kind.unknown
+    some(heading) => if heading == Heading.between(from, to) { :forward } else { :reverse }
+  }
+
   // Millimeters a millisecond are meters a second.
-  is_reversed = usual_heading(firm) != Heading.between(from, to)
-  Sweep { span: burst, from, to, speed: line.slope.abs().round_to(1), is_reversed }
+  Sweep { span: burst, from, to, speed: line.slope.abs().round_to(1), kind }
 }
 
 fn is_leap(from: Reading, to: Reading) -> Bool { (to.place() - from.place()).abs() > longest_step }
@@ -65,11 +72,18 @@ fn without_strays(readings: [Reading]) -> List<Reading> {
   kept
 }
 
-fn usual_heading(readings: [Reading]) -> Heading {
+// A reading has no vote where the rat only ever went one way, since it had no other to choose.
+fn usual_heading(readings: [Reading], maps: Maps) -> Heading? {
   proved require readings.size <= hour
 
-  votes = readings.sum(reading => reading.firings * heading_of(reading.best).sign)
-  if votes >= 0 { :east } else { :west }
+  votes = readings.sum(reading => {
+    heading = heading_of(reading.best)
+    way_back = heading.opposite().spot(bin_of(reading.best))
+    if maps.is_visited(way_back) { reading.firings * heading.sign } else { 0 }
+  })
+
+  if votes == 0 { return none }
+  if votes > 0 { :east } else { :west }
 }
 
 type Line {

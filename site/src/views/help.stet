@@ -61,7 +61,8 @@ view Method() {
     <h3>"Sweeps"</h3>
     <p>
       "A sweep is a burst in which the place that's read travels steadily along the track. A forward "
-      "sweep plays a run in its own order, and a reverse sweep plays one backward."
+      "sweep plays a run in its own order, and a reverse sweep plays one backward. Telling them apart "
+      "takes maps of both directions."
     </p>
     <h3>"The cursors"</h3>
     <p>

@@ -46,7 +46,7 @@ test "the rows of runs and sweeps have their figures, and a press goes there" {
   sweep = study.sweeps[0]
   expect first_row(tab)
     == [
-      "Sweep 1 {sweep.kind()} {clock(sweep.span.from)} {sweep.span.length()} ms",
+      "Sweep 1 {sweep.kind.label} {clock(sweep.span.from)} {sweep.span.length()} ms",
       "{centimeters(sweep.from)} {centimeters(sweep.to)} {sweep.speed.to_fixed(1)} m/s",
     ].join(" ")
   tab.click("Sweep 2")

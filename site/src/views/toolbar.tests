@@ -71,7 +71,7 @@ test "the steppers go to each neighbor in turn, bracket it, and play it to its e
   sweep = study.sweeps[i + 1]
   expect cursors_of(tab) == sweep.span and now_of(tab) == sweep.span.to - 1
   expect shown(tab).holds(sweep.span) and shown(tab).length() < 1000
-  expect tab.texts(css(".readout span")) == ["Sweep {i + 2}, {sweep.kind()}"]
+  expect tab.texts(css(".readout span")) == ["Sweep {i + 2}, {sweep.kind.label}"]
 
   tab.click("Previous sweep")
   expect cursors_of(tab) == study.sweeps[i].span
