@@ -1,4 +1,4 @@
-// How times and distances are written.
+// How times, distances and rats' names are written.
 import ./span { Time, minute, second }
 import ./track { Distance }
 
@@ -17,6 +17,11 @@ pub fn duration(length: Int) -> Text {
 }
 
 pub fn centimeters(millimeters: Distance) -> Text { "{(millimeters + 5) / 10} cm" }
+
+const names = ["Askeladd", "Solveig", "Peer", "Tussi", "Brunost", "Kari", "Fridtjof", "Vaffel"]
+
+// The rats are numbered from 1.
+pub fn rat_name(rat: Size) -> Text { names[(rat - 1).floor_mod(names.size)] }
 
 // Reads a time such as 12:03.25, 12:03 or 723.25, with a point or a comma. It's none for a time
 // that isn't in the hour, or that's finer than a millisecond.

@@ -17,6 +17,13 @@ test centimeters {
   2999 => "300 cm"
 }
 
+test rat_name {
+  1  => "Askeladd"
+  8  => "Vaffel"
+  9  => "Askeladd 2"
+  16 => "Vaffel 2"
+}
+
 test parse_clock {
   "12:03.25"              => 723_250
   " 12:03,005 "           => 723_005

@@ -2,6 +2,7 @@
 import worker
 import ../rules/study { Choices }
 import ../rules/train { Train, most_cells }
+import ../rules/words
 import ./experiment { Experiment, FullRecording, FullStudy }
 
 // Once the work is over, the rat on show is the one that was last asked for.
@@ -18,10 +19,8 @@ pub live cells: AllCells = @recording.cells
 pub live study: FullStudy = @current.study
 pub live edition = @current.edition()
 
-const names = ["Askeladd", "Solveig", "Peer", "Tussi", "Brunost", "Kari", "Fridtjof", "Vaffel"]
-
 pub live rat: Size = @current.rat
-pub live rat_name = names[(@rat - 1).floor_mod(names.size)]
+pub live rat_name = words.rat_name(@rat)
 pub live is_working = load.running
 
 // The rat that was last asked for, which may not be ready yet.
