@@ -24,6 +24,10 @@ test rat_name {
   16 => "Vaffel 2"
 }
 
+test "two rats have one name only if they're one rat" (a: u16, b: u16) {
+  expect (rat_name(Int(a) + 1) == rat_name(Int(b) + 1)) == (a == b)
+}
+
 test parse_clock {
   "12:03.25"              => 723_250
   " 12:03,005 "           => 723_005
