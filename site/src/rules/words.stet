@@ -20,8 +20,11 @@ pub fn centimeters(millimeters: Distance) -> Text { "{(millimeters + 5) / 10} cm
 
 const names = ["Askeladd", "Solveig", "Peer", "Tussi", "Brunost", "Kari", "Fridtjof", "Vaffel"]
 
-// The rats are numbered from 1.
-pub fn rat_name(rat: Size) -> Text { names[(rat - 1).floor_mod(names.size)] }
+// The rats are numbered from 1. Once the names run out, they're used again with a number.
+pub fn rat_name(rat: Size) -> Text {
+  name = names[(rat - 1).floor_mod(names.size)]
+  if rat <= names.size { name } else { "{name} {rat.ceil_div(names.size)}" }
+}
 
 // Reads a time such as 12:03.25, 12:03 or 723.25, with a point or a comma. It's none for a time
 // that isn't in the hour, or that's finer than a millisecond.
