@@ -1,5 +1,8 @@
 import test_tabs { css }
-import ../browsing { chosen_cell, first_session, is_color, open_page, screen_of }
+import ../browsing {
+  chosen_cell, click_time, cursors_of, first_session, is_color, open_page, screen_of, set_cursors,
+  settle,
+}
 import ../rules/study { Choices, Study }
 
 with test_tabs
@@ -35,4 +38,26 @@ test "the spotlight puts the cell's firings on the rat's path" {
   dots = [-2.0, 1.6].map(off => tab.color_at(css(".position"), screen.x(F64(time)), y + off))
   color = color_of_cell(Study(recording, Choices {}).favorites[cell])
   expect dots.any(dot => is_color(dot, color))
+}
+
+test "at the deepest zoom, a firing's dot is between the cursors that count it" {
+  set_time_limit(120s)
+  recording = first_session().recording
+  tab = open_page()
+  cell = chosen_cell(tab)
+  color = color_of_cell(Study(recording, Choices {}).favorites[cell])
+  time = recording.cells[cell].during(cursors_of(tab))[8]
+  tab.click("Spotlight")
+  while tab.is_enabled("Zoom in") {
+    click_time(tab, time)
+    tab.click("Zoom in")
+    settle()
+  }
+
+  set_cursors(tab, words.clock(time), words.clock(time + 1))
+
+  plot = tab.bounding_box(css(".position"))
+  x = tab.bounding_boxes(css(".plots .line")).sum(line => line.x + 0.5 - plot.x) / 2.0
+  y = plot.height * (1.0 - F64(recording.route.at(time)) / 3000.0)
+  expect [-2.0, 1.6].any(off => is_color(tab.color_at(css(".position"), x, y + off), color))
 }
