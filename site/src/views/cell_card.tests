@@ -1,7 +1,7 @@
 import test_tabs { css }
 import ../browsing {
   chosen_cell, click_time, cursors_of, first_session, is_color, open_page, screen_of, set_cursors,
-  settle,
+  settle, shown,
 }
 import ../rules/study { Choices, Study }
 
@@ -40,24 +40,37 @@ test "the spotlight puts the cell's firings on the rat's path" {
   expect dots.any(dot => is_color(dot, color))
 }
 
-test "at the deepest zoom, a firing's dot is between the cursors that count it" {
+test "close up, each firing's tick and dot are midway between the cursors that count it" {
   set_time_limit(120s)
   recording = first_session().recording
+  favorites = Study(recording, Choices {}).favorites
   tab = open_page()
   cell = chosen_cell(tab)
-  color = color_of_cell(Study(recording, Choices {}).favorites[cell])
-  time = recording.cells[cell].during(cursors_of(tab))[8]
+  color = color_of_cell(favorites[cell])
+  moment = recording.cells[cell].during(cursors_of(tab))[8]
   tab.click("Spotlight")
   while tab.is_enabled("Zoom in") {
-    click_time(tab, time)
+    click_time(tab, moment)
     tab.click("Zoom in")
     settle()
   }
 
-  set_cursors(tab, words.clock(time), words.clock(time + 1))
+  (plot, lanes) = (tab.bounding_box(css(".position")), tab.bounding_box(css(".raster")))
+  lane = tab.bounding_box(css(".lane-glow"))
+  for _ in 0..2 {
+    times = recording.cells[cell].during(shown(tab))
+    expect times.has(moment)
+    for time in times {
+      set_cursors(tab, words.clock(time), words.clock(time + 1))
+      x = tab.bounding_boxes(css(".plots .line")).sum(line => line.x + 0.5 - plot.x) / 2.0
+      expect is_color(tab.color_at(css(".raster"), x, lane.y + lane.height / 2.0 - lanes.y), color)
 
-  plot = tab.bounding_box(css(".position"))
-  x = tab.bounding_boxes(css(".plots .line")).sum(line => line.x + 0.5 - plot.x) / 2.0
-  y = plot.height * (1.0 - F64(recording.route.at(time)) / 3000.0)
-  expect [-2.0, 1.6].any(off => is_color(tab.color_at(css(".position"), x, y + off), color))
+      // The rat's white line runs through the dot, so this looks just above it, to either side.
+      y = plot.height * (1.0 - F64(recording.route.at(time)) / 3000.0) - 2.0
+      expect [-1.0, 1.0].all(side => tab.color_at(css(".position"), x + side, y).a > 100)
+    }
+
+    tab.click("Zoom out")
+    settle()
+  }
 }
