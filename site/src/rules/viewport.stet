@@ -72,18 +72,20 @@ pub fn Viewport.toward(self, goal: Viewport, share: F64) -> Viewport {
   Viewport(@from + moved * (goal.from - @from), length)
 }
 
+// A firing is drawn in the middle of its millisecond, and a cursor between two milliseconds. So
+// it's always plain which side of a cursor a firing is on.
+pub fn Viewport.share_of_firing(self, time: Time) -> F64 { @share_of(F64(time) + 0.5) }
+
 // A column of pixels in a lane, and how many firings fall in it.
 pub data Mark { column: Int, firings: Int }
 
-// A firing is drawn in the middle of its millisecond, and a cursor between two milliseconds. So
-// it's always plain which side of a cursor a firing is on.
 pub fn Viewport.marks(self, cell: Train, column_count: Int) -> List<Mark> {
   // Firings that share a column are added up, and none is skipped.
   claim result.sum(mark => mark.firings) == cell.count(@span())
 
   var marks = List<Mark>()
   for time in cell.during(@span()) {
-    column = (@share_of(F64(time) + 0.5) * F64(column_count)).floor().to_int_clamped()
+    column = (@share_of_firing(time) * F64(column_count)).floor().to_int_clamped()
     if edit marks.last() is some(last) and last.column == column {
       last.firings += 1
     } else {

@@ -117,7 +117,8 @@ fn paint_firings(sheet: Sheet, cell: CellIndex) {
   pen.fill_style = color_of_cell(lab.study.favorites[cell]).text()
   for time in lab.cells[cell].during(viewport.span()) {
     pen.begin_path()
-    pen.arc(x_of(sheet, time), y_of(sheet, route.at(time)), radius, 0, tau)
+    x = sheet.width * viewport.share_of_firing(time)
+    pen.arc(x, y_of(sheet, route.at(time)), radius, 0, tau)
     pen.fill()
   }
 }
