@@ -4,7 +4,7 @@ must not panic
 import ./span { Span, second }
 import ./study { Study }
 import ./sweeps { Sweep }
-import ./track { Route }
+import ./track { Route, gate_opens }
 
 // A run to the far end and the run back.
 pub data Lap { out: Span, back: Span }
@@ -37,6 +37,11 @@ pub fn clear_sweep(study: Study, time: Int) -> Sweep? {
   study.sweeps.first_where(
     sweep => sweep.span.from >= time and (sweep.to - sweep.from).abs() > 2000
   ) else study.sweeps.max_by(sweep => (sweep.to - sweep.from).abs())
+}
+
+// How many runs the rat made while the gate was shut.
+pub fn runs_before_gate(study: Study) -> Size {
+  study.reports.count(report => report.run.span.from < gate_opens)
 }
 
 const past_the_bridge = 1700

@@ -1,8 +1,8 @@
 // How well the decoder does, and controls that give it less to go on.
 import colors { rgb }
 import widgets/range_slider { Range }
+import ../rules/highlights { runs_before_gate }
 import ../rules/study { Choices }
-import ../rules/track { gate_opens }
 import ../rules/words
 import ../state/lab
 import ../state/visits
@@ -13,7 +13,6 @@ pub view Trial() {
   var cell_count: Size = lab.study.choices.cell_count
 
   live run_count = lab.study.reports.size
-  live early_run_count = lab.study.reports.count(report => report.run.span.from < gate_opens)
 
   task apply {
     restart on @runs, @cell_count
@@ -67,7 +66,7 @@ pub view Trial() {
         </p>
       }
       <div class="presets">
-        <button class="small" on.click={use_first(@early_run_count)}>
+        <button class="small" on.click={use_first(runs_before_gate(lab.study))}>
           "Before the gate opened"
         </button>
         <button class="small" on.click={use_first(1)}>"Just the first run"</button>

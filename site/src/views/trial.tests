@@ -4,6 +4,7 @@ import ../browsing {
 }
 import ../invent/session { invent_session }
 import ../rules/study { Study }
+import ../rules/track
 
 with test_tabs
 
