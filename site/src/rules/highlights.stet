@@ -41,6 +41,10 @@ pub fn clear_sweep(study: Study, time: Int) -> Sweep? {
 
 // How many runs the rat made while the gate was shut.
 pub fn runs_before_gate(study: Study) -> Size {
+  claim result <= study.reports.size
+  claim every i in 0..result { study.reports[i].run.span.to <= gate_opens }
+  claim if study.reports.get(result) is some(next) { next.run.span.to > gate_opens }
+
   study.reports.count(report => report.run.span.from < gate_opens)
 }
 
