@@ -45,7 +45,7 @@ pub fn runs_before_gate(study: Study) -> Size {
   claim every i in 0..result { study.reports[i].run.span.to <= gate_opens }
   claim if study.reports.get(result) is some(next) { next.run.span.to > gate_opens }
 
-  study.reports.count(report => report.run.span.from < gate_opens)
+  study.reports.find_where(report => report.run.span.to > gate_opens) else study.reports.size
 }
 
 const past_the_bridge = 1700
