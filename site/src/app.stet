@@ -29,6 +29,11 @@ claim never uses cursors.place except [
   tour.go_to,
 ]
 
+// Those in turn answer only to their buttons and keys, or to a new rat.
+claim never uses visits.bracket_view except [Count, commands.press]
+claim never uses visits.visit except [Toolbar, Trial, Notebook, commands.press, tour.go_to]
+claim never uses tour.go_to except [Guide, tour.begin_with_each_rat]
+
 task meet_first_rat { lab.meet_next_rat() }
 
 view Page() {
