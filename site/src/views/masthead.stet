@@ -16,7 +16,7 @@ pub view Masthead() {
         <button
           class="ghost"
           aria-pressed={sound.is_on}
-          data-tip="Hear each firing as it plays"
+          data-tip="Hear the cells that have a favorite place, or the one in the spotlight"
           on.click={sound.toggle()}
         >
           <Icon name={if sound.is_on { icons.volume_2 } else { icons.volume_x }}/>"Sound"
