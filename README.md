@@ -14,6 +14,18 @@ one has been tried only in Chromium.
     stet test --scripts    # runs the tests, which takes a few minutes and needs Chromium and Python
     stet release           # writes the site to site/dist
 
+## Questions for the owner
+
+- **Should a count survive a visit?** Going to a run, a sweep, most stops of the tour or another rat
+  replaces the cursors, even typed ones, with no way back. The cursors could stay put instead.
+- **Should there be a way back to an earlier rat?** Now it takes a reload, which starts from the first.
+- **Should every cell be heard?** Cells with no favorite place are silent unless spotlit, which is 4
+  of the first rat's 40, or over half with just its first run. They could share one low note.
+- **Should the tour undo a student's choices?** It keeps the chosen cell and runs, so its words can be
+  untrue of them, as "One cell" is of a cell with no favorite.
+- **Should a key place the playhead?** A click puts it anywhere, but the keyboard has to play up to
+  the moment and pause.
+
 ## Using it
 
 - Follow the six stops along the top, or press Play. Sound gives a note to the firings of each cell
@@ -52,11 +64,12 @@ against a slow decoder. (`rules/decoder.stet`)
 
 **The count between the cursors is exact at every zoom.** The page's count is proved to be the number
 of the rat's firings from the first cursor up to, but not including, the second. The compiler checks
-that only the cursors' own controls, a visit to a run or a sweep, and the tour move the cursors, and
-that the plots' gestures, the overview and the zoom buttons never do. The same is proved of the keys
-that zoom and pan. That the count is written on the screen is tested, at each step of the zoom
-buttons, at each frame of the other gestures, and at each turn of the wheel with Ctrl held.
-(`state/cursors.stet`, `app.stet`, `rules/train.stet`)
+that only the cursors' own controls, the buttons and keys that visit a run or a sweep, and the tour
+move the cursors, and that the plots' gestures, the overview and the zoom buttons never do. The same
+is proved of the keys that zoom and pan. Those checks take it that `cursors.place` is the only code
+that sets the cursors, which isn't checked. That the count is written on the screen is tested, at
+each step of the zoom buttons, at each frame of the other gestures, and at each turn of the wheel with
+Ctrl held. (`state/cursors.stet`, `app.stet`, `rules/train.stet`)
 
 These are proved too:
 
@@ -66,6 +79,9 @@ These are proved too:
   sweep is found in a run.
 - The study on show is that of the recording on show, which is that of the rat's number. The key by
   which the plots know to paint again changes whenever any of those does. (`state/experiment.stet`)
+- Choices of runs and cells go only to the rat on show, and a new rat starts with all of both.
+  "Before the gate opened" counts just the runs that were over by then.
+- A cell's favorite has a direction just when the rat has passed within a bin of it both ways.
 - Every order of the lanes has each cell once, "By place" goes from east to west, and the view stays
   inside the hour.
 - Inventing an hour never panics, and nor does analyzing one, which also always ends. That's for up
@@ -78,9 +94,11 @@ memory doesn't run out. Those about the page's state rest on Stet's experimental
 
 These are only tested, against what was invented: that the runs are the rat's real trips, that the
 favorite places and directions are right, and that at least 85% of the replays are found as sweeps,
-with at most 2% of the sweeps being false. Finding the bursts and the average miss are only tested,
-against slow versions. So is that the page ends up with the rat and the choices that were last asked
-for. All that's drawn is only tested, by page tests that read back figures, shapes and pixels.
+with at most 2% of the sweeps being false or of the wrong kind. Those two figures are for the first
+three rats, with all their runs and cells. A few later rats have slightly more wrong, and with less to
+go on far fewer are found. Finding the bursts and the average miss are only tested, against slow
+versions. So is that the page ends up with the rat and the choices that were last asked for. All
+that's drawn is only tested, by page tests that read back figures, shapes and pixels.
 `test/sound.py` records the sound, and checks its pitch, its loudness and that it can be turned off.
 
 ## What the brief left open
@@ -95,11 +113,14 @@ for. All that's drawn is only tested, by page tests that read back figures, shap
   says nothing where no cell fired or places tie. The camera only decides where runs begin and end.
 - A bin's two directions may tie and still give a reading. A sweep's ends aren't readings, but the
   ends of a line that's fitted through them.
+- Where the rat has only gone one way, a cell's direction is unknown, and a reading has no vote on
+  whether its sweep is forward or reverse. With no votes, or a tie, a sweep is "forward or reverse".
 - Listening to fewer cells affects only the decoder. Bursts are still found from all forty.
 - Going to a run or a sweep moves the cursors to its ends, and so do most stops of the tour. Zooming
   and panning never move them.
-- The rats are the same for everyone and come in the same order, so a class can compare answers.
-  Nothing is saved, and the page is always dark.
+- The rats are the same for everyone and come in the same order, so a class can compare answers. No
+  two have one name, so the ninth is Askeladd 2. The choices of runs and cells are disabled while a
+  rat is on its way. Nothing is saved, and the page is always dark.
 
 ## The code
 
