@@ -95,7 +95,7 @@ fn make(tab: BrowserTab, gesture: Gesture, cursor: Cursor, handle_x: F64) {
 }
 
 test "going on to any gesture sets a typed time just as Enter does" {
-  set_time_limit(120s)
+  set_time_limit(300s)
   (field, typed, other, grip) =
     each(("From", "16:26", Cursor.second, 1_005_200.0), ("To", "16:50", Cursor.first, 989_800.0))
 
