@@ -47,3 +47,15 @@ test "pressing the open stop again returns to it" {
   go_to(tab, "A lap")
   expect shown(tab) == lap
 }
+
+test "Enter and Space on the open stop return to it" {
+  set_time_limit(120s)
+  tab = open_page()
+  for key in ["enter", "space"] {
+    tab.click("Whole hour")
+    settle()
+    tab.press_in(role(:tab, "A lap"), key)
+    settle()
+    expect tab.name_of(css(".time-axis")) == "Showing 16:21.308 to 16:55.532"
+  }
+}
