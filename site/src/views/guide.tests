@@ -1,6 +1,7 @@
 import test_tabs { BrowserTab, css, role, wait }
-import ../browsing { open_page, settle, shown }
-import ../rules/span { whole_hour }
+import ../browsing { click_at, cursors_of, open_page, settle, shown }
+import ../rules/span { Span, whole_hour }
+import ../state/tour { Stop }
 
 with test_tabs
 
@@ -57,5 +58,39 @@ test "Enter and Space on the open stop return to it" {
     tab.press_in(role(:tab, "A lap"), key)
     settle()
     expect tab.name_of(css(".time-axis")) == "Showing 16:21.308 to 16:55.532"
+  }
+}
+
+// What a stop sets up.
+data Setup { view: Span, cursors: Span, pressed: List<Text> }
+
+fn setup_of(tab: BrowserTab) -> Setup {
+  pressed = tab.texts(css(".bench [aria-pressed=true]"))
+  Setup { view: shown(tab), cursors: cursors_of(tab), pressed }
+}
+
+type Press = words | edge | enter | space
+
+test "any press of any open stop sets it up as it first was, and a click between stops doesn't" {
+  set_time_limit(300s)
+  tab = open_page()
+  tab.set_reduced_motion(true)
+  for stop in Stop.all {
+    target = role(:tab, stop.label)
+    go_to(tab, stop.label)
+    first = setup_of(tab)
+    for press in Press.all {
+      for control in ["Zoom in", "By direction", "Spotlight"] { tab.click(control) }
+      click_at(tab, css(".guide [role=tablist]"), 54.0, 15.0)
+      expect is_pressed(tab, "By direction")
+
+      match press {
+        :words => tab.click(target)
+        :edge => click_at(tab, target, 10.0, 2.0)
+        :enter | :space => tab.press_in(target, press.name)
+      }
+
+      expect (press, setup_of(tab)) == (press, first)
+    }
   }
 }
