@@ -2,4 +2,8 @@
 .guide :global([role=tablist]) { flex-wrap: wrap; max-width: 100%; margin: 0; gap: 0 18px }
 .caption { flex: 1 1 560px; display: flex; align-items: center; min-height: 40px; margin: 0; padding: 0; line-height: 1.4 }
 
+/* A label takes clicks from the whole of its tab. */
+.guide :global([role=tab]) { position: relative }
+.label::before { content: ""; position: absolute; inset: 0 }
+
 b { margin-right: 6px; color: var(--primary-text); font-weight: 600 }

@@ -5,16 +5,22 @@ import ../state/tour { Stop }
 
 pub view Guide() {
   <div class="guide">
+    // A tab that's already open isn't selected again, and its click never reaches the row. So the
+    // row listens for the keys that press it, and its label for a click.
     <tabs.Tabs
       id="tour"
       aria-label="Tour"
       items={Stop.all}
       selected={tour.stop}
       on.select={tour.go_to(value)}
+      on.keydown={if event.key is "Enter" | " " { tour.go_to(tour.stop) }}
     >
       view label(stop) {
-        // A tab that's already open isn't selected again, so a click on it is heard here.
-        <span role="presentation" on.click={if stop == tour.stop { tour.go_to(stop) }}>
+        <span
+          class="label"
+          role="presentation"
+          on.click={if stop == tour.stop { tour.go_to(stop) }}
+        >
           <b aria-hidden="true">"{Int(stop) + 1}"</b>
           {stop.label}
         </span>
