@@ -94,3 +94,19 @@ test "any press of any open stop sets it up as it first was, and a click between
     }
   }
 }
+
+fn words_of(tab: BrowserTab) -> Text { tab.texts(css(".caption")).join("") }
+
+test "one cell is given a place only if it has one" {
+  set_time_limit(120s)
+  tab = open_page()
+  go_to(tab, "One cell")
+  tab.click("Cell 2")
+  expect tab.has_text(css(".cell p"), "No favorite place")
+  expect words_of(tab)
+    == "Each dot is a firing of one cell, drawn where the rat was. These maps show no favorite place for it. Click another lane to try another cell."
+
+  tab.click("Cell 7")
+  expect words_of(tab)
+    == "Each dot is a firing of one cell, drawn where the rat was. Lap after lap they fall at the same place. Click another lane to try another cell."
+}
