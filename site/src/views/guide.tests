@@ -110,3 +110,21 @@ test "one cell is given a place only if it has one" {
   expect words_of(tab)
     == "Each dot is a firing of one cell, drawn where the rat was. Lap after lap they fall at the same place. Click another lane to try another cell."
 }
+
+test "the tour agrees with the card of every cell, whichever runs the maps are from" {
+  set_time_limit(300s)
+  tab = open_page()
+  tab.set_reduced_motion(true)
+  go_to(tab, "One cell")
+  for runs in ["Everything", "Just the first run"] {
+    tab.click(runs)
+    settle()
+    for _ in 0..40 {
+      tab.press("j")
+      has_place = tab.has_text(css(".cell p"), "Favorite place:")
+      words = words_of(tab)
+      expect words.contains("at the same place") == has_place
+      expect words.contains("no favorite place") == not has_place
+    }
+  }
+}
