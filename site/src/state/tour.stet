@@ -18,16 +18,19 @@ pub table Stop | label: Str {
   hour         | "The hour"
 }
 
-pub table caption(stop: Stop) -> Str {
-  :lap      => "Each lane is one nerve cell, and each tick is one firing. As the rat runs out and back, the cells fire in turn, each at its own favorite place. Press Play to watch."
-  :unsorted => "This is how the electrodes deliver the same lap, with the cells in no order at all. Sort the lanes by place, and the sequences come back."
-  :one_cell => "Each dot is a firing of one cell, drawn where the rat was. Lap after lap they fall at the same place. Click another lane to try another cell."
-  :reading  => "The white line is the rat. The colors are where its cells alone say it is, using maps that leave this run out. On the track, that's the outlined rat."
-  :sweep    => "The rat sits still, yet in a fraction of a second its cells race through the track, over ten times as fast as it runs. This is slow motion."
-  :hour     => "Every firing of the hour. The top lanes are nearly silent until the gate opens at 15:00 and lets the rat reach their places. Double-click to zoom in."
+table caption_of(stop: Stop, has_favorite: Bool) -> Str {
+  :lap      | _     => "Each lane is one nerve cell, and each tick is one firing. As the rat runs out and back, the cells fire in turn, each at its own favorite place. Press Play to watch."
+  :unsorted | _     => "This is how the electrodes deliver the same lap, with the cells in no order at all. Sort the lanes by place, and the sequences come back."
+  :one_cell | true  => "Each dot is a firing of one cell, drawn where the rat was. Lap after lap they fall at the same place. Click another lane to try another cell."
+  :one_cell | false => "Each dot is a firing of one cell, drawn where the rat was. These maps show no favorite place for it. Click another lane to try another cell."
+  :reading  | _     => "The white line is the rat. The colors are where its cells alone say it is, using maps that leave this run out. On the track, that's the outlined rat."
+  :sweep    | _     => "The rat sits still, yet in a fraction of a second its cells race through the track, over ten times as fast as it runs. This is slow motion."
+  :hour     | _     => "Every firing of the hour. The top lanes are nearly silent until the gate opens at 15:00 and lets the rat reach their places. Double-click to zoom in."
 }
 
 pub var stop = Stop.lap
+
+pub live caption = caption_of(@stop, has_favorite: lab.study.favorites[lineup.chosen] is not none)
 
 live lap = clear_lap(lab.study, lab.route) else {
   Lap { out: Span { from: 0, to: 10 * second }, back: Span { from: 20 * second, to: 30 * second } }

@@ -30,7 +30,7 @@ pub view Guide() {
       if tour.stop == :sweep and lab.study.sweeps.is_empty() {
         "No sweep can be made out with so little. Give the decoder more cells or more runs, below."
       } else {
-        {tour.caption(tour.stop)}
+        {tour.caption}
       }
     </tabs.Panel>
   </div>
