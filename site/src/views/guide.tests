@@ -128,3 +128,15 @@ test "the tour agrees with the card of every cell, whichever runs the maps are f
     }
   }
 }
+
+const warning = "You're using fewer runs or cells, so the plots may differ from these words."
+
+test "the hour warns that the maps are from before the gate opened, and keeps them" {
+  set_time_limit(120s)
+  tab = open_page()
+  tab.click("Before the gate opened")
+  settle()
+  go_to(tab, "The hour")
+  expect words_of(tab).starts_with("{warning} Every firing of the hour.")
+  expect tab.is_visible("Maps from runs 1 to 58")
+}
