@@ -140,3 +140,43 @@ test "the hour warns that the maps are from before the gate opened, and keeps th
   expect words_of(tab).starts_with("{warning} Every firing of the hour.")
   expect tab.is_visible("Maps from runs 1 to 58")
 }
+
+// A slider, and its settings for one less than all and for all.
+const sliders = [
+  ("First run", "2", "1"), ("Last run", "205", "206"), ("Cells to listen to", "39", "40"),
+]
+
+test "every stop begins with the warning just while any run or cell is left out" {
+  set_time_limit(300s)
+  tab = open_page()
+  tab.set_reduced_motion(true)
+  for (slider, fewer, all) in sliders {
+    for setting in [fewer, all] {
+      tab.type(slider, setting)
+      settle()
+      for stop in Stop.all {
+        tab.click(role(:tab, stop.label))
+        expect words_of(tab).starts_with(warning) == (setting == fewer)
+      }
+
+      expect tab.value(slider) == setting
+    }
+  }
+}
+
+test "the warning follows the slider, and comes before the news that there's no sweep" {
+  set_time_limit(120s)
+  tab = open_page()
+  go_to(tab, "Reading back")
+  expect words_of(tab).starts_with("The white line is the rat.")
+  for (cells, start) in [("39", "{warning} The white line"), ("40", "The white line")] {
+    tab.type("Cells to listen to", cells)
+    settle()
+    expect words_of(tab).starts_with(start)
+  }
+
+  tab.type("Cells to listen to", "1")
+  settle()
+  go_to(tab, "A sweep")
+  expect words_of(tab).starts_with("{warning} No sweep can be made out with so little.")
+}
