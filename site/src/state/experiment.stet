@@ -2,6 +2,7 @@
 // study of one recording beside another, however its loads overlap.
 import ../invent/session { invent_session }
 import ../rules/recording { Recording }
+import ../rules/runs { find_runs }
 import ../rules/study { Choices, Study }
 import ../rules/track { Route }
 import ../rules/train { Train, most_cells }
@@ -32,6 +33,17 @@ pub fn Experiment.new(rat: Size, choices: Choices) -> Experiment {
 fn recording_of(rat: Size) -> FullRecording {
   if rat > 0 { return invent_session(rat).recording }
   Recording { route: Route { places: [0] }, cells: List.filled(most_cells, Train([])) }
+}
+
+// Whether every run of the hour is in the maps, and the decoder listens to every cell.
+pub fn Experiment.uses_everything(self) -> Bool {
+  spec has_all_runs = every run in find_runs(@recording.route) { @study.maps.runs.has(run) }
+  claim result == (has_all_runs and @study.choices.cell_count >= @recording.cells.size)
+
+  choices = @study.choices
+  choices.first_run <= 1
+    and choices.last_run >= @study.reports.size
+    and choices.cell_count >= most_cells
 }
 
 // This changes whenever the experiment does, and is much quicker to compare.

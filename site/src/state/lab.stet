@@ -18,6 +18,7 @@ pub live route = @recording.route
 pub live cells: AllCells = @recording.cells
 pub live study: FullStudy = @current.study
 pub live edition = @current.edition()
+pub live uses_everything = @current.uses_everything()
 
 pub live rat: Size = @current.rat
 pub live rat_name = words.rat_name(@rat)

@@ -27,11 +27,19 @@ pub view Guide() {
       }
     </tabs.Tabs>
     <tabs.Panel id="tour" class="caption">
-      if tour.stop == :sweep and lab.study.sweeps.is_empty() {
-        "No sweep can be made out with so little. Give the decoder more cells or more runs, below."
-      } else {
-        {tour.caption}
-      }
+      <p>
+        if not lab.uses_everything {
+          <strong>
+            "You're using fewer runs or cells, so the plots may differ from these words."
+          </strong>
+          " "
+        }
+        if tour.stop == :sweep and lab.study.sweeps.is_empty() {
+          "No sweep can be made out with so little. Give the decoder more cells or more runs, below."
+        } else {
+          {tour.caption}
+        }
+      </p>
     </tabs.Panel>
   </div>
 }
