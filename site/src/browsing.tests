@@ -102,3 +102,6 @@ pub fn seek(tab: BrowserTab, time: Int) {
 pub fn chosen_cell(tab: BrowserTab) -> Int {
   (tab.texts(css(".cell h2"))[0].replace("Cell ", "").to_int() else panic("it has a number")) - 1
 }
+
+// The average miss, the share of running time that's read, and the number of sweeps.
+pub fn score(tab: BrowserTab) -> List<Text> { tab.texts(css(".score dd")) }

@@ -9,6 +9,7 @@ import ./experiment { Experiment, FullRecording, FullStudy }
 tested claim @is_working or @rat == @wanted_rat
 
 type AllCells = List<Train> where it.size == most_cells
+type OrderedChoices = Choices where it.first_run <= it.last_run
 
 var current = Experiment(0, Choices {})
 
@@ -27,6 +28,9 @@ pub live is_working = load.running
 // The rat that was last asked for, which may not be ready yet.
 var wanted_rat: Size = 0
 
+// The choices that were last asked for, which the sliders show. They're for the rat on show.
+pub var wanted_choices: OrderedChoices = @study.choices
+
 pub live is_awaiting_rat = @rat != @wanted_rat
 
 pub fn meet_next_rat() {
@@ -37,12 +41,21 @@ pub fn meet_next_rat() {
 }
 
 // This waits a moment, since a slider sends many changes.
-pub fn choose(choices: Choices) {
+pub fn choose(choices: OrderedChoices) {
   // Runs are numbered afresh for each rat, so choices are only ever for the one on show.
   claim before load(rat, _, _) { rat == old @current.rat }
 
-  if not @is_awaiting_rat { load(@wanted_rat, choices, 150ms) }
+  if @is_awaiting_rat { return }
+  @wanted_choices = choices
+  load(@wanted_rat, choices, 150ms)
 }
+
+// Chooses the runs up to this one, and all the cells.
+pub fn choose_first(last_run: Size) {
+  choose(Choices { first_run: min(1, last_run), last_run, cell_count: @cells.size })
+}
+
+pub fn choose_everything() { choose_first(@study.reports.size) }
 
 // The work takes about half a second, so it goes to a worker if the browser can start one.
 action load(rat: Size, choices: Choices, delay: Duration) {
@@ -51,4 +64,5 @@ action load(rat: Size, choices: Choices, delay: Duration) {
   if @edition == (rat, choices) { return }
   await sleep(delay)
   @current = await worker.run(() => Experiment(rat, choices)) else Experiment(rat, choices)
+  @wanted_choices = @study.choices
 }

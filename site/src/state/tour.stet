@@ -47,6 +47,16 @@ task begin_with_each_rat {
   go_to(:lap)
 }
 
+// A stop picks its lap or its sweep from the study, so it's set up once the new one is ready. It
+// isn't if the person has asked for less again in the meantime.
+pub action use_everything() {
+  restart if running
+
+  lab.choose_everything()
+  await until not lab.is_working
+  if lab.uses_everything { go_to(@stop) }
+}
+
 pub fn go_to(stop: Stop) {
   @stop = stop
   player.pause()

@@ -40,6 +40,11 @@ pub view Guide() {
           {tour.caption}
         }
       </p>
+      if not lab.uses_everything {
+        <button class="small" disabled={lab.is_awaiting_rat} on.click={tour.use_everything()}>
+          "Use everything"
+        </button>
+      }
     </tabs.Panel>
   </div>
 }

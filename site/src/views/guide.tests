@@ -1,5 +1,5 @@
 import test_tabs { BrowserTab, css, role, wait }
-import ../browsing { click_at, cursors_of, open_page, settle, shown }
+import ../browsing { click_at, cursors_of, open_page, score, settle, shown }
 import ../rules/span { Span, whole_hour }
 import ../state/tour { Stop }
 
@@ -95,7 +95,7 @@ test "any press of any open stop sets it up as it first was, and a click between
   }
 }
 
-fn words_of(tab: BrowserTab) -> Text { tab.texts(css(".caption")).join("") }
+fn words_of(tab: BrowserTab) -> Text { tab.texts(css(".caption p")).join("") }
 
 test "one cell is given a place only if it has one" {
   set_time_limit(120s)
@@ -131,7 +131,7 @@ test "the tour agrees with the card of every cell, whichever runs the maps are f
 
 const warning = "You're using fewer runs or cells, so the plots may differ from these words."
 
-test "the hour warns that the maps are from before the gate opened, and keeps them" {
+test "the hour warns that the maps are from before the gate opened, until they aren't" {
   set_time_limit(120s)
   tab = open_page()
   tab.click("Before the gate opened")
@@ -139,6 +139,11 @@ test "the hour warns that the maps are from before the gate opened, and keeps th
   go_to(tab, "The hour")
   expect words_of(tab).starts_with("{warning} Every firing of the hour.")
   expect tab.is_visible("Maps from runs 1 to 58")
+
+  tab.click("Use everything")
+  settle()
+  expect tab.is_visible("Maps from runs 1 to 206") and score(tab) == ["3 cm", "100%", "191"]
+  expect words_of(tab).starts_with("Every firing") and not tab.is_visible("Use everything")
 }
 
 // A slider, and its settings for one less than all and for all.
@@ -157,6 +162,7 @@ test "every stop begins with the warning just while any run or cell is left out"
       for stop in Stop.all {
         tab.click(role(:tab, stop.label))
         expect words_of(tab).starts_with(warning) == (setting == fewer)
+        expect tab.is_visible("Use everything") == (setting == fewer)
       }
 
       expect tab.value(slider) == setting
@@ -179,4 +185,57 @@ test "the warning follows the slider, and comes before the news that there's no 
   settle()
   go_to(tab, "A sweep")
   expect words_of(tab).starts_with("{warning} No sweep can be made out with so little.")
+}
+
+fn slider_values(tab: BrowserTab) -> List<Text> { sliders.map(slider => tab.value(slider.0)) }
+
+test "using everything moves every slider back, and then plays the sweep of a fresh page" {
+  set_time_limit(120s)
+  tab = open_page()
+  go_to(tab, "A sweep")
+  fresh = setup_of(tab)
+
+  go_to(tab, "A lap")
+  for (slider, setting) in [("First run", "3"), ("Last run", "9"), ("Cells to listen to", "1")] {
+    tab.type(slider, setting)
+  }
+
+  settle()
+  go_to(tab, "A sweep")
+  expect setup_of(tab) != fresh and tab.is_visible("Play")
+  tab.click("Use everything")
+  expect slider_values(tab) == ["1", "206", "40"]
+  settle()
+  expect setup_of(tab) == fresh and tab.is_visible("Pause")
+  expect words_of(tab).starts_with("The rat sits still")
+}
+
+test "a choice that's made before everything is ready wins, and the stop is left alone" {
+  set_time_limit(120s)
+  tab = open_page()
+  tab.click("Before the gate opened")
+  tab.click("Whole hour")
+  settle()
+  for (control, last_run) in [("Before the gate opened", "58"), ("Just the first run", "1")] {
+    tab.click("Use everything")
+    wait(100ms)
+    tab.click(control)
+    settle()
+    expect slider_values(tab) == ["1", last_run, "40"] and words_of(tab).starts_with(warning)
+    expect shown(tab) == whole_hour
+  }
+}
+
+test "using everything waits for a new rat, and doesn't hold one up" {
+  set_time_limit(120s)
+  tab = open_page()
+  tab.click("Just the first run")
+  settle()
+  go_to(tab, "Reading back")
+  tab.click("Use everything")
+  tab.click("Another rat")
+  expect tab.is_disabled("Use everything")
+  settle()
+  expect tab.has_text(css(".masthead"), "Solveig") and slider_values(tab) == ["1", "184", "40"]
+  expect words_of(tab).starts_with("Each lane is") and tab.is_visible("Play")
 }

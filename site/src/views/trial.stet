@@ -9,20 +9,20 @@ import ../state/visits
 import ./bars { Bars }
 
 pub view Trial() {
-  var runs = Range { low: lab.study.choices.first_run, high: lab.study.choices.last_run }
-  var cell_count: Size = lab.study.choices.cell_count
+  var runs = wanted_runs()
+  var cell_count: Size = lab.wanted_choices.cell_count
 
-  live run_count = lab.study.reports.size
+  task follow_choices {
+    restart on lab.wanted_choices
+
+    @runs = wanted_runs()
+    @cell_count = lab.wanted_choices.cell_count
+  }
 
   task apply {
     restart on @runs, @cell_count
 
     lab.choose(Choices { first_run: @runs.low, last_run: @runs.high, cell_count: @cell_count })
-  }
-
-  fn use_first(last_run: Int) {
-    @runs = Range { low: min(1, last_run), high: last_run }
-    @cell_count = lab.cells.size
   }
 
   <section class="panel trial" aria-labelledby="trial-title">
@@ -48,7 +48,7 @@ pub view Trial() {
           low_label="First run"
           high_label="Last run"
           min={1}
-          max={@run_count}
+          max={lab.study.reports.size}
           value={edit @runs}
         />
         <span>"Listening to {@cell_count.with_noun("cell", "cells")}"</span>
@@ -66,14 +66,18 @@ pub view Trial() {
         </p>
       }
       <div class="presets">
-        <button class="small" on.click={use_first(runs_before_gate(lab.study))}>
+        <button class="small" on.click={lab.choose_first(runs_before_gate(lab.study))}>
           "Before the gate opened"
         </button>
-        <button class="small" on.click={use_first(1)}>"Just the first run"</button>
-        <button class="small" on.click={use_first(@run_count)}>"Everything"</button>
+        <button class="small" on.click={lab.choose_first(1)}>"Just the first run"</button>
+        <button class="small" on.click={lab.choose_everything()}>"Everything"</button>
       </div>
     </fieldset>
   </section>
+}
+
+fn wanted_runs() -> Range {
+  Range { low: lab.wanted_choices.first_run, high: lab.wanted_choices.last_run }
 }
 
 view Score() {
