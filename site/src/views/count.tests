@@ -2,7 +2,7 @@ import test_tabs { BrowserTab, css, role }
 import ../browsing {
   click_at, cursors_of, drag, first_session, open_page, set_cursors, settle, shown,
 }
-import ../rules/span { Span }
+import ../rules/span { Span, whole_hour }
 
 with test_tabs
 
@@ -28,6 +28,26 @@ test "the count is exact, and the same at every zoom" {
   }
 
   expect count_shown(tab) == expected
+}
+
+test "the zoom buttons keep the cursors to the millisecond, all the way in and out" {
+  set_time_limit(120s)
+  tab = open_page()
+  set_cursors(tab, "27:15.009", "27:17.000")
+  always(
+    () => (tab.value("From"), tab.value("To"), count_shown(tab))
+      == ("27:15.009", "27:17.000", "163"),
+    () => {
+      for button in ["Zoom in", "Zoom out"] {
+        while tab.is_enabled(button) {
+          tab.click(button)
+          settle()
+        }
+      }
+    },
+  )
+
+  expect shown(tab) == whole_hour
 }
 
 test "no drag, pinch, double click, wheel or key that moves the view changes the count" {
