@@ -4,6 +4,7 @@ import widgets/tooltips
 import ./state/commands
 import ./state/cursors
 import ./state/lab
+import ./state/placement { Placement }
 import ./state/tour
 import ./state/visits
 import ./views/count { Count }
@@ -21,6 +22,8 @@ import ./views/toolbar { Toolbar }
 import ./views/trial { Trial }
 
 // Nothing moves the cursors but their own controls, a visit to a run or a sweep, and the tour.
+claim never uses Placement.new except [cursors.place]
+
 claim never uses cursors.place except [
   CursorBar,
   Count,

@@ -3,13 +3,16 @@
 import ../rules/span { Span, Time, hour }
 import ../rules/train { count_firings }
 import ./lab
+import ./placement { Placement, at_start }
 
 pub table Cursor | label: Str {
   first          | "First cursor"
   second         | "Second cursor"
 }
 
-pub var between = Span { from: 0, to: 0 }
+var placement = at_start
+
+pub live between = @placement.span
 
 pub live firings = count_between()
 
@@ -20,8 +23,12 @@ fn count_between() -> Int {
   count_firings(lab.cells, @between)
 }
 
-// This is the only code that changes `between`, so a claim about who calls it covers every move.
-pub fn place(span: Span) { @between = span }
+// Only this may make a Placement, so a claim about who calls it covers every move.
+pub fn place(span: Span) {
+  claim @between == span
+
+  @placement = Placement(span)
+}
 
 pub fn time_of(cursor: Cursor) -> Time {
   if cursor == :first { @between.from } else { @between.to }

@@ -6,6 +6,8 @@ import ../state/visits
 import ./icon_button { IconButton }
 
 pub view Count() {
+  claim never uses cursors.place except [TimeField, visits.bracket_view]
+
   <div class="count" role="group" aria-label="Between the cursors">
     <p>
       <strong>{cursors.firings.with_commas()}</strong>
@@ -26,6 +28,8 @@ pub view Count() {
 }
 
 view TimeField(cursor: Cursor, label: Str) {
+  claim never uses cursors.place except [apply]
+
   var draft = ""
   var is_wrong = false
 

@@ -15,6 +15,8 @@ data Drag { pointer: Int, start_x: F64, grip: Grip, before: Span? = none }
 const slack = 2.0
 
 pub view CursorBar() {
+  claim never uses cursors.place except [follow, call_off, nudge]
+
   var drag: Drag? = none
   var grabbed: Cursor? = none
 
