@@ -22,7 +22,19 @@ def counted(tab):
     return cursors, tab.text(".count strong"), tab.text(".reach")
 
 
+def type_time(tab, label, time):
+    tab.run(f"document.querySelector('.count input[aria-label={label}]').select()")
+    tab.send("Input.insertText", text=time)
+    tab.run("document.activeElement.blur()")
+    tab.settle()
+
+
 with open_page() as tab:
+    # Any rounding would move these. They're on the screen for all but the deepest zooms.
+    cursors = ["16:29.609", "16:30.131"]
+    type_time(tab, "From", cursors[0])
+    type_time(tab, "To", cursors[1])
+
     box = tab.run("document.querySelector('.plots').getBoundingClientRect().toJSON()")
     x = round(box["x"] + box["width"] / 4)
     share = (x - box["x"]) / box["width"]
@@ -43,21 +55,23 @@ with open_page() as tab:
         return shown(tab)
 
     first_count = counted(tab)
+    assert first_count[0] == cursors, first_count
     start, length = shown(tab)
     moment = start + share * length
 
-    # The axis rounds its ends outward, to whole milliseconds.
+    # The turns are small, so that the zooms that are tried are under 7% apart. The axis rounds its
+    # ends outward, to whole milliseconds.
     while length > 101:
         before = length
-        start, length = turn(-70)
-        assert length < before, f"turning up went from {before} ms to {length} ms"
+        start, length = turn(-4)
+        assert 0.93 * before < length < before, f"turning up went from {before} ms to {length} ms"
         assert abs(start + share * length - moment) <= 2, "the moment under the pointer moved"
 
     assert length >= 100 and turn(-70) == (start, length)
 
     while length < HOUR:
         before = length
-        start, length = turn(90)
-        assert length > before, f"turning down went from {before} ms to {length} ms"
+        start, length = turn(5)
+        assert 1.07 * before > length > before, f"turning down went from {before} ms to {length} ms"
 
     assert turn(90) == (0, HOUR)
