@@ -14,25 +14,15 @@ one has been tried only in Chromium.
     stet test --scripts    # runs the tests, which takes a few minutes and needs Chromium and Python
     stet release           # writes the site to site/dist
 
-## Questions for the owner
-
-- **Should a count survive a visit?** Going to a run, a sweep, most stops of the tour or another rat
-  replaces the cursors, even typed ones, with no way back. The cursors could stay put instead.
-- **Should there be a way back to an earlier rat?** Now it takes a reload, which starts from the first.
-- **Should every cell be heard?** Cells with no favorite place are silent unless spotlit, which is 4
-  of the first rat's 40, or over half with just its first run. They could share one low note.
-- **Should the tour undo a student's choices?** It keeps the chosen cell and runs, so its words can be
-  untrue of them, as "One cell" is of a cell with no favorite.
-- **Should a key place the playhead?** A click puts it anywhere, but the keyboard has to play up to
-  the moment and pause.
-
 ## Using it
 
-- Follow the six stops along the top, or press Play. Sound gives a note to the firings of each cell
-  that has a favorite place, or in the spotlight to the chosen cell's alone.
+- Follow the six stops along the top, or press Play. Pressing the open stop, by a click, Enter or
+  Space, sets it up again. Sound gives a note to the firings of each cell that has a favorite place,
+  or in the spotlight to the chosen cell's alone.
 - Drag the plots to move, and double-click, pinch or Ctrl-scroll to zoom, from the whole hour down to
   a tenth of a second. Click to place the playhead, and on a lane to choose its cell.
-- Drag the gold handles, or type two times, to count the firings between them.
+- Drag the gold handles, or type two times, to count the firings between them. G pauses with the
+  playhead at the first, and centers the view on that moment if it's off the screen.
 - Further down, see how a map is worked out, give the decoder fewer runs or cells, and browse the
   cells, runs and sweeps. "How it works" has the method and the keys.
 
@@ -116,11 +106,20 @@ that's drawn is only tested, by page tests that read back figures, shapes and pi
 - Where the rat has only gone one way, a cell's direction is unknown, and a reading has no vote on
   whether its sweep is forward or reverse. With no votes, or a tie, a sweep is "forward or reverse".
 - Listening to fewer cells affects only the decoder. Bursts are still found from all forty.
-- Going to a run or a sweep moves the cursors to its ends, and so do most stops of the tour. Zooming
-  and panning never move them.
+- If places tie for a cell's favorite, an eastward one comes first, and then the westmost. A cell with
+  no favorite is silent unless it's spotlit.
+- Going to a run or a sweep moves the cursors to its ends, and so do most stops of the tour, even if
+  they were typed. Zooming, panning and placing the playhead never move them. The playhead goes no
+  later than 59:59.999.
+- The tour keeps the student's runs, cells and chosen cell. While the plots are from fewer than all
+  the runs or cells, every stop begins with a warning. "Use everything" restores them all, and once
+  they're ready sets up the stop that's open, unless less has been asked for in the meantime. "One
+  cell" says so if the chosen cell has no favorite.
 - The rats are the same for everyone and come in the same order, so a class can compare answers. No
-  two have one name, so the ninth is Askeladd 2. The choices of runs and cells are disabled while a
-  rat is on its way. Nothing is saved, and the page is always dark.
+  two have one name, so the ninth is Askeladd 2. "Another rat" and "Previous rat" count from the rat
+  that was last asked for, and the one that they end on starts afresh, even if it was on show. The
+  choices of runs and cells, and "Use everything", are disabled while a rat is on its way.
+- Nothing is saved, and the page is always dark.
 
 ## The code
 
