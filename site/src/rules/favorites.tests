@@ -1,6 +1,8 @@
 import ../invent/session { invent_session }
+import ./recording { Recording }
 import ./runs { find_runs }
-import ./samples { small_recording, small_runs }
+import ./samples { route_through, run_of, small_recording, small_runs }
+import ./train { Train }
 
 test "a steady cell has no favorite, though it fires most where the rat lingers" {
   expect find_favorite(Maps(small_recording(), small_runs()), 0) is none
@@ -36,4 +38,19 @@ test "a cell whose place hasn't been reached gets no favorite from its stray fir
       expect find_favorite(maps, number) is none
     }
   }
+}
+
+test "of places that tie for favorite, an eastward one wins, and then the westmost" {
+  // The rat goes west through bins 29 to 0, and back east. In bins that the cell likes, it fires
+  // five times, which ties each of those with its neighbors.
+  bins = List.filled_by(60, i => if i < 30 { 29 - i } else { i - 30 })
+  route = route_through(bins.map(bin => (bin, 200)))
+  runs = [run_of(0, 6000, :west), run_of(6000, 12_000, :east)]
+  cells = [[4, 24], [4, 24, 45, 55]].map(likes => {
+    Train(likes.flat_map(i => List.filled_by(5, n => 200 * i + n)))
+  })
+
+  maps = Maps(Recording { route, cells }, runs)
+  expect find_favorite(maps, 0)?.spot == Heading.west.spot(4)
+  expect find_favorite(maps, 1)?.spot == Heading.east.spot(14)
 }
