@@ -54,7 +54,7 @@ view Page() {
       </section>
       <div class="workshop">
         <Recipe/>
-        <Trial key={lab.rat}/>
+        <Trial key={lab.arrivals}/>
       </div>
       <Notebook/>
     } else {

@@ -6,7 +6,7 @@ import ../rules/words
 import ./experiment { Experiment, FullRecording, FullStudy }
 
 // Once the work is over, the rat on show is the one that was last asked for.
-tested claim @is_working or @rat == @wanted_rat
+tested claim @is_working or (@rat == @wanted_rat and not @is_awaiting_rat)
 
 type AllCells = List<Train> where it.size == most_cells
 type OrderedChoices = Choices where it.first_run <= it.last_run
@@ -28,26 +28,47 @@ pub live is_working = load.running
 // The rat that was last asked for, which may not be ready yet.
 var wanted_rat: Size = 0
 
+pub live has_previous_rat = @wanted_rat > 1
+
+// The rat that's on its way may be the one on show, so their numbers can't tell this.
+pub var is_awaiting_rat = false
+
+// How many times a rat has arrived. Whatever starts afresh with each rat follows this.
+pub var arrivals = 0
+
 // The choices that were last asked for, which the sliders show. They're for the rat on show.
 pub var wanted_choices: OrderedChoices = @study.choices
 
-pub live is_awaiting_rat = @rat != @wanted_rat
-
 pub fn meet_next_rat() {
-  claim before load(_, choices, _) { choices == Choices {} }
+  claim before load(rat, _, _) { rat == old @wanted_rat + 1 }
 
   @wanted_rat += 1
+  meet_wanted_rat()
+}
+
+pub fn meet_previous_rat() {
+  claim before load(rat, _, _) { rat == old @wanted_rat - 1 and rat >= 1 }
+
+  if not @has_previous_rat { return }
+  @wanted_rat -= 1
+  meet_wanted_rat()
+}
+
+fn meet_wanted_rat() {
+  claim before load(_, choices, _) { choices == Choices {} }
+
+  @is_awaiting_rat = true
   load(@wanted_rat, Choices {}, 0ms)
 }
 
 // This waits a moment, since a slider sends many changes.
 pub fn choose(choices: OrderedChoices) {
   // Runs are numbered afresh for each rat, so choices are only ever for the one on show.
-  claim before load(rat, _, _) { rat == old @current.rat }
+  claim before load(rat, _, _) { rat == old @current.rat and not old @is_awaiting_rat }
 
   if @is_awaiting_rat { return }
   @wanted_choices = choices
-  load(@wanted_rat, choices, 150ms)
+  load(@rat, choices, 150ms)
 }
 
 // Chooses the runs up to this one, and all the cells.
@@ -61,8 +82,10 @@ pub fn choose_everything() { choose_first(@study.reports.size) }
 action load(rat: Size, choices: Choices, delay: Duration) {
   restart if running
 
-  if @edition == (rat, choices) { return }
+  if not @is_awaiting_rat and @edition == (rat, choices) { return }
   await sleep(delay)
   @current = await worker.run(() => Experiment(rat, choices)) else Experiment(rat, choices)
   @wanted_choices = @study.choices
+  if @is_awaiting_rat { @arrivals += 1 }
+  @is_awaiting_rat = false
 }

@@ -40,7 +40,7 @@ live lap_view = Viewport.centered(F64(@lap.span().middle()), 1.2 * F64(@lap.span
 
 task begin_with_each_rat {
   run while lab.is_ready
-  restart on lab.rat
+  restart on lab.arrivals
 
   camera.jump(@lap_view)
   lineup.choose(middle_cell(lab.study) else 0)

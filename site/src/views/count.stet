@@ -2,6 +2,7 @@
 import icons { Icon }
 import ../rules/words
 import ../state/cursors { Cursor }
+import ../state/lab
 import ../state/visits
 import ./icon_button { IconButton }
 
@@ -34,7 +35,7 @@ view TimeField(cursor: Cursor, label: Str) {
   var is_wrong = false
 
   task follow_cursor {
-    restart on cursors.time_of(cursor)
+    restart on cursors.time_of(cursor), lab.arrivals
 
     reset()
   }

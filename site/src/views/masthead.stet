@@ -21,6 +21,13 @@ pub view Masthead() {
         >
           <Icon name={if sound.is_on { icons.volume_2 } else { icons.volume_x }}/>"Sound"
         </button>
+        <button
+          class="ghost"
+          disabled={not lab.has_previous_rat}
+          on.click={lab.meet_previous_rat()}
+        >
+          <Icon name={icons.undo_2}/>"Previous rat"
+        </button>
         <button class="ghost" aria-busy={lab.is_working} on.click={lab.meet_next_rat()}>
           <Icon name={icons.rat}/>"Another rat"
         </button>

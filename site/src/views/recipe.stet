@@ -17,7 +17,7 @@ live favorite = lab.study.favorites[lineup.chosen]
 live bin: Bin = @picked else (@favorite?.bin() else track.bin_at(track.bridge_middle))
 
 task follow_chosen_cell {
-  restart on lineup.chosen, lab.edition
+  restart on lineup.chosen, lab.edition, lab.arrivals
 
   @picked = none
   if lab.study.favorites.get(lineup.chosen) is some(some(found)) {
