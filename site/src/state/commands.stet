@@ -21,6 +21,7 @@ pub table Shortcut | keys: Str | label: Str {
   cell_above       | "k"       | "Cell above"
   cell_below       | "j"       | "Cell below"
   bracket_view     | "c"       | "Put the cursors round the view"
+  to_cursor        | "g"       | "Pause at the first cursor"
   sound            | "m"       | "Sound on or off"
   help             | "?"       | "Help"
 }
@@ -41,7 +42,7 @@ pub fn press(event: KeyEvent) {
 }
 
 fn obey(shortcut: Shortcut) {
-  claim if shortcut is :zoom_in | :zoom_out | :whole_hour | :earlier | :later | :play {
+  claim if shortcut is :zoom_in | :zoom_out | :whole_hour | :earlier | :later | :play | :to_cursor {
     cursors.place never called
   }
 
@@ -59,6 +60,7 @@ fn obey(shortcut: Shortcut) {
     :cell_above => lineup.choose_next(-1)
     :cell_below => lineup.choose_next(1)
     :bracket_view => visits.bracket_view()
+    :to_cursor => player.pause_at(cursors.time_of(:first))
     :sound => sound.toggle()
     :help => @is_help_open = true
   }

@@ -1,5 +1,6 @@
 // The playhead, which picks the moment that the track shows.
 import ../rules/span { Span, Time, hour }
+import ../rules/viewport { Viewport }
 import ./camera
 import ./lab
 import ./sound
@@ -29,6 +30,15 @@ pub fn seek(time: Time) {
 }
 
 pub fn pause() { @is_playing = false }
+
+// Pauses with the playhead at this time, and centers the view on it if it's out of sight.
+pub fn pause_at(time: Time) {
+  pause()
+  seek(time)
+  if not camera.goal.shows(@playhead) {
+    camera.glide(Viewport.centered(@playhead, camera.goal.length))
+  }
+}
 
 // Playing always starts in sight.
 pub fn toggle() {
