@@ -17,8 +17,8 @@ pub live between = @placement.span
 pub live firings = count_between()
 
 fn count_between() -> Int {
-  claim result
-    == lab.cells.sum(cell => cell.times.count(time => @between.from <= time < @between.to))
+  spec span = old @placement.span
+  claim result == lab.cells.sum(cell => cell.times.count(time => span.from <= time < span.to))
 
   count_firings(lab.cells, @between)
 }
