@@ -40,14 +40,16 @@ pub var arrivals = 0
 pub var wanted_choices: OrderedChoices = @study.choices
 
 pub fn meet_next_rat() {
-  claim before load(rat, _, _) { rat == old @wanted_rat + 1 }
+  claim before load(rat, choices, _) { rat == old @wanted_rat + 1 and choices == Choices {} }
 
   @wanted_rat += 1
   meet_wanted_rat()
 }
 
 pub fn meet_previous_rat() {
-  claim before load(rat, _, _) { rat == old @wanted_rat - 1 and rat >= 1 }
+  claim before load(rat, choices, _) {
+    rat == old @wanted_rat - 1 and rat >= 1 and choices == Choices {}
+  }
 
   if not @has_previous_rat { return }
   @wanted_rat -= 1
@@ -55,8 +57,6 @@ pub fn meet_previous_rat() {
 }
 
 fn meet_wanted_rat() {
-  claim before load(_, choices, _) { choices == Choices {} }
-
   @is_awaiting_rat = true
   load(@wanted_rat, Choices {}, 0ms)
 }
