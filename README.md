@@ -54,12 +54,14 @@ against a slow decoder. (`rules/decoder.stet`)
 
 **The count between the cursors is exact at every zoom.** The page's count is proved to be the number
 of the rat's firings from the first cursor up to, but not including, the second. The compiler checks
-that only the cursors' own controls, the buttons and keys that visit a run or a sweep, and the tour
-move the cursors, and that the plots' gestures, the overview and the zoom buttons never do. The same
-is proved of the keys that zoom and pan. Those checks take it that `cursors.place` is the only code
-that sets the cursors, which isn't checked. That the count is written on the screen is tested, at
-each step of the zoom buttons, at each frame of the other gestures, and at each turn of the wheel with
-Ctrl held. (`state/cursors.stet`, `app.stet`, `rules/train.stet`)
+that only `cursors.place` gives the cursors new times, and that only their own controls, the buttons
+and keys that visit a run or a sweep, and the tour call it. The plots' gestures, the overview and the
+zoom buttons never do, and the same is proved of G and of the keys that zoom and pan. Those checks
+would still let code put back an earlier `Placement`, make one inside that type's own file, or set
+off one of those controls from its own view. So it's also tested that the cursors and the count on
+the screen stay put: at each step of the zoom buttons, at each frame of the other gestures, and at
+zooms under 7% apart, all the way in and out, by the wheel with Ctrl held. (`state/cursors.stet`,
+`state/placement.stet`, `app.stet`, `rules/train.stet`)
 
 These are proved too:
 
@@ -69,15 +71,19 @@ These are proved too:
   sweep is found in a run.
 - The study on show is that of the recording on show, which is that of the rat's number. The key by
   which the plots know to paint again changes whenever any of those does. (`state/experiment.stet`)
-- Choices of runs and cells go only to the rat on show, and a new rat starts with all of both.
-  "Before the gate opened" counts just the runs that were over by then.
+- Choices of runs and cells go only to the rat on show, while no other is on its way. "Another rat"
+  and "Previous rat" ask for no rat but the one after or before the last that was asked for, and with
+  all of both. "Before the gate opened" counts just the runs that were over by then.
+- The condition for the tour's warning holds just when some run isn't in the maps on show, or some
+  cell isn't listened to. That the warning is then drawn is only tested, as are the tour's other
+  words, "Use everything", and where G puts the playhead and the view.
 - A cell's favorite has a direction just when the rat has passed within a bin of it both ways.
 - Every order of the lanes has each cell once, "By place" goes from east to west, and the view stays
   inside the hour.
 - Inventing an hour never panics, and nor does analyzing one, which also always ends. That's for up
   to forty cells with up to 3,600,000 firings each, which the invented ones are proved to keep to.
-  In the rest of the page's own code, no index, sum or range can fail, but for two counters that go
-  up by one: of the rats, and of a canvas's resizes.
+  In the rest of the page's own code, no index, sum or range can fail, but for three counters that go
+  up by one: of the rats, of their arrivals, and of a canvas's resizes.
 
 The proofs stop at Stet's widgets and the browser, which could still panic, and they suppose that
 memory doesn't run out. Those about the page's state rest on Stet's experimental model of a page.
@@ -87,9 +93,10 @@ favorite places and directions are right, and that at least 85% of the replays a
 with at most 2% of the sweeps being false or of the wrong kind. Those two figures are for the first
 three rats, with all their runs and cells. A few later rats have slightly more wrong, and with less to
 go on far fewer are found. Finding the bursts and the average miss are only tested, against slow
-versions. So is that the page ends up with the rat and the choices that were last asked for. All
-that's drawn is only tested, by page tests that read back figures, shapes and pixels.
-`test/sound.py` records the sound, and checks its pitch, its loudness and that it can be turned off.
+versions. So is that the page ends up with the rat and the choices that were last asked for, and that
+a rat starts afresh. All that's drawn is only tested, by page tests that read back figures, shapes
+and pixels. `test/sound.py` records the sound, and checks its pitch, its loudness and that it can be
+turned off.
 
 ## What the brief left open
 
