@@ -25,6 +25,9 @@ one has been tried only in Chromium.
   playhead at the first, and centers the view on that moment if it's off the screen.
 - Further down, see how a map is worked out, give the decoder fewer runs or cells, and browse the
   cells, runs and sweeps. "How it works" has the method and the keys.
+- Have the decoder ignore a cell by "Ignore" on its card, the key I or its "Heard" box in the
+  notebook. Or choose a stretch of the track and press "Ignore its cells". "Average miss along the
+  track" and the two lines under it show where the reading then fails.
 
 ## The rules, and how they're checked
 
@@ -112,7 +115,19 @@ turned off.
   ends of a line that's fitted through them.
 - Where the rat has only gone one way, a cell's direction is unknown, and a reading has no vote on
   whether its sweep is forward or reverse. With no votes, or a tie, a sweep is "forward or reverse".
-- Listening to fewer cells affects only the decoder. Bursts are still found from all forty.
+- Each cell is heard or ignored, and only the decoder ignores one. Its firings, map, favorite, lane
+  order and sound stay, and it still counts between the cursors and in finding bursts. Its lane is
+  dimmed and has a cross in the margin, and its lamp is hollow and never lights.
+- "Cells to listen to" shows how many are heard, and moving it to N hears just the first N. The three
+  presets and "Use everything" hear them all. The controls change at once, and the lanes, lamps and
+  figures follow together when the new readings are ready.
+- The stretch includes its west end but not its east, so it's empty if they meet. "Ignore its cells"
+  adds those whose favorite place in the maps on show is in it, and is disabled if there are none to
+  add. Moving the stretch or the runs changes nothing about which cells are heard.
+- Each step of every run, in the maps or not, belongs to the 5 cm where the rat truly was at its
+  middle. A bar or a line gives the average miss of its steps that were read, and a line's percent is
+  of its steps' time, rounded down. A place with no step is hatched. A place or a run whose steps all
+  went unread has a dashed mark of the chart's full height.
 - If places tie for a cell's favorite, an eastward one comes first, and then the westmost. A cell with
   no favorite is silent unless it's spotlit.
 - Going to a run or a sweep moves the cursors to its ends, and so do most stops of the tour, even if
@@ -124,8 +139,9 @@ turned off.
   cell" says so if the chosen cell has no favorite.
 - The rats are the same for everyone and come in the same order, so a class can compare answers. No
   two have one name, so the ninth is Askeladd 2. "Another rat" and "Previous rat" count from the rat
-  that was last asked for, and the one that they end on starts afresh, even if it was on show. The
-  choices of runs and cells, and "Use everything", are disabled while a rat is on its way.
+  that was last asked for, and the one that they end on starts afresh, even if it was on show, with
+  all cells heard and the stretch at 100 to 200 cm. The choices of runs, cells and stretch, and "Use
+  everything", are disabled while a rat is on its way, and I does nothing.
 - Nothing is saved, and the page is always dark.
 
 ## The code
