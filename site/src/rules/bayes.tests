@@ -3,22 +3,22 @@ import ./maps { Maps }
 import ./span { Span }
 import ./train { Train }
 
-// The bin that the cells name in one step, if they name any.
-pub fn bin_by_hand(maps: Maps, cells: [Train], step: Span) -> Int? {
-  counts = cells.map(cell => cell.count(step))
+// The bin that the `heard` cells name in one step, if they name any.
+pub fn bin_by_hand(maps: Maps, cells: [Train], heard: [Int], step: Span) -> Int? {
+  counts = heard.map(cell => cells[cell].count(step))
   if counts.sum() == 0 { return none }
 
   var by_spot = List<F64>(), by_bin = List.filled(60, 0.0)
   for spot in 0..120 {
     if maps.time[spot] == 0 { continue }
-    rates = List.filled_by(cells.size, cell => {
+    rates = heard.map(cell => {
       0.2 + 1000.0 * F64(maps.firings[cell][spot]) / F64(maps.time[spot])
     })
 
     total = rates.sum()
     var likelihood = 1.0
-    for cell, count in counts {
-      for _ in 0..count { likelihood *= rates[cell] / total }
+    for i, count in counts {
+      for _ in 0..count { likelihood *= rates[i] / total }
     }
 
     by_spot.push(likelihood)

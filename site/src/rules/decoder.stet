@@ -3,8 +3,9 @@
 // The question that's asked of each spot is: if the rat were there, how likely is it that these
 // cells, and not others, would be the ones to fire? How fast they all fire doesn't come into it, so
 // the same maps serve for a run, a quiet rest and a burst that's many times livelier than either.
+import ./hearing { Hearing }
 import ./maps { Maps }
-import ./recording { Recording }
+import ./recording { CellIndex, Recording }
 import ./span { Span, Time }
 import ./track { Bin, Place, Route, Spot, bin_count, bin_of, middle_of }
 import ./train { Train, most_cells, most_firings }
@@ -51,39 +52,41 @@ pub proof fn readings_fit(readings: [Reading], end: Time) {
   if readings.last() is some(last) { readings_fit(readings[..readings.size - 1], last.span.from) }
 }
 
-// The rat is looked for only in `spots`. For each cell that's listened to, `evidence` says how much
+// The rat is looked for only in `spots`. For each of the `heard` cells, `evidence` says how much
 // one of its firings counts toward each of those.
 pub type Decoder {
   pub readonly maps: Maps,
-  cell_count: Size,
+  heard: List<CellIndex>,
   spots: List<Spot>,
   evidence: List<List<F64>>,
 }
   claim @spots == @maps.visited_spots()
-  claim identical(@evidence, weigh(@maps, @cell_count))
-  claim @evidence.size == min(@cell_count, @maps.firings.size)
+  claim @heard.size <= most_cells and every cell in @heard { cell < @maps.firings.size }
+  claim identical(@evidence, weigh(@maps, @heard))
+  claim @evidence.size == @heard.size
   claim every weights in @evidence { weights.size == @spots.size }
 
-// A decoder that listens to the first `cell_count` cells.
-pub fn Decoder.new(take maps: Maps, cell_count: Size) -> Decoder {
-  claim identical(result.maps, maps) and result.cell_count == cell_count
+pub fn Decoder.new(take maps: Maps, hearing: Hearing) -> Decoder {
+  claim identical(result.maps, maps) and result.heard == hearing.cells(maps.firings.size)
 
-  Decoder { spots: maps.visited_spots(), evidence: weigh(maps, cell_count), maps, cell_count }
+  heard = hearing.cells(maps.firings.size)
+  Decoder { spots: maps.visited_spots(), evidence: weigh(maps, heard), maps, heard }
 }
 
-// The evidence is the logarithm of the cell's share of all the firing at the spot.
-fn weigh(maps: Maps, cell_count: Size) -> List<List<F64>> {
-  claim result.size == min(cell_count, maps.firings.size)
+// The evidence is the logarithm of the cell's share of all the firing that's heard at the spot.
+fn weigh(maps: Maps, heard: [CellIndex]) -> List<List<F64>> {
+  proved require every cell in heard { cell < maps.firings.size }
+  claim result.size == heard.size
   claim every weights in result { weights.size == maps.visited_spots().size }
 
-  var evidence = List.filled(min(cell_count, maps.firings.size), List<F64>())
+  var evidence = List.filled(heard.size, List<F64>())
   for spot in maps.visited_spots() {
-    rates = List.filled_by(evidence.size, cell => {
+    rates = heard.map(cell => {
       stray_rate + (maps.rate(cell, spot) else panic("a visited spot has a rate"))
     })
 
     total = rates.sum()
-    for cell, rate in rates { evidence[cell].push((rate / total).ln()) }
+    for i, rate in rates { evidence[i].push((rate / total).ln()) }
   }
 
   evidence
@@ -119,18 +122,18 @@ pub fn Decoder.read(
 // A step is read just when the firings favor a visited bin, and that's the bin that's named.
 fn Decoder.read_piece(self, cells: [Train], span: Span) -> Reading? {
   proved require cells.size == @maps.firings.size
-  spec heard = @listen(cells, span)
+  spec fired = @listen(cells, span)
   claim every spot in @spots {
-    if @favors(heard, bin_of(spot)) {
+    if @favors(fired, bin_of(spot)) {
       result is some(reading) and bin_of(reading.best) == bin_of(spot)
     }
   }
 
   claim if result is some(reading) {
     reading.span == span
-      and reading.firings == heard.sum()
+      and reading.firings == fired.sum()
       and @spots.has(reading.best)
-      and @favors(heard, bin_of(reading.best))
+      and @favors(fired, bin_of(reading.best))
   }
 
   counts = @listen(cells, span)
@@ -182,15 +185,15 @@ spec fn Decoder.favors(self, counts: [Count], bin: Bin) -> Bool {
     and every other, chance in chances { other == bin or is_likelier(chances[bin], chance) }
 }
 
-// How many times each cell that's listened to fired in the span.
+// How many times each cell that's heard fired in the span.
 fn Decoder.listen(self, cells: [Train], span: Span) -> List<Count> {
   proved require cells.size == @maps.firings.size
-  claim result.size == min(@cell_count, @maps.firings.size)
-  claim every cell, count in result {
-    count == cells[cell].times.count(time => span.from <= time < span.to)
+  claim result.size == @heard.size
+  claim every i, count in result {
+    count == cells[@heard[i]].times.count(time => span.from <= time < span.to)
   }
 
-  List.filled_by(@evidence.size, cell => cells[cell].count(span))
+  @heard.map(cell => cells[cell].count(span))
 }
 
 fn all_tie(odds: [F64]) -> Bool {
@@ -241,7 +244,7 @@ fn Decoder.odds_given(self, counts: [Count]) -> List<F64> {
 pub fn read_left_out(
   recording: Recording,
   maps: Maps,
-  cell_count: Size,
+  hearing: Hearing,
   span: Span,
   step: Time,
 ) -> List<Reading> {
@@ -249,11 +252,11 @@ pub fn read_left_out(
   spec others = Maps(recording, maps.runs.filter(run => not run.span.overlaps(span)))
   claim identical(
     result,
-    Decoder(others, cell_count).read(recording.cells, span, step, recording.route),
+    Decoder(others, hearing).read(recording.cells, span, step, recording.route),
   )
   claim are_in_order(result) and every reading in result { span.holds(reading.span) }
   claim every reading in result { maps.time[reading.best] > 0 }
 
-  Decoder(maps.without(recording, span), cell_count)
+  Decoder(maps.without(recording, span), hearing)
     .read(recording.cells, span, step, proof_only(recording.route))
 }

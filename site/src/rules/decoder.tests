@@ -1,6 +1,7 @@
 import ./bayes { bin_by_hand }
+import ./hearing { all_cells }
 import ./runs { Run }
-import ./samples { route_through, run_of, small_recording, small_runs }
+import ./samples { only, route_through, run_of, small_recording, small_runs }
 import ./track { Heading }
 
 // Only this module can make a Reading, so other tests get theirs here.
@@ -15,7 +16,7 @@ fn Decoder.read_from(self, recording: Recording, span: Span, step: Time) -> List
 
 fn read_run(recording: Recording, number: Size) -> List<Reading> {
   runs = small_runs()
-  read_left_out(recording, Maps(recording, runs), 3, runs[number].span, 200)
+  read_left_out(recording, Maps(recording, runs), all_cells, runs[number].span, 200)
 }
 
 test "the chances are those that Bayes' rule gives by hand" {
@@ -55,7 +56,7 @@ test "a run's readings are the same wherever the rat really was in it" (bin: tra
 test "a run can't be read if there's no other" {
   (recording, run) = (small_recording(), small_runs()[0])
   maps = Maps(recording, [run])
-  expect read_left_out(recording, maps, 3, run.span, 200).is_empty()
+  expect read_left_out(recording, maps, all_cells, run.span, 200).is_empty()
 
   // If the run's time stayed in without its firings, every spot would tie, and hide the leak.
   expect maps.without(recording, run.span).visited_spots().is_empty()
@@ -65,23 +66,24 @@ test "a step with no firings has no reading, and a cell that isn't listened to a
   var recording = small_recording()
   maps = Maps(recording, small_runs())
   rest = Span { from: 1410, to: 1630 }
-  expect Decoder(maps, 3)
+  expect Decoder(maps, all_cells)
       .read_from(recording, rest, 50)
       .map(reading => (reading.span.from, reading.firings))
     == [(1460, 2), (1560, 1)]
 
   // Without the third cell, bins 2 and 3 tie, unless the second cell fires too.
-  expect Decoder(maps, 2).read_from(recording, rest, 50).is_empty()
+  expect Decoder(maps, only([0, 1])).read_from(recording, rest, 50).is_empty()
   recording.cells[1] = Train(recording.cells[1].times + [1500, 1600])
-  expect Decoder(maps, 2).read_from(recording, rest, 50).map(reading => reading.firings) == [2, 2]
+  expect Decoder(maps, only([0, 1])).read_from(recording, rest, 50).map(reading => reading.firings)
+    == [2, 2]
 }
 
 test "a flood of firings still gives chances that add up to 1" {
   var recording = small_recording()
   recording.cells[1] = Train(recording.cells[1].times + List.filled(5000, 1300))
   rest = Span { from: 1200, to: 1400 }
-  [reading] =
-    Decoder(Maps(recording, small_runs()), 3).read_from(recording, rest, 200) else panic("one step")
+  [reading] = Decoder(Maps(recording, small_runs()), all_cells).read_from(recording, rest, 200)
+    else panic("one step")
   expect reading.chances.sum().is_near(1.0, 1e-9)
 }
 
@@ -103,7 +105,7 @@ type Visits = List<Visit> where it.size <= 6
 
 test "a step is read just when the cells favor one bin, and that's the bin that's named" (
   visits: Visits,
-  heard: Firings,
+  in_step: Firings,
 ) {
   // Each visit is a run of 100 ms, and the step comes after them all.
   route = route_through(visits.map(visit => (Int(visit.bin), 100)) + [(0, 100)])
@@ -111,7 +113,7 @@ test "a step is read just when the cells favor one bin, and that's the bin that'
   step = Span { from: 100 * visits.size, to: 100 * visits.size + 100 }
 
   var times = List.filled(3, List<Time>())
-  for i, firings in visits.map(visit => visit.firings) + [heard] {
+  for i, firings in visits.map(visit => visit.firings) + [in_step] {
     for cell, count in [firings.first, firings.second, firings.third] {
       times[cell].grow_by(count, 100 * i)
     }
@@ -119,10 +121,11 @@ test "a step is read just when the cells favor one bin, and that's the bin that'
 
   recording = Recording { route, cells: times.map(cell => Train(cell)) }
   maps = Maps(recording, runs)
-  for cell_count in 1..=3 {
-    reading = Decoder(maps, cell_count).read_from(recording, step, 100).first()
+  every_choice: List<List<Int>> = [[], [0], [1], [2], [0, 1], [0, 2], [1, 2], [0, 1, 2]]
+  for heard in every_choice {
+    reading = Decoder(maps, only(heard)).read_from(recording, step, 100).first()
     expect reading.map(found => Int(bin_of(found.best)))
-      == bin_by_hand(maps, recording.cells[..cell_count], step)
+      == bin_by_hand(maps, recording.cells, heard, step)
   }
 }
 
@@ -131,5 +134,5 @@ test "one cell doesn't name the only bin that was visited both ways, or the only
   runs =
     each<List<Run>>([run_of(0, 1200, :east), run_of(2000, 2200, :west)], [run_of(0, 200, :east)])
   rest = Span { from: 1400, to: 1600 }
-  expect Decoder(Maps(recording, runs), 1).read_from(recording, rest, 200).is_empty()
+  expect Decoder(Maps(recording, runs), only([0])).read_from(recording, rest, 200).is_empty()
 }

@@ -1,5 +1,6 @@
 // A recording that's small enough to work out by hand.
-import ./recording { Recording }
+import ./hearing { Hearing, all_cells }
+import ./recording { CellIndex, Recording }
 import ./runs { Run }
 import ./span { Span }
 import ./track { Heading, Place, Route, frame_length, middle_of }
@@ -36,4 +37,11 @@ pub fn small_recording() -> Recording {
 
 pub fn small_runs() -> List<Run> {
   [run_of(0, 1200, :east), run_of(2000, 2600, :west), run_of(3000, 3800, :east)]
+}
+
+// Hears just these cells, which are counted from 0.
+pub fn only(cells: [Int]) -> Hearing {
+  all_cells.ignoring(
+    List<CellIndex>.filled_by(40, cell => cell).filter(cell => not cells.has(cell))
+  )
 }

@@ -4,6 +4,7 @@ must not panic
 import ./bursts { Stretch, divide_rest }
 import ./decoder { Decoder, Reading, read_left_out, readings_fit }
 import ./favorites { Favorite, find_favorite }
+import ./hearing { Hearing, all_cells }
 import ./maps { Maps }
 import ./recording { Recording }
 import ./runs { Run, find_runs, rests_around }
@@ -17,16 +18,15 @@ pub const quiet_step = 500
 pub const burst_step = 20
 
 // The maps are built from the runs numbered `first_run` to `last_run`, counting from 1, and the
-// decoder listens to the first `cell_count` cells. Unless they're given, it uses all that there
-// are.
-pub data Choices { first_run: Int = 1, last_run: Int = all, cell_count: Size = all }
+// decoder listens to the cells in `hearing`. Unless they're given, it uses all that there are.
+pub data Choices { first_run: Int = 1, last_run: Int = all, hearing: Hearing = all_cells }
 
 const all = 1_000_000
 
 // Choices that were made for one rat may ask for more runs than the next one has.
-fn Choices.fitted(self, run_count: Size, cell_count: Size) -> Choices {
+fn Choices.fitted(self, run_count: Size) -> Choices {
   claim 0 <= result.first_run <= result.last_run <= run_count
-  claim result.cell_count == min(@cell_count, cell_count)
+  claim result.hearing == @hearing
 
   // If any run that was asked for is there, the runs are just those.
   claim if @first_run <= min(@last_run, run_count) {
@@ -36,11 +36,7 @@ fn Choices.fitted(self, run_count: Size, cell_count: Size) -> Choices {
   }
 
   last_run = @last_run.clamp(0, run_count)
-  Choices {
-    first_run: @first_run.clamp(0, last_run),
-    last_run,
-    cell_count: min(@cell_count, cell_count),
-  }
+  Choices { ..self, first_run: @first_run.clamp(0, last_run), last_run }
 }
 
 pub fn Choices.has_run(self, number: Int) -> Bool { @first_run <= number <= @last_run }
@@ -76,16 +72,16 @@ spec fn are_visited(readings: [Reading], maps: Maps) -> Bool {
 // The study is of this recording, and keeps the rules.
 pub spec fn Study.is_of(self, recording: Recording) -> Bool {
   runs = find_runs(recording.route)
-  cell_count = @choices.cell_count
+  hearing = @choices.hearing
   @reports.size == runs.size
     and (every i, run in runs { @reports[i].run == run })
     and @rests == rests_around(runs)
     and @has_chosen_maps(recording, runs)
     and (every run in runs {
-      is_read_left_out(@readings, recording, @maps, cell_count, run.span)
+      is_read_left_out(@readings, recording, @maps, hearing, run.span)
     })
     and every rest in @rests {
-      is_read_in_stretches(@readings, recording, Decoder(@maps, cell_count), rest)
+      is_read_in_stretches(@readings, recording, Decoder(@maps, hearing), rest)
     }
 }
 
@@ -104,14 +100,11 @@ spec fn is_read_left_out(
   readings: [Reading],
   recording: Recording,
   maps: Maps,
-  cell_count: Size,
+  hearing: Hearing,
   run: Span,
 ) -> Bool {
   maps.agree_with(recording)
-    and identical(
-      touching(readings, run),
-      read_left_out(recording, maps, cell_count, run, run_step),
-    )
+    and identical(touching(readings, run), read_left_out(recording, maps, hearing, run, run_step))
 }
 
 spec fn is_read_in_stretches(
@@ -146,10 +139,10 @@ spec fn touching(readings: [Reading], span: Span) -> [Reading] {
 pub fn Study.new(recording: Recording, asked: Choices) -> Study {
   claim terminates
   claim result.is_of(recording)
-  claim result.choices == asked.fitted(result.reports.size, recording.cells.size)
+  claim result.choices == asked.fitted(result.reports.size)
 
   runs = find_runs(recording.route)
-  analyze(recording, runs, asked.fitted(runs.size, recording.cells.size))
+  analyze(recording, runs, asked.fitted(runs.size))
 }
 
 fn analyze(recording: Recording, runs: [Run], choices: Choices) -> Study {
@@ -162,7 +155,7 @@ fn analyze(recording: Recording, runs: [Run], choices: Choices) -> Study {
   favorites = List.filled_by(recording.cells.size, cell => find_favorite(maps, cell))
 
   // No rest is part of any map, so one decoder does for them all.
-  reader = Decoder(maps, choices.cell_count)
+  reader = Decoder(maps, choices.hearing)
   var found = Findings {}
   for i, rest in rests {
     // All that's been read lies before this rest, so nothing that's added later can touch it.
@@ -174,7 +167,7 @@ fn analyze(recording: Recording, runs: [Run], choices: Choices) -> Study {
     invariant found.reports.size == min(i, runs.size)
     invariant every done, report in found.reports { report.run == runs[done] }
     invariant every done in 0..min(i, runs.size) {
-      is_read_left_out(found.readings, recording, maps, choices.cell_count, runs[done].span)
+      is_read_left_out(found.readings, recording, maps, choices.hearing, runs[done].span)
     }
 
     invariant every done in 0..i {
@@ -182,7 +175,7 @@ fn analyze(recording: Recording, runs: [Run], choices: Choices) -> Study {
     }
 
     found.read_rest(recording, reader, rest)
-    if runs.get(i) is some(run) { found.read_run(recording, maps, choices.cell_count, run) }
+    if runs.get(i) is some(run) { found.read_run(recording, maps, choices.hearing, run) }
   }
 
   proof readings_fit(found.readings, hour)
@@ -199,16 +192,16 @@ type Findings {
 }
   claim @errors.size <= @readings.size
 
-fn Findings.read_run(edit self, recording: Recording, maps: Maps, cell_count: Size, run: Run) {
+fn Findings.read_run(edit self, recording: Recording, maps: Maps, hearing: Hearing, run: Run) {
   proved require maps.agree_with(recording) and end_by(@readings, run.span.from)
   claim end_by(@readings, run.span.to) and agree_before(@readings, old @readings, run.span.from)
-  claim is_read_left_out(@readings, recording, maps, cell_count, run.span)
+  claim is_read_left_out(@readings, recording, maps, hearing, run.span)
   claim if are_visited(old @readings, maps) { are_visited(@readings, maps) }
   claim @reports.size == (old @reports).size + 1 and @reports[@reports.size - 1].run == run
   claim every i, report in old @reports { @reports[i] == report }
   claim identical(@sweeps, old @sweeps)
 
-  readings = read_left_out(recording, maps, cell_count, run.span, run_step)
+  readings = read_left_out(recording, maps, hearing, run.span, run_step)
   proof readings_fit(readings, hour)
   errors = readings.map(reading => error_of(reading, recording.route))
   time_read = readings.sum(reading => Int(reading.span.length()))

@@ -1,6 +1,7 @@
 import ../invent/ripples { Ripple }
 import ../invent/session { invent_session }
 import ./bayes { bin_by_hand }
+import ./samples { only }
 import ./train { Train }
 import ./words
 
@@ -24,7 +25,7 @@ test "runs are read to within a bin, and worse with few cells" {
   expect usual_error <= 50 and study.percent_read() >= 95
   expect study.reports.all(report => report.error is some(error) and error <= 150)
 
-  few = Study(recording, Choices { cell_count: 5 })
+  few = Study(recording, Choices { hearing: Hearing.first(5) })
   expect few.error is some(error) and error > 2 * usual_error
   expect few.percent_read() < study.percent_read()
 }
@@ -121,13 +122,13 @@ test "looking up readings agrees with going through them all" {
 
 test "choices that ask for runs past the end get the last run" {
   study = Study(invent_session(2).recording, Choices { first_run: 200, last_run: 206 })
-  expect study.choices == Choices { first_run: 184, last_run: 184, cell_count: 40 }
+  expect study.choices == Choices { first_run: 184, last_run: 184, hearing: all_cells }
   expect study.maps.runs == [study.reports[183].run]
 }
 
 // The first and last of ten runs that the maps are built from. Run 0 means that there's none.
 fn fitted_runs(first_run: Int, last_run: Int) -> (Int, Int) {
-  fitted = Choices { first_run, last_run }.fitted(10, 40)
+  fitted = Choices { first_run, last_run }.fitted(10)
   (fitted.first_run, fitted.last_run)
 }
 
@@ -139,7 +140,7 @@ test fitted_runs {
 }
 
 test "one cell alone never gives a reading" {
-  study = Study(invent_session(each(1..=6)).recording, Choices { cell_count: 1 })
+  study = Study(invent_session(each(1..=6)).recording, Choices { hearing: Hearing.first(1) })
   expect study.readings.size == 0 and study.sweeps.is_empty()
   expect study.error is none and study.percent_read() == 0
   expect study.reports.all(report => report.error is none and report.time_read == 0)
@@ -152,11 +153,11 @@ fn figures(rat: Int, choices: Choices) -> (Int, Text?, Int) {
 }
 
 test figures {
-  1, Choices { cell_count: 2 }              => (6113, "74 cm", 73)
-  3, Choices { last_run: 1, cell_count: 2 } => (980, "27 cm", 7)
-  3, Choices { cell_count: 2 }              => (2234, "32 cm", 19)
-  1, Choices { last_run: 1 }                => (13_032, "29 cm", 99)
-  1, Choices {}                             => (13_351, "3 cm", 100)
+  1, Choices { hearing: Hearing.first(2) }              => (6113, "74 cm", 73)
+  3, Choices { last_run: 1, hearing: Hearing.first(2) } => (980, "27 cm", 7)
+  3, Choices { hearing: Hearing.first(2) }              => (2234, "32 cm", 19)
+  1, Choices { last_run: 1 }                            => (13_032, "29 cm", 99)
+  1, Choices {}                                         => (13_351, "3 cm", 100)
 }
 
 test "with all the cells and many runs, ties cost no readings and no sweeps" {
@@ -170,10 +171,19 @@ test "with all the cells and many runs, ties cost no readings and no sweeps" {
   expect Study(recording, Choices {}).sweeps.size == 191
 }
 
+fn first(count: Int) -> List<Int> { List.filled_by(count, cell => cell) }
+
 test "every step of the runs, the rests and the bursts is read as it is by hand" {
   set_time_limit(120s)
   recording = invent_session(3).recording
-  (last_run, cell_count) = each((1, 2), (1, 40), (2, 3), (2, 40), (4, 2))
+  (last_run, heard) = each<(Int, List<Int>)>(
+    (1, first(2)),
+    (1, first(40)),
+    (2, first(3)),
+    (2, first(40)),
+    (4, first(2)),
+    (3, [1, 8, 22, 39]),
+  )
   runs = find_runs(recording.route)
 
   // Each stretch of the hour, and the length of its steps.
@@ -184,12 +194,37 @@ test "every step of the runs, the rests and the bursts is read as it is by hand"
     }
   }
 
-  study = Study(recording, Choices { last_run, cell_count })
+  study = Study(recording, Choices { last_run, hearing: only(heard) })
   for (stretch, length) in stretches {
     maps = Maps(recording, runs[..last_run].filter(run => run.span != stretch))
     for step in stretch.pieces(length) {
       expect study.reading_at(step.from).map(reading => Int(track.bin_of(reading.best)))
-        == bin_by_hand(maps, recording.cells[..cell_count], step)
+        == bin_by_hand(maps, recording.cells, heard, step)
     }
   }
+}
+
+test "with no cell heard nothing is read, and the maps and favorites are as ever" {
+  recording = invent_session(1).recording
+  usual = Study(recording, Choices {})
+  study = Study(recording, Choices { hearing: Hearing.first(0) })
+  expect study.readings.is_empty() and study.sweeps.is_empty() and study.error is none
+  expect study.maps == usual.maps and study.favorites == usual.favorites
+}
+
+test "an ignored cell still helps to find bursts, but changes no reading of a run" {
+  recording = invent_session(1).recording
+  choices = Choices { hearing: all_cells.ignoring([0, 6, 22]) }
+  var other = copy recording
+  other.cells[0] = Train([])
+  other.cells.swap(6, 22)
+  (study, other_study) = (Study(recording, choices), Study(other, choices))
+  for report in study.reports {
+    expect report.error is not none
+    expect study.readings_in(report.run.span) == other_study.readings_in(report.run.span)
+  }
+
+  // A burst is read in shorter steps.
+  expect study.readings.map(reading => reading.span)
+    != other_study.readings.map(reading => reading.span)
 }

@@ -1,7 +1,7 @@
 // A rat, its hour and the study of that hour. They're one value, so the page can never show the
 // study of one recording beside another, however its loads overlap.
 import ../invent/session { invent_session }
-import ../rules/recording { Recording }
+import ../rules/recording { CellIndex, Recording }
 import ../rules/runs { find_runs }
 import ../rules/study { Choices, Study }
 import ../rules/track { Route }
@@ -38,12 +38,13 @@ fn recording_of(rat: Size) -> FullRecording {
 // Whether every run of the hour is in the maps, and the decoder listens to every cell.
 pub fn Experiment.uses_everything(self) -> Bool {
   spec has_all_runs = every run in find_runs(@recording.route) { @study.maps.runs.has(run) }
-  claim result == (has_all_runs and @study.choices.cell_count >= @recording.cells.size)
+  spec has_all_cells = every cell: CellIndex { @study.choices.hearing.has(cell) }
+  claim result == (has_all_runs and has_all_cells)
 
   choices = @study.choices
   choices.first_run <= 1
     and choices.last_run >= @study.reports.size
-    and choices.cell_count >= most_cells
+    and choices.hearing.has_all()
 }
 
 // This changes whenever the experiment does, and is much quicker to compare.

@@ -1,5 +1,6 @@
 // The rat that's being studied, and what has been worked out about it.
 import worker
+import ../rules/hearing { Hearing }
 import ../rules/study { Choices }
 import ../rules/train { Train, most_cells }
 import ../rules/words
@@ -36,8 +37,11 @@ pub var is_awaiting_rat = false
 // How many times a rat has arrived. Whatever starts afresh with each rat follows this.
 pub var arrivals = 0
 
-// The choices that were last asked for, which the sliders show. They're for the rat on show.
+// The choices that were last asked for, which the controls show. They're for the rat on show.
 pub var wanted_choices: OrderedChoices = @study.choices
+
+// Each press starts from this, and not from the study, so that quick presses all count.
+pub live wanted_hearing = @wanted_choices.hearing
 
 pub fn meet_next_rat() {
   claim before load(rat, choices, _) { rat == old @wanted_rat + 1 and choices == Choices {} }
@@ -73,10 +77,12 @@ pub fn choose(choices: OrderedChoices) {
 
 // Chooses the runs up to this one, and all the cells.
 pub fn choose_first(last_run: Size) {
-  choose(Choices { first_run: min(1, last_run), last_run, cell_count: @cells.size })
+  choose(Choices { first_run: min(1, last_run), last_run })
 }
 
 pub fn choose_everything() { choose_first(@study.reports.size) }
+
+pub fn hear(hearing: Hearing) { choose(Choices { ..@wanted_choices, hearing }) }
 
 // The work takes about half a second, so it goes to a worker if the browser can start one.
 action load(rat: Size, choices: Choices, delay: Duration) {

@@ -106,5 +106,5 @@ view Lamps() {
 
 fn has_fired(cell: CellIndex) -> Bool {
   reading = player.reading else return false
-  cell < lab.study.choices.cell_count and lab.cells[cell].count(reading.span) > 0
+  lab.study.choices.hearing.has(cell) and lab.cells[cell].count(reading.span) > 0
 }

@@ -1,6 +1,7 @@
 // How well the decoder does, and controls that give it less to go on.
 import colors { rgb }
 import widgets/range_slider { Range }
+import ../rules/hearing { Hearing }
 import ../rules/highlights { runs_before_gate }
 import ../rules/study { Choices }
 import ../rules/words
@@ -10,19 +11,18 @@ import ./bars { Bars }
 
 pub view Trial() {
   var runs = wanted_runs()
-  var cell_count: Size = lab.wanted_choices.cell_count
+  live cell_count = lab.wanted_hearing.count()
 
   task follow_choices {
     restart on lab.wanted_choices
 
     @runs = wanted_runs()
-    @cell_count = lab.wanted_choices.cell_count
   }
 
   task apply {
-    restart on @runs, @cell_count
+    restart on @runs
 
-    lab.choose(Choices { first_run: @runs.low, last_run: @runs.high, cell_count: @cell_count })
+    lab.choose(Choices { ..lab.wanted_choices, first_run: @runs.low, last_run: @runs.high })
   }
 
   <section class="panel trial" aria-labelledby="trial-title">
@@ -55,12 +55,13 @@ pub view Trial() {
         <input
           type="range"
           aria-label="Cells to listen to"
-          min="1"
+          min="0"
           max={lab.cells.size}
-          value={edit @cell_count}
+          value={@cell_count}
+          on.input={lab.hear(Hearing.first(value))}
         />
       </div>
-      if @cell_count == 1 {
+      if @cell_count < 2 {
         <p role="status">
           "The decoder compares cells with one another, so it needs at least two."
         </p>

@@ -26,7 +26,7 @@ test "the score follows the sliders, and only their last setting counts" {
   tab.type("Cells to listen to", "6")
   tab.type("First run", "100")
   settle()
-  study = Study(recording, Choices { first_run: 100, cell_count: 6 })
+  study = Study(recording, Choices { first_run: 100, hearing: Hearing.first(6) })
   expect score(tab) == score_of(study)
   errors = study.reports.map(report => F64(report.error else 0))
   expect tab.attribute(css(".misses .bar[x='7']"), "height")?.to_float()
@@ -125,7 +125,7 @@ test "after requests that overlap, the last rat is shown with its own study and 
   recording = invent_session(4).recording
   expect tab.has_text(css(".masthead"), "Tussi") and tab.value("Cells to listen to") == "6"
   expect tab.value("Last run") == "197"
-  expect score(tab) == score_of(Study(recording, Choices { cell_count: 6 }))
+  expect score(tab) == score_of(Study(recording, Choices { hearing: Hearing.first(6) }))
 
   tab.click("Whole hour")
   tab.click("Put the cursors round the view")
@@ -180,13 +180,16 @@ test "two cells say nothing where many bins tie" {
   expect score(tab)[..2] == ["27 cm", "7%"]
 }
 
-test "the page says that it needs two cells, but only while it has one" {
+test "the page says that it needs two cells, but only while it has one or none" {
   set_time_limit(120s)
   tab = open_page()
   expect not tab.is_visible(too_few_cells)
-  tab.type("Cells to listen to", "1")
-  settle()
-  expect tab.has_text(css(".trial"), too_few_cells) and score(tab) == ["none", "0%", "0"]
+  for (cells, words) in [("1", "Listening to 1 cell"), ("0", "Listening to 0 cells")] {
+    tab.type("Cells to listen to", cells)
+    settle()
+    expect tab.has_text(css(".trial"), too_few_cells) and score(tab) == ["none", "0%", "0"]
+    expect tab.is_visible(words)
+  }
 
   tab.type("Cells to listen to", "2")
   settle()
