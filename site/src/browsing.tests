@@ -3,6 +3,8 @@ import colors { Color }
 import test_tabs { BrowserTab, TestColor, css, open_tab, wait }
 import ./invent/session { Session, invent_session }
 import ./rules/span { Span }
+import ./rules/study { Study }
+import ./rules/words
 
 pub fn open_page() -> BrowserTab {
   tab = open_tab("/")
@@ -105,3 +107,12 @@ pub fn chosen_cell(tab: BrowserTab) -> Int {
 
 // The average miss, the share of running time that's read, and the number of sweeps.
 pub fn score(tab: BrowserTab) -> List<Text> { tab.texts(css(".score dd")) }
+
+// The score that the page should show for a study.
+pub fn score_of(study: Study) -> List<Text> {
+  error = study.error else panic("some run is read")
+  [words.centimeters(error), "{study.percent_read()}%", "{study.sweeps.size}"]
+}
+
+// Whether the tour says that some runs or cells are left out.
+pub fn warns(tab: BrowserTab) -> Bool { tab.has_text(css(".caption"), "You're using fewer") }

@@ -35,6 +35,15 @@ pub fn Hearing.cells(self, cell_count: Size) -> List<CellIndex> {
 
 pub fn Hearing.count(self) -> Size { @cells(most_cells).size }
 
+// Hears the cell if it was ignored, and ignores it if it was heard.
+pub fn Hearing.toggled(self, changed: CellIndex) -> Hearing {
+  claim every cell: CellIndex { (result.has(cell) != @has(cell)) == (cell == changed) }
+
+  var next = self
+  next.is_heard[changed] = not @has(changed)
+  next
+}
+
 pub fn Hearing.ignoring(self, cells: [CellIndex]) -> Hearing {
   claim every cell: CellIndex { result.has(cell) == (@has(cell) and not cells.has(cell)) }
 

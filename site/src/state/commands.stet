@@ -2,6 +2,7 @@
 import widgets/shortcuts { Command }
 import ./camera
 import ./cursors
+import ./lab
 import ./lineup
 import ./player
 import ./sound
@@ -20,6 +21,7 @@ pub table Shortcut | keys: Str | label: Str {
   previous_sweep   | "shift+s" | "Previous sweep"
   cell_above       | "k"       | "Cell above"
   cell_below       | "j"       | "Cell below"
+  ignore           | "i"       | "Ignore the chosen cell, or hear it again"
   bracket_view     | "c"       | "Put the cursors round the view"
   to_cursor        | "g"       | "Pause at the first cursor"
   sound            | "m"       | "Sound on or off"
@@ -46,6 +48,8 @@ fn obey(shortcut: Shortcut) {
     cursors.place never called
   }
 
+  claim if shortcut == :ignore { cursors.place never called }
+
   match shortcut {
     :play => player.toggle()
     :zoom_in => player.zoom(3.0)
@@ -59,6 +63,7 @@ fn obey(shortcut: Shortcut) {
     :previous_sweep => visits.visit_previous(:sweep)
     :cell_above => lineup.choose_next(-1)
     :cell_below => lineup.choose_next(1)
+    :ignore => lab.toggle_cell(lineup.chosen)
     :bracket_view => visits.bracket_view()
     :to_cursor => player.pause_at(cursors.time_of(:first))
     :sound => sound.toggle()

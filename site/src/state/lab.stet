@@ -1,6 +1,7 @@
 // The rat that's being studied, and what has been worked out about it.
 import worker
 import ../rules/hearing { Hearing }
+import ../rules/recording { CellIndex }
 import ../rules/study { Choices }
 import ../rules/train { Train, most_cells }
 import ../rules/words
@@ -76,13 +77,13 @@ pub fn choose(choices: OrderedChoices) {
 }
 
 // Chooses the runs up to this one, and all the cells.
-pub fn choose_first(last_run: Size) {
-  choose(Choices { first_run: min(1, last_run), last_run })
-}
+pub fn choose_first(last_run: Size) { choose(Choices { first_run: min(1, last_run), last_run }) }
 
 pub fn choose_everything() { choose_first(@study.reports.size) }
 
 pub fn hear(hearing: Hearing) { choose(Choices { ..@wanted_choices, hearing }) }
+
+pub fn toggle_cell(cell: CellIndex) { hear(@wanted_hearing.toggled(cell)) }
 
 // The work takes about half a second, so it goes to a worker if the browser can start one.
 action load(rat: Size, choices: Choices, delay: Duration) {

@@ -31,6 +31,14 @@ pub view CellCard() {
       </IconButton>
     </header>
     <p>{describe(@favorite)}<br/>"Up to {@top_rate.to_fixed(1)} firings a second"</p>
+    <button
+      class="ghost small ignore"
+      aria-pressed={not lab.wanted_hearing.has(lineup.chosen)}
+      disabled={lab.is_awaiting_rat}
+      on.click={lab.toggle_cell(lineup.chosen)}
+    >
+      <Icon name={icons.ear_off}/>"Ignore"
+    </button>
     for heading in Heading.all {
       <Bars
         values={lab.study.maps.rates(lineup.chosen, heading)}

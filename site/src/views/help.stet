@@ -50,13 +50,19 @@ view Method() {
       "{run_step} ms in a run, {quiet_step} ms in a rest and {burst_step} ms in a burst of firing. Brighter "
       "means likelier, and with only a stray firing to go on it can be far out. A run is never read "
       "with maps that it helped to build, which would be grading its own homework. On the track, the "
-      "outlined rat is the answer, and the lit lamps are the cells that fired."
+      "outlined rat is the answer, and the lit lamps are the cells that had a say in the reading."
     </p>
     <p>
       "The cells say nothing if none fired, if every visited place and direction is as likely as every "
       "other, or if two or more {centimeters(bin_length)} bins tie for likeliest. Chances within one part in a "
       "billion of each other tie. The decoder compares cells with one another, so one cell alone never "
       "gives a reading."
+    </p>
+    <h3>"Ignoring cells"</h3>
+    <p>
+      "To test what a cell tells the decoder, press Ignore on its card. An ignored cell has no say in "
+      "any reading. Only the decoder ignores it, so it keeps its firings, its map and its sound, and "
+      "still counts between the cursors and in finding bursts."
     </p>
     <h3>"Sweeps"</h3>
     <p>

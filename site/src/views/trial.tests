@@ -1,6 +1,6 @@
 import test_tabs { BrowserTab, becomes_true, css, role, wait }
 import ../browsing {
-  click_at, cursors_of, first_session, now_of, open_page, score, screen_of, seek, settle, time_in,
+  click_at, cursors_of, first_session, now_of, open_page, score, score_of, screen_of, seek, settle, time_in,
 }
 import ../invent/session { invent_session }
 import ../rules/study { Study }
@@ -9,11 +9,6 @@ import ../rules/track
 with test_tabs
 
 const too_few_cells = "The decoder compares cells with one another, so it needs at least two."
-
-fn score_of(study: Study) -> List<Text> {
-  error = study.error else panic("some run is read")
-  [words.centimeters(error), "{study.percent_read()}%", "{study.sweeps.size}"]
-}
 
 test "the score follows the sliders, and only their last setting counts" {
   set_time_limit(120s)

@@ -1,0 +1,67 @@
+// Ignoring cells, by each of the controls that can.
+import test_tabs { BrowserTab, css, role, wait }
+import ../browsing { first_session, open_page, score, score_of, settle, warns }
+import ../rules/hearing { all_cells }
+import ../rules/study { Study }
+
+with test_tabs
+
+fn is_ignore_pressed(tab: BrowserTab) -> Bool { tab.attribute("Ignore", "aria-pressed") == "true" }
+
+test "I ignores the chosen cell, which keeps its favorite, and then hears it again" {
+  set_time_limit(120s)
+  tab = open_page()
+  expect tab.texts(css(".cell h2")) == ["Cell 7"] and not is_ignore_pressed(tab)
+  tab.press("i")
+  settle()
+  expect is_ignore_pressed(tab) and score(tab) == ["4 cm", "100%", "189"] and warns(tab)
+  expect tab.has_text(css(".cell p"), "Favorite place: 163 cm, both ways")
+
+  tab.press("i")
+  settle()
+  expect not is_ignore_pressed(tab) and score(tab) == ["3 cm", "100%", "191"] and not warns(tab)
+
+  tab.click("How it works")
+  for words in [
+    "Ignore the chosen cell, or hear it again",
+    "An ignored cell has no say",
+    "the lit lamps are the cells that had a say in the reading",
+  ] {
+    expect tab.has_text(role(:dialog), words)
+  }
+}
+
+test "presses all count, before, as and after the last one's work starts" {
+  set_time_limit(300s)
+  tab = open_page()
+  tab.click("As recorded")
+  for gap in [1ms, 149ms, 151ms] {
+    tab.click("Ignore")
+    expect is_ignore_pressed(tab)
+    wait(gap)
+    tab.press("j")
+    expect not is_ignore_pressed(tab)
+  }
+
+  // The runs' slider keeps the cells as they are, and two presses undo each other.
+  tab.type("Last run", "20")
+  for _ in 0..2 { tab.press("i") }
+  settle()
+  choices = Choices { last_run: 20, hearing: all_cells.ignoring([6, 7, 8]) }
+  expect tab.value("Cells to listen to") == "37" and tab.value("Last run") == "20"
+  expect score(tab) == score_of(Study(first_session().recording, choices))
+}
+
+test "each preset, and using everything, hears all the cells again" {
+  set_time_limit(300s)
+  tab = open_page()
+  for control in ["Use everything", "Everything", "Before the gate opened", "Just the first run"] {
+    tab.click("Ignore")
+    settle()
+    expect tab.is_visible("Listening to 39 cells")
+    tab.click(control)
+    settle()
+    expect tab.is_visible("Listening to 40 cells") and not is_ignore_pressed(tab)
+    expect tab.has_text(css(".readout"), "Read with maps from")
+  }
+}
