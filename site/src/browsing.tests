@@ -116,3 +116,13 @@ pub fn score_of(study: Study) -> List<Text> {
 
 // Whether the tour says that some runs or cells are left out.
 pub fn warns(tab: BrowserTab) -> Bool { tab.has_text(css(".caption"), "You're using fewer") }
+
+// The "Heard" box of a cell, which is numbered from 1.
+pub fn heard_box(number: Int) -> Text { "Cell {number} is heard" }
+
+// The numbers of the cells whose "Heard" boxes are clear.
+pub fn unticked(tab: BrowserTab) -> List<Int> {
+  numbers(1, 40).filter(number => not tab.is_checked(heard_box(number)))
+}
+
+pub fn numbers(first: Int, last: Int) -> List<Int> { List.filled_by(last - first + 1, i => first + i) }

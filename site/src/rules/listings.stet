@@ -2,6 +2,7 @@
 must not panic
 
 import fields
+import ./hearing { Hearing }
 import ./recording { Recording }
 import ./span { Span, Time, hour }
 import ./study { Study }
@@ -12,6 +13,7 @@ pub type CellNumber = Int where 1 <= it <= most_cells
 
 pub data CellRow {
   number: CellNumber,
+  is_heard: Bool,
   favorite: Place?,
   direction: Text,
   top_rate: F64,
@@ -21,7 +23,13 @@ pub data CellRow {
 
 pub CellRow is fields.Fields
 
-pub fn cell_rows(recording: Recording, study: Study, cursors: Span) -> List<CellRow> {
+// `hearing` is the one that was last asked for, which the study may not have caught up with.
+pub fn cell_rows(
+  recording: Recording,
+  study: Study,
+  hearing: Hearing,
+  cursors: Span,
+) -> List<CellRow> {
   require study.favorites.size == recording.cells.size
 
   // The column adds up to the count that's shown beside the plots.
@@ -32,6 +40,7 @@ pub fn cell_rows(recording: Recording, study: Study, cursors: Span) -> List<Cell
     favorite = study.favorites[cell]
     rows.push(CellRow {
       number: cell + 1,
+      is_heard: hearing.has(cell),
       favorite: favorite.map(found => middle_of(found.bin())),
       direction: favorite?.direction.label else "None",
       top_rate: study.maps.top_rate(cell),

@@ -42,9 +42,7 @@ pub fn Experiment.uses_everything(self) -> Bool {
   claim result == (has_all_runs and has_all_cells)
 
   choices = @study.choices
-  choices.first_run <= 1
-    and choices.last_run >= @study.reports.size
-    and choices.hearing.has_all()
+  choices.first_run <= 1 and choices.last_run >= @study.reports.size and choices.hearing.has_all()
 }
 
 // This changes whenever the experiment does, and is much quicker to compare.

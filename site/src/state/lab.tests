@@ -1,6 +1,6 @@
 // Ignoring cells, by each of the controls that can.
 import test_tabs { BrowserTab, css, role, wait }
-import ../browsing { first_session, open_page, score, score_of, settle, warns }
+import ../browsing { first_session, open_page, score, score_of, settle, unticked, warns }
 import ../rules/hearing { all_cells }
 import ../rules/study { Study }
 
@@ -15,11 +15,13 @@ test "I ignores the chosen cell, which keeps its favorite, and then hears it aga
   tab.press("i")
   settle()
   expect is_ignore_pressed(tab) and score(tab) == ["4 cm", "100%", "189"] and warns(tab)
+  expect unticked(tab) == [7]
   expect tab.has_text(css(".cell p"), "Favorite place: 163 cm, both ways")
 
   tab.press("i")
   settle()
   expect not is_ignore_pressed(tab) and score(tab) == ["3 cm", "100%", "191"] and not warns(tab)
+  expect unticked(tab).is_empty()
 
   tab.click("How it works")
   for words in [

@@ -7,6 +7,6 @@ p { grid-area: 2 / 1 / 3 / -1; margin: 0 0 4px; color: var(--dim); font-size: 12
 
 /* This stands at the end of the words' second line, which is the shorter. */
 .ignore { grid-area: 2 / 2; place-self: end; height: 24px; min-height: 0; margin-bottom: 3px }
-.ignore[aria-pressed=true] { border-color: var(--dim) }
+.ignore[aria-pressed=true] { background: var(--dim); color: var(--night) }
 
 .ends { display: flex; justify-content: space-between; padding-top: 4px; color: var(--dim); font-size: 11px }

@@ -8,3 +8,6 @@
 .rows :global(th:first-child button) { flex-direction: row; justify-content: start }
 .row-link { white-space: nowrap }
 i { display: inline-block; width: 9px; height: 9px; margin-right: 8px; border-radius: 50% }
+
+/* The row's link covers the whole row. This lies over it, with room for a press that just misses. */
+.heard { position: relative; z-index: 1; display: flex; width: 64px; margin: -8px; padding: 8px }

@@ -45,6 +45,7 @@ pub view Notebook() {
 
 const cell_columns = [
   column("number", "Cell"),
+  column("is_heard", "Heard"),
   column("direction", "Direction"),
   column("favorite", "Favorite place", numeric: true),
   column("top_rate", "Top rate", numeric: true),
@@ -53,7 +54,7 @@ const cell_columns = [
 ]
 
 view Cells() {
-  live rows = cell_rows(lab.recording, lab.study, cursors.between)
+  live rows = cell_rows(lab.recording, lab.study, lab.wanted_hearing, cursors.between)
   live table = data_table.table(@rows, row => "{row.number}", cell_columns, is_paged: false)
 
   fn show(cell: CellIndex) {
@@ -69,6 +70,7 @@ view Cells() {
           <i style.background-color="{color_of_cell(lab.study.favorites[row.number - 1])}"></i>
           "Cell {row.number}"
         </button>
+        "is_heard" => <Heard cell={row.number - 1} is_heard={row.is_heard}/>
         "direction" => "{row.direction}"
         "favorite" => "{row.favorite.map(centimeters) else "none"}"
         "top_rate" => "{row.top_rate.to_fixed(1)}/s"
@@ -77,6 +79,18 @@ view Cells() {
       }
     }
   </data_table.Table>
+}
+
+view Heard(cell: CellIndex, is_heard: Bool) {
+  <label class="heard">
+    <input
+      type="checkbox"
+      aria-label="Cell {cell + 1} is heard"
+      checked={is_heard}
+      disabled={lab.is_awaiting_rat}
+      on.change={lab.toggle_cell(cell)}
+    />
+  </label>
 }
 
 const run_columns = [

@@ -1,5 +1,7 @@
 import test_tabs { BrowserTab, css, role }
-import ../browsing { chosen_cell, cursors_of, first_session, open_page, settle }
+import ../browsing {
+  chosen_cell, cursors_of, first_session, heard_box, numbers, open_page, settle, unticked,
+}
 import ../rules/study { Choices, Study }
 
 with test_tabs
@@ -63,4 +65,33 @@ test "with one cell there are no sweeps, and the page says so" {
   expect tab.is_disabled("Next sweep")
   tab.click(role(:tab, "A sweep"))
   expect tab.has_text(css(".caption"), "No sweep can be made out")
+}
+
+test "a press on a Heard box ignores its cell, and doesn't go to the cell as the row's would" {
+  set_time_limit(120s)
+  tab = open_page()
+  for number in [3, 40, 7, 40] { tab.click(heard_box(number)) }
+  expect unticked(tab) == [3, 7] and tab.is_visible("Listening to 38 cells")
+  expect chosen_cell(tab) == 6 and tab.attribute("Spotlight", "aria-pressed") == "false"
+  expect tab.attribute("Ignore", "aria-pressed") == "true"
+
+  tab.type("Cells to listen to", "8")
+  expect unticked(tab) == numbers(9, 40)
+}
+
+test "the cells sort by whether they're heard, and a box keeps the focus as its row moves" {
+  set_time_limit(120s)
+  tab = open_page()
+  tab.click(heard_box(31))
+  tab.press_in("Heard", "enter")
+  expect tab.texts(css(".row-link"))[..3] == ["Cell 31", "Cell 1", "Cell 2"]
+
+  tab.press_in(heard_box(12), "space")
+  expect tab.texts(css(".row-link"))[..3] == ["Cell 12", "Cell 31", "Cell 1"]
+  tab.press("space")
+  settle()
+  expect unticked(tab) == [31] and tab.is_focused(heard_box(12))
+
+  tab.click("Heard")
+  expect tab.texts(css(".row-link")).last() == "Cell 31"
 }

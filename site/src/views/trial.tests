@@ -1,6 +1,7 @@
 import test_tabs { BrowserTab, becomes_true, css, role, wait }
 import ../browsing {
-  click_at, cursors_of, first_session, now_of, open_page, score, score_of, screen_of, seek, settle, time_in,
+  click_at, cursors_of, first_session, now_of, open_page, score, score_of, screen_of, seek, settle,
+  time_in,
 }
 import ../invent/session { invent_session }
 import ../rules/study { Study }
