@@ -69,6 +69,9 @@ canvas { display: block; width: 100%; height: 100% }
 /* Where a map is blank, this shows through. */
 .hatched { background: repeating-linear-gradient(135deg, transparent 0 3px, #3d4a66 3px 4px) }
 
+/* The mark of an ignored cell. It's no taller than a lane. */
+.cross { width: 6px; height: 6px; background: var(--ink); clip-path: polygon(0 15%, 15% 0, 50% 35%, 85% 0, 100% 15%, 65% 50%, 100% 85%, 85% 100%, 50% 65%, 15% 100%, 0 85%, 35% 50%) }
+
 .workshop { display: grid; grid-template-columns: minmax(0, 3fr) minmax(0, 2fr); gap: 12px }
 
 .panel {

@@ -20,6 +20,7 @@ pub live recording: FullRecording = @current.recording
 pub live route = @recording.route
 pub live cells: AllCells = @recording.cells
 pub live study: FullStudy = @current.study
+pub live hearing = @study.choices.hearing
 pub live edition = @current.edition()
 pub live uses_everything = @current.uses_everything()
 
@@ -81,7 +82,7 @@ pub fn choose_first(last_run: Size) { choose(Choices { first_run: min(1, last_ru
 
 pub fn choose_everything() { choose_first(@study.reports.size) }
 
-pub fn hear(hearing: Hearing) { choose(Choices { ..@wanted_choices, hearing }) }
+pub fn hear(cells: Hearing) { choose(Choices { ..@wanted_choices, hearing: cells }) }
 
 pub fn toggle_cell(cell: CellIndex) { hear(@wanted_hearing.toggled(cell)) }
 

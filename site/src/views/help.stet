@@ -62,7 +62,8 @@ view Method() {
     <p>
       "To test what a cell tells the decoder, press Ignore on its card. An ignored cell has no say in "
       "any reading. Only the decoder ignores it, so it keeps its firings, its map and its sound, and "
-      "still counts between the cursors and in finding bursts."
+      "still counts between the cursors and in finding bursts. Its lane is dimmed and has a cross in "
+      "the margin, and its lamp is hollow."
     </p>
     <h3>"Sweeps"</h3>
     <p>

@@ -17,6 +17,7 @@ pub view Legend() {
       <span><i class="reading"></i>"place read from the cells"</span>
     }
     <span><i class="sweep"></i>"sweep"</span>
+    if not lab.hearing.has_all() { <span><i class="cross"></i>"ignored cell"</span> }
     <span class="hint">"Drag to move. Double-click, pinch or Ctrl-scroll to zoom."</span>
   </p>
 }

@@ -1,5 +1,6 @@
 // The lanes, with a tick for each firing.
 import browser
+import ../rules/recording { CellIndex }
 import ../state/camera
 import ../state/lab
 import ../state/lineup
@@ -15,11 +16,13 @@ pub view Raster() {
   />
 }
 
-// Marks the chosen cell's lane, in a box that's as tall as all the lanes.
-pub view ChosenLane(children: view(), ...div) {
+pub view ChosenLane(children: view(), ...div) {<Lane cell={lineup.chosen} ...>children()</Lane>}
+
+// Marks a cell's lane, in a box that's as tall as all the lanes.
+pub view Lane(cell: CellIndex, children: view(), ...div) {
   live lane_percent = 100.0 / F64(lineup.lanes.size)
 
-  if lineup.depths.get(lineup.chosen) is some(depth) {
+  if lineup.depths.get(cell) is some(depth) {
     <div style.top="{depth * @lane_percent}%" style.height="{@lane_percent}%" ...>children()</div>
   }
 }
@@ -35,10 +38,16 @@ fn paint_lanes(sheet: Sheet) {
   for cell, depth in lineup.depths {
     top = (depth * lane_height).round()
     pen.fill_style = color_of_cell(lab.study.favorites[cell]).text()
-    dimming = if lineup.is_spotlit and cell != lineup.chosen { 0.22 } else { 1.0 }
+    dimming = dimming_of(cell)
     for mark in viewport.marks(lab.cells[cell], sheet.width.to_int_clamped()) {
       pen.global_alpha = dimming * (1.0 - (1.0 - strength).powi(mark.firings))
       pen.fill_rect(F64(mark.column) - (tick_width / 2.0).floor(), top, tick_width, tick_height)
     }
   }
+}
+
+// A lane that's both ignored and out of the spotlight is dimmed just once, so it can still be read.
+fn dimming_of(cell: CellIndex) -> F64 {
+  if lineup.is_spotlit and cell != lineup.chosen { return 0.22 }
+  if lab.hearing.has(cell) { 1.0 } else { 0.45 }
 }

@@ -49,6 +49,6 @@ fn source_of(activity: Activity) -> Text {
     run_count.with_noun("run", "runs")
   }
 
-  if choices.hearing.has_all() { return "Read with maps from {runs}." }
-  "Read with {choices.hearing.count().with_noun("cell's", "cells'")} maps from {runs}."
+  if lab.hearing.has_all() { return "Read with maps from {runs}." }
+  "Read with {lab.hearing.count().with_noun("cell's", "cells'")} maps from {runs}."
 }

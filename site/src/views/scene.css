@@ -17,7 +17,11 @@ text { fill: var(--dim); font-size: 10px; text-anchor: middle }
 
 .lamp { fill: currentColor; fill-opacity: 0.2 }
 .lamp.lit { fill-opacity: 1; filter: drop-shadow(0 0 4px currentColor) }
+.lamp.hollow { fill: none; stroke: currentColor }
 .lamp.chosen { stroke: var(--ink) }
+
+/* The chosen lamp has a ring anyway, so its ring is broken when it's hollow. */
+.lamp.chosen.hollow { stroke-dasharray: 2 1.65 }
 
 @media (width < 820px) {
   .scene { width: 100%; margin: 8px 0 0 }

@@ -88,13 +88,15 @@ view Rat(place: Int, heading: Heading, ...g) {
   </g>
 }
 
-// Each cell has a lamp under its favorite place, which is lit if it had a say in the reading.
+// Each cell has a lamp under its favorite place, which is lit if it had a say in the reading. An
+// ignored cell's is hollow.
 view Lamps() {
   for cell, known in lab.study.favorites key cell {
     favorite = known else continue
     <circle
       class="lamp"
       class.lit={has_fired(cell)}
+      class.hollow={not lab.hearing.has(cell)}
       class.chosen={cell == lineup.chosen}
       cx={x_of(middle_of(favorite.bin()))}
       cy={if favorite.direction == Direction.both { 75 } else { 68 }}
@@ -106,5 +108,5 @@ view Lamps() {
 
 fn has_fired(cell: CellIndex) -> Bool {
   reading = player.reading else return false
-  lab.study.choices.hearing.has(cell) and lab.cells[cell].count(reading.span) > 0
+  lab.hearing.has(cell) and lab.cells[cell].count(reading.span) > 0
 }

@@ -40,7 +40,8 @@
 
 .lane-names { position: relative; display: flex; grid-area: names; align-items: center; color: var(--dim); font-size: 11px }
 .lane-names > span { writing-mode: vertical-rl; rotate: 180deg }
-.lane-name { position: absolute; right: 8px; display: flex; align-items: center; color: var(--ink); font-weight: 600 }
+.lane-mark { position: absolute; right: 2px; display: flex; align-items: center }
+.lane-name { position: absolute; right: 10px; display: flex; align-items: center; color: var(--ink); font-weight: 600 }
 
 .time-axis { position: relative; grid-area: axis; color: var(--dim); font-size: 11px; font-variant-numeric: tabular-nums }
 .time-axis span { position: absolute; translate: -50%; padding-top: 4px; background: linear-gradient(var(--dim) 0 0) top / 1px 4px no-repeat }

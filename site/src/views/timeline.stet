@@ -4,6 +4,7 @@ import ../rules/ruler
 import ../rules/words
 import ../state/camera
 import ../state/cursors
+import ../state/lab
 import ../state/lineup
 import ../state/player
 import ./band { Band }
@@ -13,13 +14,19 @@ import ./guide { Guide }
 import ./legend { Legend }
 import ./map_sheets { MapSheets }
 import ./position { PlaceAxis, PositionPlot }
-import ./raster { ChosenLane, Raster }
+import ./raster { ChosenLane, Lane, Raster }
 
 pub view Timeline() {
   <div class="timeline">
     <div class="lane-names">
       <span>"{lineup.lanes.size} cells"</span>
       <ChosenLane class="lane-name">"{lineup.chosen + 1}"</ChosenLane>
+      for cell in 0..lab.cells.size {
+        if lab.hearing.has(cell) { continue }
+        <Lane cell={cell} class="lane-mark" role="img" aria-label="Cell {cell + 1} is ignored">
+          <i class="cross"></i>
+        </Lane>
+      }
     </div>
     <PlaceAxis/>
     <CursorBar/>
