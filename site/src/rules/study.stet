@@ -263,11 +263,11 @@ fn step_in(stretch: Stretch) -> Time {
   if stretch.is_burst { burst_step } else { quiet_step }
 }
 
-fn error_of(reading: Reading, route: Route) -> Distance {
+pub fn error_of(reading: Reading, route: Route) -> Distance {
   (reading.place() - route.at(reading.span.middle())).abs()
 }
 
-fn average(numbers: [Distance]) -> Distance? {
+pub fn average(numbers: [Distance]) -> Distance? {
   proved require numbers.size <= hour
 
   if numbers.is_empty() { none } else { numbers.sum() / numbers.size }
