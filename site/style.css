@@ -16,6 +16,7 @@
   --run: #2c4a78;
   --sweep: #ff8ad8;
   --cursor: #ffd98a;
+  --unread: #ff924a;
 }
 
 /* The look's own parts take the same night colors. */

@@ -7,7 +7,7 @@ import ../rules/study { Choices }
 import ../rules/words
 import ../state/lab
 import ../state/visits
-import ./bars { Bars }
+import ./bars { Bars, UnreadKey }
 
 pub view Trial() {
   var runs = wanted_runs()
@@ -85,6 +85,9 @@ view Score() {
   live study = lab.study
   live worst = @study.reports.filter_map(report => report.error).max() else 0
 
+  live unread =
+    List.filled_by(@study.reports.size, i => i).filter(i => @study.reports[i].error is none)
+
   // The chart's scale never gets so fine that small errors look large.
   live top = max(@worst, 200)
 
@@ -107,11 +110,14 @@ view Score() {
   </dl>
   <figure>
     <figcaption>
-      <span>"Average miss in each run"</span><span>"0 to {words.centimeters(@top)}"</span>
+      <span>"Average miss in each run"</span>
+      if not @unread.is_empty() { <UnreadKey/> }
+      <span>"0 to {words.centimeters(@top)}"</span>
     </figcaption>
     <div class="misses" role="presentation" on.click={visit_run(event)}>
       <Bars
         values={@study.reports.map(report => report.error.map(error => F64(error)))}
+        unread={@unread}
         top={F64(@top)}
         color={rgb(111, 158, 232)}
         label="The average miss in each run"

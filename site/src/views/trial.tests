@@ -49,10 +49,16 @@ test "with maps from just the first run, that run isn't read" {
   set_time_limit(120s)
   study = Study(first_session().recording, Choices { last_run: 1 })
   tab = open_page()
+  expect tab.count(css(".misses .unread")) == 0
   tab.click("Just the first run")
   settle()
   expect tab.count(css(".misses .bar")) == study.reports.size - 1
   expect tab.count(css(".misses .bar[x='0']")) == 0
+
+  // It isn't hatched, but has the mark that the key names.
+  expect tab.count(css(".misses .known")) == study.reports.size
+  expect tab.attribute(css(".misses .unread"), "d") == "M0.5 0 v100"
+  expect tab.has_text(css("figure:has(.misses)"), "nothing read")
 
   click_at(tab, css(".misses"), 0.5, 10.0)
   wait(3s)
