@@ -73,8 +73,6 @@ canvas { display: block; width: 100%; height: 100% }
 /* The mark of an ignored cell. It's no taller than a lane. */
 .cross { width: 6px; height: 6px; background: var(--ink); clip-path: polygon(0 15%, 15% 0, 50% 35%, 85% 0, 100% 15%, 65% 50%, 100% 85%, 85% 100%, 50% 65%, 15% 100%, 0 85%, 35% 50%) }
 
-.workshop { display: grid; grid-template-columns: minmax(0, 3fr) minmax(0, 2fr); gap: 12px }
-
 .panel {
   display: grid;
   grid-template-columns: minmax(0, 1fr);
@@ -89,8 +87,6 @@ canvas { display: block; width: 100%; height: 100% }
 .panel > header { display: flex; flex-wrap: wrap; align-items: center; justify-content: space-between; gap: 8px; min-height: 32px }
 .panel h2 { margin: 0; font-family: var(--font-heading); font-size: 21px; font-weight: 500; letter-spacing: 0 }
 .panel > p { margin: 0; color: var(--dim) }
-
-@media (width < 1100px) { .workshop { grid-template-columns: minmax(0, 1fr) } }
 
 /* On a narrow screen, what stood beside the plots goes above and below them. */
 @media (width < 820px) {

@@ -52,10 +52,8 @@ view Page() {
         <Timeline/>
         <Count/>
       </section>
-      <div class="workshop">
-        <Recipe/>
-        <Trial key={lab.arrivals}/>
-      </div>
+      <Recipe/>
+      <Trial key={lab.arrivals}/>
       <Notebook/>
     } else {
       <p class="waiting" role="status">

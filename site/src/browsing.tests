@@ -125,4 +125,6 @@ pub fn unticked(tab: BrowserTab) -> List<Int> {
   numbers(1, 40).filter(number => not tab.is_checked(heard_box(number)))
 }
 
-pub fn numbers(first: Int, last: Int) -> List<Int> { List.filled_by(last - first + 1, i => first + i) }
+pub fn numbers(first: Int, last: Int) -> List<Int> {
+  List.filled_by(last - first + 1, i => first + i)
+}

@@ -1,6 +1,7 @@
 // A rat, its hour and the study of that hour. They're one value, so the page can never show the
 // study of one recording beside another, however its loads overlap.
 import ../invent/session { invent_session }
+import ../rules/misses { Steps, running_steps }
 import ../rules/recording { CellIndex, Recording }
 import ../rules/runs { find_runs }
 import ../rules/study { Choices, Study }
@@ -44,6 +45,8 @@ pub fn Experiment.uses_everything(self) -> Bool {
   choices = @study.choices
   choices.first_run <= 1 and choices.last_run >= @study.reports.size and choices.hearing.has_all()
 }
+
+pub fn Experiment.steps(self) -> Steps { running_steps(@study, @recording) }
 
 // This changes whenever the experiment does, and is much quicker to compare.
 pub fn Experiment.edition(self) -> (Int, Choices) { (@rat, @study.choices) }

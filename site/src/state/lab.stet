@@ -21,6 +21,7 @@ pub live route = @recording.route
 pub live cells: AllCells = @recording.cells
 pub live study: FullStudy = @current.study
 pub live hearing = @study.choices.hearing
+pub live steps = @current.steps()
 pub live edition = @current.edition()
 pub live uses_everything = @current.uses_everything()
 

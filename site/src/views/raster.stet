@@ -49,5 +49,5 @@ fn paint_lanes(sheet: Sheet) {
 // A lane that's both ignored and out of the spotlight is dimmed just once, so it can still be read.
 fn dimming_of(cell: CellIndex) -> F64 {
   if lineup.is_spotlit and cell != lineup.chosen { return 0.22 }
-  if lab.hearing.has(cell) { 1.0 } else { 0.45 }
+  if lab.hearing.has(cell) { 1.0 } else { 0.5 }
 }

@@ -1,3 +1,10 @@
+.overall { display: grid; align-content: start; gap: 12px }
+
+@media (width >= 900px) {
+  .trial { grid-template-columns: repeat(2, minmax(0, 1fr)); column-gap: 40px }
+  .trial > header { grid-column: 1 / -1 }
+}
+
 .score { display: grid; grid-template-columns: repeat(3, 1fr); gap: 12px; margin: 0 }
 .score div { display: flex; flex-direction: column-reverse; justify-content: flex-end }
 dd { margin: 0; font-size: 24px; font-weight: 600; font-variant-numeric: tabular-nums; line-height: 1.2 }

@@ -1,5 +1,4 @@
 // How well the decoder does, and controls that give it less to go on.
-import colors { rgb }
 import widgets/range_slider { Range }
 import ../rules/hearing { Hearing }
 import ../rules/highlights { runs_before_gate }
@@ -7,7 +6,9 @@ import ../rules/study { Choices }
 import ../rules/words
 import ../state/lab
 import ../state/visits
-import ./bars { Bars, UnreadKey }
+import ./along_track { AlongTrack }
+import ./bars { UnreadKey }
+import ./miss_bars { MissBars, top_for }
 
 pub view Trial() {
   var runs = wanted_runs()
@@ -32,48 +33,51 @@ pub view Trial() {
         <span class="spinner" role="status" aria-label="Working"></span>
       }
     </header>
-    <Score/>
-    // These are about the rat on show, so they wait while another is on its way.
-    <fieldset disabled={lab.is_awaiting_rat} aria-label="What the decoder is given">
-      <div class="choices">
-        <span>
-          if @runs.low == @runs.high {
-            "Maps from run {@runs.low}"
-          } else {
-            "Maps from runs {@runs.low} to {@runs.high}"
-          }
-        </span>
-        <range_slider.Slider
-          aria-label="Runs that the maps are built from"
-          low_label="First run"
-          high_label="Last run"
-          min={1}
-          max={lab.study.reports.size}
-          value={edit @runs}
-        />
-        <span>"Listening to {@cell_count.with_noun("cell", "cells")}"</span>
-        <input
-          type="range"
-          aria-label="Cells to listen to"
-          min="0"
-          max={lab.cells.size}
-          value={@cell_count}
-          on.input={lab.hear(Hearing.first(value))}
-        />
-      </div>
-      if @cell_count < 2 {
-        <p role="status">
-          "The decoder compares cells with one another, so it needs at least two."
-        </p>
-      }
-      <div class="presets">
-        <button class="small" on.click={lab.choose_first(runs_before_gate(lab.study))}>
-          "Before the gate opened"
-        </button>
-        <button class="small" on.click={lab.choose_first(1)}>"Just the first run"</button>
-        <button class="small" on.click={lab.choose_everything()}>"Everything"</button>
-      </div>
-    </fieldset>
+    <div class="overall">
+      <Score/>
+      // These are about the rat on show, so they wait while another is on its way.
+      <fieldset disabled={lab.is_awaiting_rat} aria-label="What the decoder is given">
+        <div class="choices">
+          <span>
+            if @runs.low == @runs.high {
+              "Maps from run {@runs.low}"
+            } else {
+              "Maps from runs {@runs.low} to {@runs.high}"
+            }
+          </span>
+          <range_slider.Slider
+            aria-label="Runs that the maps are built from"
+            low_label="First run"
+            high_label="Last run"
+            min={1}
+            max={lab.study.reports.size}
+            value={edit @runs}
+          />
+          <span>"Listening to {@cell_count.with_noun("cell", "cells")}"</span>
+          <input
+            type="range"
+            aria-label="Cells to listen to"
+            min="0"
+            max={lab.cells.size}
+            value={@cell_count}
+            on.input={lab.hear(Hearing.first(value))}
+          />
+        </div>
+        if @cell_count < 2 {
+          <p role="status">
+            "The decoder compares cells with one another, so it needs at least two."
+          </p>
+        }
+        <div class="presets">
+          <button class="small" on.click={lab.choose_first(runs_before_gate(lab.study))}>
+            "Before the gate opened"
+          </button>
+          <button class="small" on.click={lab.choose_first(1)}>"Just the first run"</button>
+          <button class="small" on.click={lab.choose_everything()}>"Everything"</button>
+        </div>
+      </fieldset>
+    </div>
+    <AlongTrack/>
   </section>
 }
 
@@ -83,13 +87,8 @@ fn wanted_runs() -> Range {
 
 view Score() {
   live study = lab.study
-  live worst = @study.reports.filter_map(report => report.error).max() else 0
-
-  live unread =
-    List.filled_by(@study.reports.size, i => i).filter(i => @study.reports[i].error is none)
-
-  // The chart's scale never gets so fine that small errors look large.
-  live top = max(@worst, 200)
+  live errors = @study.reports.map(report => report.error)
+  live unread = List.filled_by(@errors.size, i => i).filter(i => @errors[i] is none)
 
   fn visit_run(event: PointerEvent) {
     last = @study.reports.size - 1
@@ -112,16 +111,10 @@ view Score() {
     <figcaption>
       <span>"Average miss in each run"</span>
       if not @unread.is_empty() { <UnreadKey/> }
-      <span>"0 to {words.centimeters(@top)}"</span>
+      <span>"0 to {words.centimeters(top_for(@errors))}"</span>
     </figcaption>
     <div class="misses" role="presentation" on.click={visit_run(event)}>
-      <Bars
-        values={@study.reports.map(report => report.error.map(error => F64(error)))}
-        unread={@unread}
-        top={F64(@top)}
-        color={rgb(111, 158, 232)}
-        label="The average miss in each run"
-      />
+      <MissBars misses={@errors} unread={@unread} label="The average miss in each run"/>
     </div>
   </figure>
 }

@@ -1,0 +1,63 @@
+import test_tabs { BoundingBox, BrowserTab, css }
+import ../browsing { numbers, open_page, settle }
+
+with test_tabs
+
+const west_end = "West end of the stretch"
+const east_end = "East end of the stretch"
+
+// The ends can't cross, so the west one first gets out of the way.
+fn move_stretch(tab: BrowserTab, west: Int, east: Int) {
+  tab.type(west_end, "0")
+  tab.type(east_end, "{east}")
+  tab.type(west_end, "{west}")
+}
+
+fn ends_of(tab: BrowserTab) -> List<Text> { [tab.value(west_end), tab.value(east_end)] }
+
+fn lines_of(tab: BrowserTab) -> List<Text> { tab.texts(css(".lines p")) }
+
+// How far along the chart a point of the screen is, in centimeters.
+fn place_at(chart: BoundingBox, x: F64) -> Int {
+  (300.0 * (x - chart.x) / chart.width).round().to_int_clamped()
+}
+
+// The bins that have a shape of this class. Those with no "known" are hatched.
+fn bins_with(tab: BrowserTab, class: Str) -> List<Int> {
+  shapes = css(".along-track svg .{class}")
+  if tab.count(shapes) == 0 { return [] }
+  (chart, boxes) = (tab.bounding_box(css(".along-track svg")), tab.bounding_boxes(shapes))
+  boxes.map(box => place_at(chart, box.x + box.width / 2.0) / 5).sorted()
+}
+
+fn marked_stretch(tab: BrowserTab) -> (Int, Int) {
+  (chart, box) = (tab.bounding_box(css(".along-track svg")), tab.bounding_box(css(".stretch")))
+  (place_at(chart, box.x), place_at(chart, box.x + box.width))
+}
+
+test "the chart is hatched just where the rat never runs, and the lines follow the stretch" {
+  set_time_limit(120s)
+  tab = open_page()
+  expect ends_of(tab) == ["100", "200"] and marked_stretch(tab) == (100, 200)
+  expect lines_of(tab)
+    == ["In the stretch: 3 cm average miss, 100% read", "Elsewhere: 4 cm average miss, 100% read"]
+  expect bins_with(tab, "known") == numbers(3, 56) and bins_with(tab, "bar") == numbers(3, 56)
+  expect bins_with(tab, "unread").is_empty()
+
+  move_stretch(tab, 0, 10)
+  settle()
+  expect lines_of(tab)[0] == "In the stretch: no running" and marked_stretch(tab) == (0, 10)
+  expect tab.is_visible("Listening to 40 cells")
+}
+
+test "places and runs where nothing is read have the mark that the key names" {
+  set_time_limit(120s)
+  tab = open_page()
+  tab.type("Cells to listen to", "1")
+  settle()
+  expect lines_of(tab) == ["In the stretch: nothing read", "Elsewhere: nothing read"]
+  expect bins_with(tab, "unread") == numbers(3, 56) and bins_with(tab, "known") == numbers(3, 56)
+  expect bins_with(tab, "bar").is_empty()
+  expect tab.texts(css(".along-track .keys > span"))
+    == ["the stretch", "no running", "nothing read"]
+}
