@@ -15,6 +15,7 @@ pub view AlongTrack() {
 
   live stretch = TrackStretch { west: @ends.low, east: @ends.high }
   live split = split_by(lab.steps, @stretch)
+  live without_its_cells = lab.wanted_hearing.ignoring(@stretch.cells(lab.study.favorites))
 
   <div class="along-track">
     <Chart stretch={@stretch}/>
@@ -29,6 +30,13 @@ pub view AlongTrack() {
         value={edit @ends}
       />
       <span>"Stretch from {@stretch.west} to {@stretch.east} cm"</span>
+      <button
+        class="small"
+        disabled={@without_its_cells == lab.wanted_hearing}
+        on.click={lab.hear(@without_its_cells)}
+      >
+        "Ignore its cells"
+      </button>
     </fieldset>
     <div class="lines" role="status">
       <p>"In the stretch: {describe(@split.inside)}"</p>

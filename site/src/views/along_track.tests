@@ -1,5 +1,6 @@
-import test_tabs { BoundingBox, BrowserTab, css }
-import ../browsing { numbers, open_page, settle }
+import test_tabs { BoundingBox, BrowserTab, TestColor, css, role }
+import ../browsing { heard_box, numbers, open_page, score, settle, unticked, warns }
+import ../rules/lanes { Order }
 
 with test_tabs
 
@@ -47,7 +48,7 @@ test "the chart is hatched just where the rat never runs, and the lines follow t
   move_stretch(tab, 0, 10)
   settle()
   expect lines_of(tab)[0] == "In the stretch: no running" and marked_stretch(tab) == (0, 10)
-  expect tab.is_visible("Listening to 40 cells")
+  expect tab.is_visible("Listening to 40 cells") and tab.is_disabled("Ignore its cells")
 }
 
 test "places and runs where nothing is read have the mark that the key names" {
@@ -60,4 +61,145 @@ test "places and runs where nothing is read have the mark that the key names" {
   expect bins_with(tab, "bar").is_empty()
   expect tab.texts(css(".along-track .keys > span"))
     == ["the stretch", "no running", "nothing read"]
+}
+
+const middle_cells: List<Int> = [4, 7, 9, 10, 12, 14, 18, 19, 23, 24, 27, 34, 40]
+
+// The pixels of every lane's maps at 120 to 125 cm, where the ignored cells fire.
+fn map_colors(tab: BrowserTab) -> List<TestColor> {
+  ["Eastward maps", "Westward maps"].flat_map(label => {
+    box = tab.bounding_box(role(:img, label))
+    List.filled_by(40, lane => {
+      tab.color_at(
+        role(:img, label),
+        box.width * 24.5 / 60.0,
+        box.height * (F64(lane) + 0.4) / 40.0,
+      )
+    })
+  })
+}
+
+test "with a stretch's cells ignored, the reading fails just there, and the maps stay" {
+  set_time_limit(300s)
+  tab = open_page()
+  maps = map_colors(tab)
+  tab.click("Ignore its cells")
+  settle()
+  expect unticked(tab) == middle_cells and tab.is_visible("Listening to 27 cells")
+  expect tab.is_disabled("Ignore its cells") and warns(tab) and map_colors(tab) == maps
+  expect score(tab) == ["15 cm", "99%", "141"]
+  expect lines_of(tab)
+    == ["In the stretch: 26 cm average miss, 99% read", "Elsewhere: 4 cm average miss, 100% read"]
+  expect tab.texts(css(".along-track figcaption span"))
+    == ["Average miss along the track", "0 to 41 cm"]
+  expect tab.attribute(css(".along-track .bar[height='100']"), "x") == "24"
+
+  for order in Order.all {
+    tab.click(order.label)
+    settle()
+    expect tab.count(css(".lane-mark")) == 13
+    expect middle_cells.all(number => tab.is_visible(role(:img, "Cell {number} is ignored")))
+  }
+}
+
+test "quick presses add to the stretch's cells, and the cells' slider starts again from the first" {
+  set_time_limit(300s)
+  tab = open_page()
+  tab.click("Ignore its cells")
+  for number in [2, 5, 31, 38] { tab.click(heard_box(number)) }
+  settle()
+  expect tab.value("Cells to listen to") == "23" and score(tab) == ["17 cm", "78%", "140"]
+  expect lines_of(tab)
+    == ["In the stretch: 42 cm average miss, 54% read", "Elsewhere: 4 cm average miss, 100% read"]
+
+  tab.type("Cells to listen to", "8")
+  settle()
+  expect unticked(tab) == numbers(9, 40) and score(tab) == ["41 cm", "96%", "4"]
+}
+
+test "cells stay ignored as the maps change, and runs that aren't in the maps have bars" {
+  set_time_limit(300s)
+  tab = open_page()
+  tab.click("Ignore its cells")
+  tab.type("Last run", "58")
+  settle()
+  expect unticked(tab) == middle_cells and score(tab) == ["28 cm", "99%", "108"]
+
+  // These maps put three more favorites in the stretch.
+  tab.click("Ignore its cells")
+  expect unticked(tab) == (middle_cells + [6, 29, 30]).sorted()
+
+  tab.click("Before the gate opened")
+  move_stretch(tab, 210, 300)
+  settle()
+  expect unticked(tab).is_empty() and bins_with(tab, "bar") == numbers(3, 56)
+  expect lines_of(tab)
+    == ["In the stretch: 171 cm average miss, 100% read", "Elsewhere: 4 cm average miss, 100% read"]
+}
+
+test "the whole track leaves the cells with no favorite, and without those nothing is read" {
+  set_time_limit(300s)
+  tab = open_page()
+  placeless = [2, 5, 31, 38]
+  move_stretch(tab, 0, 300)
+  tab.click("Ignore its cells")
+  settle()
+  expect unticked(tab) == numbers(1, 40).filter(number => not placeless.has(number))
+  expect score(tab) == ["98 cm", "99%", "0"] and lines_of(tab)[1] == "Elsewhere: no running"
+
+  for number in placeless { tab.click(heard_box(number)) }
+  settle()
+  expect tab.is_visible("Listening to 0 cells") and tab.has_text(css(".trial"), "at least two")
+  expect score(tab) == ["none", "0%", "0"] and lines_of(tab)[0] == "In the stretch: nothing read"
+  expect bins_with(tab, "unread") == numbers(3, 56) and tab.count(css(".misses .unread")) == 206
+}
+
+test "the controls wait for a new rat, which starts with all its cells and the first stretch" {
+  set_time_limit(300s)
+  tab = open_page()
+  move_stretch(tab, 200, 300)
+  tab.click("Ignore its cells")
+  settle()
+  expect tab.is_visible("Listening to 28 cells")
+
+  // The button would otherwise be disabled anyway.
+  tab.type(west_end, "100")
+  expect tab.is_enabled("Ignore its cells") and unticked(tab).size == 12
+  tab.click("Another rat")
+  tab.press("i")
+  controls: List<Text> = ["Ignore", "Ignore its cells", west_end, east_end, heard_box(1)]
+  expect controls.all(control => tab.is_disabled(control))
+  expect tab.attribute("Ignore", "aria-pressed") == "false"
+  settle()
+  expect tab.has_text(css(".masthead"), "Solveig") and ends_of(tab) == ["100", "200"]
+  expect unticked(tab).is_empty() and tab.count(css(".lane-mark")) == 0 and not warns(tab)
+  expect controls.all(control => tab.is_enabled(control))
+}
+
+test "it all works by keyboard, on a phone's screen" {
+  set_time_limit(300s)
+  tab = open_page()
+  tab.resize(390, 800)
+  tab.press_in(west_end, "right")
+  for key in ["tab", "left", "left"] { tab.press(key) }
+  expect ends_of(tab) == ["105", "190"] and marked_stretch(tab) == (105, 190)
+
+  for key in ["tab", "enter"] { tab.press(key) }
+  settle()
+  expect tab.is_disabled("Ignore its cells") and unticked(tab).has(7)
+
+  // The keys go on working once the button has disabled itself.
+  tab.press("i")
+  expect not unticked(tab).has(7)
+  tab.press_in("Ignore", "space")
+  expect unticked(tab).has(7)
+
+  count = 40 - unticked(tab).size
+  tab.press_in("Cells to listen to", "left")
+  settle()
+  expect unticked(tab) == numbers(count, 40) and not tab.overflows_horizontally(css("html"))
+  for target in ["Ignore", "Ignore its cells", heard_box(1), css(".along-track svg")] {
+    box = tab.bounding_box(target)
+    expect box.x >= 0.0 and box.x + box.width <= 390.0
+  }
 }

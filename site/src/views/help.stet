@@ -65,6 +65,10 @@ view Method() {
       "still counts between the cursors and in finding bursts. Its lane is dimmed and has a cross in "
       "the margin, and its lamp is hollow."
     </p>
+    <p>
+      "Better still, choose a stretch of the track, ignore its cells, and see where the reading fails. "
+      "Each step of a run counts at the place where the rat truly was, halfway through it."
+    </p>
     <h3>"Sweeps"</h3>
     <p>
       "A sweep is a burst in which the place that's read travels steadily along the track. A forward "

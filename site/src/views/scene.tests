@@ -29,3 +29,24 @@ test "an ignored cell's lamp is hollow, and stays dark as it fires" {
   settle()
   expect lamps(tab, study, "lit") == [9, 23, 24, 33] and lamps(tab, study, "hollow") == [1, 20]
 }
+
+test "ignoring a stretch's cells changes the reading and its lamps, but never the count" {
+  set_time_limit(120s)
+  study = Study(first_session().recording, Choices {})
+  tab = open_page()
+  set_cursors(tab, "27:15.000", "27:17.000")
+  tab.press_in("Zoom in", "g")
+  settle()
+  expect tab.texts(css(".readout dd"))[1] == "113 cm"
+
+  always(
+    () => tab.texts(css(".count strong")) == ["165"],
+    () => {
+      tab.click("Ignore its cells")
+      settle()
+    },
+  )
+
+  expect tab.texts(css(".readout dd"))[1] == "93 cm" and lamps(tab, study, "lit") == [20, 33]
+  expect tab.is_visible("Read with 27 cells' maps from 205 other runs.")
+}
