@@ -7,6 +7,8 @@ import ./stretch { TrackStretch }
 import ./study { Study, average, error_of, run_step }
 import ./track { Distance, Place, Route, bin_at, bin_count }
 
+part proofs/misses
+
 // One step of a run. `place` is where the rat truly was at its middle, and `miss` is how far from
 // there the reading is, if it was read.
 pub data Step { span: Span, place: Place, miss: Distance? }
@@ -21,10 +23,14 @@ pub fn running_steps(study: Study, recording: Recording) -> Steps {
   claim every step in result { step == step_at(study, recording.route, step.span) }
 
   var steps = List<Step>()
-  for report in study.reports {
-    for span in report.run.span.pieces(run_step) {
-      steps.push(step_at(study, recording.route, span))
-    }
+  for done, report in study.reports {
+    invariant steps.map(step => step.span)
+      == study.reports[..done].flat_map(earlier => earlier.run.span.pieces(200))
+    invariant steps.size <= if done == 0 { 0 } else { study.reports[done - 1].run.span.to }
+
+    pieces = report.run.span.pieces(run_step)
+    proof pieces_fit(report.run.span, pieces)
+    steps.append(pieces.map(span => step_at(study, recording.route, span)))
   }
 
   steps
@@ -44,6 +50,8 @@ pub data Summary { step_count: Size, miss: Distance?, percent_read: Int }
 fn summarize(steps: Steps) -> Summary {
   claim result.step_count == steps.size
   claim (result.miss is none) == every step in steps { step.miss is none }
+  spec misses = steps.filter_map(step => step.miss)
+  claim if result.miss is some(miss) { miss == misses.sum() / misses.size }
 
   time = steps.sum(step => Int(step.span.length()))
   time_read = steps.filter(step => step.miss is not none).sum(step => Int(step.span.length()))
@@ -64,7 +72,15 @@ pub fn along_track(steps: Steps) -> List<Summary> {
   // No step is lost, or counted twice.
   claim result.sum(summary => summary.step_count) == steps.size
 
-  List.filled_by(bin_count, bin => summarize(steps.filter(step => bin_at(step.place) == bin)))
+  var bars = List<Summary>()
+  for bin in 0..bin_count {
+    invariant bars.sum(bar => bar.step_count) == steps.count(step => step.place < 50 * bin)
+
+    proof one_more_bin(steps, bin)
+    bars.push(summarize(steps.filter(step => bin_at(step.place) == bin)))
+  }
+
+  bars
 }
 
 pub data Split { inside: Summary, elsewhere: Summary }

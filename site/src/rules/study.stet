@@ -264,6 +264,9 @@ fn step_in(stretch: Stretch) -> Time {
 }
 
 pub fn error_of(reading: Reading, route: Route) -> Distance {
+  spec truth = route.at((reading.span.from + reading.span.to) / 2)
+  claim result == max(reading.place(), truth) - min(reading.place(), truth)
+
   (reading.place() - route.at(reading.span.middle())).abs()
 }
 
