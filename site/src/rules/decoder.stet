@@ -10,6 +10,8 @@ import ./span { Span, Time }
 import ./track { Bin, Place, Route, Spot, bin_count, bin_of, middle_of }
 import ./train { Train, most_cells, most_firings }
 
+part proofs/decoder
+
 // This is added to every rate, in firings a second, so that one stray firing can't rule a spot out.
 const stray_rate = 0.2
 
@@ -62,7 +64,7 @@ pub type Decoder {
 }
   claim @spots == @maps.visited_spots()
   claim @heard.size <= most_cells and every cell in @heard { cell < @maps.firings.size }
-  claim identical(@evidence, weigh(@maps, @heard))
+  claim identical(@evidence, weigh(heard_rates(@maps, @heard), @heard.size))
   claim @evidence.size == @heard.size
   claim every weights in @evidence { weights.size == @spots.size }
 
@@ -70,23 +72,38 @@ pub fn Decoder.new(take maps: Maps, hearing: Hearing) -> Decoder {
   claim identical(result.maps, maps) and result.heard == hearing.cells(maps.firings.size)
 
   heard = hearing.cells(maps.firings.size)
-  Decoder { spots: maps.visited_spots(), evidence: weigh(maps, heard), maps, heard }
+  evidence = weigh(heard_rates(maps, heard), heard.size)
+  Decoder { spots: maps.visited_spots(), evidence, maps, heard }
+}
+
+// The heard cells' rates at each visited spot. That's all that the evidence is made from.
+fn heard_rates(maps: Maps, heard: [CellIndex]) -> List<List<F64>> {
+  proved require every cell in heard { cell < maps.firings.size }
+  claim result.size == maps.visited_spots().size
+  claim every i, spot in maps.visited_spots() { identical(result[i], rates_at(maps, heard, spot)) }
+  claim every rates in result { rates.size == heard.size }
+
+  maps.visited_spots().map(spot => rates_at(maps, heard, spot))
+}
+
+fn rates_at(maps: Maps, heard: [CellIndex], spot: Spot) -> List<F64> {
+  proved require maps.time[spot] > 0 and every cell in heard { cell < maps.firings.size }
+  claim never panics
+  claim result.size == heard.size
+
+  heard.map(cell => stray_rate + (maps.rate(cell, spot) else panic("a visited spot has a rate")))
 }
 
 // The evidence is the logarithm of the cell's share of all the firing that's heard at the spot.
-fn weigh(maps: Maps, heard: [CellIndex]) -> List<List<F64>> {
-  proved require every cell in heard { cell < maps.firings.size }
-  claim result.size == heard.size
-  claim every weights in result { weights.size == maps.visited_spots().size }
+fn weigh(rates_by_spot: [List<F64>], cell_count: Size) -> List<List<F64>> {
+  proved require every rates in rates_by_spot { rates.size == cell_count }
+  claim result.size == cell_count
+  claim every weights in result { weights.size == rates_by_spot.size }
 
-  var evidence = List.filled(heard.size, List<F64>())
-  for spot in maps.visited_spots() {
-    rates = heard.map(cell => {
-      stray_rate + (maps.rate(cell, spot) else panic("a visited spot has a rate"))
-    })
-
+  var evidence = List.filled(cell_count, List<F64>())
+  for rates in rates_by_spot {
     total = rates.sum()
-    for i, rate in rates { evidence[i].push((rate / total).ln()) }
+    for cell, rate in rates { evidence[cell].push((rate / total).ln()) }
   }
 
   evidence
@@ -136,7 +153,13 @@ fn Decoder.read_piece(self, cells: [Train], span: Span) -> Reading? {
       and @favors(fired, bin_of(reading.best))
   }
 
-  counts = @listen(cells, span)
+  @read_counts(@listen(cells, span), span)
+}
+
+// This has only the heard cells' counts and evidence to go on.
+fn Decoder.read_counts(self, counts: [Count], span: Span) -> Reading? {
+  proved require counts.size == @evidence.size
+
   firings = counts.sum()
   if firings == 0 { return none }
 
@@ -259,4 +282,52 @@ pub fn read_left_out(
 
   Decoder(maps.without(recording, span), hearing)
     .read(recording.cells, span, step, proof_only(recording.route))
+}
+
+// The two recordings differ only in what the ignored cells fired, and so in those cells' maps.
+pub spec fn agree_on_heard(real: Recording, other: Recording, hearing: Hearing) -> Bool {
+  identical(real.route, other.route)
+    and real.cells.size == other.cells.size
+    and every cell, train in real.cells {
+      not hearing.has(cell) or identical(train, other.cells[cell])
+    }
+}
+
+// Whatever an ignored cell fired, and whatever its map, every step is read the same. That's so in a
+// run, and in a rest, which touches none of the runs.
+pub proof fn an_ignored_cell_has_no_say(
+  real: Recording,
+  maps: Maps,
+  other: Recording,
+  other_maps: Maps,
+  hearing: Hearing,
+  span: Span,
+  step: Time,
+) {
+  require agree_on_heard(real, other, hearing) and step > 0
+  require maps.agree_with(real) and other_maps.agree_with(other) and maps.runs == other_maps.runs
+
+  claim identical(
+    read_left_out(real, maps, hearing, span, step),
+    read_left_out(other, other_maps, hearing, span, step),
+  ) by {
+    readings_agree(
+      real,
+      maps.without(real, span),
+      other,
+      other_maps.without(other, span),
+      hearing,
+      span,
+      step,
+    )
+  }
+
+  claim if every run in maps.runs { not run.span.overlaps(span) } {
+    identical(
+      Decoder(maps, hearing).read(real.cells, span, step, real.route),
+      Decoder(other_maps, hearing).read(other.cells, span, step, other.route),
+    )
+  } by {
+    readings_agree(real, maps, other, other_maps, hearing, span, step)
+  }
 }
