@@ -79,13 +79,26 @@ pub fn choose(choices: OrderedChoices) {
 }
 
 // Chooses the runs up to this one, and all the cells.
-pub fn choose_first(last_run: Size) { choose(Choices { first_run: min(1, last_run), last_run }) }
+pub fn choose_first(last_run: Size) {
+  claim before load(_, choices, _) { choices.hearing.has_all() }
+
+  choose(Choices { first_run: min(1, last_run), last_run })
+}
 
 pub fn choose_everything() { choose_first(@study.reports.size) }
 
 pub fn hear(cells: Hearing) { choose(Choices { ..@wanted_choices, hearing: cells }) }
 
-pub fn toggle_cell(cell: CellIndex) { hear(@wanted_hearing.toggled(cell)) }
+pub fn toggle_cell(cell: CellIndex) {
+  // A press changes its own cell, and undoes none that came before it.
+  claim before load(_, choices, _) {
+    every other: CellIndex {
+      (choices.hearing.has(other) != (old @wanted_choices).hearing.has(other)) == (other == cell)
+    }
+  }
+
+  hear(@wanted_hearing.toggled(cell))
+}
 
 // The work takes about half a second, so it goes to a worker if the browser can start one.
 action load(rat: Size, choices: Choices, delay: Duration) {

@@ -4,6 +4,7 @@ import ../rules/misses { Summary, along_track, split_by }
 import ../rules/stretch { TrackStretch }
 import ../rules/track { bin_length, track_length }
 import ../rules/words { centimeters }
+import ../state/cursors
 import ../state/lab
 import ./bars { UnreadKey }
 import ./miss_bars { MissBars, top_for }
@@ -11,6 +12,8 @@ import ./miss_bars { MissBars, top_for }
 const track_centimeters = track_length / 10
 
 pub view AlongTrack() {
+  claim never uses cursors.place
+
   var ends = Range { low: 100, high: 200 }
 
   live stretch = TrackStretch { west: @ends.low, east: @ends.high }

@@ -82,6 +82,8 @@ view Cells() {
 }
 
 view Heard(cell: CellIndex, is_heard: Bool) {
+  claim never uses cursors.place
+
   <label class="heard">
     <input
       type="checkbox"
