@@ -76,7 +76,6 @@ pub fn along_track(steps: Steps) -> List<Summary> {
   for bin in 0..bin_count {
     invariant bars.sum(bar => bar.step_count) == steps.count(step => step.place < 50 * bin)
 
-    proof one_more_bin(steps, bin)
     bars.push(summarize(steps.filter(step => bin_at(step.place) == bin)))
   }
 

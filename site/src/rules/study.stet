@@ -224,6 +224,7 @@ fn Findings.read_rest(edit self, recording: Recording, reader: Decoder, rest: Sp
 
   stretches = divide_rest(recording.cells, rest)
   for i, stretch in stretches {
+    // All that's been read lies before this stretch.
     invariant end_by(@readings, if i < stretches.size { stretches[i].span.from } else { rest.to })
     invariant every done in 0..i { is_read(@readings, recording, reader, stretches[done]) }
 

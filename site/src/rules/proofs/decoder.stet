@@ -39,15 +39,6 @@ proof fn rates_agree(maps: Maps, others: Maps, heard: [CellIndex]) {
   }
 
   claim identical(heard_rates(maps, heard), heard_rates(others, heard))
-
-  prove identical(maps.visited_spots(), others.visited_spots())
-  prove every spot in maps.visited_spots() {
-    identical(rates_at(maps, heard, spot), rates_at(others, heard, spot))
-  }
-
-  prove every i in 0..maps.visited_spots().size {
-    identical(heard_rates(maps, heard)[i], heard_rates(others, heard)[i])
-  }
 }
 
 proof fn pieces_agree(
@@ -69,7 +60,6 @@ proof fn pieces_agree(
   )
 
   if pieces.last() is some(last) {
-    prove identical(first.read_piece(cells, last), second.read_piece(others, last))
     pieces_agree(first, cells, second, others, pieces[..pieces.size - 1])
   }
 }

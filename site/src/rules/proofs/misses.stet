@@ -11,8 +11,3 @@ proof fn pieces_fit(whole: Span, pieces: [Span]) {
     pieces_fit(Span { from: whole.from, to: last.from }, pieces[..pieces.size - 1])
   }
 }
-
-proof fn one_more_bin(steps: [Step], bin: Int) {
-  claim steps.count(step => step.place < 50 * (bin + 1))
-    == steps.count(step => step.place < 50 * bin) + steps.count(step => bin_at(step.place) == bin)
-}
