@@ -37,13 +37,28 @@ with the rat's place taken from the camera's latest frame. It's also proved that
 divided by the other, that there's no rate just where the rat never was in those runs, and that such
 a place is never the decoder's answer. (`rules/tally.stet`, `rules/maps.stet`, `rules/study.stet`)
 
-**A run is never decoded with maps built from that same run.** It's proved that the readings in each
-run are just the decoder's with the maps of the other chosen runs, and that those maps would be the
-same wherever the rat had been in that run, and whichever cells had fired. There's one function that
-decodes, and each of its callers is proved to give it maps with no run that touches the time being
-read. The compiler doesn't let it look at the route, so it has only the maps, the firings and the
-times to read. The decoder's arithmetic is only tested, against Bayes' rule worked by hand and
-against the invented rat. (`rules/study.stet`, `rules/maps.stet`, `rules/decoder.stet`)
+**A run is never decoded with maps built from that same run.** It's proved that, whichever cells are
+heard, the readings in each run are just the decoder's with the maps of the other chosen runs, and
+that those maps would be the same wherever the rat had been in that run, and whichever cells had
+fired. There's one function that decodes, and each of its callers is proved to give it maps with no
+run that touches the time being read. The compiler doesn't let it look at the route, so it has only
+the maps, the firings and the times to read. The decoder's arithmetic is only tested, against Bayes'
+rule worked by hand and against the invented rat. (`rules/study.stet`, `rules/maps.stet`,
+`rules/decoder.stet`)
+
+**An ignored cell has no say.** It's proved that a step, in a run or a rest, is read just the same
+whatever the ignored cells fired, then or in the runs that the maps are from, and so whatever their
+maps. They still help to find bursts, so they can change how a rest is cut into steps. It's also
+proved that every heard cell's firings are counted, and that the maps and favorites don't depend on
+which are heard. (`rules/decoder.stet`, `rules/hearing.stet`, `rules/study.stet`)
+
+**Every step of every run is in exactly one bar, and in exactly one of the two lines.** It's proved
+that the steps are those of all the runs, each once, and that each is placed where the rat was at its
+middle. Each bar is proved to be of just the steps in its 5 cm, and the lines of just those in the
+stretch and those outside it, with none lost or counted twice. Each has the average miss of its steps
+that were read, and has none just when none was. That a step is paired with its own reading, and the
+percent, are only tested, against a slow decoder, sums by hand and the score. (`rules/misses.stet`,
+`rules/stretch.stet`)
 
 **A place that the cells say is likelier than every other.** A step has no reading if every visited
 place and direction is as likely as every other, or if two or more 5 cm bins tie for likeliest.
@@ -51,19 +66,20 @@ Chances within one part in a billion of each other tie. Such a step counts every
 no cell fired. The decoder compares cells with one another, so one cell alone never gives a reading.
 The decoder checks each step for a tie, and it's proved that no reading can be made, there or
 elsewhere, unless its bin has a higher chance than every other. It's also proved that every step in
-which a cell that's listened to fired is read, unless those checks find a tie or no place was visited.
+which a heard cell fired is read, unless those checks find a tie or no place was visited.
 The chances themselves, how wide a tie is, and that one cell says nothing are only tested, mostly
 against a slow decoder. (`rules/decoder.stet`)
 
 **The count between the cursors is exact at every zoom.** The page's count is proved to be the number
-of the rat's firings from the first cursor up to, but not including, the second. The compiler checks
-that only `cursors.place` gives the cursors new times, and that only their own controls, the buttons
-and keys that visit a run or a sweep, and the tour call it. The plots' gestures, the overview and the
-zoom buttons never do, and the same is proved of G and of the keys that zoom and pan. Those checks
-would still let code put back an earlier `Placement`, make one inside that type's own file, or set
-off one of those controls from its own view. So it's also tested that the cursors and the count on
-the screen stay put: at each step of the zoom buttons, at each frame of the other gestures, and at
-zooms under 7% apart, all the way in and out, by the wheel with Ctrl held. (`state/cursors.stet`,
+of the rat's firings, heard or ignored, from the first cursor up to, but not including, the second.
+The compiler checks that only `cursors.place` gives the cursors new times, and that only their own
+controls, the buttons and keys that visit a run or a sweep, and the tour call it. The plots'
+gestures, the overview and the zoom buttons never do, nor do the stretch's controls and the "Heard"
+boxes, and the same is proved of G, I and the keys that zoom and pan. Those checks would still let
+code put back an earlier `Placement`, make one inside that type's own file, or set off one of those
+controls from its own view. So it's also tested that the cursors and the count on the screen stay
+put: at each step of the zoom buttons, at each frame of the other gestures, and at zooms under 7%
+apart, all the way in and out, by the wheel with Ctrl held. (`state/cursors.stet`,
 `state/placement.stet`, `app.stet`, `rules/train.stet`)
 
 These are proved too:
@@ -77,8 +93,12 @@ These are proved too:
 - Choices of runs and cells go only to the rat on show, while no other is on its way. "Another rat"
   and "Previous rat" ask for no rat but the one after or before the last that was asked for, and with
   all of both. "Before the gate opened" counts just the runs that were over by then.
+- A press of "Ignore", I or a "Heard" box asks for the cells that were last asked for, with just that
+  one changed. The presets ask for them all. The cells that are found for a stretch are just those
+  with a favorite in it. That "Ignore its cells" and the slider then ask for the right cells, and the
+  number that's shown as heard, are only tested.
 - The condition for the tour's warning holds just when some run isn't in the maps on show, or some
-  cell isn't listened to. That the warning is then drawn is only tested, as are the tour's other
+  cell is ignored. That the warning is then drawn is only tested, as are the tour's other
   words, "Use everything", and where G puts the playhead and the view.
 - A cell's favorite has a direction just when the rat has passed within a bin of it both ways.
 - Every order of the lanes has each cell once, "By place" goes from east to west, and the view stays
@@ -94,12 +114,12 @@ memory doesn't run out. Those about the page's state rest on Stet's experimental
 These are only tested, against what was invented: that the runs are the rat's real trips, that the
 favorite places and directions are right, and that at least 85% of the replays are found as sweeps,
 with at most 2% of the sweeps being false or of the wrong kind. Those two figures are for the first
-three rats, with all their runs and cells. A few later rats have slightly more wrong, and with less to
-go on far fewer are found. Finding the bursts and the average miss are only tested, against slow
-versions. So is that the page ends up with the rat and the choices that were last asked for, and that
-a rat starts afresh. All that's drawn is only tested, by page tests that read back figures, shapes
-and pixels. `test/sound.py` records the sound, and checks its pitch, its loudness and that it can be
-turned off.
+three rats, with all their runs and cells. A few later rats have slightly more wrong, and with less
+to go on far fewer are found. Finding the bursts and the score's average miss are only tested,
+against slow versions. So is that the page ends up with the rat and the choices that were last asked
+for, and that a rat starts afresh. All that's drawn is only tested, by page tests that read back
+figures, shapes and pixels. `test/sound.py` records the sound, and checks its pitch, its loudness and
+that it can be turned off.
 
 ## What the brief left open
 
@@ -110,7 +130,8 @@ turned off.
   there so that the first rule has something to show.
 - The decoder goes by which cells fired, and not by how fast they all did, so the same maps serve for
   runs and for sweeps. It reads 200 ms at a time in a run, 500 ms in a rest and 20 ms in a burst, and
-  says nothing where no cell fired or places tie. The camera only decides where runs begin and end.
+  says nothing where no heard cell fired or places tie. The camera only decides where runs begin and
+  end.
 - A bin's two directions may tie and still give a reading. A sweep's ends aren't readings, but the
   ends of a line that's fitted through them.
 - Where the rat has only gone one way, a cell's direction is unknown, and a reading has no vote on
