@@ -93,10 +93,10 @@ These are proved too:
 - Choices of runs and cells go only to the rat on show, while no other is on its way. "Another rat"
   and "Previous rat" ask for no rat but the one after or before the last that was asked for, and with
   all of both. "Before the gate opened" counts just the runs that were over by then.
-- A press of "Ignore", I or a "Heard" box asks for the cells that were last asked for, with just that
-  one changed. The presets ask for them all. The cells that are found for a stretch are just those
-  with a favorite in it. That "Ignore its cells" and the slider then ask for the right cells, and the
-  number that's shown as heard, are only tested.
+- Ignoring one cell, or hearing it again, changes no other from what was last asked for. The presets
+  never ask for fewer than all. The cells that are found for a stretch are just those with a favorite
+  in it. That each control acts, and on the right cells, is only tested, as is the number that's
+  shown as heard.
 - The condition for the tour's warning holds just when some run isn't in the maps on show, or some
   cell is ignored. That the warning is then drawn is only tested, as are the tour's other
   words, "Use everything", and where G puts the playhead and the view.
