@@ -25,6 +25,8 @@ one has been tried only in Chromium.
   playhead at the first, and centers the view on that moment if it's off the screen.
 - Further down, see how a map is worked out, give the decoder fewer runs or cells, and browse the
   cells, runs and sweeps. "How it works" has the method and the keys.
+- Press "Smooth", in "How cell N's map is made", to work every rate out over 15 cm. It shows most
+  with few runs.
 - Have the decoder ignore a cell by "Ignore" on its card, the key I or its "Heard" box in the
   notebook. Or choose a stretch of the track and press "Ignore its cells". "Average miss along the
   track" and the two lines under it show where the reading then fails.
@@ -125,7 +127,18 @@ that it can be turned off.
 
 - A run keeps up 5 cm a second in one direction for at least 30 cm, and lasts for as long as it does.
   Speed is measured over the 200 ms round each frame. Only runs go into the maps, so a place that the
-  rat only rested at is blank. The maps aren't smoothed, so a student can check any bar.
+  rat only rested at is blank.
+- While "Smooth" is pressed, a bin's rate is the firings in it and in the bins on either side, in the
+  same direction, divided by the seconds spent in the three. A bin at an end of the track has one
+  neighbor, and a neighbor that wasn't visited adds nothing. A bin that wasn't visited itself stays
+  blank in every map and chart, and is never the decoder's answer, whatever its neighbors hold.
+- Smoothed rates are used for all the maps, the cell's card, the notebook's top rate and the decoder.
+  Favorites, their directions and the lanes' order are as without smoothing. Only "Smooth" and a new
+  rat change it, and the tour doesn't warn of it. The button changes at once, and the maps, the
+  figures and the word "smoothed" follow together when the new readings are ready.
+- The place and direction that are picked in "How cell N's map is made" stay when smoothing changes,
+  and when cells are ignored or heard again. Another cell, other runs or a new rat send them back to
+  the cell's favorite.
 - A gate shuts the last 90 cm for the first 15 minutes, and a narrow bridge slows the rat. They're
   there so that the first rule has something to show.
 - The decoder goes by which cells fired, and not by how fast they all did, so the same maps serve for
@@ -150,7 +163,7 @@ that it can be turned off.
   of its steps' time, rounded down. A place with no step is hatched. A place or a run whose steps all
   went unread has a dashed mark of the chart's full height.
 - If places tie for a cell's favorite, an eastward one comes first, and then the westmost. A cell with
-  no favorite is silent unless it's spotlit.
+  no favorite is silent unless it's spotlit. It has no lamp, though it has a say if it's heard.
 - Going to a run or a sweep moves the cursors to its ends, and so do most stops of the tour, even if
   they were typed. Zooming, panning and placing the playhead never move them. The playhead goes no
   later than 59:59.999.
@@ -161,8 +174,8 @@ that it can be turned off.
 - The rats are the same for everyone and come in the same order, so a class can compare answers. No
   two have one name, so the ninth is Askeladd 2. "Another rat" and "Previous rat" count from the rat
   that was last asked for, and the one that they end on starts afresh, even if it was on show, with
-  all cells heard and the stretch at 100 to 200 cm. The choices of runs, cells and stretch, and "Use
-  everything", are disabled while a rat is on its way, and I does nothing.
+  all cells heard, no smoothing and the stretch at 100 to 200 cm. The choices of runs, cells and
+  stretch, "Smooth" and "Use everything" are disabled while a rat is on its way, and I does nothing.
 - Nothing is saved, and the page is always dark.
 
 ## The code
