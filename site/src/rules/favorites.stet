@@ -1,6 +1,5 @@
 // Finds each cell's favorite place on its map.
-import ./maps { Maps }
-import ./span { second }
+import ./maps { Maps, Pool }
 import ./track { Bin, Heading, Spot, bin_count, bin_of, heading_of, spot_count }
 
 // A favorite has to rest on this many firings, and stand this many times above the cell's average.
@@ -42,45 +41,20 @@ pub fn find_favorite(maps: Maps, cell: Size) -> Favorite? {
     }
   }
 
-  spot = try maps.visited_spots().max_by(spot => pool(maps, cell, spot).rate())
-  peak = pool(maps, cell, spot)
+  // A bin is always pooled with its neighbors, so that one lucky firing doesn't make a favorite.
+  spot = try maps.visited_spots().max_by(spot => maps.pool(cell, spot).rate())
+  peak = maps.pool(cell, spot)
   average = Pool { firings: maps.firing_count(cell), time: maps.time.sum() }
   if peak.firings < fewest_firings
       or peak.rate() < max(least_rate, least_contrast * average.rate()) {
     return none
   }
 
-  way_back = pool(maps, cell, heading_of(spot).opposite().spot(bin_of(spot)))
+  way_back = maps.pool(cell, heading_of(spot).opposite().spot(bin_of(spot)))
   if way_back.time == 0 { return Favorite { spot, direction: :unknown } }
   if way_back.rate() >= least_return_share * peak.rate() {
     return Favorite { spot, direction: :both }
   }
 
   Favorite { spot, direction: if heading_of(spot) == :east { :east } else { :west } }
-}
-
-type Pool { firings: Int = 0, time: Int = 0 }
-
-// A bin is pooled with its neighbors, so that one lucky firing doesn't make a favorite.
-fn pool(maps: Maps, cell: Size, center: Spot) -> Pool {
-  require cell < maps.firings.size
-  claim result.time >= 0
-  claim (result.time > 0) == any bin in 0..bin_count {
-    (bin - bin_of(center)).abs() <= 1 and maps.time[heading_of(center).spot(bin)] > 0
-  }
-
-  var sum = Pool {}
-  for bin in max(bin_of(center) - 1, 0)..min(bin_of(center) + 2, bin_count) {
-    spot = heading_of(center).spot(bin)
-    sum.firings += maps.firings[cell][spot]
-    sum.time += maps.time[spot]
-  }
-
-  sum
-}
-
-fn Pool.rate(self) -> F64 {
-  require @time > 0
-
-  F64(@firings) * F64(second) / F64(@time)
 }

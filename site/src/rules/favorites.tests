@@ -54,3 +54,12 @@ test "of places that tie for favorite, an eastward one wins, and then the westmo
   expect find_favorite(maps, 0)?.spot == Heading.west.spot(4)
   expect find_favorite(maps, 1)?.spot == Heading.east.spot(14)
 }
+
+test "smoothing changes no favorite, however few the runs" {
+  recording = invent_session(1).recording
+  runs = find_runs(recording.route)[..each(1, 2, 206)]
+  (plain, smoothed) = (Maps(recording, runs), Maps(recording, runs, is_smoothed: true))
+  for cell in 0..40 {
+    expect find_favorite(smoothed, cell) == find_favorite(plain, cell)
+  }
+}

@@ -6,17 +6,19 @@ import ./tally {
   Tally, Weight, is_in_range, most_runs, add_firings, add_time, empty_tally, firings_at, is_at,
   misses, no_time_means_missed, time_at,
 }
-import ./track { Heading, Route, Spot, bin_count, spot_count }
+import ./track { Heading, Route, Spot, bin_count, bin_of, bins_around, heading_of, spot_count }
 import ./train { Train, most_cells }
 
 part proofs/maps
 
 // `runs` are the runs that the maps were built from. `time` is how many milliseconds the rat spent
-// at each spot in those, and `firings` has a tally for each cell.
+// at each spot in those, and `firings` has a tally for each cell. Smoothing changes only the rates
+// that are worked out from them.
 pub type Maps {
   pub readonly runs: List<Run>,
   pub readonly time: Tally,
   pub readonly firings: List<Tally>,
+  pub readonly is_smoothed: Bool,
 }
   claim @runs.size <= most_runs and @firings.size <= most_cells
   claim every count in @time { is_in_range(count) }
@@ -39,15 +41,17 @@ spec fn Maps.has_counts_of(self, recording: Recording, runs: [Run]) -> Bool {
     })
 }
 
-pub fn Maps.new(recording: Recording, runs: [Run]) -> Maps {
+pub fn Maps.new(recording: Recording, runs: [Run], is_smoothed: Bool = false) -> Maps {
   proved require runs.size <= most_runs
   claim never panics
   claim result.runs == runs and result.agree_with(recording)
+  claim result.is_smoothed == is_smoothed
 
   var maps = Maps {
     runs,
     time: empty_tally(),
     firings: List.filled(recording.cells.size, empty_tally()),
+    is_smoothed,
   }
 
   for done, run in runs {
@@ -128,17 +132,53 @@ pub fn Maps.visited_spots(self) -> List<Spot> {
   spots
 }
 
-// Firings for each second that the rat spent at the spot. Where it spent none, nothing is known,
-// which isn't the same as a rate of zero.
+// A cell's firings in some bins, and the milliseconds that the rat spent in them.
+pub data Pool { firings: Int = 0, time: Int = 0 }
+
+pub fn Pool.rate(self) -> F64 {
+  require @time > 0
+
+  F64(@firings) * F64(second) / F64(@time)
+}
+
+// Adds up a bin and its neighbors, in one direction.
+pub fn Maps.pool(self, cell: Size, center: Spot) -> Pool {
+  require cell < @firings.size
+  claim result.time >= 0
+  claim (result.time > 0) == any bin in 0..bin_count {
+    (bin - bin_of(center)).abs() <= 1 and @time[heading_of(center).spot(bin)] > 0
+  }
+
+  (first, last) = bins_around(bin_of(center))
+  var sum = Pool {}
+  for bin in first..=last {
+    spot = heading_of(center).spot(bin)
+    sum.firings += @firings[cell][spot]
+    sum.time += @time[spot]
+  }
+
+  sum
+}
+
+// What the spot's rate is worked out from. Smoothing never fills in a spot that wasn't visited.
+pub fn Maps.counts(self, cell: Size, spot: Spot) -> Pool? {
+  require cell < @firings.size
+
+  if not @is_visited(spot) { return none }
+  if @is_smoothed { return @pool(cell, spot) }
+  Pool { firings: @firings[cell][spot], time: @time[spot] }
+}
+
+// Firings for each second that the rat spent at the spot, or with smoothing at it and its
+// neighbors. Where it spent none, nothing is known, which isn't the same as a rate of zero.
 pub fn Maps.rate(self, cell: Size, spot: Spot) -> F64? {
   require cell < @firings.size
   claim (result is none) == (@time[spot] <= 0)
-  claim if result is some(rate) {
+  claim if not @is_smoothed and result is some(rate) {
     rate == F64(@firings[cell][spot]) * 1000.0 / F64(@time[spot])
   }
 
-  if not @is_visited(spot) { return none }
-  F64(@firings[cell][spot]) * F64(second) / F64(@time[spot])
+  @counts(cell, spot).map(counts => counts.rate())
 }
 
 // One cell's rates along the track, from west to east.
@@ -173,7 +213,7 @@ pub proof fn taking_out_equals_counting_afresh(recording: Recording, maps: Maps,
 
   claim identical(
     maps.without(recording, span),
-    Maps(recording, maps.runs.filter(run => not run.span.overlaps(span))),
+    Maps(recording, maps.runs.filter(run => not run.span.overlaps(span)), maps.is_smoothed),
   )
 }
 

@@ -70,6 +70,13 @@ pub fn middle_of(bin: Bin) -> Place {
   bin * bin_length + bin_length / 2
 }
 
+// The first and last of a bin and its neighbors. At an end of the track it has only one.
+pub fn bins_around(center: Bin) -> (Bin, Bin) {
+  claim every bin: Bin { (result.0 <= bin <= result.1) == ((bin - center).abs() <= 1) }
+
+  (max(center - 1, 0), min(center + 1, bin_count - 1))
+}
+
 // The rat's place in each of the camera's frames.
 pub data Route { places: List<Place> } where places.size > 0
 
