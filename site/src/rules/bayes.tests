@@ -11,8 +11,13 @@ pub fn bin_by_hand(maps: Maps, cells: [Train], heard: [Int], step: Span) -> Int?
   var by_spot = List<F64>(), by_bin = List.filled(60, 0.0)
   for spot in 0..120 {
     if maps.time[spot] == 0 { continue }
+    added = [spot - 1, spot, spot + 1].filter(other => {
+      other == spot or (maps.is_smoothed and other.floor_div(60) == spot / 60)
+    })
+
+    time = added.sum(other => maps.time[other])
     rates = heard.map(cell => {
-      0.2 + 1000.0 * F64(maps.firings[cell][spot]) / F64(maps.time[spot])
+      0.2 + 1000.0 * F64(added.sum(other => maps.firings[cell][other])) / F64(time)
     })
 
     total = rates.sum()

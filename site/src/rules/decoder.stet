@@ -272,7 +272,8 @@ pub fn read_left_out(
   step: Time,
 ) -> List<Reading> {
   proved require step > 0 and maps.agree_with(recording)
-  spec others = Maps(recording, maps.runs.filter(run => not run.span.overlaps(span)))
+  spec others =
+    Maps(recording, maps.runs.filter(run => not run.span.overlaps(span)), maps.is_smoothed)
   claim identical(
     result,
     Decoder(others, hearing).read(recording.cells, span, step, recording.route),
@@ -306,6 +307,7 @@ pub proof fn an_ignored_cell_has_no_say(
 ) {
   require agree_on_heard(real, other, hearing) and step > 0
   require maps.agree_with(real) and other_maps.agree_with(other) and maps.runs == other_maps.runs
+  require maps.is_smoothed == other_maps.is_smoothed
 
   claim identical(
     read_left_out(real, maps, hearing, span, step),

@@ -120,7 +120,7 @@ test "a step is read just when the cells favor one bin, and that's the bin that'
   }
 
   recording = Recording { route, cells: times.map(cell => Train(cell)) }
-  maps = Maps(recording, runs)
+  maps = Maps(recording, runs, is_smoothed: each(false, true))
   every_choice: List<List<Int>> = [[], [0], [1], [2], [0, 1], [0, 2], [1, 2], [0, 1, 2]]
   for heard in every_choice {
     reading = Decoder(maps, only(heard)).read_from(recording, step, 100).first()
@@ -135,4 +135,14 @@ test "one cell doesn't name the only bin that was visited both ways, or the only
     each<List<Run>>([run_of(0, 1200, :east), run_of(2000, 2200, :west)], [run_of(0, 200, :east)])
   rest = Span { from: 1400, to: 1600 }
   expect Decoder(Maps(recording, runs), only([0])).read_from(recording, rest, 200).is_empty()
+}
+
+test "smoothing spreads neither a run's own firings nor its own places into its reading" {
+  (recording, runs) = (small_recording(), small_runs())
+  maps = Maps(recording, runs, is_smoothed: true)
+  readings = read_left_out(recording, maps, all_cells, runs[2].span, 200)
+  others = Decoder(Maps(recording, runs[..2], is_smoothed: true), all_cells)
+  expect readings == others.read_from(recording, runs[2].span, 200)
+  expect readings != read_run(recording, 2) and not readings.is_empty()
+  expect readings.all(reading => reading.chances[4] == 0.0)
 }

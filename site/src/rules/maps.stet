@@ -70,7 +70,7 @@ pub fn Maps.without(self, recording: Recording, span: Span) -> Maps {
   proved require @agree_with(recording)
   claim never panics
   claim result.runs == @runs.filter(run => not run.span.overlaps(span))
-  claim result.agree_with(recording)
+  claim result.agree_with(recording) and result.is_smoothed == @is_smoothed
   claim every spot in 0..spot_count { result.time[spot] <= @time[spot] }
 
   var maps = Maps { ..self, runs: [] }
@@ -231,10 +231,10 @@ pub spec fn agree_outside(real: Recording, other: Recording, span: Span) -> Bool
 
 // Nothing that happened in a span shows in the maps that it's read with. Had the rat been elsewhere
 // then, or had other cells fired, those maps would be the same.
-pub proof fn a_span_leaves_no_trace(real: Recording, other: Recording, runs: [Run], span: Span) {
+pub proof fn a_span_leaves_no_trace(real: Recording, other: Recording, runs: [Run], is_smoothed: Bool, span: Span) {
   require agree_outside(real, other, span) and runs.size <= most_runs
 
-  claim identical(Maps(real, runs).without(real, span), Maps(other, runs).without(other, span))
+  claim identical(Maps(real, runs, is_smoothed).without(real, span), Maps(other, runs, is_smoothed).without(other, span))
 
   sums_agree(real, other, runs.filter(run => not run.span.overlaps(span)), span)
 }

@@ -19,14 +19,19 @@ pub const burst_step = 20
 
 // The maps are built from the runs numbered `first_run` to `last_run`, counting from 1, and the
 // decoder listens to the cells in `hearing`. Unless they're given, it uses all that there are.
-pub data Choices { first_run: Int = 1, last_run: Int = all, hearing: Hearing = all_cells }
+pub data Choices {
+  first_run: Int = 1,
+  last_run: Int = all,
+  hearing: Hearing = all_cells,
+  is_smoothed: Bool = false,
+}
 
 const all = 1_000_000
 
 // Choices that were made for one rat may ask for more runs than the next one has.
 fn Choices.fitted(self, run_count: Size) -> Choices {
   claim 0 <= result.first_run <= result.last_run <= run_count
-  claim result.hearing == @hearing
+  claim result.hearing == @hearing and result.is_smoothed == @is_smoothed
 
   // If any run that was asked for is there, the runs are just those.
   claim if @first_run <= min(@last_run, run_count) {
@@ -91,6 +96,7 @@ spec fn Study.has_chosen_maps(self, recording: Recording, runs: [Run]) -> Bool {
     and @maps.runs == runs[max(@choices.first_run - 1, 0)..@choices.last_run]
     and (every i, run in runs { @maps.runs.has(run) == @choices.has_run(i + 1) })
     and @maps.agree_with(recording)
+    and @maps.is_smoothed == @choices.is_smoothed
     and @favorites.size == recording.cells.size
     and every cell, favorite in @favorites { favorite == find_favorite(@maps, cell) }
 }
@@ -151,7 +157,7 @@ fn analyze(recording: Recording, runs: [Run], choices: Choices) -> Study {
   claim result.is_of(recording) and result.choices == choices
 
   rests = rests_around(runs)
-  maps = Maps(recording, runs[max(choices.first_run - 1, 0)..choices.last_run])
+  maps = Maps(recording, runs[max(choices.first_run - 1, 0)..choices.last_run], choices.is_smoothed)
   favorites = List.filled_by(recording.cells.size, cell => find_favorite(maps, cell))
 
   // No rest is part of any map, so one decoder does for them all.

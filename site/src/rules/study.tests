@@ -89,7 +89,7 @@ test "a cell that fires in two runs points, in each, only to where it fired in t
 test "maps from before the gate opened are blank beyond it, and nothing is read there" {
   recording = invent_session(1).recording
   last_run = find_runs(recording.route).count(run => run.span.from < track.gate_opens)
-  study = Study(recording, Choices { last_run })
+  study = Study(recording, Choices { last_run, is_smoothed: each(false, true) })
   gate = track.bin_at(track.gate_place)
   expect study.maps.runs.size == last_run
   expect study.error is some(error) and error > 150
@@ -140,7 +140,8 @@ test fitted_runs {
 }
 
 test "one cell alone never gives a reading" {
-  study = Study(invent_session(each(1..=6)).recording, Choices { hearing: Hearing.first(1) })
+  choices = Choices { hearing: Hearing.first(1), is_smoothed: each(false, true) }
+  study = Study(invent_session(each(1..=6)).recording, choices)
   expect study.readings.size == 0 and study.sweeps.is_empty()
   expect study.error is none and study.percent_read() == 0
   expect study.reports.all(report => report.error is none and report.time_read == 0)
@@ -176,13 +177,15 @@ fn first(count: Int) -> List<Int> { List.filled_by(count, cell => cell) }
 test "every step of the runs, the rests and the bursts is read as it is by hand" {
   set_time_limit(120s)
   recording = invent_session(3).recording
-  (last_run, heard) = each<(Int, List<Int>)>(
-    (1, first(2)),
-    (1, first(40)),
-    (2, first(3)),
-    (2, first(40)),
-    (4, first(2)),
-    (3, [1, 8, 22, 39]),
+  (last_run, heard, is_smoothed) = each<(Int, List<Int>, Bool)>(
+    (1, first(2), false),
+    (1, first(40), false),
+    (2, first(3), false),
+    (2, first(40), false),
+    (4, first(2), false),
+    (3, [1, 8, 22, 39], false),
+    (1, first(2), true),
+    (3, [1, 8, 22, 39], true),
   )
   runs = find_runs(recording.route)
 
@@ -194,9 +197,9 @@ test "every step of the runs, the rests and the bursts is read as it is by hand"
     }
   }
 
-  study = Study(recording, Choices { last_run, hearing: only(heard) })
+  study = Study(recording, Choices { last_run, hearing: only(heard), is_smoothed })
   for (stretch, length) in stretches {
-    maps = Maps(recording, runs[..last_run].filter(run => run.span != stretch))
+    maps = Maps(recording, runs[..last_run].filter(run => run.span != stretch), is_smoothed)
     for step in stretch.pieces(length) {
       expect study.reading_at(step.from).map(reading => Int(track.bin_of(reading.best)))
         == bin_by_hand(maps, recording.cells, heard, step)
@@ -227,4 +230,10 @@ test "an ignored cell still helps to find bursts, but changes no reading of a ru
   // A burst is read in shorter steps.
   expect study.readings.map(reading => reading.span)
     != other_study.readings.map(reading => reading.span)
+}
+
+test "smoothing reads better from one run, and as well from them all" {
+  (_, from_one, _) = figures(1, Choices { last_run: 1, is_smoothed: true })
+  (_, from_all, percent) = figures(1, Choices { is_smoothed: true })
+  expect from_one == "27 cm" and from_all == "3 cm" and percent == 100
 }

@@ -11,6 +11,7 @@ proof fn readings_agree(
 ) {
   require agree_on_heard(real, other, hearing) and step > 0
   require maps.agree_with(real) and other_maps.agree_with(other) and maps.runs == other_maps.runs
+  require maps.is_smoothed == other_maps.is_smoothed
   require every run in maps.runs { not run.span.overlaps(span) }
 
   spec first = Decoder(maps, hearing)
@@ -34,6 +35,7 @@ proof fn readings_agree(
 
 proof fn rates_agree(maps: Maps, others: Maps, heard: [CellIndex]) {
   require identical(maps.time, others.time) and maps.firings.size == others.firings.size
+  require maps.is_smoothed == others.is_smoothed
   require every cell in heard {
     cell < maps.firings.size and identical(maps.firings[cell], others.firings[cell])
   }
