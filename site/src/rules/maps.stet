@@ -231,10 +231,19 @@ pub spec fn agree_outside(real: Recording, other: Recording, span: Span) -> Bool
 
 // Nothing that happened in a span shows in the maps that it's read with. Had the rat been elsewhere
 // then, or had other cells fired, those maps would be the same.
-pub proof fn a_span_leaves_no_trace(real: Recording, other: Recording, runs: [Run], is_smoothed: Bool, span: Span) {
+pub proof fn a_span_leaves_no_trace(
+  real: Recording,
+  other: Recording,
+  runs: [Run],
+  is_smoothed: Bool,
+  span: Span,
+) {
   require agree_outside(real, other, span) and runs.size <= most_runs
 
-  claim identical(Maps(real, runs, is_smoothed).without(real, span), Maps(other, runs, is_smoothed).without(other, span))
+  claim identical(
+    Maps(real, runs, is_smoothed).without(real, span),
+    Maps(other, runs, is_smoothed).without(other, span),
+  )
 
   sums_agree(real, other, runs.filter(run => not run.span.overlaps(span)), span)
 }

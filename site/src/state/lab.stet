@@ -78,11 +78,16 @@ pub fn choose(choices: OrderedChoices) {
   load(@rat, choices, 150ms)
 }
 
-// Chooses the runs up to this one, and all the cells.
+// Chooses the runs up to this one, and all the cells. Smoothing stays as it was last asked for.
 pub fn choose_first(last_run: Size) {
   claim before load(_, choices, _) { choices.hearing.has_all() }
+  claim before load(_, choices, _) { choices.is_smoothed == (old @wanted_choices).is_smoothed }
 
-  choose(Choices { first_run: min(1, last_run), last_run })
+  choose(Choices {
+    first_run: min(1, last_run),
+    last_run,
+    is_smoothed: @wanted_choices.is_smoothed,
+  })
 }
 
 pub fn choose_everything() { choose_first(@study.reports.size) }
@@ -98,6 +103,15 @@ pub fn toggle_cell(cell: CellIndex) {
   }
 
   hear(@wanted_hearing.toggled(cell))
+}
+
+pub fn toggle_smoothing() {
+  // A press changes smoothing, and undoes no choice that came before it.
+  claim before load(_, choices, _) {
+    choices == Choices { ..old @wanted_choices, is_smoothed: not (old @wanted_choices).is_smoothed }
+  }
+
+  choose(Choices { ..@wanted_choices, is_smoothed: not @wanted_choices.is_smoothed })
 }
 
 // The work takes about half a second, so it goes to a worker if the browser can start one.

@@ -5,6 +5,7 @@ h2 { display: flex; grid-column: 1 / -1; align-items: center; justify-content: s
 h3 { color: var(--dim); font-size: 11px; font-weight: 400; line-height: 18px; text-align: center }
 
 small { display: flex; align-items: center; gap: 5px; color: var(--dim); font-size: 11px; font-weight: 400 }
+.smoothed { margin-inline: 6px auto; color: var(--ink) }
 i { width: 12px; height: 12px; outline: 1px solid var(--line) }
 
 .sheet { position: relative; min-height: 0; cursor: pointer }

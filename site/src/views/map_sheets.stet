@@ -13,7 +13,11 @@ const silence = "#070b15"
 
 pub view MapSheets() {
   <div class="maps">
-    <h2>"Where each cell fires"<small><i class="hatched"></i>"unvisited"</small></h2>
+    <h2>
+      "Where each cell fires"
+      if lab.study.maps.is_smoothed { <small class="smoothed">"smoothed"</small> }
+      <small><i class="hatched"></i>"unvisited"</small>
+    </h2>
     for heading in Heading.all { <h3>"{heading.label} {heading.arrow}"</h3> }
     for heading in Heading.all {
       <div

@@ -15,6 +15,7 @@ small { color: var(--dim); font-size: 11px }
 
 footer { display: flex; flex-wrap: wrap; align-items: center; gap: 6px 20px }
 input { flex: 0 1 200px; width: 200px }
+.smooth[aria-pressed=true] { background: var(--dim); color: var(--night) }
 output { font-variant-numeric: tabular-nums }
 
 @media (width < 640px) {

@@ -1,8 +1,8 @@
 // How the chosen cell's map is worked out: firings, divided by time, make a rate.
 import colors { Color }
+import icons { Icon }
 import ../rules/highlights { busiest_placeless_cell }
-import ../rules/tally { Tally }
-import ../rules/track { Bin, Heading, bin_count, bin_length }
+import ../rules/track { Bin, Heading, bin_count, bin_length, bins_around }
 import ../state/lab
 import ../state/lineup
 import ./bars { Bars }
@@ -27,8 +27,9 @@ task follow_chosen_cell {
 
 pub view Recipe() {
   live maps = lab.study.maps
-  live firings = along_track(@maps.firings[lineup.chosen], 1.0)
-  live seconds = along_track(@maps.time, 1000.0)
+  live counts = List.filled_by(bin_count, bin => @maps.counts(lineup.chosen, @heading.spot(bin)))
+  live firings = @counts.map(known => known.map(pool => F64(pool.firings)))
+  live seconds = @counts.map(known => known.map(pool => F64(pool.time) / 1000.0))
   live color = color_of_cell(@favorite)
 
   <section class="panel recipe" aria-labelledby="recipe-title">
@@ -72,27 +73,34 @@ pub view Recipe() {
         value={@bin}
         on.input={@picked = value}
       />
+      // It's beside the slider, so that the pointer needn't cross the charts and pick another
+      // place.
+      <button
+        class="small smooth"
+        aria-pressed={lab.wanted_choices.is_smoothed}
+        disabled={lab.is_awaiting_rat}
+        on.click={lab.toggle_smoothing()}
+      >
+        <Icon name={icons.spline}/>"Smooth"
+      </button>
       <output>{worked_sum()}</output>
     </footer>
   </section>
 }
 
-// A tally's numbers for one direction, in the given unit. Unvisited bins have none.
-fn along_track(tally: Tally, unit: F64) -> List<F64?> {
-  List.filled_by(bin_count, bin => {
-    spot = @heading.spot(bin)
-    if lab.study.maps.is_visited(spot) { F64(tally[spot]) / unit } else { none }
-  })
+fn worked_sum() -> Text {
+  (maps, place) = (lab.study.maps, "From {extent(@bin, @bin)}")
+  counts = maps.counts(lineup.chosen, @heading.spot(@bin))
+    else return "{place}: not visited in these runs, so it stays blank"
+  (first, last) = bins_around(@bin)
+  smoothing = if maps.is_smoothed { ", smoothed over {extent(first, last)}" } else { "" }
+  firings = counts.firings.with_noun("firing", "firings")
+  seconds = (F64(counts.time) / 1000.0).to_fixed(2)
+  "{place}{smoothing}: {firings} ÷ {seconds} s = {counts.rate().to_fixed(1)} a second"
 }
 
-fn worked_sum() -> Text {
-  (maps, spot) = (lab.study.maps, @heading.spot(@bin))
-  place = "From {@bin * bin_length / 10} to {(@bin + 1) * bin_length / 10} cm"
-  rate = maps.rate(lineup.chosen, spot)
-    else return "{place}: not visited in these runs, so it stays blank"
-  firings = maps.firings[lineup.chosen][spot].with_noun("firing", "firings")
-  seconds = (F64(maps.time[spot]) / 1000.0).to_fixed(2)
-  "{place}: {firings} ÷ {seconds} s = {rate.to_fixed(1)} a second"
+fn extent(first: Bin, last: Bin) -> Text {
+  "{first * bin_length / 10} to {(last + 1) * bin_length / 10} cm"
 }
 
 type Decimals = Int where 0 <= it <= 1

@@ -1,5 +1,5 @@
-import test_tabs { BrowserTab, css }
-import ../browsing { chosen_cell, first_session, open_page }
+import test_tabs { BrowserTab, css, role, wait }
+import ../browsing { chosen_cell, first_session, open_page, score, settle, unticked, warns }
 import ../rules/runs { find_runs }
 
 with test_tabs
@@ -55,4 +55,137 @@ test "a cell with no favorite fires most on the bridge, and its rate is no highe
   })
 
   expect ratios[0] > 2.0 and ratios[1] > 2.0 and 0.6 < ratios[2] < 1.4
+}
+
+fn sum_of(tab: BrowserTab) -> Text { tab.texts(css(".recipe output"))[0] }
+
+fn is_pressed(tab: BrowserTab, button: Str) -> Bool {
+  tab.attribute(button, "aria-pressed") == "true"
+}
+
+fn says_smoothed(tab: BrowserTab) -> Bool { tab.has_text(css(".maps h2"), "smoothed") }
+
+fn card_says(tab: BrowserTab, words: Str) -> Bool { tab.has_text(css(".cell p"), words) }
+
+fn first_line(tab: BrowserTab) -> Text { tab.texts(css(".lines p"))[0] }
+
+fn click_and_settle(tab: BrowserTab, control: Str) {
+  tab.click(control)
+  settle()
+}
+
+const plain_sum = "From 160 to 165 cm: 259 firings ÷ 8.78 s = 29.5 a second"
+
+const smoothed_sum =
+  "From 160 to 165 cm, smoothed over 155 to 170 cm: 736 firings ÷ 26.22 s = 28.1 a second"
+
+test "Smooth changes the sum, the card and the notebook, and a second press puts all back" {
+  set_time_limit(120s)
+  tab = open_page()
+  fresh = tab.screen()
+  expect sum_of(tab) == plain_sum and is_pressed(tab, "Westward") and not is_pressed(tab, "Smooth")
+
+  // The button changes at once, but the words wait for the maps.
+  tab.click("Smooth")
+  expect is_pressed(tab, "Smooth") and not says_smoothed(tab) and sum_of(tab) == plain_sum
+  settle()
+  expect is_pressed(tab, "Smooth") and says_smoothed(tab) and sum_of(tab) == smoothed_sum
+  expect card_says(tab, "Favorite place: 163 cm, both ways")
+  expect card_says(tab, "Up to 28.1 firings a second")
+  expect tab.texts(css(".notebook tbody tr:has(.row-link)"))[6].contains("28.1/s")
+  expect score(tab)[..2] == ["3 cm", "100%"] and not warns(tab)
+
+  click_and_settle(tab, "Smooth")
+  expect sum_of(tab) == plain_sum and score(tab) == ["3 cm", "100%", "191"]
+  expect tab.screen() == fresh
+}
+
+test "where the rat slows for the bridge, a smoothed rate still allows for the time" {
+  set_time_limit(120s)
+  tab = open_page()
+  tab.click("Cell 2")
+  expect card_says(tab, "No favorite place") and card_says(tab, "Up to 7.8 firings")
+  click_and_settle(tab, "Smooth")
+  tab.click("Eastward")
+  tab.type("Place on the track", "21")
+  expect sum_of(tab)
+    == "From 105 to 110 cm, smoothed over 100 to 115 cm: 198 firings ÷ 34.02 s = 5.8 a second"
+  expect card_says(tab, "No favorite place") and card_says(tab, "Up to 6.6 firings")
+}
+
+test "Smooth and Ignore its cells both count, however soon one follows the other" {
+  set_time_limit(300s)
+  tab = open_page()
+  (first, second, gap) = each<(Text, Text, Duration)>(
+    ("Smooth", "Ignore its cells", 0ms),
+    ("Smooth", "Ignore its cells", 151ms),
+    ("Ignore its cells", "Smooth", 0ms),
+  )
+
+  always(
+    () => tab.texts(css(".count strong")) == ["573"],
+    () => {
+      tab.click(first)
+      if gap > 0ms { wait(gap) }
+      click_and_settle(tab, second)
+    },
+  )
+
+  expect unticked(tab) == [4, 7, 9, 10, 12, 14, 18, 19, 23, 24, 27, 34, 40] and says_smoothed(tab)
+  expect score(tab)[0] == "14 cm"
+  expect first_line(tab) == "In the stretch: 25 cm average miss, 99% read"
+}
+
+test "the presets, the sliders, the tour and Use everything leave smoothing on" {
+  set_time_limit(300s)
+  tab = open_page()
+  tab.click("Smooth")
+  click_and_settle(tab, "Just the first run")
+  expect is_pressed(tab, "Smooth") and card_says(tab, "Up to 23.1 firings a second") and warns(tab)
+  click_and_settle(tab, "Use everything")
+  expect is_pressed(tab, "Smooth") and card_says(tab, "Up to 28.1 firings a second")
+  expect not warns(tab)
+
+  for preset in ["Everything", "Before the gate opened"] { tab.click(preset) }
+  for slider in ["First run", "Last run", "Cells to listen to"] { tab.type(slider, "20") }
+  for stop in ["Unsorted", "One cell", "Reading back", "A sweep", "The hour", "A lap"] {
+    tab.click(role(:tab, stop))
+  }
+
+  settle()
+  expect tab.is_visible("Read with 20 cells' maps from 1 run.")
+  expect is_pressed(tab, "Smooth") and says_smoothed(tab)
+}
+
+test "Smooth waits for a new rat, which starts unsmoothed" {
+  set_time_limit(300s)
+  tab = open_page()
+  tab.click("Smooth")
+  if each(false, true) { settle() }
+  tab.click("Another rat")
+  expect tab.is_disabled("Smooth")
+  always(
+    () => tab.is_enabled("Smooth") == tab.has_text(css(".masthead"), "Solveig"),
+    () => settle(),
+  )
+
+  expect tab.is_enabled("Smooth") and not is_pressed(tab, "Smooth") and not says_smoothed(tab)
+}
+
+test "Smooth works by keyboard, on a phone's screen" {
+  set_time_limit(120s)
+  tab = open_page()
+  tab.resize(390, 800)
+  tab.focus("Place on the track")
+  for key in ["tab", "enter"] { tab.press(key) }
+  settle()
+  expect sum_of(tab) == smoothed_sum and not tab.overflows_horizontally(css("html"))
+  for target in ["Smooth", css(".recipe output"), css(".smoothed")] {
+    box = tab.bounding_box(target)
+    expect box.x >= 0.0 and box.x + box.width <= 390.0
+  }
+
+  tab.press("space")
+  settle()
+  expect sum_of(tab) == plain_sum and tab.is_focused("Smooth")
 }
