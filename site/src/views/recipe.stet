@@ -16,8 +16,9 @@ var picked: Bin? = none
 live favorite = lab.study.favorites[lineup.chosen]
 live bin: Bin = @picked else (@favorite?.bin() else track.bin_at(track.bridge_middle))
 
+// Smoothing and ignoring cells move no favorite, so they leave what's picked alone.
 task follow_chosen_cell {
-  restart on lineup.chosen, lab.edition, lab.arrivals
+  restart on lineup.chosen, lab.study.maps.runs, lab.arrivals
 
   @picked = none
   if lab.study.favorites.get(lineup.chosen) is some(some(found)) {

@@ -1,5 +1,7 @@
 import test_tabs { BrowserTab, css, role, wait }
-import ../browsing { chosen_cell, first_session, open_page, score, settle, unticked, warns }
+import ../browsing {
+  chosen_cell, first_session, heard_box, open_page, score, settle, unticked, warns,
+}
 import ../rules/runs { find_runs }
 
 with test_tabs
@@ -188,4 +190,43 @@ test "Smooth works by keyboard, on a phone's screen" {
   tab.press("space")
   settle()
   expect sum_of(tab) == plain_sum and tab.is_focused("Smooth")
+}
+
+test "the place and direction stay through smoothing and ignoring, but not for other runs" {
+  set_time_limit(300s)
+  tab = open_page()
+  tab.click("Eastward")
+  tab.type("Place on the track", "35")
+  expect sum_of(tab) == "From 175 to 180 cm: 99 firings ÷ 8.70 s = 11.4 a second"
+  click_and_settle(tab, "Smooth")
+  sum = "From 175 to 180 cm, smoothed over 170 to 185 cm: 288 firings ÷ 25.78 s = 11.2 a second"
+  expect is_pressed(tab, "Eastward") and sum_of(tab) == sum
+
+  tab.press("i")
+  settle()
+  expect warns(tab) and is_pressed(tab, "Eastward") and sum_of(tab) == sum
+  for control in [heard_box(7), "Ignore its cells", "Everything", "Ignore", "Use everything"] {
+    click_and_settle(tab, control)
+    expect is_pressed(tab, "Eastward") and sum_of(tab) == sum
+  }
+
+  tab.type("Last run", "205")
+  settle()
+  expect is_pressed(tab, "Westward") and tab.value("Place on the track") == "32"
+}
+
+test "after one run, smoothing fills the hole in cell 7's peak" {
+  set_time_limit(120s)
+  tab = open_page()
+  click_and_settle(tab, "Just the first run")
+  tab.click("Eastward")
+  tab.type("Place on the track", "34")
+  expect sum_of(tab) == "From 170 to 175 cm: 0 firings ÷ 0.08 s = 0.0 a second"
+  expect score(tab)[0] == "29 cm" and first_line(tab).starts_with("In the stretch: 9 cm")
+
+  click_and_settle(tab, "Smooth")
+  expect sum_of(tab)
+    == "From 170 to 175 cm, smoothed over 165 to 180 cm: 4 firings ÷ 0.26 s = 15.4 a second"
+  expect score(tab)[0] == "27 cm"
+  expect first_line(tab) == "In the stretch: 6 cm average miss, 99% read"
 }
