@@ -230,3 +230,57 @@ test "after one run, smoothing fills the hole in cell 7's peak" {
   expect score(tab)[0] == "27 cm"
   expect first_line(tab) == "In the stretch: 6 cm average miss, 99% read"
 }
+
+// The firings and the hundredths of a second in the sum for a bin, unless that's blank.
+fn terms_at(tab: BrowserTab, bin: Int) -> (Int, Int)? {
+  tab.type("Place on the track", "{bin}")
+  (_, some(sum)) = sum_of(tab).cut(':') else panic("a sum follows its place")
+  [firings, _, "÷", seconds, ..] = sum.words().list() else return none
+  (try firings.replace(",", "").to_int(), try seconds.replace(".", "").to_int())
+}
+
+// Whether a chart has a bar for just these values, and each is its share of the highest.
+fn draws(tab: BrowserTab, label: Str, values: [F64?]) -> Bool {
+  top = values.filter_map(value => value).max() else panic("some bin was visited")
+  List.filled_by(60, bin => bin).all(bin => {
+    bar = css("svg[aria-label='{label}'] .bar[x='{bin}']")
+    value = values[bin] else return tab.count(bar) == 0
+    tab.attribute(bar, "height")?.to_float() is some(height)
+      and height.is_near(100.0 * value / top, 1e-6)
+  })
+}
+
+test "each smoothed sum comes from three plain ones, and is what the charts and the card draw" {
+  set_time_limit(300s)
+  tab = open_page()
+  click_and_settle(tab, "Just the first run")
+
+  // This cell fires all along the run, and so beside the places that the run never reached.
+  tab.click("Cell 5")
+  tab.click("Eastward")
+  plain = List.filled_by(60, bin => terms_at(tab, bin))
+  expect plain[2] is none and plain[3] is not none and plain[45] is none
+
+  click_and_settle(tab, "Smooth")
+  var firings = List<F64?>.filled(60, none), seconds = copy firings, rates = copy firings
+  for bin, own in plain {
+    if own is none {
+      expect terms_at(tab, bin) is none
+      continue
+    }
+
+    near = plain[bin - 1..bin + 2].filter_map(terms => terms)
+    (count, hundredths) = (near.sum(terms => terms.0), near.sum(terms => terms.1))
+    rate = 100.0 * F64(count) / F64(hundredths)
+    expect terms_at(tab, bin) == (count, hundredths)
+    expect sum_of(tab).ends_with("= {rate.to_fixed(1)} a second")
+    firings[bin] = F64(count)
+    seconds[bin] = F64(hundredths) / 100.0
+    rates[bin] = rate
+  }
+
+  expect draws(tab, "Firings, along the track", firings)
+  expect draws(tab, "Seconds spent, along the track", seconds)
+  expect draws(tab, "Firings a second, along the track", rates)
+  expect draws(tab, "Eastward rates of the chosen cell", rates)
+}
