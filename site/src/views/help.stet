@@ -44,13 +44,22 @@ view Method() {
       "{centimeters(bin_length)} of each direction. Only runs count. A place that they never reach is "
       "hatched, since not looking isn't the same as finding nothing."
     </p>
+    <h3>"Smoothing"</h3>
+    <p>
+      "With few runs a map is ragged, so labs smooth theirs. While Smooth is pressed, each rate is "
+      "worked out over {centimeters(3 * bin_length)}: the firings in a bin and in those on either side, in the same "
+      "direction, are added up and divided by the seconds spent in the three. That evens out luck, but "
+      "blurs a sharp peak. The maps, the top rates and the decoder all use those rates. Favorite places "
+      "don't change, and a place that was never visited stays hatched."
+    </p>
     <h3>"Reading the place back"</h3>
     <p>
       "The decoder asks where the maps make it likeliest that just these cells would fire. It asks every "
       "{run_step} ms in a run, {quiet_step} ms in a rest and {burst_step} ms in a burst of firing. Brighter "
       "means likelier, and with only a stray firing to go on it can be far out. A run is never read "
       "with maps that it helped to build, which would be grading its own homework. On the track, the "
-      "outlined rat is the answer, and the lit lamps are the cells that had a say in the reading."
+      "outlined rat is the answer, and the lit lamps are the cells that had a say in the reading. "
+      "A cell with no favorite has no lamp, though it has a say if it's heard."
     </p>
     <p>
       "The cells say nothing if none fired, if every visited place and direction is as likely as every "

@@ -284,3 +284,15 @@ test "each smoothed sum comes from three plain ones, and is what the charts and 
   expect draws(tab, "Firings a second, along the track", rates)
   expect draws(tab, "Eastward rates of the chosen cell", rates)
 }
+
+test "the help explains smoothing, and the cells that have no lamp" {
+  set_time_limit(120s)
+  tab = open_page()
+  tab.click("How it works")
+  for words in [
+    "While Smooth is pressed, each rate is worked out over 15 cm",
+    "A cell with no favorite has no lamp, though it has a say if it's heard.",
+  ] {
+    expect tab.has_text(role(:dialog), words)
+  }
+}
