@@ -1,5 +1,8 @@
 // Finds each cell's favorite place on its map.
 import ./maps { Maps, Pool }
+import ./recording { Recording }
+import ./runs { Run }
+import ./tally { most_runs }
 import ./track { Bin, Heading, Spot, bin_count, bin_of, heading_of, spot_count }
 
 // A favorite has to rest on this many firings, and stand this many times above the cell's average.
@@ -57,4 +60,12 @@ pub fn find_favorite(maps: Maps, cell: Size) -> Favorite? {
   }
 
   Favorite { spot, direction: if heading_of(spot) == :east { :east } else { :west } }
+}
+
+// A cell's favorite and its direction are the same with smoothing as without.
+pub proof fn smoothing_moves_no_favorite(recording: Recording, runs: [Run], cell: Size) {
+  require runs.size <= most_runs and cell < recording.cells.size
+
+  claim find_favorite(Maps(recording, runs, is_smoothed: true), cell)
+    == find_favorite(Maps(recording, runs), cell)
 }

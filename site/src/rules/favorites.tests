@@ -1,5 +1,4 @@
 import ../invent/session { invent_session }
-import ./recording { Recording }
 import ./runs { find_runs }
 import ./samples { route_through, run_of, small_recording, small_runs }
 import ./train { Train }

@@ -6,7 +6,7 @@ import ./tally {
   Tally, Weight, is_in_range, most_runs, add_firings, add_time, empty_tally, firings_at, is_at,
   misses, no_time_means_missed, time_at,
 }
-import ./track { Heading, Route, Spot, bin_count, bin_of, bins_around, heading_of, spot_count }
+import ./track { Bin, Heading, Route, Spot, bin_count, bin_of, bins_around, heading_of, spot_count }
 import ./train { Train, most_cells }
 
 part proofs/maps
@@ -141,9 +141,18 @@ pub fn Pool.rate(self) -> F64 {
   F64(@firings) * F64(second) / F64(@time)
 }
 
+// A tally's count at a spot, with those of the 5 cm on either side that go the same way. This calls
+// none of the code that it judges.
+spec fn around(tally: Tally, spot: Spot) -> Int {
+  to_west = if spot == 0 or spot == 60 { 0 } else { tally[spot - 1] }
+  to_east = if spot == 59 or spot == 119 { 0 } else { tally[spot + 1] }
+  to_west + tally[spot] + to_east
+}
+
 // Adds up a bin and its neighbors, in one direction.
 pub fn Maps.pool(self, cell: Size, center: Spot) -> Pool {
   require cell < @firings.size
+  claim result.firings == around(@firings[cell], center) and result.time == around(@time, center)
   claim result.time >= 0
   claim (result.time > 0) == any bin in 0..bin_count {
     (bin - bin_of(center)).abs() <= 1 and @time[heading_of(center).spot(bin)] > 0
@@ -163,6 +172,15 @@ pub fn Maps.pool(self, cell: Size, center: Spot) -> Pool {
 // What the spot's rate is worked out from. Smoothing never fills in a spot that wasn't visited.
 pub fn Maps.counts(self, cell: Size, spot: Spot) -> Pool? {
   require cell < @firings.size
+  claim (result is none) == (@time[spot] <= 0)
+  claim if result is some(counts) {
+    counts.time > 0
+      and if @is_smoothed {
+        counts.firings == around(@firings[cell], spot) and counts.time == around(@time, spot)
+      } else {
+        counts.firings == @firings[cell][spot] and counts.time == @time[spot]
+      }
+  }
 
   if not @is_visited(spot) { return none }
   if @is_smoothed { return @pool(cell, spot) }
@@ -176,6 +194,11 @@ pub fn Maps.rate(self, cell: Size, spot: Spot) -> F64? {
   claim (result is none) == (@time[spot] <= 0)
   claim if not @is_smoothed and result is some(rate) {
     rate == F64(@firings[cell][spot]) * 1000.0 / F64(@time[spot])
+  }
+
+  // The rate that's drawn is the answer to the sum that's shown.
+  claim if @counts(cell, spot) is some(counts) {
+    result is some(rate) and rate == F64(counts.firings) * 1000.0 / F64(counts.time)
   }
 
   @counts(cell, spot).map(counts => counts.rate())
@@ -205,6 +228,40 @@ pub proof fn blank_means_unvisited(recording: Recording, maps: Maps, cell: Size,
     == every run in maps.runs { misses(recording.route, run, spot) }
 
   no_time_means_missed(recording.route, maps.runs, spot)
+}
+
+// A student can get a smoothed sum by adding up the plain ones within 5 cm of it, in the same
+// direction. A blank has no sum, and hides nothing that's added.
+pub proof fn a_smoothed_sum_adds_up_plain_ones(
+  recording: Recording,
+  runs: [Run],
+  cell: Size,
+  heading: Heading,
+  bin: Bin,
+) {
+  require runs.size <= most_runs and cell < recording.cells.size
+
+  spec plain = Maps(recording, runs)
+  spec smoothed = Maps(recording, runs, is_smoothed: true)
+  spec west = shown_at(plain, cell, heading, bin - 1)
+  spec own = shown_at(plain, cell, heading, bin)
+  spec east = shown_at(plain, cell, heading, bin + 1)
+  claim match smoothed.counts(cell, heading.spot(bin)) {
+    some(sum) => sum.firings == west.firings + own.firings + east.firings
+      and sum.time == west.time + own.time + east.time
+    none => plain.counts(cell, heading.spot(bin)) is none
+  }
+
+  prove every spot in 0..spot_count { plain.time[spot] > 0 or plain.firings[cell][spot] == 0 } by {
+    no_time_means_missed(recording.route, runs, spot)
+  }
+}
+
+// The sum that's shown for a bin, or nothing for one that's blank or off the track.
+spec fn shown_at(maps: Maps, cell: Size, heading: Heading, bin: Int) -> Pool {
+  require cell < maps.firings.size
+
+  if 0 <= bin < 60 { maps.counts(cell, heading.spot(bin)) else Pool {} } else { Pool {} }
 }
 
 // Taking runs out gives just the maps that counting the others afresh would.

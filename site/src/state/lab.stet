@@ -92,7 +92,11 @@ pub fn choose_first(last_run: Size) {
 
 pub fn choose_everything() { choose_first(@study.reports.size) }
 
-pub fn hear(cells: Hearing) { choose(Choices { ..@wanted_choices, hearing: cells }) }
+pub fn hear(cells: Hearing) {
+  claim before load(_, choices, _) { choices.is_smoothed == (old @wanted_choices).is_smoothed }
+
+  choose(Choices { ..@wanted_choices, hearing: cells })
+}
 
 pub fn toggle_cell(cell: CellIndex) {
   // A press changes its own cell, and undoes none that came before it.
