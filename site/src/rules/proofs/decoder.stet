@@ -21,9 +21,6 @@ proof fn readings_agree(
     second.read(other.cells, span, step, other.route),
   )
 
-  prove identical(maps.time, other_maps.time)
-  prove every cell in first.heard { identical(maps.firings[cell], other_maps.firings[cell]) }
-
   rates_agree(maps, other_maps, first.heard)
   prove identical(first.spots, second.spots) and identical(first.evidence, second.evidence)
   prove every piece: Span {
