@@ -41,12 +41,13 @@ a place is never the decoder's answer. (`rules/tally.stet`, `rules/maps.stet`, `
 
 **A smoothed rate is the answer to the sum that's shown, which adds up the plain sums.** It's proved
 that a smoothed sum has just the firings and the time of the plain sums within 5 cm of it, in the
-same direction, and that the maps' rate for a place is that sum's answer. Without smoothing it's proved
-to be the bin's own firings over its own time. It's also proved that smoothing moves no favorite and
-changes no direction, and that the maps that are shown and read with are smoothed just when the
-study's choices say so. Blank places stay blank, and the other rules here are proved with smoothing
-and without. The sum's words and rounding, the top rate, and that the charts, the card and the maps
-draw those rates are only tested. (`rules/maps.stet`, `rules/favorites.stet`, `rules/study.stet`)
+same direction, and that the maps' rate for a place is that sum's answer. Without smoothing it's
+proved to be the bin's own firings over its own time. It's also proved that smoothing moves no
+favorite and changes no direction, and that a study's maps, and those that it reads each run with,
+are smoothed just when its choices say so. Blank places stay blank, and the other rules here are
+proved with smoothing and without. The sum's words and rounding, the top rate, and that the charts,
+the card and the maps draw those rates are only tested. (`rules/maps.stet`, `rules/favorites.stet`,
+`rules/study.stet`)
 
 **A run is never decoded with maps built from that same run.** It's proved that, whichever cells are
 heard, the readings in each run are just the decoder's with the maps of the other chosen runs, and
@@ -109,8 +110,8 @@ These are proved too:
   in it. That each control acts, and on the right cells, is only tested, as is the number that's
   shown as heard.
 - "Smooth" asks for no other change from what was last asked for. The presets, "Use everything" and
-  the choices of cells ask for smoothing as it was, and a new rat is asked for without it. That the
-  button acts, that the runs' slider and the tour's stops leave smoothing alone, and that the picked
+  the choices of cells ask for smoothing as it was. That the button acts, that a new rat is
+  unsmoothed, that the runs' slider and the tour's stops leave smoothing alone, and that the picked
   place and direction stay are only tested.
 - The condition for the tour's warning holds just when some run isn't in the maps on show, or some
   cell is ignored. That the warning is then drawn is only tested, as are the tour's other
