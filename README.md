@@ -33,66 +33,58 @@ one has been tried only in Chromium.
 
 ## The rules, and how they're checked
 
+The proofs are about the figures, and not about the screen. All that's drawn or worded is only
+tested, by page tests that read back figures, shapes and pixels. So is that each control acts, and
+passes on the right cell, place or time. The decoder's arithmetic is only tested too, against Bayes'
+rule worked by hand and against the invented rat. Each rule below is proved with smoothing and
+without.
+
 **Rates allow for the time spent at each place, and unvisited places stay blank.** It's proved that
-the maps hold exactly the milliseconds and the firings of the chosen runs, by 5 cm bin and direction,
-with the rat's place taken from the camera's latest frame. It's also proved that a rate is the one
-divided by the other, that there's no rate just where the rat never was in those runs, and that such
-a place is never the decoder's answer. (`rules/tally.stet`, `rules/maps.stet`, `rules/study.stet`)
+the maps hold exactly the time and the firings of the chosen runs, by 5 cm bin and direction, with
+the rat's place taken from the camera's latest frame. A rate is proved to be firings divided by time.
+A place is proved to have no rate just when the rat was never there in those runs, and such a place
+is never the decoder's answer. (`rules/tally.stet`, `rules/maps.stet`, `rules/study.stet`)
 
-**A smoothed rate is the answer to the sum that's shown, which adds up the plain sums.** It's proved
-that a smoothed sum has just the firings and the time of the plain sums within 5 cm of it, in the
-same direction, and that the maps' rate for a place is that sum's answer. Without smoothing it's
-proved to be the bin's own firings over its own time. It's also proved that smoothing moves no
-favorite and changes no direction, and that a study's maps, and those that it reads each run with,
-are smoothed just when its choices say so. Blank places stay blank, and the other rules here are
-proved with smoothing and without. The sum's words and rounding, the top rate, and that the charts,
-the card and the maps draw those rates are only tested. (`rules/maps.stet`, `rules/favorites.stet`,
-`rules/study.stet`)
+**A student can get a smoothed rate from the plain sums.** It's proved that a smoothed sum adds up
+the plain sums of its bin and of those on either side, in the same direction, and that the map's rate
+is that sum's answer. Without smoothing, the sum is the bin's own. It's also proved that smoothing
+changes no favorite place or direction, and that the decoder is given smoothed maps just when the
+maps on show are smoothed. That the decoder then uses the smoothed rates is only tested, as are the
+top rate and the rounding. (`rules/maps.stet`, `rules/favorites.stet`, `rules/study.stet`)
 
-**A run is never decoded with maps built from that same run.** It's proved that, whichever cells are
-heard, the readings in each run are just the decoder's with the maps of the other chosen runs, and
-that those maps would be the same wherever the rat had been in that run, and whichever cells had
-fired. There's one function that decodes, and each of its callers is proved to give it maps with no
-run that touches the time being read. The compiler doesn't let it look at the route, so it has only
-the maps, the firings and the times to read. The decoder's arithmetic is only tested, against Bayes'
-rule worked by hand and against the invented rat. (`rules/study.stet`, `rules/maps.stet`,
-`rules/decoder.stet`)
+**A run is never decoded with maps built from that same run.** It's proved that each run is read with
+the maps of the other chosen runs, whichever cells are heard. Those maps are proved to be the same
+wherever the rat had been in that run, and whichever cells had fired. The compiler doesn't let the
+decoder look at the rat's route, so it has only the maps, the firings and the times to read.
+(`rules/study.stet`, `rules/maps.stet`, `rules/decoder.stet`)
 
-**An ignored cell has no say.** It's proved that a step, in a run or a rest, is read just the same
-whatever the ignored cells fired, then or in the runs that the maps are from, and so whatever their
-maps. They still help to find bursts, so they can change how a rest is cut into steps. It's also
-proved that every heard cell's firings are counted, and that the maps and favorites don't depend on
-which are heard. (`rules/decoder.stet`, `rules/hearing.stet`, `rules/study.stet`)
+**An ignored cell has no say.** It's proved that a step, in a run or a rest, is read the same whatever
+the ignored cells fired, then or at any other time. They still help to find bursts, so they can change
+how a rest is cut into steps. It's also proved that every heard cell's firings are counted, and that
+the maps and favorites don't depend on which cells are heard. (`rules/decoder.stet`,
+`rules/hearing.stet`, `rules/study.stet`)
 
-**Every step of every run is in exactly one bar, and in exactly one of the two lines.** It's proved
-that the steps are those of all the runs, each once, and that each is placed where the rat was at its
-middle. Each bar is proved to be of just the steps in its 5 cm, and the lines of just those in the
-stretch and those outside it, with none lost or counted twice. Each has the average miss of its steps
-that were read, and has none just when none was. That a step is paired with its own reading, and the
-percent, are only tested, against a slow decoder, sums by hand and the score. (`rules/misses.stet`,
-`rules/stretch.stet`)
+**Every step of every run is in exactly one bar of "Average miss along the track", and in exactly one
+of the two lines under it.** It's proved that a step counts where the rat was at its middle, and that
+none is lost or counted twice. Each bar and line is proved to have the average miss of its steps that
+were read, and to have none just when none was read. That a step is paired with its own reading is
+only tested, as is the percent. (`rules/misses.stet`, `rules/stretch.stet`)
 
-**A place that the cells say is likelier than every other.** A step has no reading if every visited
-place and direction is as likely as every other, or if two or more 5 cm bins tie for likeliest.
-Chances within one part in a billion of each other tie. Such a step counts everywhere as one in which
-no cell fired. The decoder compares cells with one another, so one cell alone never gives a reading.
-The decoder checks each step for a tie, and it's proved that no reading can be made, there or
-elsewhere, unless its bin has a higher chance than every other. It's also proved that every step in
-which a heard cell fired is read, unless those checks find a tie or no place was visited.
-The chances themselves, how wide a tie is, and that one cell says nothing are only tested, mostly
-against a slow decoder. (`rules/decoder.stet`)
+**The cells name a place only if it's likelier than every other.** A step has no reading if every
+visited place and direction is equally likely, or if two or more 5 cm bins tie for likeliest. Chances
+within one part in a billion of each other tie, and such a step counts as one in which no cell fired.
+The decoder checks each step for a tie. It's proved that a reading's bin has a higher chance than
+every other, and that a step in which a heard cell fired is read unless there's a tie or no place was
+visited. The width of a tie is only tested, and so is that one cell alone never gives a reading.
+(`rules/decoder.stet`)
 
-**The count between the cursors is exact at every zoom.** The page's count is proved to be the number
-of the rat's firings, heard or ignored, from the first cursor up to, but not including, the second.
-The compiler checks that only `cursors.place` gives the cursors new times, and that only their own
-controls, the buttons and keys that visit a run or a sweep, and the tour call it. The plots'
-gestures, the overview and the zoom buttons never do, nor do the stretch's controls and the "Heard"
-boxes, and the same is proved of G, I and the keys that zoom and pan. Those checks would still let
-code put back an earlier `Placement`, make one inside that type's own file, or set off one of those
-controls from its own view. So it's also tested that the cursors and the count on the screen stay
-put: at each step of the zoom buttons, at each frame of the other gestures, and at zooms under 7%
-apart, all the way in and out, by the wheel with Ctrl held. (`state/cursors.stet`,
-`state/placement.stet`, `app.stet`, `rules/train.stet`)
+**The count between the cursors is exact at every zoom.** The count is proved to be the number of
+firings, heard or ignored, from the first cursor up to, but not including, the second. Reading a typed
+time is only tested. The compiler checks that the cursors are set only by their own controls, by
+going to a run or a sweep, and by the tour, and never by zooming, panning, G, I, the stretch or the
+"Heard" boxes. That check covers the one function that sets them, and code could be written to get
+round it. So it's also tested that the cursors and the count stay put through every kind of zoom, all
+the way in and out. (`state/cursors.stet`, `state/placement.stet`, `app.stet`, `rules/train.stet`)
 
 These are proved too:
 
@@ -100,42 +92,40 @@ These are proved too:
   the hour, bursts and quiet stretches fill each rest, and steps fill each of those, with no overlap.
 - Readings are in order and never overlap, and looking one up by its time finds the right one. No
   sweep is found in a run.
-- The study on show is that of the recording on show, which is that of the rat's number. The key by
-  which the plots know to paint again changes whenever any of those does. (`state/experiment.stet`)
-- Choices of runs and cells go only to the rat on show, while no other is on its way. "Another rat"
-  and "Previous rat" ask for no rat but the one after or before the last that was asked for, and with
-  all of both. "Before the gate opened" counts just the runs that were over by then.
-- Ignoring one cell, or hearing it again, changes no other from what was last asked for. The presets
-  never ask for fewer than all. The cells that are found for a stretch are just those with a favorite
-  in it. That each control acts, and on the right cells, is only tested, as is the number that's
-  shown as heard.
-- "Smooth" asks for no other change from what was last asked for. The presets, "Use everything" and
-  the choices of cells ask for smoothing as it was. That the button acts, that a new rat is
-  unsmoothed, that the runs' slider and the tour's stops leave smoothing alone, and that the picked
-  place and direction stay are only tested.
-- The condition for the tour's warning holds just when some run isn't in the maps on show, or some
-  cell is ignored. That the warning is then drawn is only tested, as are the tour's other
-  words, "Use everything", and where G puts the playhead and the view.
+- The maps and readings on show always belong to the rat on show. (`state/experiment.stet`)
+- Choices of runs and cells go only to the rat on show, and only while no other is on its way.
+- "Another rat" and "Previous rat" count from the rat that was last asked for, and ask for all its
+  runs and cells, with no smoothing.
+- The count of runs for "Before the gate opened" is of just those that were over by then. That the
+  button then chooses those runs is only tested.
+- Ignoring one cell, or hearing it again, changes no other cell. The three presets ask for all forty
+  cells. The cells that are found for a stretch are just those with a favorite in it. The number
+  that's shown as heard is only tested.
+- "Smooth" changes no other choice. The presets, "Use everything" and the choices of cells leave
+  smoothing as it was. That the runs' slider and the tour's stops do so too is only tested.
+- The tour's warning is called for just when some run isn't in the maps on show, or some cell is
+  ignored.
 - A cell's favorite has a direction just when the rat has passed within a bin of it both ways.
 - Every order of the lanes has each cell once, "By place" goes from east to west, and the view stays
   inside the hour.
-- Inventing an hour never panics, and nor does analyzing one, which also always ends. That's for up
-  to forty cells with up to 3,600,000 firings each, which the invented ones are proved to keep to.
-  In the rest of the page's own code, no index, sum or range can fail, but for three counters that go
-  up by one: of the rats, of their arrivals, and of a canvas's resizes.
+- Inventing an hour never panics, and nor does analyzing one, which also always ends. In the rest of
+  the page's own code, no index, sum or range can fail, but for three counters that go up by one: of
+  the rats, of their arrivals, and of a canvas's resizes.
 
 The proofs stop at Stet's widgets and the browser, which could still panic, and they suppose that
 memory doesn't run out. Those about the page's state rest on Stet's experimental model of a page.
 
-These are only tested, against what was invented: that the runs are the rat's real trips, that the
-favorite places and directions are right, and that at least 85% of the replays are found as sweeps,
-with at most 2% of the sweeps being false or of the wrong kind. Those two figures are for the first
-three rats, with all their runs and cells. A few later rats have slightly more wrong, and with less
-to go on far fewer are found. Finding the bursts and the score's average miss are only tested,
-against slow versions. So is that the page ends up with the rat and the choices that were last asked
-for, and that a rat starts afresh. All that's drawn is only tested, by page tests that read back
-figures, shapes and pixels. `test/sound.py` records the sound, and checks its pitch, its loudness and
-that it can be turned off.
+These are only tested:
+
+- The runs are the rat's real trips, and the favorite places and directions are the invented ones.
+- At least 85% of the invented replays are found as sweeps, and at most 2% of the sweeps are false or
+  of the wrong kind. That's for the first three rats, with all their runs and cells and no smoothing.
+  A few later rats have slightly more wrong, and with less to go on far fewer are found.
+- The bursts and the score's average miss agree with slow versions.
+- The page ends up with the rat and the choices that were last asked for, and each rat starts afresh.
+- The picked place and direction stay when smoothing changes, or cells are ignored or heard again.
+- "Use everything" sets the open stop up again, and G puts the playhead and the view where it should.
+- The sound has the right pitch and loudness, and can be turned off. `test/sound.py` records it.
 
 ## What the brief left open
 
