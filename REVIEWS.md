@@ -30,3 +30,51 @@
 3. **With few runs, smoothing can make the score worse.** Peer's runs 1 to 3 give a miss of 32 cm and
    132 sweeps, and smoothed they give 35 cm and 72. The help says that smoothing blurs a peak, but not
    that it can cost sweeps, so a student may take this for a fault.
+
+## 2027-01-09, at d1cfa6d, a second look
+
+**Two small bugs, both in the drawing.** I found no wrong figure. I looked where the review above
+didn't, in the built page in Chromium, with its animations on.
+
+- Sound, through a real audio context, from 18 times slower to 60 times faster. It never clipped (the
+  peak was 0.89), and it stops when it's turned off.
+- The keys as Norwegian, French and American keyboards send them, with Caps Lock, inside the help and
+  after the focused button is disabled. Also Tab between the typed times, the end of the hour, quick
+  presses of the next and previous sweep, and drags that end outside or with the other button down.
+- 25 real drags of the runs' slider, some slow enough for a result to arrive midway, since the last
+  review's script had trouble there. The slider, its words and the readout's count of runs agreed.
+- "Use everything" and then at once "Another rat", going back to the page while a rat is on its way,
+  a reload, the browser's zoom from 25% to 200%, a width of 320 pixels, and 90 rats in one tab. The
+  page didn't slow down, and its JavaScript heap didn't keep growing.
+- Rats 1 to 300, by calling the rules directly, with everything used and no smoothing. Every place
+  cell's favorite is within 10 cm of the invented one and has the right direction, and no other cell
+  has one. At most 2% of the sweeps are wrong, and the tour's sweep is always a real replay.
+
+I didn't try another browser or a screen reader.
+
+### Bugs
+
+1. **An ignored cell's lamp looks lit where two lamps are on one spot.**
+   - Input: press "Another rat", for Solveig. Choose cell 25 and press "Ignore". Type 15:59.722 in
+     "From", leave the field and press G.
+   - Right answer: cell 25's lamp is seen to be hollow and dark. README.md says that an ignored cell's
+     lamp "is hollow and never lights", and the help says that the lit lamps are the cells that had a say.
+   - What it did: there's one lamp to be seen at 218 cm. It has cell 25's broken ring, and it's filled
+     and glowing. The light is cell 33's, whose lamp is on just the same spot, so a student would think
+     that the ignored cell still has a say. The reading itself isn't affected.
+   - With everything used, rats 2, 6 and 9 of the first ten have such a pair. With fewer runs it's
+     usual: Askeladd has two pairs after "Before the gate opened", and three lamps on one spot after
+     "Just the first run".
+2. **With the browser zoomed out to 33% or 25%, the lanes are empty.**
+   - Input: on a screen of ordinary density, open the page and set the browser's own zoom to 33%.
+   - Right answer: a tick for each firing, as at 50%. The count between the cursors is 573 there.
+   - What it did: not one pixel of the forty lanes is drawn, though the plot of the rat's place is. A
+     reload doesn't help, and the ticks come back at 50%. Few people will zoom out so far.
+
+### For the owner to decide
+
+1. **With very few runs, a cell that fires everywhere can be given a favorite place.** For Askeladd,
+   "Just the first run" puts cell 2 at 188 cm and cell 31 at 98 cm, though neither has a place. Cell 2
+   is the one that the ticket uses as having none. It's chance, and may be a fair lesson, but the card
+   shows no doubt about the place. README.md's tested rule, that the favorites are the invented ones,
+   doesn't say that it needs many runs.
