@@ -296,3 +296,47 @@ test "the help explains smoothing, and the cells that have no lamp" {
     expect tab.has_text(role(:dialog), words)
   }
 }
+
+const charts = ["Firings", "Seconds spent", "Firings a second"].map(title => {
+  css("svg[aria-label='{title}, along the track']")
+})
+
+// A chart's drawing has a unit for each bin, and is 100 high.
+fn point_at_bar(tab: BrowserTab, chart: Str, bin: Int) { tab.point_at(chart, F64(bin) + 0.5, 50.0) }
+
+fn pass_over_charts(tab: BrowserTab) {
+  for chart in charts {
+    for bin in [5, 25, 57] { point_at_bar(tab, chart, bin) }
+  }
+}
+
+test "the picked place stays as the mouse crosses the charts to the other direction" {
+  set_time_limit(120s)
+  tab = open_page()
+  tab.click("Eastward")
+  tab.type("Place on the track", "35")
+  pass_over_charts(tab)
+  tab.hover("Westward")
+  expect sum_of(tab) == "From 175 to 180 cm: 99 firings ÷ 8.70 s = 11.4 a second"
+  tab.click("Westward")
+  expect sum_of(tab) == "From 175 to 180 cm: 67 firings ÷ 8.52 s = 7.9 a second"
+}
+
+test "the mouse picks a place on each chart just while its button is down" {
+  set_time_limit(120s)
+  tab = open_page()
+  tab.click("Eastward")
+  for chart in charts {
+    point_at_bar(tab, chart, 25)
+    tab.pointer_down()
+    expect sum_of(tab).starts_with("From 125 to 130 cm: 3 firings ÷ 27.26 s")
+    point_at_bar(tab, chart, 28)
+    tab.pointer_up()
+    dropped = sum_of(tab)
+    expect dropped.starts_with("From 140 to 145 cm: 27 firings ÷ 10.30 s")
+
+    pass_over_charts(tab)
+    tab.hover("Smooth")
+    expect sum_of(tab) == dropped
+  }
+}
