@@ -73,6 +73,29 @@ class Tab:
             .click()""")
         self.settle()
 
+    def choices(self):
+        """All that the page says and is set to, which shows whatever the person has chosen."""
+        return self.run("""[
+            document.querySelector(".time-axis").ariaLabel,
+            ...[...document.querySelectorAll("input")]
+                .map(field => `${field.ariaLabel}: ${field.value} ${field.checked}`),
+            ...[...document.querySelectorAll("[aria-pressed=true], [aria-selected=true], [aria-sort]")]
+                .map(control => `${control.textContent} is on ${control.ariaSort}`),
+            ...[...document.querySelectorAll("hgroup, .readout, .cell, .recipe, .trial")]
+                .map(part => part.textContent),
+            `working: ${document.querySelector(".spinner") != null}`,
+        ]""")
+
+    def expect_choices(self, expected, after):
+        found = self.choices()
+        changed = [line for line in found if line not in expected]
+        assert found == expected, f"after {after}, the page has {changed}"
+
+    def ignore_the_stretch(self):
+        self.click("Ignore its cells")
+        self.wait_until("the score is ready", lambda: self.text(".score dd") == "15 cm")
+        self.settle()
+
 
 def skip(why):
     with open(os.environ["SKIP_FILE"], "w") as file:
