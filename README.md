@@ -143,6 +143,8 @@ These are only tested:
 - The place and direction that are picked in "How cell N's map is made" stay when smoothing changes,
   and when cells are ignored or heard again. Another cell, other runs or a new rat send them back to
   the cell's favorite.
+- A place is picked by its slider, or by a click, a tap or a drag on one of the three charts. A pointer
+  that only passes over the page chooses nothing.
 - A gate shuts the last 90 cm for the first 15 minutes, and a narrow bridge slows the rat. They're
   there so that the first rule has something to show.
 - The decoder goes by which cells fired, and not by how fast they all did, so the same maps serve for

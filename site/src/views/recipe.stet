@@ -74,8 +74,6 @@ pub view Recipe() {
         value={@bin}
         on.input={@picked = value}
       />
-      // It's beside the slider, so that the pointer needn't cross the charts and pick another
-      // place.
       <button
         class="small smooth"
         aria-pressed={lab.wanted_choices.is_smoothed}
@@ -107,6 +105,7 @@ fn extent(first: Bin, last: Bin) -> Text {
 type Decimals = Int where 0 <= it <= 1
 
 view Chart(title: Str, values: List<F64?>, color: Color, places: Decimals) {
+  var is_held = false
   live top = values.filter_map(value => value).max() else 0.0
 
   fn pick(event: PointerEvent) {
@@ -115,7 +114,20 @@ view Chart(title: Str, values: List<F64?>, color: Color, places: Decimals) {
 
   <figure>
     <figcaption><span>{title}</span><small>"up to {@top.to_fixed(places)}"</small></figcaption>
-    <div class="chart" on.pointerdown={pick(event)} on.pointermove={pick(event)}>
+    <div
+      class="chart"
+      on.pointerdown={
+        if event.button == 0 {
+          @is_held = true
+          pick(event)
+        }
+      }
+      on.pointermove={if @is_held { pick(event) }}
+      on.pointerup={@is_held = false}
+      on.pointercancel={@is_held = false}
+      // A menu that opens keeps the release of the mouse's button to itself.
+      on.contextmenu={if not event.touch { @is_held = false }}
+    >
       <Bars values={values} top={@top} color={color} label="{title}, along the track"/>
       <div class="picked" style.left="{100.0 * F64(@bin) / F64(bin_count)}%"></div>
     </div>

@@ -340,3 +340,13 @@ test "the mouse picks a place on each chart just while its button is down" {
     expect sum_of(tab) == dropped
   }
 }
+
+test "a press that opens the browser's menu doesn't go on picking" {
+  set_time_limit(120s)
+  tab = open_page()
+  point_at_bar(tab, charts[0], 25)
+  tab.pointer_down()
+  tab.fire_event(css(".charts figure:first-child .chart"), "contextmenu")
+  pass_over_charts(tab)
+  expect sum_of(tab).starts_with("From 125 to 130 cm")
+}
