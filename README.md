@@ -145,6 +145,10 @@ These are only tested:
   the cell's favorite.
 - A place is picked by its slider, or by a click, a tap or a drag on one of the three charts. A pointer
   that only passes over the page chooses nothing.
+- A swipe up or down only scrolls, wherever it starts. So on a slider, a chart, the strip of the hour
+  or the plots, a finger or a pen does nothing until it lifts, which is a tap, or has gone over 15
+  pixels and more across than up or down, which is a drag. On the cursors' bar they follow at once,
+  and go back if the page scrolls.
 - A gate shuts the last 90 cm for the first 15 minutes, and a narrow bridge slows the rat. They're
   there so that the first rule has something to show.
 - The decoder goes by which cells fired, and not by how fast they all did, so the same maps serve for

@@ -4,11 +4,12 @@
 It takes too many steps for a page test, whose finger also moves only in straight lines.
 """
 import itertools
+import time
 
 from chromium import open_page
 
-# No control is less tall than this.
-STEP = 16
+# A swipe starts this often down the page, and on each of the CONTROLS.
+STEP = 32
 
 # Where the finger goes from its start. Each of these has the browser scroll.
 PATHS = [
@@ -18,7 +19,7 @@ PATHS = [
     [(20, -20), (40, -40), (60, -60)],  # as slanting as a swipe can be
 ]
 
-# A swipe from anywhere else gets just one of the paths.
+# Each of these gets every path, and anywhere else just one.
 CONTROLS = "input[type=range], .chart, .overview, .cursor-bar, .band, .misses"
 
 with open_page() as tab:
@@ -26,20 +27,23 @@ with open_page() as tab:
     tab.send("Emulation.setTouchEmulationEnabled", enabled=True)
     tab.ignore_the_stretch()
     before = tab.choices()
+    tab.run("addEventListener('pointerdown', press => landed = press.pageY)")
     tab.run("addEventListener('pointercancel', () => scrolled = true)")
 
     def swipe(x, down, path):
         y = tab.run(f"scrolled = false, scrollTo(0, {down} - 400), {down} - scrollY")
         tab.settle()
-
         tab.send("Input.dispatchTouchEvent", type="touchStart", touchPoints=[{"x": x, "y": y}])
         for dx, dy in path:
             tab.send("Input.dispatchTouchEvent", type="touchMove", touchPoints=[{"x": x + dx, "y": y + dy}])
-        tab.send("Input.dispatchTouchEvent", type="touchEnd", touchPoints=[])
+
+        # A finger that has stopped before it lifts doesn't leave the page coasting.
+        tab.send("Input.dispatchTouchEvent", type="touchEnd", touchPoints=[], timestamp=time.time() + 0.1)
         tab.settle()
 
         swiping = f"swiping along {path} from {x}, {down}"
         tab.expect_choices(before, swiping)
+        assert abs(tab.run("landed") - down) <= 1, f"{swiping} missed"
         assert tab.run("scrolled"), f"{swiping} didn't scroll"
 
     boxes = tab.run(f"[...document.querySelectorAll('{CONTROLS}')].map(it => it.getBoundingClientRect().toJSON())")

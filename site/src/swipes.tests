@@ -29,6 +29,10 @@ fn touch(tab: BrowserTab, target: Str, share: F64) -> (F64, F64) {
 
 // The finger may rest before it moves, and may drift to the right as it goes.
 fn swipe_up(tab: BrowserTab, target: Str, rests: Bool = false, drift: F64 = 0.0) {
+  // The finger needs room on the screen above the target.
+  tab.hover(target)
+  tab.scroll_by(target, 0.0, tab.bounding_box(target).y - 400.0)
+
   (x, y) = touch(tab, target, 0.2)
   if rests { settle() }
   top = tab.bounding_box(css("main")).y

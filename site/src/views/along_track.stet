@@ -8,6 +8,7 @@ import ../state/cursors
 import ../state/lab
 import ./bars { UnreadKey }
 import ./miss_bars { MissBars, top_for }
+import ./sliders
 
 const track_centimeters = track_length / 10
 
@@ -15,10 +16,17 @@ pub view AlongTrack() {
   claim never uses cursors.place
 
   var ends = Range { low: 100, high: 200 }
+  var thumbs = @ends
 
   live stretch = TrackStretch { west: @ends.low, east: @ends.high }
   live split = split_by(lab.steps, @stretch)
   live without_its_cells = lab.wanted_hearing.ignoring(@stretch.cells(lab.study.favorites))
+
+  task apply {
+    restart on @thumbs, sliders.intent
+
+    if sliders.settle(edit @thumbs, @ends) { @ends = @thumbs }
+  }
 
   <div class="along-track">
     <Chart stretch={@stretch}/>
@@ -30,7 +38,7 @@ pub view AlongTrack() {
         min={0}
         max={track_centimeters}
         step={bin_length / 10}
-        value={edit @ends}
+        value={edit @thumbs}
       />
       <span>"Stretch from {@stretch.west} to {@stretch.east} cm"</span>
       <button

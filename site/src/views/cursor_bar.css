@@ -1,4 +1,4 @@
-.cursor-bar { position: relative; grid-area: bar; outline: none; background: rgb(255 217 138 / 0.05); cursor: col-resize; touch-action: none }
+.cursor-bar { position: relative; grid-area: bar; outline: none; background: rgb(255 217 138 / 0.05); cursor: col-resize; touch-action: pan-y }
 
 .reach, .shade, .line, .handle { position: absolute; inset-block: 0 }
 

@@ -1,4 +1,5 @@
 // The whole hour in one strip, with a frame round the part that's on the screen.
+import ../rules/press { Press }
 import ../rules/span { hour, second }
 import ../rules/track { Route, track_length }
 import ../rules/viewport { Viewport, longest_view }
@@ -9,7 +10,7 @@ import ../state/lab
 pub view Overview() {
   claim never uses cursors.place
 
-  var is_held = false
+  var press = Press()
   live points = trace_of(lab.route)
 
   fn aim(event: PointerEvent) {
@@ -18,15 +19,12 @@ pub view Overview() {
 
   <div
     class="overview"
-    on.pointerdown={
-      if event.button == 0 {
-        @is_held = true
-        aim(event)
-      }
-    }
-    on.pointermove={if @is_held { aim(event) }}
-    on.pointerup={@is_held = false}
-    on.pointercancel={@is_held = false}
+    on.pointerdown={if @press.start(event) { aim(event) }}
+    on.pointermove={if @press.move(event) { aim(event) }}
+    on.pointerup={if @press.lift(event) { aim(event) }}
+    on.pointercancel={@press.cancel()}
+    // A menu that opens keeps the release of the mouse's button to itself.
+    on.contextmenu={if not event.touch { @press.cancel() }}
   >
     <svg
       viewBox="0 0 {hour / second} {track_length}"

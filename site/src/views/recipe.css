@@ -14,12 +14,12 @@ small { color: var(--dim); font-size: 11px }
 .bridge { position: absolute; translate: -50% }
 
 footer { display: flex; flex-wrap: wrap; align-items: center; gap: 6px 20px }
-input { flex: 0 1 200px; width: 200px }
+.place { flex: 0 1 200px; width: 200px }
 .smooth[aria-pressed=true] { background: var(--dim); color: var(--night) }
 output { font-variant-numeric: tabular-nums }
 
 @media (width < 640px) {
   .charts { grid-template-columns: 1fr; gap: 0 }
   .chart { height: 70px }
-  input { flex-grow: 1 }
+  .place { flex-grow: 1 }
 }

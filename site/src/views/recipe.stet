@@ -2,11 +2,13 @@
 import colors { Color }
 import icons { Icon }
 import ../rules/highlights { busiest_placeless_cell }
+import ../rules/press { Press }
 import ../rules/track { Bin, Heading, bin_count, bin_length, bins_around }
 import ../state/lab
 import ../state/lineup
 import ./bars { Bars }
 import ./hues { color_of_cell, placeless }
+import ./sliders { Slider }
 
 var heading = Heading.east
 
@@ -66,13 +68,12 @@ pub view Recipe() {
       />
     </div>
     <footer>
-      <input
-        type="range"
+      <Slider
+        class="place"
         aria-label="Place on the track"
-        min="0"
         max={bin_count - 1}
         value={@bin}
-        on.input={@picked = value}
+        on.slide={@picked = Bin.of(value)}
       />
       <button
         class="small smooth"
@@ -105,7 +106,7 @@ fn extent(first: Bin, last: Bin) -> Text {
 type Decimals = Int where 0 <= it <= 1
 
 view Chart(title: Str, values: List<F64?>, color: Color, places: Decimals) {
-  var is_held = false
+  var press = Press()
   live top = values.filter_map(value => value).max() else 0.0
 
   fn pick(event: PointerEvent) {
@@ -116,17 +117,12 @@ view Chart(title: Str, values: List<F64?>, color: Color, places: Decimals) {
     <figcaption><span>{title}</span><small>"up to {@top.to_fixed(places)}"</small></figcaption>
     <div
       class="chart"
-      on.pointerdown={
-        if event.button == 0 {
-          @is_held = true
-          pick(event)
-        }
-      }
-      on.pointermove={if @is_held { pick(event) }}
-      on.pointerup={@is_held = false}
-      on.pointercancel={@is_held = false}
+      on.pointerdown={if @press.start(event) { pick(event) }}
+      on.pointermove={if @press.move(event) { pick(event) }}
+      on.pointerup={if @press.lift(event) { pick(event) }}
+      on.pointercancel={@press.cancel()}
       // A menu that opens keeps the release of the mouse's button to itself.
-      on.contextmenu={if not event.touch { @is_held = false }}
+      on.contextmenu={if not event.touch { @press.cancel() }}
     >
       <Bars values={values} top={@top} color={color} label="{title}, along the track"/>
       <div class="picked" style.left="{100.0 * F64(@bin) / F64(bin_count)}%"></div>

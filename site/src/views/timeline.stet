@@ -1,5 +1,6 @@
 // The plots that share the time axis, and the gestures that move them.
 import extra/gestures
+import ../rules/press { Press }
 import ../rules/ruler
 import ../rules/words
 import ../state/camera
@@ -48,8 +49,33 @@ view Plots() {
   // How far down the lanes the latest press was, if it was on them.
   var lane_share: F64? = none
 
+  // The press of a lone pointer, which may be a swipe. A second finger makes it a pinch.
+  var lone: Press? = none
+
+  fn press(event: PointerEvent) {
+    @pointers.press(event)
+    var started = Press()
+    started.start(event)
+    @lone = if @pointers.count() == 1 { started } else { none }
+  }
+
+  fn move(event: PointerEvent) {
+    if edit @lone is some(held) and not held.move(event) { return }
+    follow(event)
+  }
+
+  fn follow(event: PointerEvent) {
+    if @pointers.move(event) is some(motion) { camera.follow(motion, event.width) }
+  }
+
   fn lift(event: PointerEvent) {
     pressed = @lane_share.take()
+    match @lone.take()?.intent {
+      some(:unclear) => follow(event)
+      some(:scroll) => @pointers.cancel(event)
+      else => {}
+    }
+
     if not @pointers.lift(event) { return }
     player.seek(camera.viewport.time_at(event.x / event.width))
     if pressed is some(share) { lineup.choose_at(share) }
@@ -58,8 +84,8 @@ view Plots() {
 
   <div
     class="plots"
-    on.pointerdown={if event.button == 0 { @pointers.press(event) }}
-    on.pointermove={if @pointers.move(event) is some(motion) { camera.follow(motion, event.width) }}
+    on.pointerdown={if event.button == 0 { press(event) }}
+    on.pointermove={move(event)}
     on.pointerup={lift(event)}
     on.pointercancel={
       @pointers.cancel(event)

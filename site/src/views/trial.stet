@@ -9,21 +9,24 @@ import ../state/visits
 import ./along_track { AlongTrack }
 import ./bars { UnreadKey }
 import ./miss_bars { MissBars, top_for }
+import ./sliders { Slider }
 
 pub view Trial() {
-  var runs = wanted_runs()
+  live runs = Range { low: lab.wanted_choices.first_run, high: lab.wanted_choices.last_run }
+  var thumbs = @runs
   live cell_count = lab.wanted_hearing.count()
 
   task follow_choices {
-    restart on lab.wanted_choices
+    restart on @runs
 
-    @runs = wanted_runs()
+    @thumbs = @runs
   }
 
   task apply {
-    restart on @runs
+    restart on @thumbs, sliders.intent
 
-    lab.choose(Choices { ..lab.wanted_choices, first_run: @runs.low, last_run: @runs.high })
+    if not sliders.settle(edit @thumbs, @runs) { return }
+    lab.choose(Choices { ..lab.wanted_choices, first_run: @thumbs.low, last_run: @thumbs.high })
   }
 
   <section class="panel trial" aria-labelledby="trial-title">
@@ -51,16 +54,14 @@ pub view Trial() {
             high_label="Last run"
             min={1}
             max={lab.study.reports.size}
-            value={edit @runs}
+            value={edit @thumbs}
           />
           <span>"Listening to {@cell_count.with_noun("cell", "cells")}"</span>
-          <input
-            type="range"
+          <Slider
             aria-label="Cells to listen to"
-            min="0"
             max={lab.cells.size}
             value={@cell_count}
-            on.input={lab.hear(Hearing.first(value))}
+            on.slide={lab.hear(Hearing.first(value))}
           />
         </div>
         if @cell_count < 2 {
@@ -79,10 +80,6 @@ pub view Trial() {
     </div>
     <AlongTrack/>
   </section>
-}
-
-fn wanted_runs() -> Range {
-  Range { low: lab.wanted_choices.first_run, high: lab.wanted_choices.last_run }
 }
 
 view Score() {
