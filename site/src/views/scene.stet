@@ -1,6 +1,6 @@
 // The track at the playhead's moment. The drawing is 900 wide, and the floor is at 50.
 import ../rules/decoder { Reading }
-import ../rules/favorites { Direction }
+import ../rules/lamps { row_of }
 import ../rules/recording { CellIndex }
 import ../rules/track { Heading, bin_count, bin_length, bin_of, heading_of, middle_of }
 import ../state/lab
@@ -99,7 +99,7 @@ view Lamps() {
       class.hollow={not lab.hearing.has(cell)}
       class.chosen={cell == lineup.chosen}
       cx={x_of(middle_of(favorite.bin()))}
-      cy={if favorite.direction == Direction.both { 75 } else { 68 }}
+      cy={68.0 + 7.0 * F64(row_of(lab.study.favorites, cell))}
       r="3.5"
       style.color="{color_of_cell(favorite)}"
     />

@@ -101,3 +101,34 @@ test "lamps that share a place can be counted, on a wide screen and a phone" {
   settle()
   expect tab.is_visible("Maps from run 120") and seen_at(tab, 237.5) == 4
 }
+
+// A lamp's box leaves out its ring, which is half a unit of the drawing wider all round.
+fn with_ring(box: BoundingBox, unit: F64) -> BoundingBox {
+  (x, y) = (box.x - unit / 2.0, box.y - unit / 2.0)
+  BoundingBox { x, y, width: box.width + unit, height: box.height + unit }
+}
+
+test "at any width, each lamp is at its place, and clear of the others, the words and the controls" {
+  set_time_limit(300s)
+  recording = first_session().recording
+  tab = open_page()
+  for (first_run, last_run) in [(1, 206), (1, 120), (120, 120), (1, 3), (1, 1)] {
+    tab.type("First run", "{first_run}")
+    tab.type("Last run", "{last_run}")
+    settle()
+    favorites = Study(recording, Choices { first_run, last_run }).favorites.filter_map(it => it)
+    for width in [320, 390, 519, 520, 830, 1440, 1920] {
+      tab.resize(width, 900)
+      scene = tab.bounding_box(css(".scene"))
+      boxes = tab.bounding_boxes(css(".lamp")).map(box => with_ring(box, scene.width / 900.0))
+      expect (width, boxes.size, count_apart(boxes)) == (width, favorites.size, favorites.size)
+
+      neighbors = tab.bounding_boxes(css(".scene > :is(text, rect), .readout, .toolbar, .count"))
+      for i, box in boxes {
+        expect is_at(box, scene.x + scene.width * (F64(favorites[i].bin()) + 0.5) / 60.0)
+        expect box.y + box.height <= scene.y + scene.height
+        expect (width, neighbors.filter(other => other.overlaps(box))) == (width, [])
+      }
+    }
+  }
+}
