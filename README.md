@@ -162,6 +162,8 @@ These are only tested:
 - Each cell is heard or ignored, and only the decoder ignores one. Its firings, map, favorite, lane
   order and sound stay, and it still counts between the cursors and in finding bursts. Its lane is
   dimmed and has a cross in the margin, and its lamp is hollow and never lights.
+- A cell's lamp is under its favorite place. Lamps that share a place hang one below another, in the
+  order of their cells, and the picture of the track grows to hold them.
 - "Cells to listen to" shows how many are heard, and moving it to N hears just the first N. The three
   presets and "Use everything" hear them all. The controls change at once, and the lanes, lamps and
   figures follow together when the new readings are ready.

@@ -3,11 +3,13 @@ must not panic
 
 import ./favorites { Favorite }
 
-// The row of a cell's lamp, counting down from 0, given each cell's favorite.
+// The row of a cell's lamp, counting down from 0, given each cell's favorite. Lamps that share a
+// bin hang one below another, in the order of their cells.
 pub fn row_of(favorites: [Favorite?], cell: Size) -> Size {
   proved require cell < favorites.size
 
-  if favorites[cell]?.direction == :both { 1 } else { 0 }
+  own = favorites[cell] else return 0
+  favorites[..cell].count(known => known is some(other) and other.bin() == own.bin())
 }
 
 // However many cells have one favorite place, no lamp is put on top of another.

@@ -10,13 +10,29 @@ import ./hues { color_of_bin, color_of_cell }
 
 const floor = 50.0
 
+// The rows of lamps are as far apart as the bins, which leaves room for a phone's larger lamps.
+const first_row = 69.0
+const row_height = 15.0
+
 fn x_of(place: Int) -> F64 { 900.0 * F64(place) / F64(track.track_length) }
 
+fn y_of_lamp(cell: CellIndex) -> F64 {
+  first_row + row_height * F64(row_of(lab.study.favorites, cell))
+}
+
+// The drawing grows to hold the lowest lamp. It always has room for two rows, so it seldom has to.
+fn height_for_lamps() -> F64 {
+  var lowest = first_row + row_height
+  for cell in 0..lab.cells.size { lowest = max(lowest, y_of_lamp(cell)) }
+  lowest + row_height / 2.0
+}
+
 pub view Scene() {
+  live height = height_for_lamps()
   live place = lab.route.at(player.now)
   live last_run = lab.study.reports.last_where(report => report.run.span.from <= player.now)
 
-  <svg class="scene" viewBox="0 0 900 80" role="img" aria-label="The rat on its track">
+  <svg class="scene" viewBox="0 0 900 {@height}" role="img" aria-label="The rat on its track">
     if player.reading is some(reading) { <Glow reading={reading}/> }
     <Track is_gate_shut={player.now < track.gate_opens}/>
     if player.reading is some(reading) {
@@ -99,7 +115,7 @@ view Lamps() {
       class.hollow={not lab.hearing.has(cell)}
       class.chosen={cell == lineup.chosen}
       cx={x_of(middle_of(favorite.bin()))}
-      cy={68.0 + 7.0 * F64(row_of(lab.study.favorites, cell))}
+      cy={y_of_lamp(cell)}
       r="3.5"
       style.color="{color_of_cell(favorite)}"
     />
