@@ -1,4 +1,4 @@
-import test_tabs { css }
+import test_tabs { BrowserTab, css }
 import ../browsing {
   chosen_cell, click_time, cursors_of, first_session, is_color, open_page, screen_of, set_cursors,
   settle, shown,
@@ -73,4 +73,34 @@ test "close up, each firing's tick and dot are midway between the cursors that c
     tab.click("Zoom out")
     settle()
   }
+}
+
+const doubt = "From so few runs, this may be chance."
+
+fn card_says(tab: BrowserTab, words: Str) -> Bool { tab.has_text(css(".cell p"), words) }
+
+fn choose_runs(tab: BrowserTab, first: Int, last: Int) {
+  tab.click("Everything")
+  tab.type("First run", "{first}")
+  tab.type("Last run", "{last}")
+  settle()
+}
+
+test "a favorite from fewer than ten runs is said to be perhaps chance" {
+  set_time_limit(120s)
+  tab = open_page()
+  tab.click("Just the first run")
+  settle()
+  tab.click("Cell 2")
+  expect card_says(tab, "Favorite place: 188 cm, direction unknown") and card_says(tab, doubt)
+  tab.click("Cell 5")
+  expect card_says(tab, "No favorite place") and not card_says(tab, doubt)
+
+  tab.click("Cell 7")
+  choose_runs(tab, 1, 9)
+  expect card_says(tab, "Favorite place: 163 cm") and card_says(tab, doubt)
+  choose_runs(tab, 1, 10)
+  expect card_says(tab, "Favorite place: 163 cm") and not card_says(tab, doubt)
+  choose_runs(tab, 100, 108)
+  expect card_says(tab, doubt)
 }
