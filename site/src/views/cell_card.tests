@@ -104,3 +104,41 @@ test "a favorite from fewer than ten runs is said to be perhaps chance" {
   choose_runs(tab, 100, 108)
   expect card_says(tab, doubt)
 }
+
+test "every cell's card has the doubt just when it has a favorite from fewer than ten runs" {
+  set_time_limit(300s)
+  session = first_session()
+  (first, last) = each((1, 1), (198, 206), (197, 206))
+  favorites = Study(session.recording, Choices { first_run: first, last_run: last }).favorites
+  tab = open_page()
+  choose_runs(tab, first, last)
+  for _ in 0..40 {
+    tab.press("j")
+    cell = chosen_cell(tab)
+    has_doubt = card_says(tab, doubt)
+    expect (cell, has_doubt) == (cell, favorites[cell] is not none and last - first < 9)
+
+    // In these runs, the card is never sure of a place that wasn't invented.
+    if session.cells[cell].field is none { expect has_doubt or card_says(tab, "No favorite place") }
+  }
+}
+
+test "the doubt goes by the maps on show, and fits on the card" {
+  set_time_limit(120s)
+  tab = open_page()
+  tab.click("Just the first run")
+  expect not card_says(tab, doubt)
+  settle()
+  for width in [320, 390, 830, 1440] {
+    tab.resize(width, 800)
+    (card, words) = (tab.bounding_box(css(".cell")), tab.bounding_box(css(".cell .doubt")))
+    expect words.x + words.width <= card.x + card.width
+    expect not tab.bounding_boxes(css(".cell :is(button, .bars)")).any(box => box.overlaps(words))
+    expect tab.bounding_boxes(css(".cell .bars")).all(chart => chart.height >= 40.0)
+  }
+
+  tab.click("Everything")
+  expect card_says(tab, doubt)
+  settle()
+  expect not card_says(tab, doubt)
+}
