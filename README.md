@@ -117,7 +117,10 @@ memory doesn't run out. Those about the page's state rest on Stet's experimental
 
 These are only tested:
 
-- The runs are the rat's real trips, and the favorite places and directions are the invented ones.
+- The runs are the rat's real trips.
+- The favorite places and directions match the invented ones, but only with many runs. That's tested
+  with all the runs of the first twelve rats. With fewer, a cell that fires everywhere can be given a
+  favorite by chance.
 - At least 85% of the invented replays are found as sweeps, and at most 2% of the sweeps are false or
   of the wrong kind. That's for the first three rats, with all their runs and cells and no smoothing.
   A few later rats have slightly more wrong, and with less to go on far fewer are found.
@@ -174,6 +177,10 @@ These are only tested:
   middle. A bar or a line gives the average miss of its steps that were read, and a line's percent is
   of its steps' time, rounded down. A place with no step is hatched. A place or a run whose steps all
   went unread has a dashed mark of the chart's full height.
+- While the maps on show are from fewer than ten runs, the card of any cell that has a favorite adds
+  "From so few runs, this may be chance." Favorites are found in the same way however few the runs.
+  Ten is no guarantee: Askeladd's runs 21 to 60 have only just passed the gate, and give cell 2 a
+  false favorite there.
 - If places tie for a cell's favorite, an eastward one comes first, and then the westmost. A cell with
   no favorite is silent unless it's spotlit. It has no lamp, though it has a say if it's heard.
 - Going to a run or a sweep moves the cursors to its ends, and so do most stops of the tour, even if

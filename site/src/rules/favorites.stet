@@ -15,6 +15,9 @@ pub const least_rate = 3.0
 // A cell works both ways if it fires at least this share as fast when the rat comes back.
 const least_return_share = 0.35
 
+// In maps from fewer runs than this, a favorite may well be chance. It's found all the same.
+pub const enough_runs = 10
+
 pub table Direction | label: Str {
   east              | "Eastward"
   both              | "Both ways"

@@ -1,6 +1,6 @@
 // The chosen cell, with its own rows of the maps drawn as bars.
 import icons { Icon }
-import ../rules/favorites { Favorite }
+import ../rules/favorites { Favorite, enough_runs }
 import ../rules/track { Heading, middle_of }
 import ../rules/words
 import ../state/lab
@@ -30,7 +30,13 @@ pub view CellCard() {
         <Icon name={icons.chevron_down}/>
       </IconButton>
     </header>
-    <p>{describe(@favorite)}<br/>"Up to {@top_rate.to_fixed(1)} firings a second"</p>
+    <p>
+      {describe(@favorite)}<br/>
+      if @favorite is not none and lab.study.maps.runs.size < enough_runs {
+        <span class="doubt">"From so few runs, this may be chance."</span><br/>
+      }
+      "Up to {@top_rate.to_fixed(1)} firings a second"
+    </p>
     <button
       class="ghost small ignore"
       aria-pressed={not lab.wanted_hearing.has(lineup.chosen)}
