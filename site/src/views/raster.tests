@@ -81,3 +81,23 @@ test "just the ignored lanes have a cross beside them, in every order and in the
 
   expect tab.has_text(css(".legend"), "ignored cell")
 }
+
+test "with the browser zoomed far out, every lane whose cell fired has ticks" {
+  set_time_limit(120s)
+  cells = first_session().recording.cells
+  tab = open_page()
+  tab.click("As recorded")
+  settle()
+
+  // Zooming a window of 1200 by 600 out makes it this many times as large, with fewer pixels to
+  // each.
+  times = each(3, 4)
+  tab.resize(1200 * times, 600 * times, pixel_ratio: 1.0 / F64(times))
+  settle()
+  span = screen_of(tab).span
+  for cell, train in cells {
+    if train.count(span) > 0 { expect strength_of(tab, train, cell) > 0 }
+  }
+
+  expect tab.texts(css(".count strong")) == ["573"]
+}
