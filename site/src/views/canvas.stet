@@ -4,6 +4,9 @@ import browser
 // Sizes are in the screen's own pixels, and `ratio` of those make one of CSS's.
 pub data Sheet { pen: CanvasRenderingContext2D, width: F64, height: F64, ratio: F64 }
 
+// Rounds the size of a mark, but never to nothing. With the browser zoomed out, `ratio` is below 1.
+pub fn whole_pixels(size: F64) -> F64 { max(size.round(), 1.0) }
+
 // `shows` is whatever the picture depends on. `on.paint` is given a clear sheet when that changes.
 pub view Canvas<T: Equal + Owned + Copy>(shows: T, on.paint: Sheet, ...canvas) {
   var sheet: Sheet? = none

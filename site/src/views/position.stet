@@ -7,7 +7,7 @@ import ../rules/track { Bin, bin_count, bin_of, gate_opens, gate_place, track_le
 import ../state/camera
 import ../state/lab
 import ../state/lineup
-import ./canvas { Canvas, Sheet }
+import ./canvas { Canvas, Sheet, whole_pixels }
 import ./hues { color_of_bin, color_of_cell }
 
 // A view that's longer than this has readings thinner than a pixel, so it shows only their best
@@ -86,12 +86,12 @@ fn paint_reading(sheet: Sheet, reading: Reading) {
 // The likelier the bin, the brighter it is.
 fn paint_bin(sheet: Sheet, reading: Reading, bin: Bin) {
   left = x_of(sheet, reading.span.from).round()
-  right = max(x_of(sheet, reading.span.to).round(), left + 1.0)
+  width = whole_pixels(x_of(sheet, reading.span.to).round() - left)
   top = y_of(sheet, (bin + 1) * track.bin_length).round()
-  bottom = y_of(sheet, bin * track.bin_length).round()
+  height = whole_pixels(y_of(sheet, bin * track.bin_length).round() - top)
   sheet.pen.global_alpha = min(1.0, 3.5 * reading.chances[bin])
   sheet.pen.fill_style = bin_colors[bin]
-  sheet.pen.fill_rect(left, top, right - left, bottom - top)
+  sheet.pen.fill_rect(left, top, width, height)
 }
 
 fn paint_route(sheet: Sheet) {

@@ -4,7 +4,7 @@ import ../rules/recording { CellIndex }
 import ../state/camera
 import ../state/lab
 import ../state/lineup
-import ./canvas { Canvas, Sheet }
+import ./canvas { Canvas, Sheet, whole_pixels }
 import ./hues { color_of_cell }
 
 pub view Raster() {
@@ -33,8 +33,8 @@ fn paint_lanes(sheet: Sheet) {
 
   // From far out, each firing is thin and faint, so that it takes a crowd of them to stand out.
   strength = (120_000.0 / viewport.length).sqrt().clamp(0.22, 0.9)
-  tick_width = (sheet.ratio * if viewport.length < 10_000.0 { 2.0 } else { 1.0 }).round()
-  tick_height = (lane_height - sheet.ratio).round()
+  tick_width = whole_pixels(sheet.ratio * if viewport.length < 10_000.0 { 2.0 } else { 1.0 })
+  tick_height = whole_pixels(lane_height - sheet.ratio)
   for cell, depth in lineup.depths {
     top = (depth * lane_height).round()
     pen.fill_style = color_of_cell(lab.study.favorites[cell]).text()
