@@ -106,6 +106,10 @@ These are proved too:
 - The tour's warning is called for just when some run isn't in the maps on show, or some cell is
   ignored.
 - A cell's favorite has a direction just when the rat has passed within a bin of it both ways.
+- No two lamps are given the same row under one place. That the rows are drawn far enough apart is
+  only tested.
+- A finger's press isn't taken for a drag until it has gone further across than up or down, and once
+  it's taken for a swipe, no move changes that. That the controls go by this is only tested.
 - Every order of the lanes has each cell once, "By place" goes from east to west, and the view stays
   inside the hour.
 - Inventing an hour never panics, and nor does analyzing one, which also always ends. In the rest of
@@ -127,6 +131,11 @@ These are only tested:
 - The bursts and the score's average miss agree with slow versions.
 - The page ends up with the rat and the choices that were last asked for, and each rat starts afresh.
 - The picked place and direction stay when smoothing changes, or cells are ignored or heard again.
+- Scrolling the page, or passing the pointer over it, changes nothing that's been chosen.
+  `test/swipes.py` and `test/hover.py` try that all the way down the page.
+- From 320 to 1920 pixels wide, no lamp overlaps another, the words or the controls.
+- A card doubts its favorite just when the maps on show are from fewer than ten runs.
+- The lanes, the maps and the readings are drawn at each of the browser's zooms, from 25% to 500%.
 - "Use everything" sets the open stop up again, and G puts the playhead and the view where it should.
 - The sound has the right pitch and loudness, and can be turned off. `test/sound.py` records it.
 
@@ -202,7 +211,8 @@ These are only tested:
 All of it is in `site/src`. `invent/` makes up the hour. `rules/` analyzes it, is given only the
 route and the firing times, and has no vars or views. `state/` has what the person has chosen, and
 `views/` draws it. Tests sit beside what they test. The scripts in `test/` drive Chromium themselves,
-since a page test can't hear, and its wheel doesn't carry the Ctrl key.
+since a page test can't hear, its wheel doesn't carry the Ctrl key, and it's too slow to go over the
+whole page or every pixel.
 
 The page uses Stet's look, icons, tabs, dialog, tooltips, shortcuts, range slider, data table and
 gestures. It leaves out extra/zoomable, which scales a finished picture both ways, since these plots

@@ -1,9 +1,8 @@
 // What a press is for. A mouse acts as soon as it's down, but a finger or a pen may have come to
 // scroll the page, so it does nothing until it has lifted or gone sideways.
 
-// A finger may stray this many pixels and still tap. It's as far as Chromium ever lets one go
-// before it decides whether to scroll, so a press that has become a drag isn't then taken for a
-// swipe.
+// A finger may stray this many pixels and still tap. Chromium has decided by then whether to
+// scroll, so a press that has become a drag isn't then taken for a swipe.
 const slack = 15.0
 
 pub type Intent = lifted | unclear | drag | scroll
