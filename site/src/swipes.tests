@@ -67,6 +67,10 @@ test "a finger that rests on the runs' slider before it swipes doesn't lose the 
   swipe_up(tab, runs_slider, rests: true)
   expect tab.value("First run") == "1" and tab.is_visible("Read with maps from 205 other runs.")
   expect sum_of(tab) == "From 175 to 180 cm: 99 firings ÷ 8.70 s = 11.4 a second"
+
+  // The keys work on the slider again once the finger has gone.
+  tab.press_in("First run", "right")
+  expect tab.is_visible("Maps from runs 2 to 206")
 }
 
 test "a slanting swipe on the plots or the cursors' bar only scrolls" {

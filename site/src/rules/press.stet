@@ -20,6 +20,10 @@ pub fn Press.new() -> Press { Press {} }
 // Returns whether to act on the press at once.
 pub fn Press.start(edit self, event: PointerEvent) -> ignorable Bool {
   claim result == (event.button == 0 and not event.touch and not event.pen)
+  claim if event.button == 0 {
+    @intent == (if result { Intent.drag } else { Intent.unclear })
+      and identical((@x, @y), (event.client_x, event.client_y))
+  }
 
   if event.button != 0 { return false }
   intent = if event.touch or event.pen { Intent.unclear } else { Intent.drag }
@@ -33,7 +37,7 @@ pub fn Press.move(edit self, event: PointerEvent) -> ignorable Bool {
   claim if old @intent is :lifted | :scroll { not result and identical(self, old self) }
 
   // A finger begins a drag only by going further across than up or down.
-  claim if result and old @intent != :drag {
+  claim if (result or @intent == :drag) and old @intent != :drag {
     (event.client_x - old @x).abs() > (event.client_y - old @y).abs()
   }
 
