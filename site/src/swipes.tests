@@ -1,6 +1,6 @@
 // A finger that scrolls the page, and one that taps or drags, on a phone's screen.
 import test_tabs { BrowserTab, css, open_blank_tab }
-import ./browsing { cursors_of, score, settle, shown, time_in, unticked }
+import ./browsing { cursors_of, now_of, score, screen_of, settle, shown, time_in, unticked }
 
 with test_tabs
 
@@ -138,4 +138,55 @@ test "a sideways drag is followed while the finger is still down, and stays when
   expect (shown(tab).middle() - time_in("30:00.000")).abs() < 6000
   expect sum_of(tab).starts_with("From 175 to 180 cm") and score(tab) == ["none", "0%", "0"]
   expect tab.is_visible("Stretch from 0 to 200 cm") and tab.is_visible("Listening to 0 cells")
+}
+
+test "a tap on a lane chooses its cell and its moment, and two quick taps zoom in" {
+  set_time_limit(120s)
+  tab = open_on_phone()
+  (screen, lanes) = (screen_of(tab), tab.bounding_box(css(".lanes")))
+  tab.finger_down(css(".lanes"), lanes.width / 2.0, lanes.height / 80.0)
+  tab.finger_up()
+  settle()
+  expect tab.texts(css(".cell h2")) == ["Cell 16"] and shown(tab) == screen.span
+  expect tab.has_text(css(".cell p"), "Favorite place: 283 cm, westward")
+  expect screen.x(F64(now_of(tab))).is_near(screen.x(F64(time_in("16:38.420"))), 1.0)
+
+  for _ in 0..2 { tab.tap(css(".lanes")) }
+  settle()
+  expect (shown(tab).length() - screen.span.length() / 5).abs() <= 2
+  expect (shown(tab).from - time_in("16:35.000")).abs() < 100
+  expect tab.texts(css(".count strong")) == ["573"]
+}
+
+test "a finger that slips a little on the plots moves them as it lifts, and doesn't tap" {
+  set_time_limit(120s)
+  tab = open_on_phone()
+  (screen, now) = (screen_of(tab), now_of(tab))
+  (x, y) = touch(tab, css(".lanes"), 0.5)
+  tab.finger_move(css(".lanes"), x - 14.0, y)
+  expect shown(tab) == screen.span
+  tab.finger_up()
+  expect screen.x(F64(shown(tab).from)).is_near(14.0, 1.0)
+  expect now_of(tab) == now and tab.texts(css(".cell h2")) == ["Cell 7"]
+}
+
+test "a finger reaches the very ends of the sliders" {
+  set_time_limit(120s)
+  tab = open_on_phone()
+  _ = touch(tab, stretch_slider, 0.99)
+  tab.finger_up()
+  expect tab.is_visible("Stretch from 100 to 300 cm")
+  lines = tab.texts(css(".lines p"))
+  expect lines[0].starts_with("In the stretch: 3 cm") and lines[1].starts_with("Elsewhere: 4 cm")
+
+  _ = touch(tab, "Place on the track", 0.99)
+  tab.finger_up()
+  expect sum_of(tab) == "From 295 to 300 cm: not visited in these runs, so it stays blank"
+
+  // One move takes a thumb at most halfway to the other, so the finger has to keep going.
+  slide(tab, runs_slider, 0.97, -0.1)
+  tab.finger_move(runs_slider, -60.0, 17.0)
+  tab.finger_up()
+  settle()
+  expect tab.is_visible("Maps from run 1") and score(tab) == ["29 cm", "99%", "144"]
 }

@@ -203,3 +203,11 @@ test "it all works by keyboard, on a phone's screen" {
     expect box.x >= 0.0 and box.x + box.width <= 390.0
   }
 }
+
+test "a stretch whose ends meet is empty" {
+  set_time_limit(120s)
+  tab = open_page()
+  tab.type(east_end, "100")
+  expect tab.is_visible("Stretch from 100 to 100 cm") and tab.is_disabled("Ignore its cells")
+  expect lines_of(tab) == ["In the stretch: no running", "Elsewhere: 3 cm average miss, 100% read"]
+}

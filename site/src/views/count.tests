@@ -115,3 +115,17 @@ test "a time that can't be read is explained, and moves nothing" {
   expect tab.count(css(".count small")) == 0
   expect cursors_of(tab) == Span { from: 10_000, to: 20_000 }
 }
+
+test "a typed time that's past the other cursor pushes it along" {
+  set_time_limit(120s)
+  tab = open_page()
+  for (field, typed, expected) in [
+    ("From", "30:00", ("30:00.000", "30:00.000", "0")),
+    ("To", "31:00", ("30:00.000", "31:00.000", "1,944")),
+    ("To", "27:00", ("27:00.000", "27:00.000", "0")),
+  ] {
+    tab.type(field, typed)
+    tab.press("tab")
+    expect (tab.value("From"), tab.value("To"), count_shown(tab)) == expected
+  }
+}

@@ -95,3 +95,14 @@ test "the cells sort by whether they're heard, and a box keeps the focus as its 
   tab.click("Heard")
   expect tab.texts(css(".row-link")).last() == "Cell 31"
 }
+
+test "the runs sort by their average miss" {
+  set_time_limit(120s)
+  tab = open_page()
+  tab.click(role(:tab, "Runs"))
+  for _ in 0..2 { tab.click("Average miss") }
+  rows = tab.texts(css(".notebook tbody tr:has(.row-link)"))
+  for i, (run, miss) in [(73, 13), (180, 12), (178, 6)] {
+    expect rows[i].starts_with("Run {run} ") and rows[i].ends_with(" {miss} cm")
+  }
+}

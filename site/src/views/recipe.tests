@@ -350,3 +350,26 @@ test "a press that opens the browser's menu doesn't go on picking" {
   pass_over_charts(tab)
   expect sum_of(tab).starts_with("From 125 to 130 cm")
 }
+
+test "another cell sends the pick to its favorite, and one with none keeps the direction" {
+  set_time_limit(120s)
+  tab = open_page()
+  tab.click("Eastward")
+  tab.type("Place on the track", "35")
+  for (cell, direction, sum) in [
+    ("Cell 1", "Westward", "From 45 to 50 cm: 201 firings ÷ 8.80 s = 22.8 a second"),
+    ("Cell 2", "Westward", "From 125 to 130 cm: 151 firings ÷ 26.58 s = 5.7 a second"),
+    ("Cell 3", "Eastward", "From 245 to 250 cm: 145 firings ÷ 6.00 s = 24.2 a second"),
+  ] {
+    tab.click(cell)
+    expect is_pressed(tab, direction) and sum_of(tab) == sum
+  }
+}
+
+test "the right button picks no place on a chart" {
+  set_time_limit(120s)
+  tab = open_page()
+  point_at_bar(tab, charts[0], 10)
+  tab.right_click(charts[0])
+  expect sum_of(tab).starts_with("From 160 to 165 cm")
+}

@@ -201,3 +201,18 @@ test "the page says that it needs two cells, but only while it has one or none" 
   expect tab.has_text(role(:dialog), "if two or more 5 cm bins tie for likeliest")
   expect tab.has_text(role(:dialog), "one cell alone never gives a reading")
 }
+
+test "a click on a run's bar goes to that run" {
+  set_time_limit(120s)
+  tab = open_page()
+  width = tab.bounding_box(css(".misses")).width
+  for (run, cursors, count, words) in [
+    (100, ("27:12.620", "27:18.680"), "460", "Run 100, eastward"),
+    (206, ("59:16.740", "59:22.940"), "490", "Run 206, westward"),
+  ] {
+    click_at(tab, css(".misses"), width * (F64(run) - 0.5) / 206.0, 26.0)
+    settle()
+    expect (tab.value("From"), tab.value("To")) == cursors
+    expect tab.texts(css(".count strong")) == [count] and tab.texts(css(".readout span")) == [words]
+  }
+}
