@@ -37,6 +37,9 @@ claim never uses visits.bracket_view except [Count, commands.press]
 claim never uses visits.visit except [Toolbar, Trial, Notebook, commands.press, tour.go_to]
 claim never uses tour.go_to except [Guide, tour.begin_with_each_rat]
 
+// Views that mustn't move the cursors claim so too. The checker takes any view's own handler for
+// the Guide's, so one that has such handlers excepts the Guide, and claims that it never draws it.
+
 task meet_first_rat { lab.meet_next_rat() }
 
 view Page() {

@@ -7,38 +7,35 @@ import ../rules/words { centimeters }
 import ../state/cursors
 import ../state/lab
 import ./bars { UnreadKey }
+import ./guide { Guide }
 import ./miss_bars { MissBars, top_for }
-import ./sliders
+import ./sliders { RangeSlider }
 
 const track_centimeters = track_length / 10
 
 pub view AlongTrack() {
-  claim never uses cursors.place
+  // app.stet says why this takes two claims.
+  claim never uses cursors.place except [Guide]
+  claim never uses Guide
 
   var ends = Range { low: 100, high: 200 }
-  var thumbs = @ends
 
   live stretch = TrackStretch { west: @ends.low, east: @ends.high }
   live split = split_by(lab.steps, @stretch)
   live without_its_cells = lab.wanted_hearing.ignoring(@stretch.cells(lab.study.favorites))
 
-  task apply {
-    restart on @thumbs, sliders.intent
-
-    if sliders.settle(edit @thumbs, @ends) { @ends = @thumbs }
-  }
-
   <div class="along-track">
     <Chart stretch={@stretch}/>
     <fieldset disabled={lab.is_awaiting_rat} aria-label="The stretch">
-      <range_slider.Slider
+      <RangeSlider
         aria-label="Ends of the stretch"
         low_label="West end of the stretch"
         high_label="East end of the stretch"
         min={0}
         max={track_centimeters}
         step={bin_length / 10}
-        value={edit @thumbs}
+        chosen={@ends}
+        on.slide={@ends = value}
       />
       <span>"Stretch from {@stretch.west} to {@stretch.east} cm"</span>
       <button

@@ -72,7 +72,7 @@ pub view Recipe() {
         class="place"
         aria-label="Place on the track"
         max={bin_count - 1}
-        value={@bin}
+        chosen={@bin}
         on.slide={@picked = Bin.of(value)}
       />
       <button

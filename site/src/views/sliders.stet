@@ -1,13 +1,63 @@
-// Keeps a swipe that starts on a slider from choosing anything. The browser moves a thumb to a
-// finger as soon as it lands. So each slider is tied to a var of its own, which `settle` passes on
-// once it's clear that the finger isn't scrolling.
+// Sliders on which a swipe only scrolls. Use these in place of the browser's and the widget's.
 import browser
+import widgets/range_slider { Range }
 import ../rules/press { Press }
+
+// A slider with one thumb, which goes from 0 to `max`.
+pub view Slider(chosen: Int, max: Int, on.slide: Int, ...input) {
+  var thumb = chosen
+
+  <SwipeGuard thumbs={edit @thumb} chosen={chosen} on.slide={on.slide(value)}/>
+  <input type="range" min="0" max={max} value={edit @thumb} .../>
+}
+
+// A slider with two thumbs.
+pub view RangeSlider(
+  chosen: Range,
+  min: Int,
+  max: Int,
+  low_label: Str,
+  high_label: Str,
+  on.slide: Range,
+  step: Int = 1,
+  ...div,
+) {
+  var thumbs = chosen
+
+  <SwipeGuard thumbs={edit @thumbs} chosen={chosen} on.slide={on.slide(value)}/>
+  <range_slider.Slider
+    low_label={low_label}
+    high_label={high_label}
+    min={min}
+    max={max}
+    step={step}
+    value={edit @thumbs}
+    ...
+  />
+}
+
+// The browser moves a thumb to a finger as soon as it lands. So each slider is tied to a var of its
+// own, which this passes on once it's clear that the finger isn't scrolling, and puts back if it
+// is.
+view SwipeGuard<T: Equal + Copy + Owned>(edit thumbs: T, chosen: T, on.slide: T) {
+  task follow_choice {
+    restart on chosen
+
+    @thumbs = chosen
+  }
+
+  task follow_thumbs {
+    restart on @thumbs, @intent
+
+    if @intent == :scroll { @thumbs = chosen }
+    if @intent != :unclear and @thumbs != chosen { on.slide(@thumbs) }
+  }
+}
 
 // The latest press on any slider.
 var press = Press()
 
-pub live intent = @press.intent
+live intent = @press.intent
 
 // These listen on the window, since a handler round a slider would take the pointer from it.
 task watch_presses {
@@ -35,30 +85,4 @@ fn plain(event: browser.PointerEvent) -> PointerEvent {
     client_x: event.client_x,
     client_y: event.client_y,
   }
-}
-
-// Call this whenever the thumbs or `intent` change. It returns whether the thumbs are at a new
-// choice, and puts them back if a swipe has moved them.
-pub fn settle<T: Equal + Copy + Owned>(edit thumbs: T, chosen: T) -> Bool {
-  if @intent == :scroll { thumbs = chosen }
-  @intent != :unclear and thumbs != chosen
-}
-
-// A slider with one thumb, which goes from 0 to `max`.
-pub view Slider(value: Int, max: Int, on.slide: Int, ...input) {
-  var thumb = value
-
-  task follow_value {
-    restart on value
-
-    @thumb = value
-  }
-
-  task follow_thumb {
-    restart on @thumb, @intent
-
-    if settle(edit @thumb, value) { on.slide(@thumb) }
-  }
-
-  <input type="range" min="0" max={max} value={edit @thumb} .../>
 }

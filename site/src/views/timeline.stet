@@ -40,8 +40,9 @@ pub view Timeline() {
 }
 
 view Plots() {
-  // The plots never draw the Guide, but the checker can't tell its callbacks from the canvases'.
+  // app.stet says why this takes two claims.
   claim never uses cursors.place except [Guide]
+  claim never uses Guide
 
   var pointers = gestures.Pointers.new()
   var taps = gestures.Taps.new()

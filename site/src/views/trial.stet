@@ -9,24 +9,14 @@ import ../state/visits
 import ./along_track { AlongTrack }
 import ./bars { UnreadKey }
 import ./miss_bars { MissBars, top_for }
-import ./sliders { Slider }
+import ./sliders { RangeSlider, Slider }
 
 pub view Trial() {
   live runs = Range { low: lab.wanted_choices.first_run, high: lab.wanted_choices.last_run }
-  var thumbs = @runs
   live cell_count = lab.wanted_hearing.count()
 
-  task follow_choices {
-    restart on @runs
-
-    @thumbs = @runs
-  }
-
-  task apply {
-    restart on @thumbs, sliders.intent
-
-    if not sliders.settle(edit @thumbs, @runs) { return }
-    lab.choose(Choices { ..lab.wanted_choices, first_run: @thumbs.low, last_run: @thumbs.high })
+  fn choose_runs(runs: Range) {
+    lab.choose(Choices { ..lab.wanted_choices, first_run: runs.low, last_run: runs.high })
   }
 
   <section class="panel trial" aria-labelledby="trial-title">
@@ -48,19 +38,20 @@ pub view Trial() {
               "Maps from runs {@runs.low} to {@runs.high}"
             }
           </span>
-          <range_slider.Slider
+          <RangeSlider
             aria-label="Runs that the maps are built from"
             low_label="First run"
             high_label="Last run"
             min={1}
             max={lab.study.reports.size}
-            value={edit @thumbs}
+            chosen={@runs}
+            on.slide={choose_runs(value)}
           />
           <span>"Listening to {@cell_count.with_noun("cell", "cells")}"</span>
           <Slider
             aria-label="Cells to listen to"
             max={lab.cells.size}
-            value={@cell_count}
+            chosen={@cell_count}
             on.slide={lab.hear(Hearing.first(value))}
           />
         </div>
