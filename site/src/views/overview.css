@@ -1,4 +1,4 @@
-.overview { position: relative; grid-area: overview; height: 26px; margin-left: var(--gutter); border-radius: 4px; background: var(--well); cursor: pointer; touch-action: pan-y; user-select: none }
+.overview { position: relative; grid-area: overview; height: 26px; margin-left: var(--gutter); border-radius: 4px; background: var(--well); cursor: pointer; user-select: none }
 svg { display: block; width: 100%; height: 100% }
 polyline { fill: none; stroke: #52648a; stroke-width: 1; vector-effect: non-scaling-stroke }
 

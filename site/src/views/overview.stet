@@ -1,31 +1,25 @@
 // The whole hour in one strip, with a frame round the part that's on the screen.
-import ../rules/press { Press }
 import ../rules/span { hour, second }
 import ../rules/track { Route, track_length }
 import ../rules/viewport { Viewport, longest_view }
 import ../state/camera
 import ../state/cursors
 import ../state/lab
+import ./areas { PickArea }
+import ./guide { Guide }
 
 pub view Overview() {
-  claim never uses cursors.place
+  // app.stet says why this takes two claims.
+  claim never uses cursors.place except [Guide]
+  claim never uses Guide
 
-  var press = Press()
   live points = trace_of(lab.route)
 
   fn aim(event: PointerEvent) {
     camera.jump(Viewport.centered(longest_view * event.x / event.width, camera.goal.length))
   }
 
-  <div
-    class="overview"
-    on.pointerdown={if @press.start(event) { aim(event) }}
-    on.pointermove={if @press.move(event) { aim(event) }}
-    on.pointerup={if @press.lift(event) { aim(event) }}
-    on.pointercancel={@press.cancel()}
-    // A menu that opens keeps the release of the mouse's button to itself.
-    on.contextmenu={if not event.touch { @press.cancel() }}
-  >
+  <PickArea class="overview" on.pick={aim(value)}>
     <svg
       viewBox="0 0 {hour / second} {track_length}"
       preserveAspectRatio="none"
@@ -35,7 +29,7 @@ pub view Overview() {
       <polyline points={@points}/>
     </svg>
     <Frame/>
-  </div>
+  </PickArea>
 }
 
 view Frame() {

@@ -7,7 +7,7 @@ figure { display: grid; gap: 4px; min-width: 0; margin: 0 }
 figcaption { display: flex; align-items: baseline; justify-content: space-between; gap: 6px; margin: 0; color: var(--ink); font-size: 13px; white-space: nowrap }
 small { color: var(--dim); font-size: 11px }
 
-.chart { position: relative; display: grid; height: 130px; cursor: crosshair; touch-action: pan-y }
+.chart { position: relative; display: grid; height: 130px; cursor: crosshair }
 .picked { position: absolute; inset-block: 0; width: calc(100% / 60); outline: 1px solid var(--ink); pointer-events: none }
 
 .scale { position: relative; display: flex; justify-content: space-between; color: var(--dim); font-size: 11px }

@@ -2,10 +2,10 @@
 import colors { Color }
 import icons { Icon }
 import ../rules/highlights { busiest_placeless_cell }
-import ../rules/press { Press }
 import ../rules/track { Bin, Heading, bin_count, bin_length, bins_around }
 import ../state/lab
 import ../state/lineup
+import ./areas { PickArea }
 import ./bars { Bars }
 import ./hues { color_of_cell, placeless }
 import ./sliders { Slider }
@@ -106,7 +106,6 @@ fn extent(first: Bin, last: Bin) -> Text {
 type Decimals = Int where 0 <= it <= 1
 
 view Chart(title: Str, values: List<F64?>, color: Color, places: Decimals) {
-  var press = Press()
   live top = values.filter_map(value => value).max() else 0.0
 
   fn pick(event: PointerEvent) {
@@ -115,18 +114,10 @@ view Chart(title: Str, values: List<F64?>, color: Color, places: Decimals) {
 
   <figure>
     <figcaption><span>{title}</span><small>"up to {@top.to_fixed(places)}"</small></figcaption>
-    <div
-      class="chart"
-      on.pointerdown={if @press.start(event) { pick(event) }}
-      on.pointermove={if @press.move(event) { pick(event) }}
-      on.pointerup={if @press.lift(event) { pick(event) }}
-      on.pointercancel={@press.cancel()}
-      // A menu that opens keeps the release of the mouse's button to itself.
-      on.contextmenu={if not event.touch { @press.cancel() }}
-    >
+    <PickArea class="chart" on.pick={pick(value)}>
       <Bars values={values} top={@top} color={color} label="{title}, along the track"/>
       <div class="picked" style.left="{100.0 * F64(@bin) / F64(bin_count)}%"></div>
-    </div>
+    </PickArea>
     <div class="scale" aria-hidden="true">
       <span>"0"</span>
       <span class="bridge" style.left="{100 * track.bridge_middle / track.track_length}%">

@@ -26,7 +26,6 @@
   grid-area: plots;
   grid-template: subgrid / minmax(0, 1fr);
   cursor: grab;
-  touch-action: pan-y;
 }
 
 .plots:active { cursor: grabbing }

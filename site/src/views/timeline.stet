@@ -1,6 +1,5 @@
 // The plots that share the time axis, and the gestures that move them.
 import extra/gestures
-import ../rules/press { Press }
 import ../rules/ruler
 import ../rules/words
 import ../state/camera
@@ -8,6 +7,7 @@ import ../state/cursors
 import ../state/lab
 import ../state/lineup
 import ../state/player
+import ./areas { PanArea, Tap }
 import ./band { Band }
 import ./cell_card { CellCard }
 import ./cursor_bar { CursorBar, CursorLines }
@@ -44,54 +44,21 @@ view Plots() {
   claim never uses cursors.place except [Guide]
   claim never uses Guide
 
-  var pointers = gestures.Pointers.new()
-  var taps = gestures.Taps.new()
-
-  // How far down the lanes the latest press was, if it was on them.
+  // How far down the lanes the press began, if it was on them.
   var lane_share: F64? = none
 
-  // The press of a lone pointer, which may be a swipe. A second finger makes it a pinch.
-  var lone: Press? = none
-
-  fn press(event: PointerEvent) {
-    @pointers.press(event)
-    var started = Press()
-    started.start(event)
-    @lone = if @pointers.count() == 1 { started } else { none }
-  }
-
-  fn move(event: PointerEvent) {
-    if edit @lone is some(held) and not held.move(event) { return }
-    follow(event)
-  }
-
-  fn follow(event: PointerEvent) {
-    if @pointers.move(event) is some(motion) { camera.follow(motion, event.width) }
-  }
-
-  fn lift(event: PointerEvent) {
+  fn release(outcome: Tap?) {
     pressed = @lane_share.take()
-    match @lone.take()?.intent {
-      some(:unclear) => follow(event)
-      some(:scroll) => @pointers.cancel(event)
-      else => {}
-    }
-
-    if not @pointers.lift(event) { return }
-    player.seek(camera.viewport.time_at(event.x / event.width))
+    tap = outcome else return
+    player.seek(camera.viewport.time_at(tap.share))
     if pressed is some(share) { lineup.choose_at(share) }
-    if @taps.is_double(event) { camera.zoom(5.0, share: event.x / event.width) }
+    if tap.is_double { camera.zoom(5.0, share: tap.share) }
   }
 
-  <div
+  <PanArea
     class="plots"
-    on.pointerdown={if event.button == 0 { press(event) }}
-    on.pointermove={move(event)}
-    on.pointerup={lift(event)}
-    on.pointercancel={
-      @pointers.cancel(event)
-      @lane_share = none
-    }
+    on.pan={camera.follow(value.motion, value.width)}
+    on.release={release(value)}
     on.wheel={turn_wheel(event)}
   >
     <Band/>
@@ -102,7 +69,7 @@ view Plots() {
     <PositionPlot/>
     <CursorLines/>
     <Playhead/>
-  </div>
+  </PanArea>
 }
 
 view Playhead() {
