@@ -53,7 +53,7 @@ with open_page(RECORDER) as tab:
     notes = notes_by_third(sound)
     assert notes[0] < notes[1] < notes[2], notes
 
-# In the spotlight, only the chosen cell is heard, at the note for its favorite place.
+# In the spotlight, only the chosen cell sounds, at the note for its favorite place.
 with open_page(RECORDER) as tab:
     tab.click("Sound")
     tab.click("Spotlight")

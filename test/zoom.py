@@ -28,7 +28,7 @@ PARTS = {
     "lanes with ticks": f"'.raster', 40, 'y', {PAINTED}",
     "eastward maps": f"'[aria-label=\"Eastward maps\"]', 40, 'y', {PAINTED}",
     "westward maps": f"'[aria-label=\"Westward maps\"]', 40, 'y', {PAINTED}",
-    "stretches of time with a reading": f"'.position', 20, 'x', {COLORED}",
+    "spans of time with a reading": f"'.position', 20, 'x', {COLORED}",
 }
 
 with open_page() as tab:

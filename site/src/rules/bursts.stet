@@ -7,30 +7,29 @@ import ./train { Train }
 const longest_silence = 40
 const fewest_cells = 8
 
-pub data Stretch { span: Span, is_burst: Bool }
+// Part of a rest, which is either a burst or quiet.
+pub data Period { span: Span, is_burst: Bool }
 
-// Cuts a rest into bursts and the quiet stretches round them.
-pub fn divide_rest(cells: [Train], rest: Span) -> List<Stretch> {
-  claim rest.is_filled_by(result.map(stretch => stretch.span))
-  claim every stretch in result {
-    if stretch.is_burst { cells.count(cell => cell.count(stretch.span) > 0) >= 8 }
+// Cuts a rest into bursts and the quiet periods round them.
+pub fn divide_rest(cells: [Train], rest: Span) -> List<Period> {
+  claim rest.is_filled_by(result.map(period => period.span))
+  claim every period in result {
+    if period.is_burst { cells.count(cell => cell.count(period.span) > 0) >= 8 }
   }
 
-  var stretches = List<Stretch>(), quiet_from = rest.from
+  var periods = List<Period>(), quiet_from = rest.from
   for flurry in flurries(cells, rest) {
     invariant rest.from <= quiet_from
-    invariant Span { from: rest.from, to: quiet_from }.is_filled_by(
-      stretches.map(done => done.span)
-    )
+    invariant Span { from: rest.from, to: quiet_from }.is_filled_by(periods.map(done => done.span))
 
     if cells.count(cell => cell.count(flurry) > 0) < fewest_cells { continue }
-    stretches.push(Stretch { span: Span { from: quiet_from, to: flurry.from }, is_burst: false })
-    stretches.push(Stretch { span: flurry, is_burst: true })
+    periods.push(Period { span: Span { from: quiet_from, to: flurry.from }, is_burst: false })
+    periods.push(Period { span: flurry, is_burst: true })
     quiet_from = flurry.to
   }
 
-  stretches.push(Stretch { span: Span { from: quiet_from, to: rest.to }, is_burst: false })
-  stretches
+  periods.push(Period { span: Span { from: quiet_from, to: rest.to }, is_burst: false })
+  periods
 }
 
 // The spans in which enough firings follow one another with no long silence.

@@ -8,14 +8,14 @@ fn in_turn(cell_count: Size, start: Time, gap: Time) -> List<Train> {
 }
 
 fn bursts_of(cells: [Train]) -> List<Span> {
-  divide_rest(cells, rest).filter(stretch => stretch.is_burst).map(stretch => stretch.span)
+  divide_rest(cells, rest).filter(period => period.is_burst).map(period => period.span)
 }
 
 test "a burst runs from its first firing to its last, with quiet on each side" {
   expect divide_rest(in_turn(8, 1200, 40), rest) == [
-    Stretch { span: Span { from: 1000, to: 1200 }, is_burst: false },
-    Stretch { span: Span { from: 1200, to: 1481 }, is_burst: true },
-    Stretch { span: Span { from: 1481, to: 2000 }, is_burst: false },
+    Period { span: Span { from: 1000, to: 1200 }, is_burst: false },
+    Period { span: Span { from: 1200, to: 1481 }, is_burst: true },
+    Period { span: Span { from: 1481, to: 2000 }, is_burst: false },
   ]
 }
 
@@ -29,12 +29,12 @@ test "a burst is cut off where the rest ends" {
   expect bursts_of(in_turn(30, 1900, 10)) == [Span { from: 1900, to: 1991 }]
 }
 
-test "the stretches fill the rest, with no gap or overlap" (cells: List<List<u8>>) {
+test "the periods fill the rest, with no gap or overlap" (cells: List<List<u8>>) {
   trains = cells.map(times => Train(times.map(time => 950 + Int(time))))
   var reached = rest.from
-  for stretch in divide_rest(trains, rest) {
-    expect stretch.span.from == reached
-    reached = stretch.span.to
+  for period in divide_rest(trains, rest) {
+    expect period.span.from == reached
+    reached = period.span.to
   }
 
   expect reached == rest.to

@@ -4,7 +4,7 @@ import ./runs { Run }
 import ./span { Span, Time, second }
 import ./tally {
   Tally, Weight, is_in_range, most_runs, add_firings, add_time, empty_tally, firings_at, is_at,
-  misses, no_time_means_missed, time_at,
+  is_absent, no_time_means_absent, time_at,
 }
 import ./track { Bin, Heading, Route, Spot, bin_count, bin_of, bins_around, heading_of, spot_count }
 import ./train { Train, most_cells }
@@ -58,7 +58,7 @@ pub fn Maps.new(recording: Recording, runs: [Run], is_smoothed: Bool = false) ->
     invariant maps.runs == runs and maps.has_counts_of(recording, runs[..done])
 
     proof sums_are_in_range(recording, runs[..done + 1])
-    maps.count(recording, run, 1)
+    maps.add_run(recording, run, 1)
   }
 
   maps
@@ -79,13 +79,14 @@ pub fn Maps.without(self, recording: Recording, span: Span) -> Maps {
     invariant maps.has_counts_of(recording, maps.runs + @runs[done..])
 
     proof sums_are_in_range(recording, maps.runs + @runs[done + 1..])
-    if run.span.overlaps(span) { maps.count(recording, run, -1) } else { maps.runs.push(run) }
+    if run.span.overlaps(span) { maps.add_run(recording, run, -1) } else { maps.runs.push(run) }
   }
 
   maps
 }
 
-fn Maps.count(edit self, recording: Recording, run: Run, weight: Weight) {
+// A weight of -1 takes the run out again. Either way, `runs` is left to the caller.
+fn Maps.add_run(edit self, recording: Recording, run: Run, weight: Weight) {
   proved require @firings.size == recording.cells.size
   proved require every spot in 0..spot_count {
     is_in_range(@time[spot] + weight * time_at(recording.route, run, spot))
@@ -225,9 +226,9 @@ pub proof fn blank_means_unvisited(recording: Recording, maps: Maps, cell: Size,
   require maps.agree_with(recording) and cell < recording.cells.size
 
   claim (maps.rate(cell, spot) is none)
-    == every run in maps.runs { misses(recording.route, run, spot) }
+    == every run in maps.runs { is_absent(recording.route, run, spot) }
 
-  no_time_means_missed(recording.route, maps.runs, spot)
+  no_time_means_absent(recording.route, maps.runs, spot)
 }
 
 // A student can get a smoothed sum by adding up the plain ones within 5 cm of it, in the same
@@ -253,7 +254,7 @@ pub proof fn a_smoothed_sum_adds_up_plain_ones(
   }
 
   prove every spot in 0..spot_count { plain.time[spot] > 0 or plain.firings[cell][spot] == 0 } by {
-    no_time_means_missed(recording.route, runs, spot)
+    no_time_means_absent(recording.route, runs, spot)
   }
 }
 

@@ -7,7 +7,7 @@ pub const hour = 60 * minute
 
 pub type Time = Int where 0 <= it <= hour
 
-// A stretch of time, which includes `from` and leaves out `to`. So two spans that meet share
+// Part of the hour, which includes `from` and leaves out `to`. So two spans that meet share
 // nothing.
 pub data Span { from: Time, to: Time } where from <= to
 

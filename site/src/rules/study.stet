@@ -1,7 +1,7 @@
 // The whole analysis of a recording.
 must not panic
 
-import ./bursts { Stretch, divide_rest }
+import ./bursts { Period, divide_rest }
 import ./decoder { Decoder, Reading, read_left_out, readings_fit }
 import ./favorites { Favorite, find_favorite }
 import ./hearing { Hearing, all_cells }
@@ -86,7 +86,7 @@ pub spec fn Study.is_of(self, recording: Recording) -> Bool {
       is_read_left_out(@readings, recording, @maps, hearing, run.span)
     })
     and every rest in @rests {
-      is_read_in_stretches(@readings, recording, Decoder(@maps, hearing), rest)
+      is_read_in_periods(@readings, recording, Decoder(@maps, hearing), rest)
     }
 }
 
@@ -113,14 +113,14 @@ spec fn is_read_left_out(
     and identical(touching(readings, run), read_left_out(recording, maps, hearing, run, run_step))
 }
 
-spec fn is_read_in_stretches(
+spec fn is_read_in_periods(
   readings: [Reading],
   recording: Recording,
   reader: Decoder,
   rest: Span,
 ) -> Bool {
-  every stretch in divide_rest(recording.cells, rest) {
-    is_read(readings, recording, reader, stretch)
+  every period in divide_rest(recording.cells, rest) {
+    is_read(readings, recording, reader, period)
   }
 }
 
@@ -128,13 +128,13 @@ spec fn is_read(
   readings: [Reading],
   recording: Recording,
   reader: Decoder,
-  stretch: Stretch,
+  period: Period,
 ) -> Bool {
   reader.maps.agree_with(recording)
-    and (every run in reader.maps.runs { not run.span.overlaps(stretch.span) })
+    and (every run in reader.maps.runs { not run.span.overlaps(period.span) })
     and identical(
-      touching(readings, stretch.span),
-      reader.read(recording.cells, stretch.span, step_in(stretch), recording.route),
+      touching(readings, period.span),
+      reader.read(recording.cells, period.span, step_in(period), recording.route),
     )
 }
 
@@ -177,7 +177,7 @@ fn analyze(recording: Recording, runs: [Run], choices: Choices) -> Study {
     }
 
     invariant every done in 0..i {
-      is_read_in_stretches(found.readings, recording, reader, rests[done])
+      is_read_in_periods(found.readings, recording, reader, rests[done])
     }
 
     found.read_rest(recording, reader, rest)
@@ -221,27 +221,27 @@ fn Findings.read_rest(edit self, recording: Recording, reader: Decoder, rest: Sp
   proved require every run in reader.maps.runs { not run.span.overlaps(rest) }
   proved require end_by(@readings, rest.from)
   claim end_by(@readings, rest.to) and agree_before(@readings, old @readings, rest.from)
-  claim is_read_in_stretches(@readings, recording, reader, rest)
+  claim is_read_in_periods(@readings, recording, reader, rest)
   claim if are_visited(old @readings, reader.maps) { are_visited(@readings, reader.maps) }
   claim @reports == old @reports
   claim every sweep in @sweeps {
     rest.holds(sweep.span) or any known in old @sweeps { known.span == sweep.span }
   }
 
-  stretches = divide_rest(recording.cells, rest)
-  for i, stretch in stretches {
-    // All that's been read lies before this stretch.
-    invariant end_by(@readings, if i < stretches.size { stretches[i].span.from } else { rest.to })
-    invariant every done in 0..i { is_read(@readings, recording, reader, stretches[done]) }
+  periods = divide_rest(recording.cells, rest)
+  for i, period in periods {
+    // All that's been read lies before this period.
+    invariant end_by(@readings, if i < periods.size { periods[i].span.from } else { rest.to })
+    invariant every done in 0..i { is_read(@readings, recording, reader, periods[done]) }
 
     readings =
-      reader.read(recording.cells, stretch.span, step_in(stretch), proof_only(recording.route))
+      reader.read(recording.cells, period.span, step_in(period), proof_only(recording.route))
     proof readings_fit(readings, hour)
-    if stretch.is_burst and find_sweep(stretch.span, readings, reader.maps) is some(sweep) {
+    if period.is_burst and find_sweep(period.span, readings, reader.maps) is some(sweep) {
       @sweeps.push(sweep)
     }
 
-    add_readings(edit @readings, readings, proof_only(stretch.span))
+    add_readings(edit @readings, readings, proof_only(period.span))
   }
 }
 
@@ -264,10 +264,10 @@ spec fn agree_before(readings: [Reading], others: [Reading], time: Time) -> Bool
   }
 }
 
-fn step_in(stretch: Stretch) -> Time {
-  claim result == if stretch.is_burst { 20 } else { 500 }
+fn step_in(period: Period) -> Time {
+  claim result == if period.is_burst { 20 } else { 500 }
 
-  if stretch.is_burst { burst_step } else { quiet_step }
+  if period.is_burst { burst_step } else { quiet_step }
 }
 
 pub fn error_of(reading: Reading, route: Route) -> Distance {

@@ -189,18 +189,18 @@ test "every step of the runs, the rests and the bursts is read as it is by hand"
   )
   runs = find_runs(recording.route)
 
-  // Each stretch of the hour, and the length of its steps.
-  var stretches = runs.map(run => (run.span, 200))
+  // Each run and each period of a rest, and the length of its steps.
+  var spans = runs.map(run => (run.span, 200))
   for rest in rests_around(runs) {
-    for stretch in divide_rest(recording.cells, rest) {
-      stretches.push((stretch.span, if stretch.is_burst { 20 } else { 500 }))
+    for period in divide_rest(recording.cells, rest) {
+      spans.push((period.span, if period.is_burst { 20 } else { 500 }))
     }
   }
 
   study = Study(recording, Choices { last_run, hearing: only(heard), is_smoothed })
-  for (stretch, length) in stretches {
-    maps = Maps(recording, runs[..last_run].filter(run => run.span != stretch), is_smoothed)
-    for step in stretch.pieces(length) {
+  for (whole, length) in spans {
+    maps = Maps(recording, runs[..last_run].filter(run => run.span != whole), is_smoothed)
+    for step in whole.pieces(length) {
       expect study.reading_at(step.from).map(reading => Int(track.bin_of(reading.best)))
         == bin_by_hand(maps, recording.cells, heard, step)
     }

@@ -29,9 +29,9 @@ pub fn find_sweep(burst: Span, readings: [Reading], maps: Maps) -> Sweep? {
   proved require readings.size <= hour
   claim if result is some(sweep) { sweep.span == burst }
 
-  heard = readings.filter(reading => reading.firings >= fewest_firings)
-  firm = without_strays(heard)
-  if firm.size < fewest_readings or is_jumpy(heard) { return none }
+  usable = readings.filter(reading => reading.firings >= fewest_firings)
+  firm = without_strays(usable)
+  if firm.size < fewest_readings or is_jumpy(usable) { return none }
 
   line = try fit_line(firm)
   from = line.place_at(firm[0].span.middle())

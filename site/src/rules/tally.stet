@@ -64,24 +64,24 @@ pub fn add_firings(edit tally: Tally, route: Route, cell: Train, run: Run, weigh
 }
 
 // The rat wasn't at the spot at any moment of the run.
-pub spec fn misses(route: Route, run: Run, spot: Int) -> Bool {
+pub spec fn is_absent(route: Route, run: Run, spot: Int) -> Bool {
   every time in run.span.from..run.span.to { not is_at(route, run, time, spot) }
 }
 
-pub proof fn no_time_means_missed(route: Route, runs: [Run], spot: Int) {
+pub proof fn no_time_means_absent(route: Route, runs: [Run], spot: Int) {
   spec total = runs.sum(run => time_at(route, run, spot))
   claim total >= 0
-  claim (total == 0) == every run in runs { misses(route, run, spot) }
+  claim (total == 0) == every run in runs { is_absent(route, run, spot) }
 
   if runs.size > 0 {
     no_time_in_one_run(route, runs[runs.size - 1], spot)
-    no_time_means_missed(route, runs[..runs.size - 1], spot)
+    no_time_means_absent(route, runs[..runs.size - 1], spot)
   }
 }
 
 proof fn no_time_in_one_run(route: Route, run: Run, spot: Int) {
   claim time_at(route, run, spot) >= 0
-  claim (time_at(route, run, spot) == 0) == misses(route, run, spot)
+  claim (time_at(route, run, spot) == 0) == is_absent(route, run, spot)
 
   times = range_list(run.span.from, run.span.to)
   prove every time in run.span.from..run.span.to { times[time - run.span.from] == time }

@@ -78,8 +78,9 @@ pub fn choose(choices: OrderedChoices) {
   load(@rat, choices, 150ms)
 }
 
-// Chooses the runs up to this one, and all the cells. Smoothing stays as it was last asked for.
-pub fn choose_first(last_run: Size) {
+// A preset has the runs up to this one, and hears all the cells. Smoothing stays as it was last
+// asked for.
+pub fn choose_preset(last_run: Size) {
   claim before load(_, choices, _) { choices.hearing.has_all() }
   claim before load(_, choices, _) { choices.is_smoothed == (old @wanted_choices).is_smoothed }
 
@@ -90,7 +91,7 @@ pub fn choose_first(last_run: Size) {
   })
 }
 
-pub fn choose_everything() { choose_first(@study.reports.size) }
+pub fn choose_everything() { choose_preset(@study.reports.size) }
 
 pub fn hear(cells: Hearing) {
   claim before load(_, choices, _) { choices.is_smoothed == (old @wanted_choices).is_smoothed }

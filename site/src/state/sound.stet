@@ -25,14 +25,14 @@ pub fn toggle() {
   if @audio is none and window.supports("AudioContext") { @audio = AudioContext() }
 }
 
-// Sounds each cell that fires in the span once. In the spotlight, only the chosen cell is heard.
+// Sounds each cell that fires in the span once. In the spotlight, only the chosen cell sounds.
 pub fn play(span: Span) {
   context = @audio else return
   if not @is_on { return }
 
   for cell, favorite in lab.study.favorites {
-    is_heard = if lineup.is_spotlit { cell == lineup.chosen } else { favorite is not none }
-    if is_heard and lab.cells[cell].count(span) > 0 { ring(context, pitch_of(favorite)) }
+    is_sounded = if lineup.is_spotlit { cell == lineup.chosen } else { favorite is not none }
+    if is_sounded and lab.cells[cell].count(span) > 0 { ring(context, pitch_of(favorite)) }
   }
 }
 

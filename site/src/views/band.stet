@@ -9,23 +9,23 @@ pub view Band() {
   <div class="band">
     for i, rest in lab.study.rests key i {
       // A rest is only a label, so one that's too narrow for that isn't drawn.
-      if width_of(rest) > 5.0 { <Stretch class="rest" span={rest} label="rest"/> }
+      if width_of(rest) > 5.0 { <LabeledSpan class="rest" span={rest} label="rest"/> }
     }
     for i, report in lab.study.reports key i {
       run = report.run
       if run.span.overlaps(@shown) {
-        <Stretch class="run" span={run.span} label="run {i + 1} {run.heading.arrow}"/>
+        <LabeledSpan class="run" span={run.span} label="run {i + 1} {run.heading.arrow}"/>
       }
     }
     for i, sweep in lab.study.sweeps key i {
       if sweep.span.overlaps(@shown) {
-        <Stretch class="sweep" span={sweep.span} label="sweep {i + 1}"/>
+        <LabeledSpan class="sweep" span={sweep.span} label="sweep {i + 1}"/>
       }
     }
   </div>
 }
 
-view Stretch(span: Span, label: Str, ...div) {
+view LabeledSpan(span: Span, label: Str, ...div) {
   <div style.left="{max(camera.percent(span.from), 0.0)}%" style.width="{width_of(span)}%" ...>
     <span>{label}</span>
   </div>

@@ -111,7 +111,7 @@ view Lamps() {
     favorite = known else continue
     <circle
       class="lamp"
-      class.lit={has_fired(cell)}
+      class.lit={had_a_say(cell)}
       class.hollow={not lab.hearing.has(cell)}
       class.chosen={cell == lineup.chosen}
       cx={x_of(middle_of(favorite.bin()))}
@@ -122,7 +122,7 @@ view Lamps() {
   }
 }
 
-fn has_fired(cell: CellIndex) -> Bool {
+fn had_a_say(cell: CellIndex) -> Bool {
   reading = player.reading else return false
   lab.hearing.has(cell) and lab.cells[cell].count(reading.span) > 0
 }

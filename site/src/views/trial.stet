@@ -61,10 +61,10 @@ pub view Trial() {
           </p>
         }
         <div class="presets">
-          <button class="small" on.click={lab.choose_first(runs_before_gate(lab.study))}>
+          <button class="small" on.click={lab.choose_preset(runs_before_gate(lab.study))}>
             "Before the gate opened"
           </button>
-          <button class="small" on.click={lab.choose_first(1)}>"Just the first run"</button>
+          <button class="small" on.click={lab.choose_preset(1)}>"Just the first run"</button>
           <button class="small" on.click={lab.choose_everything()}>"Everything"</button>
         </div>
       </fieldset>
