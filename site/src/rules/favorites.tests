@@ -30,8 +30,12 @@ test "the favorites that are found are those that were invented" {
 
 test "a cell whose place hasn't been reached gets no favorite from its stray firings" {
   session = invent_session(each(1..=3))
-  early = find_runs(session.recording.route).filter(run => run.span.from < track.gate_opens)
-  maps = Maps(session.recording, early)
+  runs = find_runs(session.recording.route)
+
+  // "Before the gate opened" takes the runs that were over by then. One more may be under way.
+  over = runs.count(run => run.span.to <= track.gate_opens)
+  begun = runs.count(run => run.span.from < track.gate_opens)
+  maps = Maps(session.recording, runs[..each(over, begun)])
   for number, cell in session.cells {
     if cell.field is some(field) and field.center > 2400.0 {
       expect find_favorite(maps, number) is none

@@ -86,9 +86,11 @@ test "a cell that fires in two runs points, in each, only to where it fired in t
   }
 }
 
+// "Before the gate opened" takes the 58 runs that were over by then. Run 59 was under way, but
+// didn't pass the gate.
 test "maps from before the gate opened are blank beyond it, and nothing is read there" {
   recording = invent_session(1).recording
-  last_run = find_runs(recording.route).count(run => run.span.from < track.gate_opens)
+  last_run = each(58, 59)
   study = Study(recording, Choices { last_run, is_smoothed: each(false, true) })
   gate = track.bin_at(track.gate_place)
   expect study.maps.runs.size == last_run
@@ -163,12 +165,13 @@ test figures {
 
 test "with all the cells and many runs, ties cost no readings and no sweeps" {
   recording = invent_session(1).recording
-  early = Choices {
-    last_run: find_runs(recording.route).count(run => run.span.from < track.gate_opens),
+
+  // The first is what the page shows for "Before the gate opened".
+  for (last_run, miss, sweep_count) in [(58, "35 cm", 95), (59, "34 cm", 97)] {
+    expect figures(1, Choices { last_run }) == (13_351, miss, 100)
+    expect Study(recording, Choices { last_run }).sweeps.size == sweep_count
   }
 
-  expect figures(1, early) == (13_351, "34 cm", 100)
-  expect Study(recording, early).sweeps.size == 97
   expect Study(recording, Choices {}).sweeps.size == 191
 }
 
