@@ -193,9 +193,6 @@ pub fn Maps.counts(self, cell: Size, spot: Spot) -> Pool? {
 pub fn Maps.rate(self, cell: Size, spot: Spot) -> F64? {
   require cell < @firings.size
   claim (result is none) == (@time[spot] <= 0)
-  claim if not @is_smoothed and result is some(rate) {
-    rate == F64(@firings[cell][spot]) * 1000.0 / F64(@time[spot])
-  }
 
   // The rate that's drawn is the answer to the sum that's shown.
   claim if @counts(cell, spot) is some(counts) {

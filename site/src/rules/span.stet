@@ -7,8 +7,7 @@ pub const hour = 60 * minute
 
 pub type Time = Int where 0 <= it <= hour
 
-// Part of the hour, which includes `from` and leaves out `to`. So two spans that meet share
-// nothing.
+// Part of the hour. It includes `from` and leaves out `to`, so two spans that meet share nothing.
 pub data Span { from: Time, to: Time } where from <= to
 
 pub const whole_hour = Span { from: 0, to: hour }

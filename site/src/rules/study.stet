@@ -28,7 +28,8 @@ pub data Choices {
 
 const all = 1_000_000
 
-// Choices that were made for one rat may ask for more runs than the next one has.
+// Keeps to the runs that there are. A new rat's choices ask for `all`, since its runs haven't been
+// counted yet.
 fn Choices.fitted(self, run_count: Size) -> Choices {
   claim 0 <= result.first_run <= result.last_run <= run_count
   claim result.hearing == @hearing and result.is_smoothed == @is_smoothed

@@ -44,11 +44,11 @@ pub fn press(event: KeyEvent) {
 }
 
 fn obey(shortcut: Shortcut) {
-  claim if shortcut is :zoom_in | :zoom_out | :whole_hour | :earlier | :later | :play | :to_cursor {
+  // Only the keys that go to a run or a sweep, or that bracket the view, move the cursors.
+  claim if shortcut is not :next_run | :previous_run | :next_sweep | :previous_sweep
+      | :bracket_view {
     cursors.place never called
   }
-
-  claim if shortcut == :ignore { cursors.place never called }
 
   match shortcut {
     :play => player.toggle()

@@ -123,6 +123,8 @@ pub fn toggle_smoothing() {
 action load(rat: Size, choices: Choices, delay: Duration) {
   restart if running
 
+  // If this is on show already, as after two presses that undo each other, stopping the earlier
+  // work was all there was to do. But a rat that's asked for again has to arrive, to start afresh.
   if not @is_awaiting_rat and @edition == (rat, choices) { return }
   await sleep(delay)
   @current = await worker.run(() => Experiment(rat, choices)) else Experiment(rat, choices)
