@@ -2,8 +2,10 @@
 import colors { Color }
 import test_tabs { BrowserTab, TestColor, css, open_tab, wait }
 import ./invent/session { Session, invent_session }
+import ./rules/misses { Score }
+import ./rules/recording { Recording }
 import ./rules/span { Span }
-import ./rules/study { Study }
+import ./rules/study { Choices, Study }
 import ./rules/words
 
 pub fn open_page() -> BrowserTab {
@@ -108,10 +110,12 @@ pub fn chosen_cell(tab: BrowserTab) -> Int {
 // The average miss, the share of running time that's read, and the number of sweeps.
 pub fn score(tab: BrowserTab) -> List<Text> { tab.texts(css(".score dd")) }
 
-// The score that the page should show for a study.
-pub fn score_of(study: Study) -> List<Text> {
-  error = study.error else panic("some run is read")
-  [words.centimeters(error), "{study.percent_read()}%", "{study.sweeps.size}"]
+// The score that the page should show for a recording, with these choices.
+pub fn score_of(recording: Recording, choices: Choices) -> List<Text> {
+  study = Study(recording, choices)
+  overall = Score(study, recording).overall
+  miss = overall.miss else panic("some run is read")
+  [words.centimeters(miss), "{overall.percent_read}%", "{study.sweeps.size}"]
 }
 
 // Whether the tour says that some runs or cells are left out.

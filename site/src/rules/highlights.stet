@@ -20,8 +20,8 @@ pub fn clear_lap(study: Study, route: Route) -> Lap? {
 
 fn full_laps(study: Study, route: Route) -> List<Lap> {
   var laps = List<Lap>()
-  for i in 1..study.reports.size {
-    (out, back) = (study.reports[i - 1].run, study.reports[i].run)
+  for i in 1..study.runs.size {
+    (out, back) = (study.runs[i - 1], study.runs[i])
     is_full = min(out.distance(route), back.distance(route)) > 2500
     is_brisk = back.span.to - out.span.from < 30 * second
     if out.heading == :east and is_full and is_brisk {
@@ -41,11 +41,11 @@ pub fn clear_sweep(study: Study, time: Int) -> Sweep? {
 
 // How many runs the rat made while the gate was shut.
 pub fn runs_before_gate(study: Study) -> Size {
-  claim result <= study.reports.size
-  claim every i in 0..result { study.reports[i].run.span.to <= gate_opens }
-  claim if study.reports.get(result) is some(next) { next.run.span.to > gate_opens }
+  claim result <= study.runs.size
+  claim every i in 0..result { study.runs[i].span.to <= gate_opens }
+  claim if study.runs.get(result) is some(next) { next.span.to > gate_opens }
 
-  study.reports.find_where(report => report.run.span.to > gate_opens) else study.reports.size
+  study.runs.find_where(run => run.span.to > gate_opens) else study.runs.size
 }
 
 const past_the_bridge = 1700

@@ -3,6 +3,7 @@ must not panic
 
 import fields
 import ./hearing { Hearing }
+import ./misses { Score }
 import ./recording { Recording }
 import ./span { Span, Time, hour }
 import ./study { Study }
@@ -66,9 +67,9 @@ pub RunRow is fields.Fields
 
 pub fn RunRow.span(self) -> Span { Span { from: @start, to: @start + @length } }
 
-pub fn run_rows(recording: Recording, study: Study) -> List<RunRow> {
-  List.filled_by(study.reports.size, i => {
-    run = study.reports[i].run
+pub fn run_rows(recording: Recording, score: Score) -> List<RunRow> {
+  List.filled_by(score.reports.size, i => {
+    run = score.reports[i].run
     RunRow {
       number: i + 1,
       start: run.span.from,
@@ -76,7 +77,7 @@ pub fn run_rows(recording: Recording, study: Study) -> List<RunRow> {
       direction: run.heading.label,
       distance: run.distance(recording.route),
       firings: count_firings(recording.cells, run.span),
-      miss: study.reports[i].error,
+      miss: score.reports[i].summary.miss,
     }
   })
 }

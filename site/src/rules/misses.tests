@@ -1,5 +1,6 @@
 import ../invent/session { invent_session }
 import ./bayes { bin_by_hand }
+import ./hearing { Hearing }
 import ./maps { Maps }
 import ./runs { find_runs }
 import ./samples { only }
@@ -31,13 +32,47 @@ test "a stretch has its west end but not its east, and averages steps and not ba
   expect split_by(few_steps, TrackStretch { west: 100, east: 100 }).inside.step_count == 0
 }
 
-test "the whole track's figures are the score's" {
+// The average distance from the rat at the middle of each reading that's in one of the runs, and
+// the percent of the runs' time that those cover.
+fn figures_by_hand(study: Study, route: Route, runs: [Run]) -> (Int?, Int) {
+  readings = study.readings.filter(reading => runs.any(run => run.span.holds(reading.span)))
+  if readings.is_empty() { return (none, 0) }
+  total = readings.sum(reading => {
+    true_place = route.places[(reading.span.from + reading.span.to) / 2 / 20]
+    (reading.best % 60 * 50 + 25 - true_place).abs()
+  })
+
+  time_read = readings.sum(reading => Int(reading.span.to - reading.span.from))
+  (total / readings.size, 100 * time_read / runs.sum(run => Int(run.span.to - run.span.from)))
+}
+
+fn figures_of(summary: Summary) -> (Int?, Int) {
+  (summary.miss.map(miss => Int(miss)), summary.percent_read)
+}
+
+test "the score, the whole track and each run have the figures that the readings give by hand" {
   set_time_limit(120s)
   recording = invent_session(each(1, 3)).recording
   choices = each(Choices {}, Choices { last_run: 1 }, Choices { hearing: only([2, 11, 30]) })
   study = Study(recording, choices)
-  whole = split_by(running_steps(study, recording), TrackStretch { west: 0, east: 300 }).inside
-  expect (whole.miss, whole.percent_read) == (study.error, study.percent_read())
+  score = Score(study, recording)
+  expect figures_of(score.overall) == figures_by_hand(study, recording.route, study.runs)
+  expect split_by(score.steps, TrackStretch { west: 0, east: 300 }).inside == score.overall
+  for i, report in score.reports {
+    expect figures_of(report.summary) == figures_by_hand(study, recording.route, [study.runs[i]])
+  }
+}
+
+test "runs are read to within a bin, and worse with few cells" {
+  recording = invent_session(each(1..=3)).recording
+  usual = Score(Study(recording, Choices {}), recording)
+  usual_miss = usual.overall.miss else panic("some runs are read")
+  expect usual_miss <= 50 and usual.overall.percent_read >= 95
+  expect usual.reports.all(report => report.summary.miss is some(miss) and miss <= 150)
+
+  few = Score(Study(recording, Choices { hearing: Hearing.first(5) }), recording).overall
+  expect few.miss is some(miss) and miss > 2 * usual_miss
+  expect few.percent_read < usual.overall.percent_read
 }
 
 test "every bar is as it is by hand, with runs that are in the maps and runs that aren't" {
@@ -61,7 +96,7 @@ test "every bar is as it is by hand, with runs that are in the maps and runs tha
   }
 
   study = Study(recording, Choices { last_run: 3, hearing: only(heard) })
-  for bin, bar in along_track(running_steps(study, recording)) {
+  for bin, bar in along_track(Score(study, recording).steps) {
     misses = by_bin[bin].filter_map(miss => miss)
     expect bar.step_count == by_bin[bin].size
     expect bar.miss.map(miss => Int(miss))

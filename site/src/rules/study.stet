@@ -10,7 +10,6 @@ import ./recording { Recording }
 import ./runs { Run, find_runs, rests_around }
 import ./span { Span, Time, hour }
 import ./sweeps { Sweep, find_sweep }
-import ./track { Distance, Route }
 
 // How many milliseconds go into one reading. The livelier the cells, the shorter that can be.
 pub const run_step = 200
@@ -47,28 +46,23 @@ fn Choices.fitted(self, run_count: Size) -> Choices {
 
 pub fn Choices.has_run(self, number: Int) -> Bool { @first_run <= number <= @last_run }
 
-// An error is the average distance between the place that's read and the true one, in millimeters.
-// It's none if nothing could be read. `time_read` is how much of the run could be, in milliseconds.
-pub data RunReport { run: Run, error: Distance?, time_read: Time }
-
 // Other modules get one only from `Study.new`, and can't change it.
 pub type Study {
   pub readonly choices: Choices,
   pub readonly maps: Maps,
   pub readonly favorites: List<Favorite?>,
+  pub readonly runs: List<Run>,
   pub readonly rests: List<Span>,
-  pub readonly reports: List<RunReport>,
-  pub readonly error: Distance?,
   pub readonly readings: List<Reading>,
   pub readonly sweeps: List<Sweep>,
 }
-  claim @reports.size <= hour and @favorites.size == @maps.firings.size
+  claim @runs.size <= hour and @favorites.size == @maps.firings.size
   claim decoder.are_in_order(@readings)
   // The cells never name a place that the rat didn't visit in the chosen runs.
   claim are_visited(@readings, @maps)
   // No sweep is found while the rat runs.
   claim every sweep in @sweeps {
-    every report in @reports { not sweep.span.overlaps(report.run.span) }
+    every run in @runs { not sweep.span.overlaps(run.span) }
   }
 
 spec fn are_visited(readings: [Reading], maps: Maps) -> Bool {
@@ -79,8 +73,7 @@ spec fn are_visited(readings: [Reading], maps: Maps) -> Bool {
 pub spec fn Study.is_of(self, recording: Recording) -> Bool {
   runs = find_runs(recording.route)
   hearing = @choices.hearing
-  @reports.size == runs.size
-    and (every i, run in runs { @reports[i].run == run })
+  @runs == runs
     and @rests == rests_around(runs)
     and @has_chosen_maps(recording, runs)
     and (every run in runs {
@@ -146,7 +139,7 @@ spec fn touching(readings: [Reading], span: Span) -> [Reading] {
 pub fn Study.new(recording: Recording, asked: Choices) -> Study {
   claim terminates
   claim result.is_of(recording)
-  claim result.choices == asked.fitted(result.reports.size)
+  claim result.choices == asked.fitted(result.runs.size)
 
   runs = find_runs(recording.route)
   analyze(recording, runs, asked.fitted(runs.size))
@@ -171,8 +164,6 @@ fn analyze(recording: Recording, runs: [Run], choices: Choices) -> Study {
       every run in runs { not sweep.span.overlaps(run.span) }
     }
 
-    invariant found.reports.size == min(i, runs.size)
-    invariant every done, report in found.reports { report.run == runs[done] }
     invariant every done in 0..min(i, runs.size) {
       is_read_left_out(found.readings, recording, maps, choices.hearing, runs[done].span)
     }
@@ -185,35 +176,21 @@ fn analyze(recording: Recording, runs: [Run], choices: Choices) -> Study {
     if runs.get(i) is some(run) { found.read_run(recording, maps, choices.hearing, run) }
   }
 
-  proof readings_fit(found.readings, hour)
-  Findings { readings, reports, errors, sweeps } = take found
-  Study { choices, maps, favorites, rests, reports, error: average(errors), readings, sweeps }
+  Findings { readings, sweeps } = take found
+  Study { choices, maps, favorites, runs, rests, readings, sweeps }
 }
 
 // What has been read so far, going through the hour from its start.
-type Findings {
-  readings: List<Reading> = [],
-  reports: List<RunReport> = [],
-  errors: List<Distance> = [],
-  sweeps: List<Sweep> = [],
-}
-  claim @errors.size <= @readings.size
+type Findings { readings: List<Reading> = [], sweeps: List<Sweep> = [] }
 
 fn Findings.read_run(edit self, recording: Recording, maps: Maps, hearing: Hearing, run: Run) {
   proved require maps.agree_with(recording) and end_by(@readings, run.span.from)
   claim end_by(@readings, run.span.to) and agree_before(@readings, old @readings, run.span.from)
   claim is_read_left_out(@readings, recording, maps, hearing, run.span)
   claim if are_visited(old @readings, maps) { are_visited(@readings, maps) }
-  claim @reports.size == (old @reports).size + 1 and @reports[@reports.size - 1].run == run
-  claim every i, report in old @reports { @reports[i] == report }
   claim identical(@sweeps, old @sweeps)
 
   readings = read_left_out(recording, maps, hearing, run.span, run_step)
-  proof readings_fit(readings, hour)
-  errors = readings.map(reading => error_of(reading, recording.route))
-  time_read = readings.sum(reading => Int(reading.span.length()))
-  @reports.push(RunReport { run, error: average(errors), time_read })
-  @errors.append(errors)
   add_readings(edit @readings, readings, proof_only(run.span))
 }
 
@@ -224,7 +201,6 @@ fn Findings.read_rest(edit self, recording: Recording, reader: Decoder, rest: Sp
   claim end_by(@readings, rest.to) and agree_before(@readings, old @readings, rest.from)
   claim is_read_in_periods(@readings, recording, reader, rest)
   claim if are_visited(old @readings, reader.maps) { are_visited(@readings, reader.maps) }
-  claim @reports == old @reports
   claim every sweep in @sweeps {
     rest.holds(sweep.span) or any known in old @sweeps { known.span == sweep.span }
   }
@@ -271,26 +247,6 @@ fn step_in(period: Period) -> Time {
   if period.is_burst { burst_step } else { quiet_step }
 }
 
-pub fn error_of(reading: Reading, route: Route) -> Distance {
-  spec truth = route.at((reading.span.from + reading.span.to) / 2)
-  claim result == max(reading.place(), truth) - min(reading.place(), truth)
-
-  (reading.place() - route.at(reading.span.middle())).abs()
-}
-
-pub fn average(numbers: [Distance]) -> Distance? {
-  proved require numbers.size <= hour
-
-  if numbers.is_empty() { none } else { numbers.sum() / numbers.size }
-}
-
-pub fn Study.running_time(self) -> Int { @reports.sum(report => Int(report.run.span.length())) }
-
-// How much of the running time could be read, rounded down.
-pub fn Study.percent_read(self) -> Int {
-  100 * @reports.sum(report => report.time_read) / max(@running_time(), 1)
-}
-
 // The readings that touch the span.
 pub fn Study.readings_in(self, span: Span) -> [Reading] {
   claim identical(result, touching(@readings, span))
@@ -316,14 +272,14 @@ pub type Activity = running(Size) | sweeping(Size) | resting
 
 pub fn Study.activity_at(self, time: Time) -> Activity {
   claim match result {
-    :running(i) => i < @reports.size and @reports[i].run.span.has(time)
+    :running(i) => i < @runs.size and @runs[i].span.has(time)
     :sweeping(i) => i < @sweeps.size and @sweeps[i].span.has(time)
     :resting => every sweep in @sweeps { not sweep.span.has(time) }
   }
 
-  claim (result is :running(_)) == any report in @reports { report.run.span.has(time) }
+  claim (result is :running(_)) == any run in @runs { run.span.has(time) }
 
-  if @reports.find_where(report => report.run.span.has(time)) is some(i) { return :running(i) }
+  if @runs.find_where(run => run.span.has(time)) is some(i) { return :running(i) }
   if @sweeps.find_where(sweep => sweep.span.has(time)) is some(i) { return :sweeping(i) }
   :resting
 }

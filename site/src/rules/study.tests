@@ -1,34 +1,11 @@
 import ../invent/ripples { Ripple }
 import ../invent/session { invent_session }
 import ./bayes { bin_by_hand }
+import ./misses { Score }
 import ./samples { only }
 import ./train { Train }
 import ./words
-
-test "a run's error is the average distance from the rat at the middle of each step" {
-  recording = invent_session(1).recording
-  study = Study(recording, Choices {})
-  report = study.reports[each(0, 100)]
-  readings = study.readings.filter(reading => report.run.span.holds(reading.span))
-  total = readings.sum(reading => {
-    true_place = recording.route.places[(reading.span.from + reading.span.to) / 2 / 20]
-    (reading.best % 60 * 50 + 25 - true_place).abs()
-  })
-
-  expect report.error == total / readings.size
-}
-
-test "runs are read to within a bin, and worse with few cells" {
-  recording = invent_session(each(1..=3)).recording
-  study = Study(recording, Choices {})
-  usual_error = study.error else panic("some runs are read")
-  expect usual_error <= 50 and study.percent_read() >= 95
-  expect study.reports.all(report => report.error is some(error) and error <= 150)
-
-  few = Study(recording, Choices { hearing: Hearing.first(5) })
-  expect few.error is some(error) and error > 2 * usual_error
-  expect few.percent_read() < study.percent_read()
-}
+import ./track
 
 fn is_replay(ripple: Ripple, sweep: Sweep) -> Bool {
   :replay(from, to, heading) = ripple.content else return false
@@ -94,7 +71,7 @@ test "maps from before the gate opened are blank beyond it, and nothing is read 
   study = Study(recording, Choices { last_run, is_smoothed: each(false, true) })
   gate = track.bin_at(track.gate_place)
   expect study.maps.runs.size == last_run
-  expect study.error is some(error) and error > 150
+  expect Score(study, recording).overall.miss is some(miss) and miss > 150
   expect study.maps.visited_spots().all(spot => track.bin_of(spot) < gate)
   expect study.readings.all(reading => reading.chances[gate..].sum() == 0.0)
 }
@@ -102,10 +79,12 @@ test "maps from before the gate opened are blank beyond it, and nothing is read 
 test "with maps from one run, that's the only run that can't be read" {
   recording = invent_session(1).recording
   study = Study(recording, Choices { first_run: 3, last_run: 3 })
-  for i, report in study.reports { expect (report.error is none) == (i == 2) }
+  for i, report in Score(study, recording).reports {
+    expect (report.summary.miss is none) == (i == 2)
+  }
 
   // It's for want of maps, and not because their spots tie.
-  expect study.maps.without(recording, study.reports[2].run.span).visited_spots().is_empty()
+  expect study.maps.without(recording, study.runs[2].span).visited_spots().is_empty()
 }
 
 test "looking up readings agrees with going through them all" {
@@ -114,7 +93,7 @@ test "looking up readings agrees with going through them all" {
     expect study.readings[i - 1].span.to <= study.readings[i].span.from
   }
 
-  for time in [0, 7001, study.sweeps[0].span.from, study.reports[9].run.span.to, span.hour] {
+  for time in [0, 7001, study.sweeps[0].span.from, study.runs[9].span.to, span.hour] {
     around = Span { from: max(time - 700, 0), to: time }
     expect study.reading_at(time) == study.readings.first_where(reading => reading.span.has(time))
     expect study.readings_in(around)
@@ -125,7 +104,7 @@ test "looking up readings agrees with going through them all" {
 test "choices that ask for runs past the end get the last run" {
   study = Study(invent_session(2).recording, Choices { first_run: 200, last_run: 206 })
   expect study.choices == Choices { first_run: 184, last_run: 184, hearing: all_cells }
-  expect study.maps.runs == [study.reports[183].run]
+  expect study.maps.runs == [study.runs[183]]
 }
 
 // The first and last of ten runs that the maps are built from. Run 0 means that there's none.
@@ -143,16 +122,21 @@ test fitted_runs {
 
 test "one cell alone never gives a reading" {
   choices = Choices { hearing: Hearing.first(1), is_smoothed: each(false, true) }
-  study = Study(invent_session(each(1..=6)).recording, choices)
+  recording = invent_session(each(1..=6)).recording
+  study = Study(recording, choices)
   expect study.readings.size == 0 and study.sweeps.is_empty()
-  expect study.error is none and study.percent_read() == 0
-  expect study.reports.all(report => report.error is none and report.time_read == 0)
+  score = Score(study, recording)
+  for summary in [score.overall] + score.reports.map(report => report.summary) {
+    expect summary.miss is none and summary.percent_read == 0
+  }
 }
 
 // How many readings a rat's hour has, the average miss, and the percentage of running that's read.
 fn figures(rat: Int, choices: Choices) -> (Int, Text?, Int) {
-  study = Study(invent_session(rat).recording, choices)
-  (study.readings.size, study.error.map(words.centimeters), study.percent_read())
+  recording = invent_session(rat).recording
+  study = Study(recording, choices)
+  overall = Score(study, recording).overall
+  (study.readings.size, overall.miss.map(words.centimeters), overall.percent_read)
 }
 
 test figures {
@@ -214,7 +198,8 @@ test "with no cell heard nothing is read, and the maps and favorites are as ever
   recording = invent_session(1).recording
   usual = Study(recording, Choices {})
   study = Study(recording, Choices { hearing: Hearing.first(0) })
-  expect study.readings.is_empty() and study.sweeps.is_empty() and study.error is none
+  expect study.readings.is_empty() and study.sweeps.is_empty()
+  expect Score(study, recording).overall.miss is none
   expect study.maps == usual.maps and study.favorites == usual.favorites
 }
 
@@ -225,8 +210,8 @@ test "an ignored cell still helps to find bursts, but changes no reading of a ru
   other.cells[0] = Train([])
   other.cells.swap(6, 22)
   (study, other_study) = (Study(recording, choices), Study(other, choices))
-  for report in study.reports {
-    expect report.error is not none
+  for report in Score(study, recording).reports {
+    expect report.summary.miss is not none
     expect study.readings_in(report.run.span) == other_study.readings_in(report.run.span)
   }
 

@@ -1,7 +1,7 @@
-// A rat, its hour and the study of that hour. They're one value, so the page can never show the
-// study of one recording beside another, however its loads overlap.
+// A rat, its hour, and the study and the score of that hour. They're one value, so the page can
+// never show the study of one recording beside another, however its loads overlap.
 import ../invent/session { invent_session }
-import ../rules/misses { Steps, running_steps }
+import ../rules/misses { Score }
 import ../rules/recording { CellIndex, Recording }
 import ../rules/runs { find_runs }
 import ../rules/study { Choices, Study }
@@ -18,16 +18,19 @@ pub type Experiment {
   pub readonly rat: Size,
   pub readonly recording: FullRecording,
   pub readonly study: FullStudy,
+  pub readonly score: Score,
 }
   claim identical(@recording, recording_of(@rat))
   claim @study.is_of(@recording)
   claim identical(@study, Study(@recording, @study.choices))
+  claim identical(@score, Score(@study, @recording))
 
 pub fn Experiment.new(rat: Size, choices: Choices) -> Experiment {
   claim result.rat == rat and identical(result.study, Study(result.recording, choices))
 
   recording = recording_of(rat)
-  Experiment { rat, study: Study(recording, choices), recording }
+  study = Study(recording, choices)
+  Experiment { rat, score: Score(study, recording), study, recording }
 }
 
 // Rat 0 stands in until the first is ready. It never moves, and its cells never fire.
@@ -43,10 +46,8 @@ pub fn Experiment.uses_everything(self) -> Bool {
   claim result == (has_all_runs and has_all_cells)
 
   choices = @study.choices
-  choices.first_run <= 1 and choices.last_run >= @study.reports.size and choices.hearing.has_all()
+  choices.first_run <= 1 and choices.last_run >= @study.runs.size and choices.hearing.has_all()
 }
-
-pub fn Experiment.steps(self) -> Steps { running_steps(@study, @recording) }
 
 // This changes whenever the experiment does, and is much quicker to compare.
 pub fn Experiment.edition(self) -> (Int, Choices) { (@rat, @study.choices) }

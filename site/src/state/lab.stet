@@ -21,7 +21,7 @@ pub live route = @recording.route
 pub live cells: AllCells = @recording.cells
 pub live study: FullStudy = @current.study
 pub live hearing = @study.choices.hearing
-pub live steps = @current.steps()
+pub live score = @current.score
 pub live edition = @current.edition()
 pub live uses_everything = @current.uses_everything()
 
@@ -91,7 +91,7 @@ pub fn choose_preset(last_run: Size) {
   })
 }
 
-pub fn choose_everything() { choose_preset(@study.reports.size) }
+pub fn choose_everything() { choose_preset(@study.runs.size) }
 
 pub fn hear(cells: Hearing) {
   claim before load(_, choices, _) { choices.is_smoothed == (old @wanted_choices).is_smoothed }

@@ -2,7 +2,6 @@
 import test_tabs { BrowserTab, css, role, wait }
 import ../browsing { first_session, open_page, score, score_of, settle, unticked, warns }
 import ../rules/hearing { all_cells }
-import ../rules/study { Study }
 
 with test_tabs
 
@@ -51,7 +50,7 @@ test "presses all count, before, as and after the last one's work starts" {
   settle()
   choices = Choices { last_run: 20, hearing: all_cells.ignoring([6, 7, 8]) }
   expect tab.value("Cells to listen to") == "37" and tab.value("Last run") == "20"
-  expect score(tab) == score_of(Study(first_session().recording, choices))
+  expect score(tab) == score_of(first_session().recording, choices)
 }
 
 test "each preset, and using everything, hears all the cells again" {

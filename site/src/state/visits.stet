@@ -43,7 +43,7 @@ pub fn visit_previous(sight: Sight) {
 
 fn spans_of(sight: Sight) -> List<Span> {
   match sight {
-    :run => lab.study.reports.map(report => report.run.span)
+    :run => lab.study.runs.map(run => run.span)
     :sweep => lab.study.sweeps.map(sweep => sweep.span)
   }
 }

@@ -21,7 +21,7 @@ pub view AlongTrack() {
   var ends = Range { low: 100, high: 200 }
 
   live stretch = TrackStretch { west: @ends.low, east: @ends.high }
-  live split = split_by(lab.steps, @stretch)
+  live split = split_by(lab.score.steps, @stretch)
   live without_its_cells = lab.wanted_hearing.ignoring(@stretch.cells(lab.study.favorites))
 
   <div class="along-track">
@@ -60,16 +60,12 @@ fn describe(summary: Summary) -> Text {
 }
 
 view Chart(stretch: TrackStretch) {
-  live bars = along_track(lab.steps)
-  live averages = @bars.map(bar => bar.miss)
-  live unread = List
-    .filled_by(@bars.size, bin => bin)
-    .filter(bin => @bars[bin].step_count > 0 and @bars[bin].miss is none)
+  live bars = along_track(lab.score.steps)
 
   <figure>
     <figcaption>
       <span>"Average miss along the track"</span>
-      <span>"0 to {centimeters(top_for(@averages))}"</span>
+      <span>"0 to {centimeters(top_for(@bars))}"</span>
     </figcaption>
     <p class="keys">
       <span><i class="outline"></i>"the stretch"</span>
@@ -77,7 +73,7 @@ view Chart(stretch: TrackStretch) {
       <UnreadKey/>
     </p>
     <div class="chart">
-      <MissBars misses={@averages} unread={@unread} label="The average miss along the track"/>
+      <MissBars bars={@bars} label="The average miss along the track"/>
       <div
         class="stretch outline"
         style.left="{percent(stretch.west)}%"

@@ -11,8 +11,7 @@ pub view Band() {
       // A rest is only a label, so one that's too narrow for that isn't drawn.
       if width_of(rest) > 5.0 { <LabeledSpan class="rest" span={rest} label="rest"/> }
     }
-    for i, report in lab.study.reports key i {
-      run = report.run
+    for i, run in lab.study.runs key i {
       if run.span.overlaps(@shown) {
         <LabeledSpan class="run" span={run.span} label="run {i + 1} {run.heading.arrow}"/>
       }

@@ -106,7 +106,7 @@ const run_columns = [
 ]
 
 view Runs() {
-  live rows = run_rows(lab.recording, lab.study)
+  live rows = run_rows(lab.recording, lab.score)
   live table = data_table.table(@rows, row => "{row.number}", run_columns, is_paged: false)
 
   <data_table.Table table={@table} label="Runs" cards={false} class="rows">

@@ -2,6 +2,7 @@ import test_tabs { BrowserTab, css, role }
 import ../browsing {
   chosen_cell, cursors_of, first_session, heard_box, numbers, open_page, settle, unticked,
 }
+import ../rules/misses { Score }
 import ../rules/study { Choices, Study }
 
 with test_tabs
@@ -32,17 +33,17 @@ test "the rows of runs and sweeps have their figures, and a press goes there" {
   study = Study(recording, Choices {})
   tab = open_page()
   tab.click(role(:tab, "Runs"))
-  span = study.reports[0].run.span
+  span = study.runs[0].span
   firings = recording.cells.sum(cell => cell.times.count(time => span.has(time)))
   expect first_row(tab)
     == [
       "Run 1 Eastward {clock(span.from)} {duration(span.to - span.from)}",
       centimeters(recording.route.at(span.to) - recording.route.at(span.from)),
-      "{firings} {centimeters(study.reports[0].error else 0)}",
+      "{firings} {centimeters(Score(study, recording).reports[0].summary.miss else 0)}",
     ].join(" ")
   tab.click("Run 2")
   expect tab.bounding_box(css(".plots")).y > 0.0
-  expect cursors_of(tab) == study.reports[1].run.span
+  expect cursors_of(tab) == study.runs[1].span
 
   tab.click(role(:tab, "Sweeps"))
   sweep = study.sweeps[0]

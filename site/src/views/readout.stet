@@ -31,7 +31,7 @@ pub view Readout() {
 
 fn describe(study: Study, time: Time) -> Text {
   match study.activity_at(time) {
-    :running(i) => "Run {i + 1}, {study.reports[i].run.heading.label.lower_ascii()}"
+    :running(i) => "Run {i + 1}, {study.runs[i].heading.label.lower_ascii()}"
     :sweeping(i) => "Sweep {i + 1}, {study.sweeps[i].kind.label}"
     :resting => "Resting"
   }

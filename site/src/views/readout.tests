@@ -10,17 +10,16 @@ test "a click in a run gives the true place, the place that's read, and whose ma
   study = Study(recording, Choices {})
   tab = open_page()
   view = shown(tab)
-  i = study.reports.find_last_where(report => view.holds(report.run.span))
-    else panic("there's a run")
-  click_time(tab, study.reports[i].run.span.middle())
+  i = study.runs.find_last_where(run => view.holds(run.span)) else panic("there's a run")
+  click_time(tab, study.runs[i].span.middle())
 
   now = now_of(tab)
-  expect (now - study.reports[i].run.span.middle()).abs() < 60
+  expect (now - study.runs[i].span.middle()).abs() < 60
   reading = study.readings.first_where(reading => reading.span.has(now)) else panic("it's read")
   true_place = recording.route.places[now / 20]
   expect tab.texts(css(".readout dd")) == [true_place, reading.place()].map(words.centimeters)
   expect tab.texts(css(".readout span")) == ["Run {i + 1}, westward"]
-  expect tab.is_visible("Read with maps from {study.reports.size - 1} other runs.")
+  expect tab.is_visible("Read with maps from {study.runs.size - 1} other runs.")
 
   // The scene is 900 wide, and both rats face west.
   drawn = [(".rat", true_place), (".ghost-rat", reading.place())]
@@ -49,5 +48,5 @@ test "a rest is read with the maps of every run" {
   rest = study.rests.last_where(rest => view.holds(rest)) else panic("there's a rest")
   click_time(tab, rest.from + 400)
   expect tab.texts(css(".readout span")) == ["Resting"]
-  expect tab.is_visible("Read with maps from {study.reports.size} runs.")
+  expect tab.is_visible("Read with maps from {study.runs.size} runs.")
 }

@@ -30,7 +30,7 @@ fn height_for_lamps() -> F64 {
 pub view Scene() {
   live height = height_for_lamps()
   live place = lab.route.at(player.now)
-  live last_run = lab.study.reports.last_where(report => report.run.span.from <= player.now)
+  live last_run = lab.study.runs.last_where(run => run.span.from <= player.now)
 
   <svg class="scene" viewBox="0 0 900 {@height}" role="img" aria-label="The rat on its track">
     if player.reading is some(reading) { <Glow reading={reading}/> }
@@ -44,7 +44,7 @@ pub view Scene() {
         opacity={min(1.0, 0.15 + 3.0 * reading.certainty())}
       />
     }
-    <Rat class="rat" place={@place} heading={@last_run?.run.heading else :east}/>
+    <Rat class="rat" place={@place} heading={@last_run?.heading else :east}/>
     <Lamps/>
   </svg>
 }

@@ -77,9 +77,7 @@ test "the steppers go to each neighbor in turn, bracket it, and play it to its e
   expect cursors_of(tab) == study.sweeps[i].span
   tab.click("Next run")
   expect cursors_of(tab)
-    == study.reports.first_where(report => {
-      report.run.span.from > study.sweeps[i].span.from
-    })?.run.span
+    == study.runs.first_where(run => run.span.from > study.sweeps[i].span.from)?.span
 }
 
 test "there's no run before the first" {

@@ -43,7 +43,7 @@ pub view Trial() {
             low_label="First run"
             high_label="Last run"
             min={1}
-            max={lab.study.reports.size}
+            max={lab.study.runs.size}
             chosen={@runs}
             on.slide={choose_runs(value)}
           />
@@ -74,35 +74,34 @@ pub view Trial() {
 }
 
 view Score() {
-  live study = lab.study
-  live errors = @study.reports.map(report => report.error)
-  live unread = List.filled_by(@errors.size, i => i).filter(i => @errors[i] is none)
+  live overall = lab.score.overall
+  live bars = lab.score.reports.map(report => report.summary)
 
   fn visit_run(event: PointerEvent) {
-    last = @study.reports.size - 1
+    last = lab.study.runs.size - 1
     if last < 0 { return }
     i = (F64(last + 1) * event.x / event.width).floor().to_int_clamped(0, last)
-    visits.visit_from_below(@study.reports[i].run.span)
+    visits.visit_from_below(lab.study.runs[i].span)
   }
 
   <dl class="score">
     <div>
       <dt>"average miss in runs"</dt>
       <dd>
-        if @study.error is some(error) { {words.centimeters(error)} } else { "none" }
+        if @overall.miss is some(miss) { {words.centimeters(miss)} } else { "none" }
       </dd>
     </div>
-    <div><dt>"of running time read"</dt><dd>"{@study.percent_read()}%"</dd></div>
-    <div><dt>"sweeps found in rests"</dt><dd>{@study.sweeps.size}</dd></div>
+    <div><dt>"of running time read"</dt><dd>"{@overall.percent_read}%"</dd></div>
+    <div><dt>"sweeps found in rests"</dt><dd>{lab.study.sweeps.size}</dd></div>
   </dl>
   <figure>
     <figcaption>
       <span>"Average miss in each run"</span>
-      if not @unread.is_empty() { <UnreadKey/> }
-      <span>"0 to {words.centimeters(top_for(@errors))}"</span>
+      if @bars.any(bar => bar.is_unread()) { <UnreadKey/> }
+      <span>"0 to {words.centimeters(top_for(@bars))}"</span>
     </figcaption>
     <div class="misses" role="presentation" on.click={visit_run(event)}>
-      <MissBars misses={@errors} unread={@unread} label="The average miss in each run"/>
+      <MissBars bars={@bars} label="The average miss in each run"/>
     </div>
   </figure>
 }

@@ -4,6 +4,8 @@ import ../browsing {
   time_in,
 }
 import ../invent/session { invent_session }
+import ../rules/misses
+import ../rules/runs { find_runs }
 import ../rules/study { Study }
 import ../rules/track
 
@@ -15,23 +17,24 @@ test "the score follows the sliders, and only their last setting counts" {
   set_time_limit(120s)
   recording = first_session().recording
   tab = open_page()
-  expect score(tab) == score_of(Study(recording, Choices {}))
+  expect score(tab) == score_of(recording, Choices {})
 
   tab.type("Cells to listen to", "20")
   wait(155ms)
   tab.type("Cells to listen to", "6")
   tab.type("First run", "100")
   settle()
-  study = Study(recording, Choices { first_run: 100, hearing: Hearing.first(6) })
-  expect score(tab) == score_of(study)
-  errors = study.reports.map(report => F64(report.error else 0))
+  choices = Choices { first_run: 100, hearing: Hearing.first(6) }
+  expect score(tab) == score_of(recording, choices)
+  reports = misses.Score(Study(recording, choices), recording).reports
+  heights = reports.map(report => F64(report.summary.miss else 0))
   expect tab.attribute(css(".misses .bar[x='7']"), "height")?.to_float()
-    == 100.0 * errors[7] / (errors.max() else 0.0)
-  expect tab.is_visible("Read with 6 cells' maps from {study.reports.size - 99} runs.")
+    == 100.0 * heights[7] / (heights.max() else 0.0)
+  expect tab.is_visible("Read with 6 cells' maps from {reports.size - 99} runs.")
 
   tab.click("Everything")
   settle()
-  expect score(tab) == score_of(Study(recording, Choices {}))
+  expect score(tab) == score_of(recording, Choices {})
 }
 
 test "maps from before the gate opened are blank beyond it" {
@@ -52,17 +55,17 @@ test "with maps from just the first run, that run isn't read" {
   expect tab.count(css(".misses .unread")) == 0
   tab.click("Just the first run")
   settle()
-  expect tab.count(css(".misses .bar")) == study.reports.size - 1
+  expect tab.count(css(".misses .bar")) == study.runs.size - 1
   expect tab.count(css(".misses .bar[x='0']")) == 0
 
   // It isn't hatched, but has the mark that the key names.
-  expect tab.count(css(".misses .known")) == study.reports.size
+  expect tab.count(css(".misses .known")) == study.runs.size
   expect tab.attribute(css(".misses .unread"), "d") == "M0.5 0 v100"
   expect tab.has_text(css("figure:has(.misses)"), "nothing read")
 
   click_at(tab, css(".misses"), 0.5, 10.0)
   wait(3s)
-  expect cursors_of(tab) == study.reports[0].run.span
+  expect cursors_of(tab) == study.runs[0].span
   expect tab.is_visible("There's no other run to build maps from.")
   expect tab.texts(css(".readout dd"))[1] == "nothing" and tab.count(css(".ghost-rat")) == 0
 }
@@ -85,10 +88,10 @@ test "another rat starts afresh, even while the last is playing or being worked 
   tab.click("Just the first run")
   tab.click("Another rat")
   settle()
-  study = Study(invent_session(2).recording, Choices {})
+  recording = invent_session(2).recording
   expect tab.has_text(css(".masthead"), "Solveig") and tab.is_visible("Play")
-  expect score(tab) == score_of(study)
-  expect tab.is_visible("Maps from runs 1 to {study.reports.size}")
+  expect score(tab) == score_of(recording, Choices {})
+  expect tab.is_visible("Maps from runs 1 to {find_runs(recording.route).size}")
 }
 
 const choosers = [
@@ -127,7 +130,7 @@ test "after requests that overlap, the last rat is shown with its own study and 
   recording = invent_session(4).recording
   expect tab.has_text(css(".masthead"), "Tussi") and tab.value("Cells to listen to") == "6"
   expect tab.value("Last run") == "197"
-  expect score(tab) == score_of(Study(recording, Choices { hearing: Hearing.first(6) }))
+  expect score(tab) == score_of(recording, Choices { hearing: Hearing.first(6) })
 
   tab.click("Whole hour")
   tab.click("Put the cursors round the view")
