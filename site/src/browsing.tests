@@ -2,10 +2,11 @@
 import colors { Color }
 import test_tabs { BrowserTab, TestColor, css, open_tab, wait }
 import ./invent/session { Session, invent_session }
+import ./rules/choices { Choices }
 import ./rules/misses { Score }
 import ./rules/recording { Recording }
 import ./rules/span { Span }
-import ./rules/study { Choices, Study }
+import ./rules/study { Study }
 import ./rules/words
 
 pub fn open_page() -> BrowserTab {

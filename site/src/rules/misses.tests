@@ -1,10 +1,10 @@
 import ../invent/session { invent_session }
 import ./bayes { bin_by_hand }
+import ./choices { Choices }
 import ./hearing { Hearing }
 import ./maps { Maps }
 import ./runs { find_runs }
 import ./samples { only }
-import ./study { Choices }
 
 fn step_of(place: Place, length: Int, miss: Distance?) -> Step {
   Step { span: Span { from: 0, to: length }, place, miss }

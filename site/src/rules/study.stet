@@ -2,49 +2,22 @@
 must not panic
 
 import ./bursts { Period, divide_rest }
+import ./choices { Choices }
 import ./decoder { Decoder, Reading, read_left_out, readings_fit }
 import ./favorites { Favorite, find_favorite }
-import ./hearing { Hearing, all_cells }
+import ./hearing { Hearing }
 import ./maps { Maps }
 import ./recording { Recording }
 import ./runs { Run, find_runs, rests_around }
 import ./span { Span, Time, hour }
 import ./sweeps { Sweep, find_sweep }
 
+part lookups, proofs/study
+
 // How many milliseconds go into one reading. The livelier the cells, the shorter that can be.
 pub const run_step = 200
 pub const quiet_step = 500
 pub const burst_step = 20
-
-// The maps are built from the runs numbered `first_run` to `last_run`, counting from 1, and the
-// decoder listens to the cells in `hearing`. Unless they're given, it uses all that there are.
-pub data Choices {
-  first_run: Int = 1,
-  last_run: Int = all,
-  hearing: Hearing = all_cells,
-  is_smoothed: Bool = false,
-}
-
-const all = 1_000_000
-
-// Keeps to the runs that there are. A new rat's choices ask for `all`, since its runs haven't been
-// counted yet.
-fn Choices.fitted(self, run_count: Size) -> Choices {
-  claim 0 <= result.first_run <= result.last_run <= run_count
-  claim result.hearing == @hearing and result.is_smoothed == @is_smoothed
-
-  // If any run that was asked for is there, the runs are just those.
-  claim if @first_run <= min(@last_run, run_count) {
-    every number in 1..=run_count {
-      result.has_run(number) == (@first_run <= number <= @last_run)
-    }
-  }
-
-  last_run = @last_run.clamp(0, run_count)
-  Choices { ..self, first_run: @first_run.clamp(0, last_run), last_run }
-}
-
-pub fn Choices.has_run(self, number: Int) -> Bool { @first_run <= number <= @last_run }
 
 // Other modules get one only from `Study.new`, and can't change it.
 pub type Study {
@@ -65,10 +38,6 @@ pub type Study {
     every run in @runs { not sweep.span.overlaps(run.span) }
   }
 
-spec fn are_visited(readings: [Reading], maps: Maps) -> Bool {
-  every reading in readings { maps.time[reading.best] > 0 }
-}
-
 // The study is of this recording, and keeps the rules.
 pub spec fn Study.is_of(self, recording: Recording) -> Bool {
   runs = find_runs(recording.route)
@@ -82,58 +51,6 @@ pub spec fn Study.is_of(self, recording: Recording) -> Bool {
     and every rest in @rests {
       is_read_in_periods(@readings, recording, Decoder(@maps, hearing), rest)
     }
-}
-
-// The maps hold the chosen runs and no others, and the favorites are those of the maps.
-spec fn Study.has_chosen_maps(self, recording: Recording, runs: [Run]) -> Bool {
-  0 <= @choices.first_run <= @choices.last_run <= runs.size
-    and @maps.runs == runs[max(@choices.first_run - 1, 0)..@choices.last_run]
-    and (every i, run in runs { @maps.runs.has(run) == @choices.has_run(i + 1) })
-    and @maps.agree_with(recording)
-    and @maps.is_smoothed == @choices.is_smoothed
-    and @favorites.size == recording.cells.size
-    and every cell, favorite in @favorites { favorite == find_favorite(@maps, cell) }
-}
-
-// All the readings that touch the run come from maps that leave it out.
-spec fn is_read_left_out(
-  readings: [Reading],
-  recording: Recording,
-  maps: Maps,
-  hearing: Hearing,
-  run: Span,
-) -> Bool {
-  maps.agree_with(recording)
-    and identical(touching(readings, run), read_left_out(recording, maps, hearing, run, run_step))
-}
-
-spec fn is_read_in_periods(
-  readings: [Reading],
-  recording: Recording,
-  reader: Decoder,
-  rest: Span,
-) -> Bool {
-  every period in divide_rest(recording.cells, rest) {
-    is_read(readings, recording, reader, period)
-  }
-}
-
-spec fn is_read(
-  readings: [Reading],
-  recording: Recording,
-  reader: Decoder,
-  period: Period,
-) -> Bool {
-  reader.maps.agree_with(recording)
-    and (every run in reader.maps.runs { not run.span.overlaps(period.span) })
-    and identical(
-      touching(readings, period.span),
-      reader.read(recording.cells, period.span, step_in(period), recording.route),
-    )
-}
-
-spec fn touching(readings: [Reading], span: Span) -> [Reading] {
-  readings.filter(reading => reading.span.from < span.to and span.from < reading.span.to)
 }
 
 pub fn Study.new(recording: Recording, asked: Choices) -> Study {
@@ -231,55 +148,8 @@ fn add_readings(edit readings: List<Reading>, take more: List<Reading>, span: Pr
   readings.append(more)
 }
 
-spec fn end_by(readings: [Reading], time: Time) -> Bool {
-  decoder.are_in_order(readings) and every reading in readings { reading.span.to <= time }
-}
-
-spec fn agree_before(readings: [Reading], others: [Reading], time: Time) -> Bool {
-  every span: Span {
-    if span.to <= time { identical(touching(readings, span), touching(others, span)) }
-  }
-}
-
 fn step_in(period: Period) -> Time {
   claim result == if period.is_burst { 20 } else { 500 }
 
   if period.is_burst { burst_step } else { quiet_step }
-}
-
-// The readings that touch the span.
-pub fn Study.readings_in(self, span: Span) -> [Reading] {
-  claim identical(result, touching(@readings, span))
-
-  first = @readings.partition_point(reading => reading.span.to <= span.from)
-  end = @readings.partition_point(reading => reading.span.from < span.to)
-  @readings[first..end]
-}
-
-pub fn Study.reading_at(self, time: Time) -> Reading? {
-  claim identical(
-    result,
-    @readings.first_where(reading => reading.span.from <= time < reading.span.to),
-  )
-
-  next = @readings.partition_point(reading => reading.span.to <= time)
-  reading = try @readings.get(next)
-  if reading.span.has(time) { reading } else { none }
-}
-
-// What the rat is doing. Runs and sweeps are given by their positions in the study's lists.
-pub type Activity = running(Size) | sweeping(Size) | resting
-
-pub fn Study.activity_at(self, time: Time) -> Activity {
-  claim match result {
-    :running(i) => i < @runs.size and @runs[i].span.has(time)
-    :sweeping(i) => i < @sweeps.size and @sweeps[i].span.has(time)
-    :resting => every sweep in @sweeps { not sweep.span.has(time) }
-  }
-
-  claim (result is :running(_)) == any run in @runs { run.span.has(time) }
-
-  if @runs.find_where(run => run.span.has(time)) is some(i) { return :running(i) }
-  if @sweeps.find_where(sweep => sweep.span.has(time)) is some(i) { return :sweeping(i) }
-  :resting
 }

@@ -1,11 +1,12 @@
 import ../invent/ripples { Ripple }
 import ../invent/session { invent_session }
 import ./bayes { bin_by_hand }
+import ./hearing { all_cells }
 import ./misses { Score }
 import ./samples { only }
+import ./track
 import ./train { Train }
 import ./words
-import ./track
 
 fn is_replay(ripple: Ripple, sweep: Sweep) -> Bool {
   :replay(from, to, heading) = ripple.content else return false
@@ -105,19 +106,6 @@ test "choices that ask for runs past the end get the last run" {
   study = Study(invent_session(2).recording, Choices { first_run: 200, last_run: 206 })
   expect study.choices == Choices { first_run: 184, last_run: 184, hearing: all_cells }
   expect study.maps.runs == [study.runs[183]]
-}
-
-// The first and last of ten runs that the maps are built from. Run 0 means that there's none.
-fn fitted_runs(first_run: Int, last_run: Int) -> (Int, Int) {
-  fitted = Choices { first_run, last_run }.fitted(10)
-  (fitted.first_run, fitted.last_run)
-}
-
-test fitted_runs {
-  3, 7   => (3, 7)
-  3, 99  => (3, 10)
-  7, 3   => (3, 3)
-  -5, -1 => (0, 0)
 }
 
 test "one cell alone never gives a reading" {

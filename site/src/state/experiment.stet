@@ -1,10 +1,11 @@
 // A rat, its hour, and the study and the score of that hour. They're one value, so the page can
 // never show the study of one recording beside another, however its loads overlap.
 import ../invent/session { invent_session }
+import ../rules/choices { Choices }
 import ../rules/misses { Score }
 import ../rules/recording { CellIndex, Recording }
 import ../rules/runs { find_runs }
-import ../rules/study { Choices, Study }
+import ../rules/study { Study }
 import ../rules/track { Route }
 import ../rules/train { Train, most_cells }
 

@@ -1,8 +1,8 @@
 // The rat that's being studied, and what has been worked out about it.
 import worker
+import ../rules/choices { Choices }
 import ../rules/hearing { Hearing }
 import ../rules/recording { CellIndex }
-import ../rules/study { Choices }
 import ../rules/train { Train, most_cells }
 import ../rules/words
 import ./experiment { Experiment, FullRecording, FullStudy }

@@ -3,7 +3,8 @@ import ../browsing {
   chosen_cell, click_time, cursors_of, first_session, is_color, open_page, screen_of, set_cursors,
   settle, shown,
 }
-import ../rules/study { Choices, Study }
+import ../rules/choices { Choices }
+import ../rules/study { Study }
 
 with test_tabs
 

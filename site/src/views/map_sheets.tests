@@ -1,8 +1,9 @@
 import colors
 import test_tabs { BrowserTab, TestColor, css }
 import ../browsing { click_at, drag, first_session, is_color, open_page, settle }
+import ../rules/choices { Choices }
 import ../rules/lanes { arrange }
-import ../rules/study { Choices, Study }
+import ../rules/study { Study }
 
 with test_tabs
 

@@ -2,8 +2,9 @@ import test_tabs { BrowserTab, css, role }
 import ../browsing {
   chosen_cell, cursors_of, first_session, heard_box, numbers, open_page, settle, unticked,
 }
+import ../rules/choices { Choices }
 import ../rules/misses { Score }
-import ../rules/study { Choices, Study }
+import ../rules/study { Study }
 
 with test_tabs
 

@@ -1,6 +1,7 @@
 import test_tabs { BrowserTab, TestColor, css }
 import ../browsing { Screen, first_session, is_color, open_page, screen_of }
-import ../rules/study { Choices, Study }
+import ../rules/choices { Choices }
+import ../rules/study { Study }
 
 with test_tabs
 

@@ -1,6 +1,7 @@
 import test_tabs { css }
 import ../browsing { click_time, first_session, now_of, open_page, shown }
-import ../rules/study { Choices, Study }
+import ../rules/choices { Choices }
+import ../rules/study { Study }
 
 with test_tabs
 

@@ -1,6 +1,7 @@
 import test_tabs { BoundingBox, BrowserTab, css }
 import ../browsing { first_session, heard_box, open_page, set_cursors, settle }
-import ../rules/study { Choices, Study }
+import ../rules/choices { Choices }
+import ../rules/study { Study }
 
 with test_tabs
 

@@ -2,8 +2,9 @@ import test_tabs { css, wait }
 import ../browsing {
   click_at, click_time, cursors_of, first_session, now_of, open_page, settle, shown,
 }
+import ../rules/choices { Choices }
 import ../rules/span { hour }
-import ../rules/study { Choices, Study }
+import ../rules/study { Study }
 
 with test_tabs
 

@@ -1,8 +1,8 @@
 // How well the decoder does, and controls that give it less to go on.
 import widgets/range_slider { Range }
+import ../rules/choices { Choices }
 import ../rules/hearing { Hearing }
 import ../rules/highlights { runs_before_gate }
-import ../rules/study { Choices }
 import ../rules/words
 import ../state/lab
 import ../state/visits
