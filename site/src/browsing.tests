@@ -7,7 +7,7 @@ import ./rules/misses { Score }
 import ./rules/recording { Recording }
 import ./rules/span { Span }
 import ./rules/study { Study }
-import ./rules/words
+import ./screen/words
 
 pub fn open_page() -> BrowserTab {
   tab = open_tab("/")

@@ -1,12 +1,12 @@
 import ../invent/ripples { Ripple }
 import ../invent/session { invent_session }
+import ../screen/words
 import ./bayes { bin_by_hand }
 import ./hearing { all_cells }
 import ./misses { Score }
 import ./samples { only }
 import ./track
 import ./train { Train }
-import ./words
 
 fn is_replay(ripple: Ripple, sweep: Sweep) -> Bool {
   :replay(from, to, heading) = ripple.content else return false

@@ -1,6 +1,6 @@
 // Which part of the hour is on the screen.
 import extra/gestures { Motion }
-import ../rules/viewport { Viewport, longest_view }
+import ../screen/viewport { Viewport, longest_view }
 import ./motion { animate }
 
 pub var viewport = Viewport(0.0, 40_000.0)

@@ -4,7 +4,7 @@ import ../rules/choices { Choices }
 import ../rules/hearing { Hearing }
 import ../rules/recording { CellIndex }
 import ../rules/train { Train, most_cells }
-import ../rules/words
+import ../screen/words
 import ./experiment { Experiment, FullRecording, FullStudy }
 
 // Once the work is over, the rat on show is the one that was last asked for.

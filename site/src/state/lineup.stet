@@ -1,7 +1,7 @@
 // Which lane each cell is in, and which cell is chosen.
-import ../rules/lanes { Order, arrange }
 import ../rules/recording { CellIndex }
 import ../rules/train { most_cells }
+import ../screen/lanes { Order, arrange }
 import ./lab
 import ./motion { animate }
 

@@ -1,6 +1,6 @@
 // The playhead, which picks the moment that the track shows.
 import ../rules/span { Span, Time, hour }
-import ../rules/viewport { Viewport }
+import ../screen/viewport { Viewport }
 import ./camera
 import ./lab
 import ./sound

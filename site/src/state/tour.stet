@@ -1,7 +1,7 @@
 // A short lesson. Each stop sets up the page to show one thing, and then leaves the person to it.
-import ../rules/highlights { Lap, clear_sweep, clear_lap, middle_cell }
 import ../rules/span { Span, second }
-import ../rules/viewport { Viewport }
+import ../screen/highlights { Lap, clear_sweep, clear_lap, middle_cell }
+import ../screen/viewport { Viewport }
 import ./camera
 import ./cursors
 import ./lab

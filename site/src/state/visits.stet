@@ -1,6 +1,6 @@
 // Going to a run or a sweep.
 import ../rules/span { Span }
-import ../rules/viewport { Viewport }
+import ../screen/viewport { Viewport }
 import ./camera
 import ./cursors
 import ./lab

@@ -3,7 +3,7 @@ import widgets/range_slider { Range }
 import ../rules/misses { Summary, along_track, split_by }
 import ../rules/stretch { TrackStretch }
 import ../rules/track { bin_length, track_length }
-import ../rules/words { centimeters }
+import ../screen/words { centimeters }
 import ../state/cursors
 import ../state/lab
 import ./bars { UnreadKey }

@@ -1,6 +1,6 @@
 import test_tabs { BoundingBox, BrowserTab, TestColor, css, role }
 import ../browsing { heard_box, numbers, open_page, score, settle, unticked, warns }
-import ../rules/lanes { Order }
+import ../screen/lanes { Order }
 
 with test_tabs
 

@@ -1,6 +1,6 @@
 // Parts of the page that follow the pointer, and on which a swipe only scrolls.
 import extra/gestures { Motion }
-import ../rules/press { Press }
+import ../screen/press { Press }
 
 // A click, a tap or a drag picks a point. A drag may take that outside the area.
 pub view PickArea(on.pick: PointerEvent, children: view(), ...div) {

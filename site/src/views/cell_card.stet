@@ -2,7 +2,7 @@
 import icons { Icon }
 import ../rules/favorites { Favorite, enough_runs }
 import ../rules/track { Heading, middle_of }
-import ../rules/words
+import ../screen/words
 import ../state/lab
 import ../state/lineup
 import ./bars { Bars }

@@ -1,6 +1,6 @@
 // How many firings lie between the cursors, and fields that put the cursors at exact times.
 import icons { Icon }
-import ../rules/words
+import ../screen/words
 import ../state/cursors { Cursor }
 import ../state/lab
 import ../state/visits

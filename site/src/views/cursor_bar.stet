@@ -1,6 +1,6 @@
 // The cursors' handles, in a bar above the plots, and their lines across the plots.
 import ../rules/span { Span, Time, hour }
-import ../rules/words
+import ../screen/words
 import ../state/camera
 import ../state/cursors { Cursor }
 

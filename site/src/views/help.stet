@@ -4,7 +4,7 @@ import widgets/shortcuts
 import ../rules/runs { shortest_run, slowest_run }
 import ../rules/study { burst_step, quiet_step, run_step }
 import ../rules/track { bin_length }
-import ../rules/words { centimeters }
+import ../screen/words { centimeters }
 import ../state/commands
 
 pub view Help(on.close) {

@@ -2,8 +2,8 @@ import colors
 import test_tabs { BrowserTab, TestColor, css }
 import ../browsing { click_at, drag, first_session, is_color, open_page, settle }
 import ../rules/choices { Choices }
-import ../rules/lanes { arrange }
 import ../rules/study { Study }
+import ../screen/lanes { arrange }
 
 with test_tabs
 

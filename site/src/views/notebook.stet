@@ -1,10 +1,10 @@
 // Tables of the cells, the runs and the sweeps. A press on a row shows it in the plots.
 import extra/data_table { column }
 import widgets/tabs
-import ../rules/listings { cell_rows, run_rows, sweep_rows }
 import ../rules/recording { CellIndex }
 import ../rules/span { Span }
-import ../rules/words { centimeters, clock, duration }
+import ../screen/listings { cell_rows, run_rows, sweep_rows }
+import ../screen/words { centimeters, clock, duration }
 import ../state/cursors
 import ../state/lab
 import ../state/lineup

@@ -1,7 +1,7 @@
 // The whole hour in one strip, with a frame round the part that's on the screen.
 import ../rules/span { hour, second }
 import ../rules/track { Route, track_length }
-import ../rules/viewport { Viewport, longest_view }
+import ../screen/viewport { Viewport, longest_view }
 import ../state/camera
 import ../state/cursors
 import ../state/lab

@@ -1,9 +1,9 @@
 import test_tabs { BrowserTab, css }
 import ../browsing { first_session, heard_box, is_color, open_page, screen_of, settle }
 import ../rules/choices { Choices }
-import ../rules/lanes { Order, arrange }
 import ../rules/study { Study }
 import ../rules/train { Train }
+import ../screen/lanes { Order, arrange }
 
 with test_tabs
 

@@ -2,7 +2,7 @@
 import ../rules/span { Time }
 import ../rules/study { Activity, Study }
 import ../rules/track
-import ../rules/words
+import ../screen/words
 import ../state/lab
 import ../state/player
 import ./hues

@@ -1,8 +1,8 @@
 // How the chosen cell's map is worked out: firings, divided by time, make a rate.
 import colors { Color }
 import icons { Icon }
-import ../rules/highlights { busiest_placeless_cell }
 import ../rules/track { Bin, Heading, bin_count, bin_length, bins_around }
+import ../screen/highlights { busiest_placeless_cell }
 import ../state/lab
 import ../state/lineup
 import ./areas { PickArea }

@@ -1,8 +1,8 @@
 // The track at the playhead's moment. The drawing is 900 wide, and the floor is at 50.
 import ../rules/decoder { Reading }
-import ../rules/lamps { row_of }
 import ../rules/recording { CellIndex }
 import ../rules/track { Heading, bin_count, bin_length, bin_of, heading_of, middle_of }
+import ../screen/lamps { row_of }
 import ../state/lab
 import ../state/lineup
 import ../state/player

@@ -1,7 +1,7 @@
 // Sliders on which a swipe only scrolls. Use these in place of the browser's and the widget's.
 import browser
 import widgets/range_slider { Range }
-import ../rules/press { Press }
+import ../screen/press { Press }
 
 // A slider with one thumb, which goes from 0 to `max`.
 pub view Slider(chosen: Int, max: Int, on.slide: Int, ...input) {

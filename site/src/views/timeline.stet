@@ -1,7 +1,7 @@
 // The plots that share the time axis, and the gestures that move them.
 import extra/gestures
-import ../rules/ruler
-import ../rules/words
+import ../screen/ruler
+import ../screen/words
 import ../state/camera
 import ../state/cursors
 import ../state/lab

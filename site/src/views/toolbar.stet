@@ -1,6 +1,6 @@
 import icons { Icon }
-import ../rules/lanes { Order }
-import ../rules/viewport { longest_view, shortest_view }
+import ../screen/lanes { Order }
+import ../screen/viewport { longest_view, shortest_view }
 import ../state/camera
 import ../state/cursors
 import ../state/lineup

@@ -2,8 +2,8 @@
 import widgets/range_slider { Range }
 import ../rules/choices { Choices }
 import ../rules/hearing { Hearing }
-import ../rules/highlights { runs_before_gate }
-import ../rules/words
+import ../screen/highlights { runs_before_gate }
+import ../screen/words
 import ../state/lab
 import ../state/visits
 import ./along_track { AlongTrack }

@@ -1,4 +1,4 @@
-import ./track { Heading }
+import ../rules/track { Heading }
 
 test "lamps that share a bin take a row each, whichever way their cells face" {
   at = [(7, Heading.east), (8, Heading.east), (7, Heading.west), (7, Heading.east)]

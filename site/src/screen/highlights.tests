@@ -1,5 +1,5 @@
 import ../invent/session { invent_session }
-import ./choices { Choices }
+import ../rules/choices { Choices }
 
 test "each rat has a full lap, a long sweep and a cell in the middle to show" {
   recording = invent_session(each(1..=8)).recording

@@ -1,7 +1,7 @@
 // Each cell's firings are drawn in a lane. This puts the lanes in order, from the top down.
 must not panic
 
-import ./favorites { Favorite }
+import ../rules/favorites { Favorite }
 
 pub table Order | label: Str {
   recorded      | "As recorded"

@@ -1,7 +1,7 @@
 // Each cell with a favorite has a lamp, under that bin of the track. This puts the lamps in rows.
 must not panic
 
-import ./favorites { Favorite }
+import ../rules/favorites { Favorite }
 
 // The row of a cell's lamp, counting down from 0, given each cell's favorite. Lamps that share a
 // bin hang one below another, in the order of their cells.

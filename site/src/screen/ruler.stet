@@ -1,7 +1,7 @@
 // The labels along the time axis.
 must not panic
 
-import ./span { Time }
+import ../rules/span { Time }
 import ./viewport { Viewport }
 import ./words
 

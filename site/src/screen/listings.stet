@@ -2,13 +2,13 @@
 must not panic
 
 import fields
-import ./hearing { Hearing }
-import ./misses { Score }
-import ./recording { Recording }
-import ./span { Span, Time, hour }
-import ./study { Study }
-import ./track { Distance, Place, middle_of }
-import ./train { count_firings, most_cells }
+import ../rules/hearing { Hearing }
+import ../rules/misses { Score }
+import ../rules/recording { Recording }
+import ../rules/span { Span, Time, hour }
+import ../rules/study { Study }
+import ../rules/track { Distance, Place, middle_of }
+import ../rules/train { count_firings, most_cells }
 
 pub type CellNumber = Int where 1 <= it <= most_cells
 

@@ -1,10 +1,10 @@
 // Picks the moments and the cell that make the clearest examples.
 must not panic
 
-import ./span { Span, second }
-import ./study { Study }
-import ./sweeps { Sweep }
-import ./track { Route, gate_opens }
+import ../rules/span { Span, second }
+import ../rules/study { Study }
+import ../rules/sweeps { Sweep }
+import ../rules/track { Route, gate_opens }
 
 // A run to the far end and the run back.
 pub data Lap { out: Span, back: Span }

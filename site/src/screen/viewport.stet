@@ -1,7 +1,7 @@
 // The part of the hour that's on the screen. Unlike the data, it can start between two
 // milliseconds, so that slow drags are smooth at the deepest zoom.
-import ./span { Span, Time, hour }
-import ./train { Train }
+import ../rules/span { Span, Time, hour }
+import ../rules/train { Train }
 
 pub const shortest_view = 100.0
 pub const longest_view = F64(hour)

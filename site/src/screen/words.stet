@@ -1,6 +1,6 @@
 // How times, distances and rats' names are written.
-import ./span { Time, minute, second }
-import ./track { Distance }
+import ../rules/span { Time, minute, second }
+import ../rules/track { Distance }
 
 // Minutes and seconds, as in 12:03.250, with up to three decimal places.
 pub fn clock(time: Time, places: Int = 3) -> Text {
