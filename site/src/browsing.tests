@@ -7,6 +7,7 @@ import ./rules/misses { Score }
 import ./rules/recording { Recording }
 import ./rules/span { Span }
 import ./rules/study { Study }
+import ./rules/track { Heading }
 import ./screen/words
 
 pub fn open_page() -> BrowserTab {
@@ -132,4 +133,31 @@ pub fn unticked(tab: BrowserTab) -> List<Int> {
 
 pub fn numbers(first: Int, last: Int) -> List<Int> {
   List.filled_by(last - first + 1, i => first + i)
+}
+
+// The cells whose favorite places are in the stretch that the page starts with.
+pub const middle_cells: List<Int> = [4, 7, 9, 10, 12, 14, 18, 19, 23, 24, 27, 34, 40]
+
+pub fn is_pressed(tab: BrowserTab, button: Str) -> Bool {
+  state = tab.attribute(button, "aria-pressed")
+  expect state == "true" or state == "false"
+  state == "true"
+}
+
+// The count of firings between the cursors.
+pub fn count_shown(tab: BrowserTab) -> Text { tab.texts(css(".count strong")).join(" ") }
+
+// The sum in "How cell N's map is made".
+pub fn sum_of(tab: BrowserTab) -> Text { tab.texts(css(".recipe output")).join(" ") }
+
+pub fn card_says(tab: BrowserTab, words: Str) -> Bool { tab.has_text(css(".cell p"), words) }
+
+// The lines for the stretch and for elsewhere.
+pub fn lines_of(tab: BrowserTab) -> List<Text> { tab.texts(css(".lines p")) }
+
+// The color of a bin in a lane's map.
+pub fn map_pixel(tab: BrowserTab, heading: Heading, lane: Int, bin: Int) -> TestColor {
+  sheet = css("canvas[aria-label='{heading.label} maps']")
+  box = tab.bounding_box(sheet)
+  tab.color_at(sheet, box.width * (F64(bin) + 0.5) / 60.0, box.height * (F64(lane) + 0.4) / 40.0)
 }

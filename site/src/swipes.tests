@@ -1,6 +1,9 @@
 // A finger that scrolls the page, and one that taps or drags, on a phone's screen.
 import test_tabs { BrowserTab, css, open_blank_tab }
-import ./browsing { cursors_of, now_of, score, screen_of, settle, shown, time_in, unticked }
+import ./browsing {
+  card_says, count_shown, cursors_of, lines_of, middle_cells, now_of, score, screen_of, settle,
+  shown, sum_of, time_in, unticked,
+}
 
 with test_tabs
 
@@ -42,8 +45,6 @@ fn swipe_up(tab: BrowserTab, target: Str, rests: Bool = false, drift: F64 = 0.0)
   settle()
 }
 
-fn sum_of(tab: BrowserTab) -> Text { tab.texts(css(".recipe output"))[0] }
-
 test "a swipe that starts on a slider, a chart or the strip of the hour only scrolls" {
   set_time_limit(300s)
   tab = open_on_phone()
@@ -55,7 +56,7 @@ test "a swipe that starts on a slider, a chart or the strip of the hour only scr
     expect tab.is_visible("Maps from runs 1 to 206") and tab.is_visible("Listening to 27 cells")
     expect score(tab) == ["15 cm", "99%", "141"] and tab.is_visible("Stretch from 100 to 200 cm")
     expect sum_of(tab).starts_with("From 160 to 165 cm") and shown(tab).from == time_in("16:21.308")
-    expect unticked(tab) == [4, 7, 9, 10, 12, 14, 18, 19, 23, 24, 27, 34, 40]
+    expect unticked(tab) == middle_cells
   }
 }
 
@@ -148,14 +149,14 @@ test "a tap on a lane chooses its cell and its moment, and two quick taps zoom i
   tab.finger_up()
   settle()
   expect tab.texts(css(".cell h2")) == ["Cell 16"] and shown(tab) == screen.span
-  expect tab.has_text(css(".cell p"), "Favorite place: 283 cm, westward")
+  expect card_says(tab, "Favorite place: 283 cm, westward")
   expect screen.x(F64(now_of(tab))).is_near(screen.x(F64(time_in("16:38.420"))), 1.0)
 
   for _ in 0..2 { tab.tap(css(".lanes")) }
   settle()
   expect (shown(tab).length() - screen.span.length() / 5).abs() <= 2
   expect (shown(tab).from - time_in("16:35.000")).abs() < 100
-  expect tab.texts(css(".count strong")) == ["573"]
+  expect count_shown(tab) == "573"
 }
 
 test "a finger that slips a little on the plots moves them as it lifts, and doesn't tap" {
@@ -176,7 +177,7 @@ test "a finger reaches the very ends of the sliders" {
   _ = touch(tab, stretch_slider, 0.99)
   tab.finger_up()
   expect tab.is_visible("Stretch from 100 to 300 cm")
-  lines = tab.texts(css(".lines p"))
+  lines = lines_of(tab)
   expect lines[0].starts_with("In the stretch: 3 cm") and lines[1].starts_with("Elsewhere: 4 cm")
 
   _ = touch(tab, "Place on the track", 0.99)

@@ -1,6 +1,6 @@
 import test_tabs { css, open_tab, role }
 import ../browsing {
-  chosen_cell, cursors_of, now_of, open_page, set_cursors, settle, shown, time_in,
+  chosen_cell, count_shown, cursors_of, now_of, open_page, set_cursors, settle, shown, time_in,
 }
 import ../rules/span { Span, whole_hour }
 
@@ -61,7 +61,7 @@ test "G pauses at the first cursor, in the middle of a view that's as long as be
   expect (shown(tab).middle(), shown(tab).length()) == (now_of(tab), length)
   expect tab.texts(css(".readout span")) == ["Run 100, eastward"]
   expect tab.texts(css(".readout dd")) == ["122 cm", "113 cm"]
-  expect tab.texts(css(".count strong")) == ["165"]
+  expect count_shown(tab) == "165"
 }
 
 test "G moves the view only if it must, as far as the hour allows, and never a cursor" {

@@ -1,25 +1,25 @@
 // Ignoring cells, by each of the controls that can.
-import test_tabs { BrowserTab, css, role, wait }
-import ../browsing { first_session, open_page, score, score_of, settle, unticked, warns }
+import test_tabs { css, role, wait }
+import ../browsing {
+  card_says, first_session, is_pressed, open_page, score, score_of, settle, unticked, warns,
+}
 import ../rules/hearing { all_cells }
 
 with test_tabs
 
-fn is_ignore_pressed(tab: BrowserTab) -> Bool { tab.attribute("Ignore", "aria-pressed") == "true" }
-
 test "I ignores the chosen cell, which keeps its favorite, and then hears it again" {
   set_time_limit(120s)
   tab = open_page()
-  expect tab.texts(css(".cell h2")) == ["Cell 7"] and not is_ignore_pressed(tab)
+  expect tab.texts(css(".cell h2")) == ["Cell 7"] and not is_pressed(tab, "Ignore")
   tab.press("i")
   settle()
-  expect is_ignore_pressed(tab) and score(tab) == ["4 cm", "100%", "189"] and warns(tab)
+  expect is_pressed(tab, "Ignore") and score(tab) == ["4 cm", "100%", "189"] and warns(tab)
   expect unticked(tab) == [7]
-  expect tab.has_text(css(".cell p"), "Favorite place: 163 cm, both ways")
+  expect card_says(tab, "Favorite place: 163 cm, both ways")
 
   tab.press("i")
   settle()
-  expect not is_ignore_pressed(tab) and score(tab) == ["3 cm", "100%", "191"] and not warns(tab)
+  expect not is_pressed(tab, "Ignore") and score(tab) == ["3 cm", "100%", "191"] and not warns(tab)
   expect unticked(tab).is_empty()
 
   tab.click("How it works")
@@ -38,10 +38,10 @@ test "presses all count, before, as and after the last one's work starts" {
   tab.click("As recorded")
   for gap in [1ms, 149ms, 151ms] {
     tab.click("Ignore")
-    expect is_ignore_pressed(tab)
+    expect is_pressed(tab, "Ignore")
     wait(gap)
     tab.press("j")
-    expect not is_ignore_pressed(tab)
+    expect not is_pressed(tab, "Ignore")
   }
 
   // The runs' slider keeps the cells as they are, and two presses undo each other.
@@ -62,7 +62,7 @@ test "each preset, and using everything, hears all the cells again" {
     expect tab.is_visible("Listening to 39 cells")
     tab.click(control)
     settle()
-    expect tab.is_visible("Listening to 40 cells") and not is_ignore_pressed(tab)
+    expect tab.is_visible("Listening to 40 cells") and not is_pressed(tab, "Ignore")
     expect tab.has_text(css(".readout"), "Read with maps from")
   }
 }

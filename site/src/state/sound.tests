@@ -1,5 +1,5 @@
 import test_tabs { wait }
-import ../browsing { now_of, open_page }
+import ../browsing { is_pressed, now_of, open_page }
 
 fn pitch_at(bin: Int) -> F64 { pitch_of(Favorite { spot: bin, direction: :east }) }
 
@@ -16,8 +16,8 @@ test "the hour plays on with the sound turned on, and turned off again" with tes
   tab.click("Sound")
   tab.click("Play")
   wait(1s)
-  expect tab.attribute("Sound", "aria-pressed") == "true"
+  expect is_pressed(tab, "Sound")
   tab.click("Sound")
   wait(1s)
-  expect tab.attribute("Sound", "aria-pressed") == "false" and now_of(tab) > start + 1500
+  expect not is_pressed(tab, "Sound") and now_of(tab) > start + 1500
 }

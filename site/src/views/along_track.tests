@@ -1,5 +1,9 @@
 import test_tabs { BoundingBox, BrowserTab, TestColor, css, role }
-import ../browsing { heard_box, numbers, open_page, score, settle, unticked, warns }
+import ../browsing {
+  heard_box, is_pressed, lines_of, map_pixel, middle_cells, numbers, open_page, score, settle,
+  unticked, warns,
+}
+import ../rules/track { Heading }
 import ../screen/lanes { Order }
 
 with test_tabs
@@ -15,8 +19,6 @@ fn move_stretch(tab: BrowserTab, west: Int, east: Int) {
 }
 
 fn ends_of(tab: BrowserTab) -> List<Text> { [tab.value(west_end), tab.value(east_end)] }
-
-fn lines_of(tab: BrowserTab) -> List<Text> { tab.texts(css(".lines p")) }
 
 // How far along the chart a point of the screen is, in centimeters.
 fn place_at(chart: BoundingBox, x: F64) -> Int {
@@ -63,20 +65,9 @@ test "places and runs where nothing is read have the mark that the key names" {
     == ["the stretch", "no running", "nothing read"]
 }
 
-const middle_cells: List<Int> = [4, 7, 9, 10, 12, 14, 18, 19, 23, 24, 27, 34, 40]
-
 // The pixels of every lane's maps at 120 to 125 cm, where the ignored cells fire.
 fn map_colors(tab: BrowserTab) -> List<TestColor> {
-  ["Eastward maps", "Westward maps"].flat_map(label => {
-    box = tab.bounding_box(role(:img, label))
-    List.filled_by(40, lane => {
-      tab.color_at(
-        role(:img, label),
-        box.width * 24.5 / 60.0,
-        box.height * (F64(lane) + 0.4) / 40.0,
-      )
-    })
-  })
+  Heading.all.flat_map(heading => List.filled_by(40, lane => map_pixel(tab, heading, lane, 24)))
 }
 
 test "with a stretch's cells ignored, the reading fails just there, and the maps stay" {
@@ -169,7 +160,7 @@ test "the controls wait for a new rat, which starts with all its cells and the f
   tab.press("i")
   controls: List<Text> = ["Ignore", "Ignore its cells", west_end, east_end, heard_box(1)]
   expect controls.all(control => tab.is_disabled(control))
-  expect tab.attribute("Ignore", "aria-pressed") == "false"
+  expect not is_pressed(tab, "Ignore")
   settle()
   expect tab.has_text(css(".masthead"), "Solveig") and ends_of(tab) == ["100", "200"]
   expect unticked(tab).is_empty() and tab.count(css(".lane-mark")) == 0 and not warns(tab)

@@ -1,7 +1,7 @@
 import test_tabs { BrowserTab, css }
 import ../browsing {
-  chosen_cell, click_time, cursors_of, first_session, is_color, open_page, screen_of, set_cursors,
-  settle, shown,
+  card_says, chosen_cell, click_time, cursors_of, first_session, is_color, open_page, screen_of,
+  set_cursors, settle, shown,
 }
 import ../rules/choices { Choices }
 import ../rules/study { Study }
@@ -16,7 +16,7 @@ test "the card gives the cell's favorite place, and a bar for each bin that was 
 
   favorite = study.favorites[cell] else panic("the tour starts at a place cell")
   direction = favorite.direction.label.lower_ascii()
-  expect tab.has_text(css(".cell p"), "Favorite place: {favorite.bin() * 5 + 3} cm, {direction}")
+  expect card_says(tab, "Favorite place: {favorite.bin() * 5 + 3} cm, {direction}")
   for heading in Heading.all {
     chart = "svg[aria-label^='{heading.label} rates']"
     rates = study.maps.rates(cell, heading)
@@ -77,8 +77,6 @@ test "close up, each firing's tick and dot are midway between the cursors that c
 }
 
 const doubt = "From so few runs, this may be chance."
-
-fn card_says(tab: BrowserTab, words: Str) -> Bool { tab.has_text(css(".cell p"), words) }
 
 fn choose_runs(tab: BrowserTab, first: Int, last: Int) {
   tab.click("Everything")

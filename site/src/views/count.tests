@@ -1,6 +1,6 @@
-import test_tabs { BrowserTab, css, role }
+import test_tabs { css, role }
 import ../browsing {
-  click_at, cursors_of, drag, first_session, open_page, set_cursors, settle, shown,
+  click_at, count_shown, cursors_of, drag, first_session, open_page, set_cursors, settle, shown,
 }
 import ../rules/span { Span, whole_hour }
 
@@ -10,8 +10,6 @@ fn count_by_hand(from: Int, to: Int) -> Text {
   cells = first_session().recording.cells
   cells.sum(cell => cell.times.count(time => from <= time < to)).with_commas()
 }
-
-fn count_shown(tab: BrowserTab) -> Text { tab.texts(css(".count strong")).join("") }
 
 test "the count is exact, and the same at every zoom" {
   set_time_limit(120s)

@@ -1,5 +1,5 @@
 import test_tabs { BrowserTab, css }
-import ../browsing { Screen, cursors_of, drag, open_page, screen_of, set_cursors }
+import ../browsing { cursors_of, drag, open_page, screen_of, set_cursors }
 
 with test_tabs
 

@@ -1,13 +1,9 @@
 import test_tabs { BrowserTab, css, role, wait }
-import ../browsing { click_at, cursors_of, open_page, score, settle, shown }
+import ../browsing { card_says, click_at, cursors_of, is_pressed, open_page, score, settle, shown }
 import ../rules/span { Span, whole_hour }
 import ../state/tour { Stop }
 
 with test_tabs
-
-fn is_pressed(tab: BrowserTab, label: Str) -> Bool {
-  tab.attribute(label, "aria-pressed") == "true"
-}
 
 fn go_to(tab: BrowserTab, label: Str) {
   tab.click(role(:tab, label))
@@ -102,7 +98,7 @@ test "one cell is given a place only if it has one" {
   tab = open_page()
   go_to(tab, "One cell")
   tab.click("Cell 2")
-  expect tab.has_text(css(".cell p"), "No favorite place")
+  expect card_says(tab, "No favorite place")
   expect words_of(tab)
     == "Each dot is a firing of one cell, drawn where the rat was. These maps show no favorite place for it. Click another lane to try another cell."
 
@@ -121,7 +117,7 @@ test "the tour agrees with the card of every cell, whichever runs the maps are f
     settle()
     for _ in 0..40 {
       tab.press("j")
-      has_place = tab.has_text(css(".cell p"), "Favorite place:")
+      has_place = card_says(tab, "Favorite place:")
       words = words_of(tab)
       expect words.contains("at the same place") == has_place
       expect words.contains("no favorite place") == not has_place

@@ -1,17 +1,13 @@
 import colors
-import test_tabs { BrowserTab, TestColor, css }
-import ../browsing { click_at, drag, first_session, is_color, open_page, settle }
+import test_tabs { css }
+import ../browsing {
+  card_says, click_at, drag, first_session, is_color, map_pixel, open_page, settle,
+}
 import ../rules/choices { Choices }
 import ../rules/study { Study }
 import ../screen/lanes { arrange }
 
 with test_tabs
-
-fn pixel(tab: BrowserTab, heading: Heading, lane: Int, bin: Int) -> TestColor {
-  sheet = css("canvas[aria-label='{heading.label} maps']")
-  box = tab.bounding_box(sheet)
-  tab.color_at(sheet, box.width * (F64(bin) + 0.5) / 60.0, box.height * (F64(lane) + 0.4) / 40.0)
-}
 
 test "a map is brightest at its highest rate, dark where the cell is silent, and blank at the ends" {
   set_time_limit(120s)
@@ -22,11 +18,11 @@ test "a map is brightest at its highest rate, dark where the cell is silent, and
     spots = study.maps.visited_spots()
     peak = spots.max_by(spot => study.maps.rate(cell, spot) else 0.0) else panic("the rat ran")
     quiet = spots.first_where(spot => study.maps.firings[cell][spot] == 0) else panic("it's choosy")
-    bright = pixel(tab, track.heading_of(peak), lane, track.bin_of(peak))
-    dark = pixel(tab, track.heading_of(quiet), lane, track.bin_of(quiet))
+    bright = map_pixel(tab, track.heading_of(peak), lane, track.bin_of(peak))
+    dark = map_pixel(tab, track.heading_of(quiet), lane, track.bin_of(quiet))
     expect is_color(bright, color_of_cell(study.favorites[cell]))
     expect is_color(dark, colors.rgb(7, 11, 21))
-    expect pixel(tab, :east, lane, 0).a == 0 and pixel(tab, :west, lane, 59).a == 0
+    expect map_pixel(tab, :east, lane, 0).a == 0 and map_pixel(tab, :west, lane, 59).a == 0
   }
 }
 
@@ -44,7 +40,7 @@ test "a press on a lane or a map chooses its cell, and a drag doesn't" {
   expect tab.texts(css(".cell h2")) == ["Cell {lanes[0] + 1}"]
   tab.click("Cell above")
   expect tab.texts(css(".cell h2")) == ["Cell {lanes[39] + 1}"]
-  expect tab.has_text(css(".cell p"), "No favorite place")
+  expect card_says(tab, "No favorite place")
 }
 
 test "smoothing paints over the hole in a map, in the same lane, and leaves the blanks" {
@@ -54,12 +50,12 @@ test "smoothing paints over the hole in a map, in the same lane, and leaves the 
   tab = open_page()
   tab.click("Just the first run")
   for _ in 0..2 { settle() }
-  plain = List.filled_by(60, bin => pixel(tab, :east, lane, bin))
+  plain = List.filled_by(60, bin => map_pixel(tab, :east, lane, bin))
   expect is_color(plain[34], colors.rgb(7, 11, 21))
 
   tab.click("Smooth")
   settle()
-  smoothed = List.filled_by(60, bin => pixel(tab, :east, lane, bin))
+  smoothed = List.filled_by(60, bin => map_pixel(tab, :east, lane, bin))
   expect smoothed.map(color => color.a) == plain.map(color => color.a)
 
   // The hole's 4 firings in 0.26 s are two thirds as bright as the peak's 6.
@@ -68,5 +64,5 @@ test "smoothing paints over the hole in a map, in the same lane, and leaves the 
 
   tab.click("Smooth")
   settle()
-  expect List.filled_by(60, bin => pixel(tab, :east, lane, bin)) == plain
+  expect List.filled_by(60, bin => map_pixel(tab, :east, lane, bin)) == plain
 }

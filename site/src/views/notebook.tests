@@ -1,6 +1,7 @@
 import test_tabs { BrowserTab, css, role }
 import ../browsing {
-  chosen_cell, cursors_of, first_session, heard_box, numbers, open_page, settle, unticked,
+  chosen_cell, cursors_of, first_session, heard_box, is_pressed, numbers, open_page, settle,
+  unticked,
 }
 import ../rules/choices { Choices }
 import ../rules/misses { Score }
@@ -25,7 +26,7 @@ test "a cell's row has its own figures, and a press puts it in the spotlight" {
     ].join(" ")
 
   tab.click("Cell 3")
-  expect chosen_cell(tab) == 2 and tab.attribute("Spotlight", "aria-pressed") == "true"
+  expect chosen_cell(tab) == 2 and is_pressed(tab, "Spotlight")
 }
 
 test "the rows of runs and sweeps have their figures, and a press goes there" {
@@ -74,8 +75,8 @@ test "a press on a Heard box ignores its cell, and doesn't go to the cell as the
   tab = open_page()
   for number in [3, 40, 7, 40] { tab.click(heard_box(number)) }
   expect unticked(tab) == [3, 7] and tab.is_visible("Listening to 38 cells")
-  expect chosen_cell(tab) == 6 and tab.attribute("Spotlight", "aria-pressed") == "false"
-  expect tab.attribute("Ignore", "aria-pressed") == "true"
+  expect chosen_cell(tab) == 6 and not is_pressed(tab, "Spotlight")
+  expect is_pressed(tab, "Ignore")
 
   tab.type("Cells to listen to", "8")
   expect unticked(tab) == numbers(9, 40)

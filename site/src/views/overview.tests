@@ -1,5 +1,5 @@
 import test_tabs { css }
-import ../browsing { open_page, settle, shown, time_in }
+import ../browsing { count_shown, open_page, settle, shown, time_in }
 
 with test_tabs
 
@@ -21,5 +21,5 @@ test "the right button moves nothing, and a drag past the end stops there and le
   for share in [0.9, 0.5, 0.1] { tab.point_at(strip, share * width, 10.0) }
   settle()
   expect tab.name_of(css(".time-axis")) == "Showing 59:25.776 to 60:00.000"
-  expect tab.texts(css(".count strong")) == ["573"]
+  expect count_shown(tab) == "573"
 }

@@ -1,5 +1,5 @@
 import test_tabs { BrowserTab, css }
-import ../browsing { first_session, heard_box, is_color, open_page, screen_of, settle }
+import ../browsing { count_shown, first_session, heard_box, is_color, open_page, screen_of, settle }
 import ../rules/choices { Choices }
 import ../rules/study { Study }
 import ../rules/train { Train }
@@ -100,5 +100,5 @@ test "with the browser zoomed far out, every lane whose cell fired has ticks" {
     if train.count(span) > 0 { expect strength_of(tab, train, cell) > 0 }
   }
 
-  expect tab.texts(css(".count strong")) == ["573"]
+  expect count_shown(tab) == "573"
 }

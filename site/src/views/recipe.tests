@@ -1,6 +1,7 @@
 import test_tabs { BrowserTab, css, role, wait }
 import ../browsing {
-  chosen_cell, first_session, heard_box, open_page, score, settle, unticked, warns,
+  card_says, chosen_cell, count_shown, first_session, heard_box, is_pressed, lines_of, middle_cells,
+  open_page, score, settle, sum_of, unticked, warns,
 }
 import ../rules/runs { find_runs }
 
@@ -35,20 +36,18 @@ test "the sum that's shown is the one that the recording gives, in each directio
   tab.type("Place on the track", "33")
   for heading in Heading.all {
     tab.click(heading.label)
-    expect tab.texts(css(".recipe output"))
-      == ["From 165 to 170 cm: {sum_by_hand(cell, heading, 33)}"]
+    expect sum_of(tab) == "From 165 to 170 cm: {sum_by_hand(cell, heading, 33)}"
   }
 
   tab.type("Place on the track", "0")
-  expect tab.texts(css(".recipe output"))
-    == ["From 0 to 5 cm: not visited in these runs, so it stays blank"]
+  expect sum_of(tab) == "From 0 to 5 cm: not visited in these runs, so it stays blank"
 }
 
 test "a cell with no favorite fires most on the bridge, and its rate is no higher there" {
   set_time_limit(120s)
   tab = open_page()
   tab.click("See it in a cell with no favorite")
-  expect tab.has_text(css(".cell p"), "No favorite place")
+  expect card_says(tab, "No favorite place")
 
   (bridge, elsewhere) = ([23, 24, 25, 26], [12, 13, 14, 15])
   ratios = ["Firings", "Seconds spent", "Firings a second"].map(title => {
@@ -59,17 +58,7 @@ test "a cell with no favorite fires most on the bridge, and its rate is no highe
   expect ratios[0] > 2.0 and ratios[1] > 2.0 and 0.6 < ratios[2] < 1.4
 }
 
-fn sum_of(tab: BrowserTab) -> Text { tab.texts(css(".recipe output"))[0] }
-
-fn is_pressed(tab: BrowserTab, button: Str) -> Bool {
-  tab.attribute(button, "aria-pressed") == "true"
-}
-
 fn says_smoothed(tab: BrowserTab) -> Bool { tab.has_text(css(".maps h2"), "smoothed") }
-
-fn card_says(tab: BrowserTab, words: Str) -> Bool { tab.has_text(css(".cell p"), words) }
-
-fn first_line(tab: BrowserTab) -> Text { tab.texts(css(".lines p"))[0] }
 
 fn click_and_settle(tab: BrowserTab, control: Str) {
   tab.click(control)
@@ -125,7 +114,7 @@ test "Smooth and Ignore its cells both count, however soon one follows the other
   )
 
   always(
-    () => tab.texts(css(".count strong")) == ["573"],
+    () => count_shown(tab) == "573",
     () => {
       tab.click(first)
       if gap > 0ms { wait(gap) }
@@ -133,9 +122,9 @@ test "Smooth and Ignore its cells both count, however soon one follows the other
     },
   )
 
-  expect unticked(tab) == [4, 7, 9, 10, 12, 14, 18, 19, 23, 24, 27, 34, 40] and says_smoothed(tab)
+  expect unticked(tab) == middle_cells and says_smoothed(tab)
   expect score(tab)[0] == "14 cm"
-  expect first_line(tab) == "In the stretch: 25 cm average miss, 99% read"
+  expect lines_of(tab)[0] == "In the stretch: 25 cm average miss, 99% read"
 }
 
 test "the presets, the sliders, the tour and Use everything leave smoothing on" {
@@ -222,13 +211,13 @@ test "after one run, smoothing fills the hole in cell 7's peak" {
   tab.click("Eastward")
   tab.type("Place on the track", "34")
   expect sum_of(tab) == "From 170 to 175 cm: 0 firings ÷ 0.08 s = 0.0 a second"
-  expect score(tab)[0] == "29 cm" and first_line(tab).starts_with("In the stretch: 9 cm")
+  expect score(tab)[0] == "29 cm" and lines_of(tab)[0].starts_with("In the stretch: 9 cm")
 
   click_and_settle(tab, "Smooth")
   expect sum_of(tab)
     == "From 170 to 175 cm, smoothed over 165 to 180 cm: 4 firings ÷ 0.26 s = 15.4 a second"
   expect score(tab)[0] == "27 cm"
-  expect first_line(tab) == "In the stretch: 6 cm average miss, 99% read"
+  expect lines_of(tab)[0] == "In the stretch: 6 cm average miss, 99% read"
 }
 
 // The firings and the hundredths of a second in the sum for a bin, unless that's blank.

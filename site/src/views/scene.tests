@@ -1,5 +1,5 @@
 import test_tabs { BoundingBox, BrowserTab, css }
-import ../browsing { first_session, heard_box, open_page, set_cursors, settle }
+import ../browsing { count_shown, first_session, heard_box, open_page, set_cursors, settle }
 import ../rules/choices { Choices }
 import ../rules/study { Study }
 
@@ -41,7 +41,7 @@ test "ignoring a stretch's cells changes the reading and its lamps, but never th
   expect tab.texts(css(".readout dd"))[1] == "113 cm"
 
   always(
-    () => tab.texts(css(".count strong")) == ["165"],
+    () => count_shown(tab) == "165",
     () => {
       tab.click("Ignore its cells")
       settle()

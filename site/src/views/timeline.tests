@@ -1,4 +1,4 @@
-import test_tabs { BrowserTab, css }
+import test_tabs { css }
 import ../browsing { drag, first_session, open_page, screen_of, settle, shown }
 import ../rules/runs { find_runs }
 import ../rules/span { whole_hour }

@@ -1,7 +1,7 @@
 import test_tabs { BrowserTab, becomes_true, css, role, wait }
 import ../browsing {
-  click_at, cursors_of, first_session, now_of, open_page, score, score_of, screen_of, seek, settle,
-  time_in,
+  card_says, click_at, count_shown, cursors_of, first_session, now_of, open_page, score, score_of,
+  screen_of, seek, settle, time_in,
 }
 import ../invent/session { invent_session }
 import ../rules/misses
@@ -73,10 +73,10 @@ test "with maps from just the first run, that run isn't read" {
 test "with maps of just one direction, no cell is called one-way and no sweep reverse" {
   set_time_limit(120s)
   tab = open_page()
-  expect tab.has_text(css(".cell p"), "Favorite place: 163 cm, both ways")
+  expect card_says(tab, "Favorite place: 163 cm, both ways")
   tab.click("Just the first run")
   settle()
-  expect tab.has_text(css(".cell p"), "Favorite place: 163 cm, direction unknown")
+  expect card_says(tab, "Favorite place: 163 cm, direction unknown")
   tab.click("Next sweep")
   expect tab.has_text(css(".readout span"), ", forward or reverse")
 }
@@ -135,7 +135,7 @@ test "after requests that overlap, the last rat is shown with its own study and 
   tab.click("Whole hour")
   tab.click("Put the cursors round the view")
   total = recording.cells.sum(cell => Int(cell.times.size))
-  expect tab.texts(css(".count strong")) == [total.with_commas()]
+  expect count_shown(tab) == total.with_commas()
 }
 
 fn meet_peer() -> BrowserTab {
@@ -216,6 +216,6 @@ test "a click on a run's bar goes to that run" {
     click_at(tab, css(".misses"), width * (F64(run) - 0.5) / 206.0, 26.0)
     settle()
     expect (tab.value("From"), tab.value("To")) == cursors
-    expect tab.texts(css(".count strong")) == [count] and tab.texts(css(".readout span")) == [words]
+    expect count_shown(tab) == count and tab.texts(css(".readout span")) == [words]
   }
 }
