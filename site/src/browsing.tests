@@ -161,3 +161,10 @@ pub fn map_pixel(tab: BrowserTab, heading: Heading, lane: Int, bin: Int) -> Test
   box = tab.bounding_box(sheet)
   tab.color_at(sheet, box.width * (F64(bin) + 0.5) / 60.0, box.height * (F64(lane) + 0.4) / 40.0)
 }
+
+pub fn click_and_settle(tab: BrowserTab, control: Str) {
+  tab.click(control)
+  settle()
+}
+
+pub fn says_smoothed(tab: BrowserTab) -> Bool { tab.has_text(css(".maps h2"), "smoothed") }

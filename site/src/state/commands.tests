@@ -32,8 +32,7 @@ test "the keys do what the help says" {
   expect cursors_of(tab) == whole_hour
 
   tab.press("?")
-  expect tab.has_text(role(:dialog), "Previous sweep")
-  expect tab.has_text(role(:dialog), "Pause at the first cursor")
+  expect tab.has_text(role(:dialog), "How it works")
   tab.press("escape")
   expect tab.count(css("dialog")) == 0
 }

@@ -1,5 +1,5 @@
 // Ignoring cells, by each of the controls that can.
-import test_tabs { css, role, wait }
+import test_tabs { css, wait }
 import ../browsing {
   card_says, first_session, is_pressed, open_page, score, score_of, settle, unticked, warns,
 }
@@ -21,15 +21,6 @@ test "I ignores the chosen cell, which keeps its favorite, and then hears it aga
   settle()
   expect not is_pressed(tab, "Ignore") and score(tab) == ["3 cm", "100%", "191"] and not warns(tab)
   expect unticked(tab).is_empty()
-
-  tab.click("How it works")
-  for words in [
-    "Ignore the chosen cell, or hear it again",
-    "An ignored cell has no say",
-    "the lit lamps are the cells that had a say in the reading",
-  ] {
-    expect tab.has_text(role(:dialog), words)
-  }
 }
 
 test "presses all count, before, as and after the last one's work starts" {

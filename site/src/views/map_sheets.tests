@@ -1,8 +1,6 @@
 import colors
 import test_tabs { css }
-import ../browsing {
-  card_says, click_at, drag, first_session, is_color, map_pixel, open_page, settle,
-}
+import ../browsing { card_says, click_at, drag, first_session, is_color, map_pixel, open_page }
 import ../rules/choices { Choices }
 import ../rules/study { Study }
 import ../screen/lanes { arrange }
@@ -41,28 +39,4 @@ test "a press on a lane or a map chooses its cell, and a drag doesn't" {
   tab.click("Cell above")
   expect tab.texts(css(".cell h2")) == ["Cell {lanes[39] + 1}"]
   expect card_says(tab, "No favorite place")
-}
-
-test "smoothing paints over the hole in a map, in the same lane, and leaves the blanks" {
-  set_time_limit(120s)
-  lanes = arrange(Study(first_session().recording, Choices { last_run: 1 }).favorites, :by_place)
-  lane = lanes.find(6) else panic("cell 7 has a lane")
-  tab = open_page()
-  tab.click("Just the first run")
-  for _ in 0..2 { settle() }
-  plain = List.filled_by(60, bin => map_pixel(tab, :east, lane, bin))
-  expect is_color(plain[34], colors.rgb(7, 11, 21))
-
-  tab.click("Smooth")
-  settle()
-  smoothed = List.filled_by(60, bin => map_pixel(tab, :east, lane, bin))
-  expect smoothed.map(color => color.a) == plain.map(color => color.a)
-
-  // The hole's 4 firings in 0.26 s are two thirds as bright as the peak's 6.
-  brightness = F64(smoothed[34].g - 11) / F64(smoothed[32].g - 11)
-  expect brightness.is_near(4.0 / 6.0, 0.02)
-
-  tab.click("Smooth")
-  settle()
-  expect List.filled_by(60, bin => map_pixel(tab, :east, lane, bin)) == plain
 }

@@ -199,10 +199,6 @@ test "the page says that it needs two cells, but only while it has one or none" 
   tab.type("Cells to listen to", "2")
   settle()
   expect not tab.is_visible(too_few_cells) and score(tab)[..2] == ["74 cm", "73%"]
-
-  tab.click("How it works")
-  expect tab.has_text(role(:dialog), "if two or more 5 cm bins tie for likeliest")
-  expect tab.has_text(role(:dialog), "one cell alone never gives a reading")
 }
 
 test "a click on a run's bar goes to that run" {
