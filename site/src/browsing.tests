@@ -1,6 +1,6 @@
 // What the page tests share.
 import colors { Color }
-import test_tabs { BrowserTab, TestColor, css, open_tab, wait }
+import test_tabs { BrowserTab, TestColor, css, open_tab, role, wait }
 import ./invent/session { Session, invent_session }
 import ./rules/choices { Choices }
 import ./rules/misses { Score }
@@ -168,3 +168,27 @@ pub fn click_and_settle(tab: BrowserTab, control: Str) {
 }
 
 pub fn says_smoothed(tab: BrowserTab) -> Bool { tab.has_text(css(".maps h2"), "smoothed") }
+
+pub const west_end = "West end of the stretch"
+pub const east_end = "East end of the stretch"
+
+// The ends can't cross, so the west one first gets out of the way.
+pub fn move_stretch(tab: BrowserTab, west: Int, east: Int) {
+  tab.type(west_end, "0")
+  tab.type(east_end, "{east}")
+  tab.type(west_end, "{west}")
+}
+
+pub fn ends_of(tab: BrowserTab) -> List<Text> { [tab.value(west_end), tab.value(east_end)] }
+
+pub fn go_to_stop(tab: BrowserTab, label: Str) {
+  tab.click(role(:tab, label))
+  settle()
+}
+
+pub fn caption_of(tab: BrowserTab) -> Text { tab.texts(css(".caption p")).join("") }
+
+// The settings of the sliders for the first run, the last run and the number of cells.
+pub fn slider_values(tab: BrowserTab) -> List<Text> {
+  ["First run", "Last run", "Cells to listen to"].map(slider => tab.value(slider))
+}

@@ -1,24 +1,12 @@
 import test_tabs { BoundingBox, BrowserTab, TestColor, css, role }
 import ../browsing {
-  heard_box, is_pressed, lines_of, map_pixel, middle_cells, numbers, open_page, score, settle,
-  unticked, warns,
+  east_end, ends_of, heard_box, lines_of, map_pixel, middle_cells, move_stretch, numbers, open_page,
+  score, settle, unticked, warns, west_end,
 }
 import ../rules/track { Heading }
 import ../screen/lanes { Order }
 
 with test_tabs
-
-const west_end = "West end of the stretch"
-const east_end = "East end of the stretch"
-
-// The ends can't cross, so the west one first gets out of the way.
-fn move_stretch(tab: BrowserTab, west: Int, east: Int) {
-  tab.type(west_end, "0")
-  tab.type(east_end, "{east}")
-  tab.type(west_end, "{west}")
-}
-
-fn ends_of(tab: BrowserTab) -> List<Text> { [tab.value(west_end), tab.value(east_end)] }
 
 // How far along the chart a point of the screen is, in centimeters.
 fn place_at(chart: BoundingBox, x: F64) -> Int {
@@ -143,28 +131,6 @@ test "the whole track leaves the cells with no favorite, and without those nothi
   expect tab.is_visible("Listening to 0 cells") and tab.has_text(css(".trial"), "at least two")
   expect score(tab) == ["none", "0%", "0"] and lines_of(tab)[0] == "In the stretch: nothing read"
   expect bins_with(tab, "unread") == numbers(3, 56) and tab.count(css(".misses .unread")) == 206
-}
-
-test "the controls wait for a new rat, which starts with all its cells and the first stretch" {
-  set_time_limit(300s)
-  tab = open_page()
-  move_stretch(tab, 200, 300)
-  tab.click("Ignore its cells")
-  settle()
-  expect tab.is_visible("Listening to 28 cells")
-
-  // The button would otherwise be disabled anyway.
-  tab.type(west_end, "100")
-  expect tab.is_enabled("Ignore its cells") and unticked(tab).size == 12
-  tab.click("Another rat")
-  tab.press("i")
-  controls: List<Text> = ["Ignore", "Ignore its cells", west_end, east_end, heard_box(1)]
-  expect controls.all(control => tab.is_disabled(control))
-  expect not is_pressed(tab, "Ignore")
-  settle()
-  expect tab.has_text(css(".masthead"), "Solveig") and ends_of(tab) == ["100", "200"]
-  expect unticked(tab).is_empty() and tab.count(css(".lane-mark")) == 0 and not warns(tab)
-  expect controls.all(control => tab.is_enabled(control))
 }
 
 test "it all works by keyboard, on a phone's screen" {

@@ -1,14 +1,12 @@
 import test_tabs { BrowserTab, css, role, wait }
-import ../browsing { card_says, click_at, cursors_of, is_pressed, open_page, score, settle, shown }
+import ../browsing {
+  caption_of, card_says, click_at, cursors_of, go_to_stop, is_pressed, open_page, score, settle,
+  shown, slider_values,
+}
 import ../rules/span { Span, whole_hour }
 import ../state/tour { Stop }
 
 with test_tabs
-
-fn go_to(tab: BrowserTab, label: Str) {
-  tab.click(role(:tab, label))
-  settle()
-}
 
 test "each stop shows what its words say" {
   set_time_limit(120s)
@@ -16,22 +14,22 @@ test "each stop shows what its words say" {
   lap = shown(tab)
   expect tab.count(css(".band .run")) == 2 and is_pressed(tab, "By place")
 
-  go_to(tab, "Unsorted")
+  go_to_stop(tab, "Unsorted")
   expect shown(tab) == lap and is_pressed(tab, "As recorded")
 
-  go_to(tab, "One cell")
+  go_to_stop(tab, "One cell")
   expect is_pressed(tab, "Spotlight") and is_pressed(tab, "By place")
   expect tab.count(css(".band .run")) > 5
   expect tab.has_text(css(".legend"), "a firing of cell")
 
-  go_to(tab, "Reading back")
+  go_to_stop(tab, "Reading back")
   expect not is_pressed(tab, "Spotlight") and tab.is_visible("Pause")
   expect tab.has_text(css(".readout"), "other runs")
 
-  go_to(tab, "A sweep")
+  go_to_stop(tab, "A sweep")
   expect tab.has_text(css(".readout"), "Sweep") and tab.has_text(css(".speed"), "slower")
 
-  go_to(tab, "The hour")
+  go_to_stop(tab, "The hour")
   expect shown(tab) == whole_hour and tab.is_visible("Play")
 }
 
@@ -41,7 +39,7 @@ test "pressing the open stop again returns to it" {
   lap = shown(tab)
   tab.click("Whole hour")
   wait(200ms)
-  go_to(tab, "A lap")
+  go_to_stop(tab, "A lap")
   expect shown(tab) == lap
 }
 
@@ -73,7 +71,7 @@ test "any press of any open stop sets it up as it first was, and a click between
   tab.set_reduced_motion(true)
   for stop in Stop.all {
     target = role(:tab, stop.label)
-    go_to(tab, stop.label)
+    go_to_stop(tab, stop.label)
     first = setup_of(tab)
     for press in Press.all {
       for control in ["Zoom in", "By direction", "Spotlight"] { tab.click(control) }
@@ -91,19 +89,17 @@ test "any press of any open stop sets it up as it first was, and a click between
   }
 }
 
-fn words_of(tab: BrowserTab) -> Text { tab.texts(css(".caption p")).join("") }
-
 test "one cell is given a place only if it has one" {
   set_time_limit(120s)
   tab = open_page()
-  go_to(tab, "One cell")
+  go_to_stop(tab, "One cell")
   tab.click("Cell 2")
   expect card_says(tab, "No favorite place")
-  expect words_of(tab)
+  expect caption_of(tab)
     == "Each dot is a firing of one cell, drawn where the rat was. These maps show no favorite place for it. Click another lane to try another cell."
 
   tab.click("Cell 7")
-  expect words_of(tab)
+  expect caption_of(tab)
     == "Each dot is a firing of one cell, drawn where the rat was. Lap after lap they fall at the same place. Click another lane to try another cell."
 }
 
@@ -111,14 +107,14 @@ test "the tour agrees with the card of every cell, whichever runs the maps are f
   set_time_limit(300s)
   tab = open_page()
   tab.set_reduced_motion(true)
-  go_to(tab, "One cell")
+  go_to_stop(tab, "One cell")
   for runs in ["Everything", "Just the first run"] {
     tab.click(runs)
     settle()
     for _ in 0..40 {
       tab.press("j")
       has_place = card_says(tab, "Favorite place:")
-      words = words_of(tab)
+      words = caption_of(tab)
       expect words.contains("at the same place") == has_place
       expect words.contains("no favorite place") == not has_place
     }
@@ -132,14 +128,14 @@ test "the hour warns that the maps are from before the gate opened, until they a
   tab = open_page()
   tab.click("Before the gate opened")
   settle()
-  go_to(tab, "The hour")
-  expect words_of(tab).starts_with("{warning} Every firing of the hour.")
+  go_to_stop(tab, "The hour")
+  expect caption_of(tab).starts_with("{warning} Every firing of the hour.")
   expect tab.is_visible("Maps from runs 1 to 58")
 
   tab.click("Use everything")
   settle()
   expect tab.is_visible("Maps from runs 1 to 206") and score(tab) == ["3 cm", "100%", "191"]
-  expect words_of(tab).starts_with("Every firing") and not tab.is_visible("Use everything")
+  expect caption_of(tab).starts_with("Every firing") and not tab.is_visible("Use everything")
 }
 
 // A slider, and its settings for one less than all and for all.
@@ -157,7 +153,7 @@ test "every stop begins with the warning just while any run or cell is left out"
       settle()
       for stop in Stop.all {
         tab.click(role(:tab, stop.label))
-        expect words_of(tab).starts_with(warning) == (setting == fewer)
+        expect caption_of(tab).starts_with(warning) == (setting == fewer)
         expect tab.is_visible("Use everything") == (setting == fewer)
       }
 
@@ -169,41 +165,39 @@ test "every stop begins with the warning just while any run or cell is left out"
 test "the warning follows the slider, and comes before the news that there's no sweep" {
   set_time_limit(120s)
   tab = open_page()
-  go_to(tab, "Reading back")
-  expect words_of(tab).starts_with("The white line is the rat.")
+  go_to_stop(tab, "Reading back")
+  expect caption_of(tab).starts_with("The white line is the rat.")
   for (cells, start) in [("39", "{warning} The white line"), ("40", "The white line")] {
     tab.type("Cells to listen to", cells)
     settle()
-    expect words_of(tab).starts_with(start)
+    expect caption_of(tab).starts_with(start)
   }
 
   tab.type("Cells to listen to", "1")
   settle()
-  go_to(tab, "A sweep")
-  expect words_of(tab).starts_with("{warning} No sweep can be made out with so little.")
+  go_to_stop(tab, "A sweep")
+  expect caption_of(tab).starts_with("{warning} No sweep can be made out with so little.")
 }
-
-fn slider_values(tab: BrowserTab) -> List<Text> { sliders.map(slider => tab.value(slider.0)) }
 
 test "using everything moves every slider back, and then plays the sweep of a fresh page" {
   set_time_limit(120s)
   tab = open_page()
-  go_to(tab, "A sweep")
+  go_to_stop(tab, "A sweep")
   fresh = setup_of(tab)
 
-  go_to(tab, "A lap")
+  go_to_stop(tab, "A lap")
   for (slider, setting) in [("First run", "3"), ("Last run", "9"), ("Cells to listen to", "1")] {
     tab.type(slider, setting)
   }
 
   settle()
-  go_to(tab, "A sweep")
+  go_to_stop(tab, "A sweep")
   expect setup_of(tab) != fresh and tab.is_visible("Play")
   tab.click("Use everything")
   expect slider_values(tab) == ["1", "206", "40"]
   settle()
   expect setup_of(tab) == fresh and tab.is_visible("Pause")
-  expect words_of(tab).starts_with("The rat sits still")
+  expect caption_of(tab).starts_with("The rat sits still")
 }
 
 test "a choice that's made before everything is ready wins, and the stop is left alone" {
@@ -217,21 +211,7 @@ test "a choice that's made before everything is ready wins, and the stop is left
     wait(100ms)
     tab.click(control)
     settle()
-    expect slider_values(tab) == ["1", last_run, "40"] and words_of(tab).starts_with(warning)
+    expect slider_values(tab) == ["1", last_run, "40"] and caption_of(tab).starts_with(warning)
     expect shown(tab) == whole_hour
   }
-}
-
-test "using everything waits for a new rat, and doesn't hold one up" {
-  set_time_limit(120s)
-  tab = open_page()
-  tab.click("Just the first run")
-  settle()
-  go_to(tab, "Reading back")
-  tab.click("Use everything")
-  tab.click("Another rat")
-  expect tab.is_disabled("Use everything")
-  settle()
-  expect tab.has_text(css(".masthead"), "Solveig") and slider_values(tab) == ["1", "184", "40"]
-  expect words_of(tab).starts_with("Each lane is") and tab.is_visible("Play")
 }

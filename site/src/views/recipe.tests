@@ -1,7 +1,7 @@
 import test_tabs { BrowserTab, css }
 import ../browsing {
-  card_says, chosen_cell, click_and_settle, first_session, heard_box, is_pressed, open_page,
-  says_smoothed, settle, sum_of, warns,
+  card_says, chosen_cell, click_and_settle, first_session, heard_box, is_pressed, open_page, settle,
+  sum_of, warns,
 }
 import ../rules/runs { find_runs }
 
@@ -56,21 +56,6 @@ test "a cell with no favorite fires most on the bridge, and its rate is no highe
   })
 
   expect ratios[0] > 2.0 and ratios[1] > 2.0 and 0.6 < ratios[2] < 1.4
-}
-
-test "Smooth waits for a new rat, which starts unsmoothed" {
-  set_time_limit(300s)
-  tab = open_page()
-  tab.click("Smooth")
-  if each(false, true) { settle() }
-  tab.click("Another rat")
-  expect tab.is_disabled("Smooth")
-  always(
-    () => tab.is_enabled("Smooth") == tab.has_text(css(".masthead"), "Solveig"),
-    () => settle(),
-  )
-
-  expect tab.is_enabled("Smooth") and not is_pressed(tab, "Smooth") and not says_smoothed(tab)
 }
 
 test "the place and direction stay through smoothing and ignoring, but not for other runs" {

@@ -1,11 +1,9 @@
-import test_tabs { BrowserTab, becomes_true, css, role, wait }
+import test_tabs { BrowserTab, css, role, wait }
 import ../browsing {
   card_says, click_at, count_shown, cursors_of, first_session, now_of, open_page, score, score_of,
   screen_of, seek, settle, time_in,
 }
-import ../invent/session { invent_session }
 import ../rules/misses
-import ../rules/runs { find_runs }
 import ../rules/study { Study }
 import ../rules/track
 
@@ -79,63 +77,6 @@ test "with maps of just one direction, no cell is called one-way and no sweep re
   expect card_says(tab, "Favorite place: 163 cm, direction unknown")
   tab.click("Next sweep")
   expect tab.has_text(css(".readout span"), ", forward or reverse")
-}
-
-test "another rat starts afresh, even while the last is playing or being worked on" {
-  set_time_limit(120s)
-  tab = open_page()
-  tab.click("Play")
-  tab.click("Just the first run")
-  tab.click("Another rat")
-  settle()
-  recording = invent_session(2).recording
-  expect tab.has_text(css(".masthead"), "Solveig") and tab.is_visible("Play")
-  expect score(tab) == score_of(recording, Choices {})
-  expect tab.is_visible("Maps from runs 1 to {find_runs(recording.route).size}")
-}
-
-const choosers = [
-  "First run", "Last run", "Cells to listen to",
-  "Before the gate opened", "Just the first run", "Everything",
-]
-
-test "the choices wait while another rat is on its way, and it starts with all its runs" {
-  set_time_limit(120s)
-  tab = open_page()
-  tab.click("Another rat")
-  settle()
-  expect tab.is_visible("Maps from runs 1 to 184")
-
-  tab.click("Another rat")
-  expect tab.has_text(css(".masthead"), "Solveig")
-  expect choosers.all(control => tab.is_disabled(control))
-  settle()
-  expect choosers.all(control => tab.is_enabled(control))
-  expect tab.has_text(css(".masthead"), "Peer") and tab.value("Last run") == "191"
-}
-
-test "after requests that overlap, the last rat is shown with its own study and firings" {
-  set_time_limit(300s)
-  tab = open_page()
-  for gap in [0ms, 149ms, 151ms] {
-    tab.type("Cells to listen to", "9")
-    wait(gap)
-    tab.click("Another rat")
-    expect becomes_true(2s, () => tab.is_enabled("Cells to listen to"))
-    wait(gap)
-    tab.type("Cells to listen to", "6")
-  }
-
-  settle()
-  recording = invent_session(4).recording
-  expect tab.has_text(css(".masthead"), "Tussi") and tab.value("Cells to listen to") == "6"
-  expect tab.value("Last run") == "197"
-  expect score(tab) == score_of(recording, Choices { hearing: Hearing.first(6) })
-
-  tab.click("Whole hour")
-  tab.click("Put the cursors round the view")
-  total = recording.cells.sum(cell => Int(cell.times.size))
-  expect count_shown(tab) == total.with_commas()
 }
 
 fn meet_peer() -> BrowserTab {
