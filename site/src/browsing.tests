@@ -1,4 +1,5 @@
-// What the page tests share.
+// What the page tests share. Each part of the page is tested beside its view. What reaches across
+// the page is tested in this folder: ignoring cells, smoothing, changing rats and swipes.
 import colors { Color }
 import test_tabs { BrowserTab, TestColor, css, open_tab, role, wait }
 import ./invent/session { Session, invent_session }

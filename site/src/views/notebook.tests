@@ -1,7 +1,6 @@
 import test_tabs { BrowserTab, css, role }
 import ../browsing {
-  chosen_cell, cursors_of, first_session, heard_box, is_pressed, numbers, open_page, settle,
-  unticked,
+  chosen_cell, cursors_of, first_session, heard_box, is_pressed, open_page, settle, unticked,
 }
 import ../rules/choices { Choices }
 import ../rules/misses { Score }
@@ -68,18 +67,6 @@ test "with one cell there are no sweeps, and the page says so" {
   expect tab.is_disabled("Next sweep")
   tab.click(role(:tab, "A sweep"))
   expect tab.has_text(css(".caption"), "No sweep can be made out")
-}
-
-test "a press on a Heard box ignores its cell, and doesn't go to the cell as the row's would" {
-  set_time_limit(120s)
-  tab = open_page()
-  for number in [3, 40, 7, 40] { tab.click(heard_box(number)) }
-  expect unticked(tab) == [3, 7] and tab.is_visible("Listening to 38 cells")
-  expect chosen_cell(tab) == 6 and not is_pressed(tab, "Spotlight")
-  expect is_pressed(tab, "Ignore")
-
-  tab.type("Cells to listen to", "8")
-  expect unticked(tab) == numbers(9, 40)
 }
 
 test "the cells sort by whether they're heard, and a box keeps the focus as its row moves" {

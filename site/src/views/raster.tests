@@ -1,5 +1,5 @@
 import test_tabs { BrowserTab, css }
-import ../browsing { count_shown, first_session, heard_box, is_color, open_page, screen_of, settle }
+import ../browsing { count_shown, first_session, is_color, open_page, screen_of, settle }
 import ../rules/choices { Choices }
 import ../rules/study { Study }
 import ../rules/train { Train }
@@ -30,57 +30,10 @@ test "in each order, a cell's firings are in its own lane, at their times, and g
 }
 
 // How opaque the cell's first firing on the screen is, with the lanes as recorded.
-fn strength_of(tab: BrowserTab, train: Train, cell: Int) -> Int {
+pub fn strength_of(tab: BrowserTab, train: Train, cell: Int) -> Int {
   screen = screen_of(tab)
   y = (F64(cell) + 0.5) * tab.bounding_box(css(".raster")).height / 40.0
   tab.color_at(css(".raster"), screen.x(F64(train.during(screen.span)[0]) + 0.5), y).a
-}
-
-test "an ignored lane is dimmed, but never below one that's out of the spotlight" {
-  set_time_limit(120s)
-  cells = first_session().recording.cells
-  tab = open_page()
-  tab.click("As recorded")
-  settle()
-  usual = List.filled_by(3, i => strength_of(tab, cells[6 + i], 6 + i))
-  tab.click("Spotlight")
-  faintest = strength_of(tab, cells[7], 7)
-
-  // Cell 7 is the chosen one.
-  for number in [7, 8] { tab.click(heard_box(number)) }
-  settle()
-  expect strength_of(tab, cells[7], 7) == faintest and faintest > 0
-  expect faintest < strength_of(tab, cells[6], 6) < usual[0] * 2 / 3
-
-  tab.click("Spotlight")
-  expect faintest < strength_of(tab, cells[7], 7) < usual[1] * 2 / 3
-  expect strength_of(tab, cells[8], 8) == usual[2]
-}
-
-test "just the ignored lanes have a cross beside them, in every order and in the spotlight" {
-  set_time_limit(120s)
-  favorites = Study(first_session().recording, Choices {}).favorites
-  tab = open_page()
-  expect tab.count(css(".cross")) == 0
-  for number in [2, 7, 40] { tab.click(heard_box(number)) }
-  for order in Order.all {
-    tab.click(order.label)
-    settle()
-    for _ in 0..2 {
-      tab.click("Spotlight")
-      lanes = tab.bounding_box(css(".lanes"))
-      crosses = tab.bounding_boxes(css(".lane-mark .cross"))
-      expect crosses.all(box => box.width > 0.0 and box.x + box.width <= lanes.x)
-      marked = crosses.map(box => {
-        lane = 40.0 * (box.y + box.height / 2.0 - lanes.y) / lanes.height
-        Int(arrange(favorites, order)[lane.floor().to_int_clamped()]) + 1
-      })
-
-      expect marked == [2, 7, 40]
-    }
-  }
-
-  expect tab.has_text(css(".legend"), "ignored cell")
 }
 
 test "with the browser zoomed far out, every lane whose cell fired has ticks" {
